@@ -1,0 +1,60 @@
+// Divides a contract into cycles, each of which has its own holding fee.
+import time
+
+// Days are counted from January 1, 1970.
+pub type Day = time.DayNumber
+
+// Cycles are numbered from 1, as they are on a pay stub. The last one may be cut short.
+pub data Schedule { first_day: Day, last_day: Day, cycle_days: Int, grace_days: Int }
+  where first_day <= last_day, 0 <= grace_days < cycle_days
+
+pub fn Schedule.covers(self, day: Day) -> Bool { @first_day <= day <= @last_day }
+
+pub fn Schedule.cycle_count(self) -> Int { (@last_day - @first_day) / @cycle_days + 1 }
+
+pub fn Schedule.has_cycle(self, cycle: Int) -> Bool { 1 <= cycle <= @cycle_count() }
+
+// Returns the cycle that a day is in.
+pub fn Schedule.cycle_on(self, day: Day) -> Int {
+  require @covers(day)
+
+  // Each day of the contract is in exactly one cycle.
+  claim @has_cycle(result) and @start_of(result) <= day <= @end_of(result)
+  claim every cycle in 1..=@cycle_count() {
+    if cycle < result { @end_of(cycle) < day } else if cycle > result { day < @start_of(cycle) }
+  }
+
+  (day - @first_day) / @cycle_days + 1
+}
+
+pub fn Schedule.start_of(self, cycle: Int) -> Day {
+  require @has_cycle(cycle)
+
+  claim @covers(result)
+
+  @first_day + (cycle - 1) * @cycle_days
+}
+
+pub fn Schedule.end_of(self, cycle: Int) -> Day {
+  require @has_cycle(cycle)
+
+  claim result == if cycle == @cycle_count() { @last_day } else { @start_of(cycle + 1) - 1 }
+
+  @days_into(cycle, @cycle_days - 1)
+}
+
+// Returns the last day on which a cycle's holding fee is on time.
+pub fn Schedule.deadline_of(self, cycle: Int) -> Day {
+  require @has_cycle(cycle)
+
+  claim result == min(@start_of(cycle) + @grace_days, @last_day)
+  claim @start_of(cycle) <= result <= @end_of(cycle)
+
+  @days_into(cycle, @grace_days)
+}
+
+// Counts on from the start of a cycle, and stops at the end of the contract.
+fn Schedule.days_into(self, cycle: Int, days: Int) -> Day {
+  start = @start_of(cycle)
+  start + min(days, @last_day - start)
+}

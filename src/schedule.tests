@@ -1,0 +1,18 @@
+const schedule = Schedule { first_day: 100, last_day: 121, cycle_days: 10, grace_days: 3 }
+
+test "cycles follow each other, and the last is cut short" {
+  expect schedule.cycle_count() == 3
+  expect [1, 2, 3].map(cycle => (schedule.start_of(cycle), schedule.end_of(cycle)))
+    == [(100, 109), (110, 119), (120, 121)]
+  expect schedule.cycle_on(109) == 1 and schedule.cycle_on(110) == 2
+  expect not schedule.covers(99) and not schedule.covers(122)
+}
+
+test "a deadline comes after the days of grace, but never after the contract" {
+  expect [1, 2, 3].map(cycle => schedule.deadline_of(cycle)) == [103, 113, 121]
+}
+
+test "a cycle may be far longer than the contract" {
+  long = Schedule { ..schedule, cycle_days: Int.max_value(), grace_days: Int.max_value() - 1 }
+  expect long.cycle_count() == 1 and long.end_of(1) == 121 and long.deadline_of(1) == 121
+}
