@@ -27,6 +27,23 @@ pub fn Schedule.cycle_on(self, day: Day) -> Int {
   (day - @first_day) / @cycle_days + 1
 }
 
+// Counts the cycles that are over before this day.
+pub fn Schedule.cycles_ended_before(self, day: Day) -> Int {
+  claim 0 <= result <= @cycle_count()
+  claim every cycle in 1..=@cycle_count() { (cycle <= result) == (@end_of(cycle) < day) }
+
+  if day < @first_day { return 0 }
+  if day > @last_day { @cycle_count() } else { @cycle_on(day) - 1 }
+}
+
+// Counts the cycles that start on or before this day.
+pub fn Schedule.cycles_started_by(self, day: Day) -> Int {
+  claim 0 <= result <= @cycle_count()
+  claim every cycle in 1..=@cycle_count() { (cycle <= result) == (@start_of(cycle) <= day) }
+
+  if day < @first_day { 0 } else { @cycle_on(min(day, @last_day)) }
+}
+
 pub fn Schedule.start_of(self, cycle: Int) -> Day {
   require @has_cycle(cycle)
 

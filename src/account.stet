@@ -1,0 +1,116 @@
+// One performer's side of a commercial: what they've been paid, and whether they're still bound.
+import ./money { Amount, Money }
+import ./schedule { Day, Schedule }
+
+pub type Account {
+  pub readonly schedule: Schedule,
+  pub readonly holding_fee: Amount,
+  pub readonly today: Day,
+  // The first day on which they were free, if they're released now.
+  pub readonly released_on: Day? = none,
+  // What has been paid toward each cycle's fee, by the cycle's number.
+  paid: Map<Int, Amount> = Map(),
+  // Payments that pay for no cycle, because they were more than its fee or came after it ended.
+  pub readonly unapplied: Amount = 0,
+}
+  claim every _, amount in @paid { amount <= @holding_fee }
+
+  // Nobody is held past a cycle's deadline without its whole fee.
+  claim if @released_on is none and @schedule.covers(@today) {
+    @today <= @schedule.deadline_of(@schedule.cycle_on(@today))
+      or @paid_for(@schedule.cycle_on(@today)) == @holding_fee
+  }
+
+pub type Standing = not_started | bound | released | ended
+
+// Opens an account with nothing paid, and catches it up with any deadlines that have passed.
+pub fn Account.new(schedule: Schedule, holding_fee: Amount, today: Day) -> Account {
+  claim result.today == today
+
+  var account = Account { schedule, holding_fee, today: min(today, schedule.first_day) }
+  account.advance_to(today)
+  account
+}
+
+pub fn Account.standing(self) -> Standing {
+  if @today < @schedule.first_day { return :not_started }
+  if @today > @schedule.last_day { return :ended }
+  if @released_on is none { :bound } else { :released }
+}
+
+pub fn Account.paid_for(self, cycle: Int) -> Amount { @paid.get(cycle) else 0 }
+
+// Returns what is still to be paid of a cycle's holding fee.
+pub fn Account.owed_for(self, cycle: Int) -> Amount { @holding_fee - @paid_for(cycle) }
+
+// Says whether waiting until `day`, with no more payments, would miss this cycle's deadline.
+spec fn Account.misses(self, cycle: Int, day: Int) -> Bool {
+  @schedule.has_cycle(cycle)
+    and @today <= @schedule.deadline_of(cycle) < day
+    and @paid_for(cycle) < @holding_fee
+}
+
+// Moves on to a later day, and releases the performer if a deadline passes unpaid on the way.
+pub fn Account.advance_to(edit self, day: Day) {
+  require day >= @today
+
+  claim identical(self, Account { ..old self, today: day, released_on: @released_on })
+
+  // Time alone never rebinds anyone.
+  claim if old @released_on is not none { @released_on == old @released_on }
+
+  // Anyone left unpaid is free by the day after the deadline.
+  claim every cycle: Int {
+    if old @released_on is none and (old self).misses(cycle, day) {
+      @released_on is some(release) and release <= @schedule.deadline_of(cycle) + 1
+    }
+  }
+
+  // Nobody is released for any other reason, or any sooner.
+  claim if old @released_on is none and @released_on is some(release) {
+    any cycle: Int {
+      (old self).misses(cycle, day) and release == @schedule.deadline_of(cycle) + 1
+    }
+  }
+
+  if @released_on is none and @first_unpaid_cycle(day) is some(cycle) {
+    deadline = @schedule.deadline_of(cycle)
+    if deadline < day { @released_on = deadline + 1 }
+  }
+
+  @today = day
+}
+
+// Returns the first cycle that isn't paid in full, from the current one to the one that `day` is
+// in.
+pub fn Account.first_unpaid_cycle(self, day: Day) -> Int? {
+  for cycle in @schedule.cycles_ended_before(@today) + 1..=@schedule.cycles_started_by(day) {
+    if @owed_for(cycle) > 0 { return cycle }
+  }
+
+  none
+}
+
+// Records a payment, made today, toward one cycle's holding fee.
+pub fn Account.pay_holding_fee(edit self, cycle: Int, amount: Amount) {
+  require @schedule.has_cycle(cycle)
+
+  // Every cent goes to the cycle that was named or is set aside, and it's set aside only if the
+  // cycle is over or paid in full.
+  claim @paid_for(cycle) + @unapplied == old @paid_for(cycle) + old @unapplied + amount
+  claim @paid_for(cycle)
+    == if @today > @schedule.end_of(cycle) {
+      old @paid_for(cycle)
+    } else {
+      min(old @paid_for(cycle) + amount, @holding_fee)
+    }
+
+  claim every other: Int {
+    other == cycle or @paid_for(other) == (old self).paid_for(other)
+  }
+
+  is_over = @today > @schedule.end_of(cycle)
+  applied: Amount = if is_over { 0 } else { min(amount, @owed_for(cycle)) }
+  @paid[cycle] = @paid_for(cycle) + applied
+  @unapplied += amount - applied
+}

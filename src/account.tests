@@ -1,0 +1,56 @@
+// The cycles start on days 100, 110 and 120, and their deadlines are 102, 112 and 122.
+const three_cycles = Schedule { first_day: 100, last_day: 129, cycle_days: 10, grace_days: 2 }
+
+// Returns an account on its first day, with the first of its fees of 500 paid.
+fn signed() -> Account {
+  var account = Account.new(three_cycles, 500, 100)
+  account.pay_holding_fee(1, 500)
+  account
+}
+
+test "a performer who is paid on each deadline is bound for the whole contract" {
+  var account = Account.new(three_cycles, 500, 99)
+  expect account.standing() == :not_started
+  for day in 100..=129 {
+    account.advance_to(day)
+    if day % 10 == 2 { account.pay_holding_fee(three_cycles.cycle_on(day), 500) }
+    expect account.standing() == :bound
+  }
+
+  account.advance_to(130)
+  expect account.standing() == :ended
+}
+
+test "a performer who is a cent short is released the day after the deadline" {
+  var account = signed()
+  account.pay_holding_fee(2, 499.99)
+  account.advance_to(112)
+  expect account.standing() == :bound
+  account.advance_to(113)
+  expect account.standing() == :released and account.released_on == 113
+}
+
+test "paying a later cycle doesn't make up for a missed one" {
+  var account = signed()
+  account.pay_holding_fee(3, 500)
+  account.advance_to(125)
+  expect account.standing() == :released and account.released_on == 113
+}
+
+test "an account that's opened late has missed its first deadline" {
+  expect Account.new(three_cycles, 500, 115).released_on == 103
+}
+
+test "a contract with no holding fee never lapses" {
+  expect Account.new(three_cycles, 0, 129).standing() == :bound
+}
+
+test "installments add up, and what's too much or too late is set aside" {
+  var account = signed()
+  account.pay_holding_fee(2, 300)
+  account.pay_holding_fee(2, 300)
+  expect account.paid_for(2) == 500 and account.unapplied == 100
+  account.advance_to(130)
+  account.pay_holding_fee(3, 500)
+  expect account.paid_for(3) == 0 and account.unapplied == 600
+}
