@@ -8,6 +8,8 @@ pub type Account {
   pub readonly today: Day,
   // The first day on which they were free, if they're released now.
   pub readonly released_on: Day? = none,
+  // The day of their latest consent to be rebound, if they've given one since that release.
+  pub readonly consented_on: Day? = none,
   // What has been paid toward each cycle's fee, by the cycle's number.
   paid: Map<Int, Amount> = Map(),
   // Payments that pay for no cycle, because they were more than its fee or came after it ended.
@@ -16,9 +18,14 @@ pub type Account {
   claim every _, amount in @paid { amount <= @holding_fee }
 
   // Nobody is held past a cycle's deadline without its whole fee.
-  claim if @released_on is none and @schedule.covers(@today) {
-    @today <= @schedule.deadline_of(@schedule.cycle_on(@today))
-      or @paid_for(@schedule.cycle_on(@today)) == @holding_fee
+  claim if @released_on is none and @current_cycle() is some(cycle) {
+    @today <= @schedule.deadline_of(cycle) or @paid_for(cycle) == @holding_fee
+  }
+
+  // A consent is never carried over from before a release.
+  claim if @released_on is some(release) { release <= @today }
+  claim if @consented_on is some(consent) {
+    @released_on is some(release) and release <= consent <= @today
   }
 
 pub type Standing = not_started | bound | released | ended
@@ -36,6 +43,10 @@ pub fn Account.standing(self) -> Standing {
   if @today < @schedule.first_day { return :not_started }
   if @today > @schedule.last_day { return :ended }
   if @released_on is none { :bound } else { :released }
+}
+
+pub fn Account.current_cycle(self) -> Int? {
+  if @schedule.covers(@today) { @schedule.cycle_on(@today) } else { none }
 }
 
 pub fn Account.paid_for(self, cycle: Int) -> Amount { @paid.get(cycle) else 0 }
@@ -109,8 +120,59 @@ pub fn Account.pay_holding_fee(edit self, cycle: Int, amount: Amount) {
     other == cycle or @paid_for(other) == (old self).paid_for(other)
   }
 
+  // A payment releases nobody, never stands in for consent, and rebinds nobody without it.
+  claim @released_on
+    == if (old self).has_consent() and @is_paid_up() { none } else { old @released_on }
+  claim @consented_on == if @released_on is none { none } else { old @consented_on }
+
   is_over = @today > @schedule.end_of(cycle)
   applied: Amount = if is_over { 0 } else { min(amount, @owed_for(cycle)) }
   @paid[cycle] = @paid_for(cycle) + applied
   @unapplied += amount - applied
+  @rebind_if_settled()
+}
+
+// Records that the performer agreed today to be bound again. It means nothing unless they're
+// released.
+pub fn Account.give_consent(edit self) {
+  claim identical(self, Account {
+    ..old self,
+    released_on: @released_on,
+    consented_on: @consented_on,
+  })
+
+  claim if (old self).standing() != :released {
+    identical(self, old self)
+  } else if @is_paid_up() {
+    @standing() == :bound
+  } else {
+    @released_on == old @released_on and @consented_on == @today
+  }
+
+  if @standing() != :released { return }
+  @consented_on = @today
+  @rebind_if_settled()
+}
+
+// Says whether a released performer has consented during the current cycle. An older consent has
+// lapsed, since they may have signed with a rival while they waited to be paid.
+pub fn Account.has_consent(self) -> Bool {
+  claim result
+    == (@schedule.covers(@today)
+      and @consented_on is some(day)
+      and @schedule.covers(day)
+      and @schedule.cycle_on(day) == @schedule.cycle_on(@today))
+
+  day = @consented_on else return false
+  cycle = @current_cycle() else return false
+  day >= @schedule.start_of(cycle)
+}
+
+fn Account.is_paid_up(self) -> Bool { @current_cycle() is some(cycle) and @owed_for(cycle) == 0 }
+
+fn Account.rebind_if_settled(edit self) {
+  if @has_consent() and @is_paid_up() {
+    @released_on = none
+    @consented_on = none
+  }
 }

@@ -54,3 +54,71 @@ test "installments add up, and what's too much or too late is set aside" {
   account.pay_holding_fee(3, 500)
   expect account.paid_for(3) == 0 and account.unapplied == 600
 }
+
+// Returns an account that missed its second deadline, on the day of its release.
+fn lapsed() -> Account {
+  var account = signed()
+  account.advance_to(113)
+  account
+}
+
+test "a late payment alone rebinds nobody" {
+  var account = lapsed()
+  account.pay_holding_fee(2, 500)
+  account.pay_holding_fee(3, 500)
+  account.advance_to(each(113..=129))
+  expect account.standing() == :released
+}
+
+test "consent and the whole fee rebind a performer, in either order" {
+  var account = lapsed()
+  if each(true, false) {
+    account.give_consent()
+    account.advance_to(119)
+    account.pay_holding_fee(2, 499.99)
+    expect account.standing() == :released
+    account.pay_holding_fee(2, 0.01)
+  } else {
+    account.pay_holding_fee(2, 500)
+    account.advance_to(119)
+    account.give_consent()
+  }
+
+  expect account.standing() == :bound
+}
+
+test "consent that was given before the release doesn't count" {
+  var account = signed()
+  account.advance_to(112)
+  account.give_consent()
+  account.advance_to(113)
+  account.pay_holding_fee(2, 500)
+  expect account.standing() == :released
+}
+
+test "consent lapses with its cycle, and a cycle that was sat out isn't owed" {
+  var account = lapsed()
+  account.give_consent()
+  account.advance_to(120)
+  account.pay_holding_fee(3, 500)
+  expect account.standing() == :released
+  account.give_consent()
+  expect account.standing() == :bound
+}
+
+test "a second release needs a second consent" {
+  var account = lapsed()
+  account.give_consent()
+  account.pay_holding_fee(2, 500)
+  account.advance_to(123)
+  account.pay_holding_fee(3, 500)
+  expect account.standing() == :released and account.released_on == 123
+}
+
+test "consent doesn't extend a contract" {
+  var account = lapsed()
+  account.pay_holding_fee(3, 500)
+  account.advance_to(130)
+  account.give_consent()
+  expect account.standing() == :ended
+}
