@@ -5,17 +5,21 @@ import ./schedule { Day, Schedule }
 pub type Account {
   pub readonly schedule: Schedule,
   pub readonly holding_fee: Amount,
+  pub readonly use_fee: Amount,
   pub readonly today: Day,
   // The first day on which they were free, if they're released now.
   pub readonly released_on: Day? = none,
   // The day of their latest consent to be rebound, if they've given one since that release.
   pub readonly consented_on: Day? = none,
-  // What has been paid toward each cycle's fee, by the cycle's number.
-  paid: Map<Int, Amount> = Map(),
+  // The cycles that have had a payment or an airing, by number.
+  pub readonly tallies: Map<Int, Tally> = Map(),
   // Payments that pay for no cycle, because they were more than its fee or came after it ended.
   pub readonly unapplied: Amount = 0,
+  // Use fees for airings on days when they weren't bound. No holding fee offsets these.
+  pub readonly unbound_use_fees: Amount = 0,
+  pub readonly use_fees_paid: Amount = 0,
 }
-  claim every _, amount in @paid { amount <= @holding_fee }
+  claim every _, tally in @tallies { tally.holding_paid <= @holding_fee }
 
   // Nobody is held past a cycle's deadline without its whole fee.
   claim if @released_on is none and @current_cycle() is some(cycle) {
@@ -30,11 +34,29 @@ pub type Account {
 
 pub type Standing = not_started | bound | released | ended
 
-// Opens an account with nothing paid, and catches it up with any deadlines that have passed.
-pub fn Account.new(schedule: Schedule, holding_fee: Amount, today: Day) -> Account {
-  claim result.today == today
+// What was paid toward one cycle's holding fee, and the use fees that its airings ran up.
+pub data Tally { holding_paid: Amount = 0, use_fees: Amount = 0 }
 
-  var account = Account { schedule, holding_fee, today: min(today, schedule.first_day) }
+// A credit is worked out from the cycle's totals and never stored, so it can't be applied twice.
+pub fn Tally.credit(self) -> Amount {
+  claim result <= @holding_paid and result <= @use_fees
+  claim result == @holding_paid or result == @use_fees
+
+  min(@holding_paid, @use_fees)
+}
+
+// Opens an account with nothing paid, and catches it up with any deadlines that have passed.
+pub fn Account.new(
+  schedule: Schedule,
+  holding_fee: Amount,
+  use_fee: Amount,
+  today: Day,
+) -> Account {
+  claim result.today == today and result.schedule == schedule
+  claim result.holding_fee == holding_fee and result.use_fee == use_fee
+  claim result.tallies.is_empty() and result.consented_on is none
+
+  var account = Account { schedule, holding_fee, use_fee, today: min(today, schedule.first_day) }
   account.advance_to(today)
   account
 }
@@ -49,7 +71,9 @@ pub fn Account.current_cycle(self) -> Int? {
   if @schedule.covers(@today) { @schedule.cycle_on(@today) } else { none }
 }
 
-pub fn Account.paid_for(self, cycle: Int) -> Amount { @paid.get(cycle) else 0 }
+pub fn Account.tally(self, cycle: Int) -> Tally { @tallies.get(cycle) else Tally {} }
+
+pub fn Account.paid_for(self, cycle: Int) -> Amount { @tally(cycle).holding_paid }
 
 // Returns what is still to be paid of a cycle's holding fee.
 pub fn Account.owed_for(self, cycle: Int) -> Amount { @holding_fee - @paid_for(cycle) }
@@ -116,9 +140,9 @@ pub fn Account.pay_holding_fee(edit self, cycle: Int, amount: Amount) {
       min(old @paid_for(cycle) + amount, @holding_fee)
     }
 
-  claim every other: Int {
-    other == cycle or @paid_for(other) == (old self).paid_for(other)
-  }
+  claim every other: Int { other == cycle or @tally(other) == (old self).tally(other) }
+  claim @tally(cycle).use_fees == (old self).tally(cycle).use_fees
+  claim @holding_fees_paid() == (old self).holding_fees_paid() + amount
 
   // A payment releases nobody, never stands in for consent, and rebinds nobody without it.
   claim @released_on
@@ -127,7 +151,7 @@ pub fn Account.pay_holding_fee(edit self, cycle: Int, amount: Amount) {
 
   is_over = @today > @schedule.end_of(cycle)
   applied: Amount = if is_over { 0 } else { min(amount, @owed_for(cycle)) }
-  @paid[cycle] = @paid_for(cycle) + applied
+  @tallies.get_or_insert(cycle, Tally {}).holding_paid += applied
   @unapplied += amount - applied
   @rebind_if_settled()
 }
@@ -176,3 +200,54 @@ fn Account.rebind_if_settled(edit self) {
     @consented_on = none
   }
 }
+
+// Charges the use fee for an airing today.
+pub fn Account.charge_use_fee(edit self) {
+  claim identical(self, Account {
+    ..old self,
+    tallies: @tallies,
+    unbound_use_fees: @unbound_use_fees,
+  })
+
+  claim @use_fees() == (old self).use_fees() + @use_fee
+
+  // The fee meets only the holding fee of the cycle that today is in, and only if they're bound.
+  spec charged_cycle = old (if @standing() == :bound { @current_cycle() } else { none })
+  claim every cycle: Int {
+    before = (old self).tally(cycle)
+    @tally(cycle).holding_paid == before.holding_paid
+      and @tally(cycle).use_fees - before.use_fees
+        == if cycle == charged_cycle { @use_fee } else { 0 }
+  }
+
+  if @standing() == :bound {
+    @tallies.get_or_insert(@schedule.cycle_on(@today), Tally {}).use_fees += @use_fee
+  } else {
+    @unbound_use_fees += @use_fee
+  }
+}
+
+pub fn Account.pay_use_fees(edit self, amount: Amount) {
+  claim @use_fees_paid == old @use_fees_paid + amount
+
+  @use_fees_paid += amount
+}
+
+pub fn Account.holding_fees_paid(self) -> Money {
+  @tallies.values().sum(tally => tally.holding_paid) + @unapplied
+}
+
+pub fn Account.use_fees(self) -> Money {
+  @tallies.values().sum(tally => tally.use_fees) + @unbound_use_fees
+}
+
+pub fn Account.credit(self) -> Money {
+  // Nobody is docked for money that they never got, or left owing for being on the air.
+  claim 0 <= result <= @holding_fees_paid() - @unapplied
+  claim result <= @use_fees() - @unbound_use_fees
+
+  @tallies.values().sum(tally => tally.credit())
+}
+
+// This is negative if they've been overpaid.
+pub fn Account.use_fees_owed(self) -> Money { @use_fees() - @credit() - @use_fees_paid }

@@ -1,15 +1,15 @@
 // The cycles start on days 100, 110 and 120, and their deadlines are 102, 112 and 122.
 const three_cycles = Schedule { first_day: 100, last_day: 129, cycle_days: 10, grace_days: 2 }
 
-// Returns an account on its first day, with the first of its fees of 500 paid.
+// Returns an account on its first day, with its first holding fee of 500 paid. An airing costs 300.
 fn signed() -> Account {
-  var account = Account.new(three_cycles, 500, 100)
+  var account = Account.new(three_cycles, 500, 300, 100)
   account.pay_holding_fee(1, 500)
   account
 }
 
 test "a performer who is paid on each deadline is bound for the whole contract" {
-  var account = Account.new(three_cycles, 500, 99)
+  var account = Account.new(three_cycles, 500, 300, 99)
   expect account.standing() == :not_started
   for day in 100..=129 {
     account.advance_to(day)
@@ -38,11 +38,11 @@ test "paying a later cycle doesn't make up for a missed one" {
 }
 
 test "an account that's opened late has missed its first deadline" {
-  expect Account.new(three_cycles, 500, 115).released_on == 103
+  expect Account.new(three_cycles, 500, 300, 115).released_on == 103
 }
 
 test "a contract with no holding fee never lapses" {
-  expect Account.new(three_cycles, 0, 129).standing() == :bound
+  expect Account.new(three_cycles, 0, 300, 129).standing() == :bound
 }
 
 test "installments add up, and what's too much or too late is set aside" {
@@ -121,4 +121,43 @@ test "consent doesn't extend a contract" {
   account.advance_to(130)
   account.give_consent()
   expect account.standing() == :ended
+}
+
+test "a holding fee is used up once, however many airings there are" {
+  var account = signed()
+  account.charge_use_fee()
+  expect account.credit() == 300 and account.use_fees_owed() == 0
+  account.charge_use_fee()
+  account.charge_use_fee()
+  expect account.credit() == 500 and account.use_fees_owed() == 400
+  account.pay_use_fees(450)
+  expect account.use_fees_owed() == -50
+}
+
+test "a holding fee isn't carried into the next cycle, or borrowed from it" {
+  var account = signed()
+  account.pay_holding_fee(2, 500)
+  account.pay_holding_fee(3, 500)
+  account.advance_to(119)
+  for _ in 0..5 { account.charge_use_fee() }
+  expect account.credit() == 500 and account.use_fees_owed() == 1000
+}
+
+test "an airing in the days of grace is credited once the fee is paid" {
+  var account = signed()
+  account.advance_to(110)
+  account.charge_use_fee()
+  expect account.credit() == 0
+  account.advance_to(112)
+  account.pay_holding_fee(2, 500)
+  expect account.credit() == 300
+}
+
+test "an airing while released is owed in full, even after a rebinding" {
+  var account = lapsed()
+  account.charge_use_fee()
+  account.advance_to(114)
+  account.give_consent()
+  account.pay_holding_fee(2, 500)
+  expect account.credit() == 0 and account.use_fees_owed() == 300
 }
