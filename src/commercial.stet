@@ -1,0 +1,135 @@
+// A commercial's performers and versions as of one day. Sign contracts, and then record events and
+// advance the date in the order that things happened.
+import time { Date }
+import ./account { Account }
+import ./events { Contract, Event }
+import ./schedule { Day }
+
+pub type Commercial {
+  pub readonly today: Day,
+  // These are keyed by the names of the performers and of the versions.
+  pub readonly accounts: Map<Text, Account> = Map(),
+  pub readonly casts: Map<Text, List<Text>> = Map(),
+}
+  // No performer's cycles are left behind.
+  claim every _, account in @accounts { account.today == @today }
+
+pub type Refusal =
+  | second_contract(performer: Text)
+  | no_contract(performer: Text)
+  | cast_twice(performer: Text)
+  | no_such_cycle(performer: Text, cycle: Int)
+  | in_the_past(Date)
+
+Refusal is Shown {
+  fn text(self) -> Text {
+    match self {
+      :second_contract(name) => "\"{name}\" already has a contract"
+      :no_contract(name) => "\"{name}\" has no contract"
+      :cast_twice(name) => "\"{name}\" is in the cast twice"
+      :no_such_cycle(name, cycle) => "the contract of \"{name}\" has no cycle {cycle}"
+      :in_the_past(date) => "{date} has already passed"
+    }
+  }
+}
+
+pub fn Commercial.new(today: Date) -> Commercial { Commercial { today: today.day_number() } }
+
+pub fn Commercial.is_bound(self, performer: Str) -> Bool {
+  @accounts.get(performer) is some(account) and account.standing() == :bound
+}
+
+// Says whether this version may run today.
+pub fn Commercial.is_usable(self, version: Str) -> Bool {
+  claim result == (@casts.get(version) is some(cast) and every name in cast { @is_bound(name) })
+
+  // Nobody goes on the air outside their contract, after a release, or with a fee overdue.
+  claim if result {
+    every name in @casts[version] {
+      @accounts.get(name) is some(account)
+        and account.schedule.first_day <= @today <= account.schedule.last_day
+        and account.released_on is none
+        and (@today <= account.schedule.deadline_of(account.schedule.cycle_on(@today))
+          or account.paid_for(account.schedule.cycle_on(@today)) == account.holding_fee)
+    }
+  }
+
+  @casts.get(version) is some(cast) and cast.all(name => @is_bound(name))
+}
+
+pub fn Commercial.sign(edit self, contract: Contract) {
+  claim if fails { identical(self, old self) }
+
+  // A new contract can't be used to wipe out a release.
+  claim every name, account in old @accounts { identical(@accounts.get(name), account) }
+
+  if @accounts.has(contract.performer) { fail Refusal.second_contract(contract.performer) }
+  @accounts[contract.performer] =
+    Account(contract.schedule(), contract.holding_fee, contract.use_fee, @today)
+}
+
+// Moves every performer's cycles on to this date, and releases anyone who is left unpaid.
+pub fn Commercial.advance_to(edit self, date: Date) {
+  claim fails == (date.day_number() < old @today)
+  claim if fails { identical(self, old self) } else { @today == date.day_number() }
+
+  // Waiting rebinds nobody, and gives nobody's consent.
+  claim every name, before in old @accounts {
+    @accounts.get(name) is some(after)
+      and after.consented_on == before.consented_on
+      and (before.released_on is none or after.released_on == before.released_on)
+  }
+
+  day = date.day_number()
+  if day < @today { fail Refusal.in_the_past(date) }
+  if day == @today { return }
+  for _, edit account in @accounts { account.advance_to(day) }
+  @today = day
+}
+
+// Records something that happened today.
+pub fn Commercial.record(edit self, event: Event) {
+  claim if fails { identical(self, old self) }
+
+  // Unless this is their own consent, a released performer who hasn't given one stays that way.
+  claim every name, before in old @accounts {
+    if before.released_on is not none and not before.has_consent() {
+      (event is :consent(consent) and consent.performer == name)
+        or (@accounts.get(name) is some(after)
+          and after.released_on == before.released_on
+          and after.consented_on == before.consented_on)
+    }
+  }
+
+  @check(event)
+  match event {
+    :version(version) => @casts[version.name] = version.cast.map(name => Text(name))
+    :consent(consent) => @accounts[consent.performer].give_consent()
+    :holding_payment(payment) =>
+      @accounts[payment.performer].pay_holding_fee(payment.cycle, payment.amount)
+  }
+}
+
+// Fails if the event can't be recorded.
+fn Commercial.check(self, event: Event) {
+  match event {
+    :version(version) => {
+      var seen = Set<Text>()
+      for name in version.cast {
+        @check_signed(name)
+        if not seen.add(name) { fail Refusal.cast_twice(name) }
+      }
+    }
+    :consent(consent) => @check_signed(consent.performer)
+    :holding_payment(payment) => {
+      @check_signed(payment.performer)
+      if not @accounts[payment.performer].schedule.has_cycle(payment.cycle) {
+        fail Refusal.no_such_cycle(payment.performer, payment.cycle)
+      }
+    }
+  }
+}
+
+fn Commercial.check_signed(self, performer: Str) {
+  if not @accounts.has(performer) { fail Refusal.no_contract(performer) }
+}

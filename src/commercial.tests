@@ -1,0 +1,62 @@
+import ./helpers { consent_of, contract_for, cut, hold, january }
+
+// Returns a commercial on January 12. Ana has been paid for the second cycle, and Ben hasn't.
+fn without_ben() -> Commercial {
+  var ad = Commercial(january(1))
+  ad.sign(contract_for("Ana"))
+  ad.sign(contract_for("Ben"))
+  ad.record(cut("duet", ["Ana", "Ben"]))
+  ad.record(cut("solo", ["Ana"]))
+  for payment in [hold("Ana", 1), hold("Ben", 1), hold("Ana", 2)] { ad.record(payment) }
+  ad.advance_to(january(12))
+  ad
+}
+
+test "a release stops only the versions that the performer is in" {
+  ad = without_ben()
+  expect ad.is_usable("solo") and not ad.is_usable("duet") and not ad.is_usable("unknown")
+  expect ad.is_bound("Ana") and not ad.is_bound("Ben")
+}
+
+test "only the performer's own consent brings a version back" {
+  var ad = without_ben()
+  ad.record(hold("Ben", 2))
+  ad.record(consent_of("Ana"))
+  expect not ad.is_usable("duet")
+  ad.record(consent_of("Ben"))
+  expect ad.is_usable("duet")
+}
+
+test "a version can be recut without the released performer" {
+  var ad = without_ben()
+  ad.record(cut("duet", ["Ana"]))
+  expect ad.is_usable("duet")
+}
+
+test "a version with nobody in it outlives every contract" {
+  var ad = without_ben()
+  ad.record(cut("logo", []))
+  ad.advance_to(january(31))
+  expect ad.is_usable("logo") and not ad.is_usable("solo")
+}
+
+test "a version waits for its last contract to start" {
+  var ad = without_ben()
+  ad.sign(Contract { ..contract_for("Cy"), starts: january(13) })
+  ad.record(cut("solo", ["Ana", "Cy"]))
+  expect not ad.is_usable("solo")
+  ad.advance_to(january(13))
+  expect ad.is_usable("solo")
+}
+
+test "mistakes are refused" {
+  var ad = without_ben()
+  expect ad.sign(contract_for("Ben")) fails :second_contract("Ben")
+  expect ad.record(cut("trio", ["Ana", "Cy"])) fails :no_contract("Cy")
+  expect ad.record(cut("echo", ["Ana", "Ana"])) fails :cast_twice("Ana")
+  expect ad.record(consent_of("ben")) fails :no_contract("ben")
+  expect ad.record(hold("Cy", 1)) fails :no_contract("Cy")
+  expect ad.record(hold("Ana", 0)) fails :no_such_cycle("Ana", 0)
+  expect ad.record(hold("Ana", 4)) fails :no_such_cycle("Ana", 4)
+  expect ad.advance_to(january(11)) fails :in_the_past(_)
+}

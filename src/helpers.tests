@@ -1,0 +1,27 @@
+// Short ways to write contracts and events in tests.
+import time { Date }
+import ./events { Consent, Contract, Event, HoldingPayment, Name, Version }
+import ./money { Amount }
+
+// Returns a day of January 2027.
+pub fn january(day: Int) -> Date { Date.of(2027, 1, day) else panic("January has 31 days") }
+
+// The cycles start on January 1, 11 and 21, and each fee is due on its cycle's first day.
+pub fn contract_for(performer: Name, holding_fee: Amount = 500) -> Contract {
+  Contract {
+    performer,
+    starts: january(1),
+    ends: january(30),
+    holding_fee,
+    use_fee: 300,
+    cycle_days: 10,
+  }
+}
+
+pub fn cut(name: Name, cast: List<Name>) -> Event { :version(Version { name, cast }) }
+
+pub fn consent_of(performer: Name) -> Event { :consent(Consent { performer }) }
+
+pub fn hold(performer: Name, cycle: Int, amount: Amount = 500) -> Event {
+  :holding_payment(HoldingPayment { performer, cycle, amount })
+}
