@@ -10,15 +10,20 @@ pub type Commercial {
   // These are keyed by the names of the performers and of the versions.
   pub readonly accounts: Map<Text, Account> = Map(),
   pub readonly casts: Map<Text, List<Text>> = Map(),
+  pub readonly breaches: List<Breach> = [],
 }
   // No performer's cycles are left behind.
   claim every _, account in @accounts { account.today == @today }
+
+// An airing of a version that wasn't usable, with those in it who weren't under contract.
+pub data Breach { date: Date, version: Text, performers: List<Text> }
 
 pub type Refusal =
   | second_contract(performer: Text)
   | no_contract(performer: Text)
   | cast_twice(performer: Text)
   | no_such_cycle(performer: Text, cycle: Int)
+  | no_such_version(Text)
   | in_the_past(Date)
 
 Refusal is Shown {
@@ -28,12 +33,15 @@ Refusal is Shown {
       :no_contract(name) => "\"{name}\" has no contract"
       :cast_twice(name) => "\"{name}\" is in the cast twice"
       :no_such_cycle(name, cycle) => "the contract of \"{name}\" has no cycle {cycle}"
+      :no_such_version(name) => "there's no edit \"{name}\" yet"
       :in_the_past(date) => "{date} has already passed"
     }
   }
 }
 
 pub fn Commercial.new(today: Date) -> Commercial { Commercial { today: today.day_number() } }
+
+pub fn Commercial.date(self) -> Date { Date.from_day_number(@today) }
 
 pub fn Commercial.is_bound(self, performer: Str) -> Bool {
   @accounts.get(performer) is some(account) and account.standing() == :bound
@@ -101,13 +109,33 @@ pub fn Commercial.record(edit self, event: Event) {
     }
   }
 
+  // Every airing of an unusable version is reported, and nothing else is.
+  claim if succeeds {
+    @breaches.size
+      == old @breaches.size
+        + Int(event is :airing(airing) and not (old self).is_usable(airing.version))
+  }
+
   @check(event)
   match event {
     :version(version) => @casts[version.name] = version.cast.map(name => Text(name))
     :consent(consent) => @accounts[consent.performer].give_consent()
     :holding_payment(payment) =>
       @accounts[payment.performer].pay_holding_fee(payment.cycle, payment.amount)
+    :use_payment(payment) => @accounts[payment.performer].pay_use_fees(payment.amount)
+    :airing(airing) => @air(airing.version)
   }
+}
+
+// An airing that shouldn't have happened still did, so its cast is owed for it.
+fn Commercial.air(edit self, version: Str) {
+  cast = @casts[version]
+  unbound = cast.filter(name => not @is_bound(name))
+  if not unbound.is_empty() {
+    @breaches.push(Breach { date: @date(), version, performers: unbound })
+  }
+
+  for name in cast { @accounts[name].charge_use_fee() }
 }
 
 // Fails if the event can't be recorded.
@@ -121,6 +149,10 @@ fn Commercial.check(self, event: Event) {
       }
     }
     :consent(consent) => @check_signed(consent.performer)
+    :use_payment(payment) => @check_signed(payment.performer)
+    :airing(airing) => if not @casts.has(airing.version) {
+      fail Refusal.no_such_version(airing.version)
+    }
     :holding_payment(payment) => {
       @check_signed(payment.performer)
       if not @accounts[payment.performer].schedule.has_cycle(payment.cycle) {

@@ -1,4 +1,4 @@
-import ./helpers { consent_of, contract_for, cut, hold, january }
+import ./helpers { air, consent_of, contract_for, cut, hold, january, pay_use }
 
 // Returns a commercial on January 12. Ana has been paid for the second cycle, and Ben hasn't.
 fn without_ben() -> Commercial {
@@ -49,6 +49,22 @@ test "a version waits for its last contract to start" {
   expect ad.is_usable("solo")
 }
 
+test "an airing charges only its own cast" {
+  var ad = without_ben()
+  for event in [air("solo"), air("solo"), pay_use("Ana", 40)] { ad.record(event) }
+  expect ad.accounts["Ana"].use_fees_owed() == 60 and ad.accounts["Ben"].use_fees() == 0
+  expect ad.breaches.is_empty()
+}
+
+test "airing an unusable version is a breach that a later consent doesn't erase" {
+  var ad = without_ben()
+  ad.record(air("duet"))
+  ad.advance_to(january(13))
+  for event in [consent_of("Ben"), hold("Ben", 2)] { ad.record(event) }
+  expect ad.breaches == [Breach { date: january(12), version: "duet", performers: ["Ben"] }]
+  expect ad.accounts["Ana"].use_fees_owed() == 0 and ad.accounts["Ben"].use_fees_owed() == 300
+}
+
 test "mistakes are refused" {
   var ad = without_ben()
   expect ad.sign(contract_for("Ben")) fails :second_contract("Ben")
@@ -58,5 +74,7 @@ test "mistakes are refused" {
   expect ad.record(hold("Cy", 1)) fails :no_contract("Cy")
   expect ad.record(hold("Ana", 0)) fails :no_such_cycle("Ana", 0)
   expect ad.record(hold("Ana", 4)) fails :no_such_cycle("Ana", 4)
+  expect ad.record(pay_use("Cy", 1)) fails :no_contract("Cy")
+  expect ad.record(air("trio")) fails :no_such_version("trio")
   expect ad.advance_to(january(11)) fails :in_the_past(_)
 }

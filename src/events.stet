@@ -28,7 +28,12 @@ pub fn Contract.schedule(self) -> Schedule {
   }
 }
 
-pub type Event = version(Version) | consent(Consent) | holding_payment(HoldingPayment)
+pub type Event =
+  | version(Version)
+  | consent(Consent)
+  | holding_payment(HoldingPayment)
+  | use_payment(UsePayment)
+  | airing(Airing)
 
 // A new version, or a new cast for one that already has this name.
 pub data Version { name: Name, cast: List<Name> }
@@ -37,3 +42,7 @@ pub data Consent { performer: Name }
 
 // The cycle is named, so that a late payment can't be mistaken for an early one.
 pub data HoldingPayment { performer: Name, cycle: Int, amount: Amount }
+
+pub data UsePayment { performer: Name, amount: Amount }
+
+pub data Airing { version: Name }

@@ -1,6 +1,6 @@
 // Short ways to write contracts and events in tests.
 import time { Date }
-import ./events { Consent, Contract, Event, HoldingPayment, Name, Version }
+import ./events { Airing, Consent, Contract, Event, HoldingPayment, Name, UsePayment, Version }
 import ./money { Amount }
 
 // Returns a day of January 2027.
@@ -25,3 +25,9 @@ pub fn consent_of(performer: Name) -> Event { :consent(Consent { performer }) }
 pub fn hold(performer: Name, cycle: Int, amount: Amount = 500) -> Event {
   :holding_payment(HoldingPayment { performer, cycle, amount })
 }
+
+pub fn pay_use(performer: Name, amount: Amount) -> Event {
+  :use_payment(UsePayment { performer, amount })
+}
+
+pub fn air(version: Name) -> Event { :airing(Airing { version }) }
