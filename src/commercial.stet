@@ -3,6 +3,7 @@
 import time { Date }
 import ./account { Account }
 import ./events { Contract, Event }
+import ./money { Money }
 import ./schedule { Day }
 
 pub type Commercial {
@@ -11,6 +12,9 @@ pub type Commercial {
   pub readonly accounts: Map<Text, Account> = Map(),
   pub readonly casts: Map<Text, List<Text>> = Map(),
   pub readonly breaches: List<Breach> = [],
+  // Every holding fee in the contracts, plus every use fee and payment so far. No total or quote
+  // can be more than this, so it's the only sum that has to be checked for overflow.
+  turnover: Money = 0,
 }
   // No performer's cycles are left behind.
   claim every _, account in @accounts { account.today == @today }
@@ -25,6 +29,7 @@ pub type Refusal =
   | no_such_cycle(performer: Text, cycle: Int)
   | no_such_version(Text)
   | in_the_past(Date)
+  | too_much_money
 
 Refusal is Shown {
   fn text(self) -> Text {
@@ -35,6 +40,7 @@ Refusal is Shown {
       :no_such_cycle(name, cycle) => "the contract of \"{name}\" has no cycle {cycle}"
       :no_such_version(name) => "there's no edit \"{name}\" yet"
       :in_the_past(date) => "{date} has already passed"
+      :too_much_money => "the amounts are too large to add up"
     }
   }
 }
@@ -72,8 +78,11 @@ pub fn Commercial.sign(edit self, contract: Contract) {
   claim every name, account in old @accounts { identical(@accounts.get(name), account) }
 
   if @accounts.has(contract.performer) { fail Refusal.second_contract(contract.performer) }
-  @accounts[contract.performer] =
-    Account(contract.schedule(), contract.holding_fee, contract.use_fee, @today)
+  account = Account(contract.schedule(), contract.holding_fee, contract.use_fee, @today)
+  fees = account.holding_fee.units.checked_mul(account.schedule.cycle_count())
+    else fail Refusal.too_much_money
+  @turnover = @turnover_with([Money.units(fees)])
+  @accounts[contract.performer] = account
 }
 
 // Moves every performer's cycles on to this date, and releases anyone who is left unpaid.
@@ -117,6 +126,7 @@ pub fn Commercial.record(edit self, event: Event) {
   }
 
   @check(event)
+  @turnover = @turnover_with(@amounts_in(event))
   match event {
     :version(version) => @casts[version.name] = version.cast.map(name => Text(name))
     :consent(consent) => @accounts[consent.performer].give_consent()
@@ -164,4 +174,22 @@ fn Commercial.check(self, event: Event) {
 
 fn Commercial.check_signed(self, performer: Str) {
   if not @accounts.has(performer) { fail Refusal.no_contract(performer) }
+}
+
+fn Commercial.amounts_in(self, event: Event) -> List<Money> {
+  match event {
+    :version(_) | :consent(_) => []
+    :holding_payment(payment) => [payment.amount]
+    :use_payment(payment) => [payment.amount]
+    :airing(airing) => @casts[airing.version].map(name => Money(@accounts[name].use_fee))
+  }
+}
+
+fn Commercial.turnover_with(self, amounts: [Money]) -> Money {
+  var total = @turnover
+  for amount in amounts {
+    total = total.checked_add(amount) else fail Refusal.too_much_money
+  }
+
+  total
 }

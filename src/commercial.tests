@@ -78,3 +78,16 @@ test "mistakes are refused" {
   expect ad.record(air("trio")) fails :no_such_version("trio")
   expect ad.advance_to(january(11)) fails :in_the_past(_)
 }
+
+test "amounts that would overflow a total are refused, and change nothing" {
+  var ad = without_ben()
+  ad.sign(Contract { ..contract_for("Cy"), use_fee: 50_000_000_000_000_000 })
+  ad.record(cut("epic", ["Ana", "Cy"]))
+  ad.record(air("epic"))
+  expect ad.record(air("epic")) fails :too_much_money
+  expect ad.accounts["Ana"].use_fees() == 300
+  expect ad.record(hold("Ben", 3, 50_000_000_000_000_000)) fails :too_much_money
+  expect ad.record(pay_use("Ben", 50_000_000_000_000_000)) fails :too_much_money
+  expect ad.sign(contract_for("Di", 20_000_000_000_000_000)) fails :too_much_money
+  expect ad.sign(contract_for("Di", 50_000_000_000_000_000)) fails :too_much_money
+}
