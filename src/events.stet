@@ -1,5 +1,6 @@
 // What a creative team supplies: each performer's contract, and the things that have happened.
 // `edit` is a reserved word, so the code calls an edit of the commercial a version.
+import json { Json }
 import time { Date }
 import ./money { Amount }
 import ./schedule { Schedule }
@@ -19,6 +20,8 @@ pub data Contract {
     cycle_days >= 1, "cycle_days must be at least 1",
     0 <= grace_days < cycle_days, "grace_days must be at least 0, and less than cycle_days"
 
+pub Contract is Json
+
 pub fn Contract.schedule(self) -> Schedule {
   Schedule {
     first_day: @starts.day_number(),
@@ -35,6 +38,11 @@ pub type Event =
   | use_payment(UsePayment)
   | airing(Airing)
 
+pub Event is Json {
+  tag = :member("type")
+  version as "edit"
+}
+
 // A new version, or a new cast for one that already has this name.
 pub data Version { name: Name, cast: List<Name> }
 
@@ -46,3 +54,5 @@ pub data HoldingPayment { performer: Name, cycle: Int, amount: Amount }
 pub data UsePayment { performer: Name, amount: Amount }
 
 pub data Airing { version: Name }
+
+pub Airing is Json { version as "edit" }

@@ -1,5 +1,7 @@
 // Short ways to write contracts and events in tests.
+import format
 import time { Date }
+import ./dossier { Entry }
 import ./events { Airing, Consent, Contract, Event, HoldingPayment, Name, UsePayment, Version }
 import ./money { Amount }
 
@@ -31,3 +33,7 @@ pub fn pay_use(performer: Name, amount: Amount) -> Event {
 }
 
 pub fn air(version: Name) -> Event { :airing(Airing { version }) }
+
+pub fn on(day: Int, event: Event) -> Entry {
+  Entry { date: january(day), event: format.Flat(event) }
+}

@@ -1,0 +1,75 @@
+import ./helpers { air, consent_of, contract_for, cut, hold, january, on, pay_use }
+
+fn dossier_of(history: List<Entry>) -> Dossier {
+  Dossier { title: "Fizz", contracts: [contract_for("Ana")], history }
+}
+
+const source = """
+  \{
+    "title": "Fizz",
+    "contracts": [
+      \{"performer": "Ana", "starts": "2027-01-01", "ends": "2027-01-30",
+        "holding_fee": 500, "use_fee": 300.00, "cycle_days": 10}
+    ],
+    "history": [
+      \{"date": "2027-01-01", "type": "edit", "name": "solo", "cast": ["Ana"]},
+      \{"date": "2027-01-02", "type": "holding_payment", "performer": "Ana", "cycle": 1, "amount": 500},
+      \{"date": "2027-01-03", "type": "consent", "performer": "Ana"},
+      \{"date": "2027-01-04", "type": "airing", "edit": "solo"},
+      \{"date": "2027-01-05", "type": "use_payment", "performer": "Ana", "amount": 12.5}
+    ]
+  }
+  """
+
+test "every kind of entry is read" {
+  expect Dossier.parse(source) == dossier_of([
+    on(1, cut("solo", ["Ana"])),
+    on(2, hold("Ana", 1)),
+    on(3, consent_of("Ana")),
+    on(4, air("solo")),
+    on(5, pay_use("Ana", 12.5)),
+  ])
+}
+
+test "bad terms, amounts, dates and fields are refused" {
+  (good, bad) = each(
+    (`"cycle_days": 10`, `"cycle_days": 0`),
+    (`"cycle_days": 10`, `"cycle_days": 10, "grace_days": 10`),
+    (`"cycle_days": 10`, `"cycle_days": 10, "grace_days": -1`),
+    (`"cycle_days"`, `"cycle_length"`),
+    ("2027-01-30", "2026-12-31"),
+    ("2027-01-04", "2027-02-30"),
+    ("12.5", "-12.5"),
+    ("12.5", "12.505"),
+    (`"name": "solo"`, `"name": " "`),
+    (`"edit": "solo"`, `"edit": "solo", "times": 3`),
+    (`"airing"`, `"rerun"`),
+  )
+  expect Dossier.parse(source.replace(good, bad)) fails json.Error { .. }
+}
+
+test "entries count up to the date, in whatever order they're listed" {
+  file = dossier_of([
+    on(12, air("solo")),
+    on(12, hold("Ana", 2)),
+    on(12, consent_of("Ana")),
+    on(12, cut("solo", ["Ana"])),
+    on(1, hold("Ana", 1)),
+  ])
+  expect file.as_of(january(11)).casts.is_empty()
+  ad = file.as_of(january(12))
+  expect ad.is_usable("solo") and ad.breaches.is_empty() and ad.accounts["Ana"].credit() == 300
+}
+
+test "a mistake is found on any date, and says where it is" {
+  date = january(each(1, 31))
+  expect dossier_of([on(9, cut("solo", ["Ana"])), on(8, air("solo"))]).as_of(date) fails :entry(
+    1,
+    :no_such_version("solo"),
+  )
+  expect dossier_of([on(9, cut("solo", ["Ana"])), on(9, cut("solo", []))])
+    .as_of(date) fails :cut_twice(1, "solo")
+
+  twice = Dossier { title: "Fizz", contracts: [contract_for("Ana"), contract_for("Ana")] }
+  expect twice.as_of(date) fails :contract(1, :second_contract("Ana"))
+}
