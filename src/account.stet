@@ -79,7 +79,7 @@ pub fn Account.paid_for(self, cycle: Int) -> Amount { @tally(cycle).holding_paid
 pub fn Account.owed_for(self, cycle: Int) -> Amount { @holding_fee - @paid_for(cycle) }
 
 // Says whether waiting until `day`, with no more payments, would miss this cycle's deadline.
-spec fn Account.misses(self, cycle: Int, day: Int) -> Bool {
+pub spec fn Account.misses(self, cycle: Int, day: Int) -> Bool {
   @schedule.has_cycle(cycle)
     and @today <= @schedule.deadline_of(cycle) < day
     and @paid_for(cycle) < @holding_fee
