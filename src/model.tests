@@ -1,0 +1,249 @@
+// Compares the library with a slow model, which lives through January one day at a time and calls
+// none of the library's rules.
+import ./commercial { Commercial }
+import ./dossier { Dossier, Entry }
+import ./events { Contract }
+import ./helpers { air, consent_of, cut, hold, january, on, pay_use }
+import ./money { Money }
+import ./upkeep
+
+type Who = ana | ben
+type Cut = solo | duet | ad_lib
+type Day = Int where 1 <= it <= 16
+type Few = Int where 0 <= it <= 4
+
+// `prepaid` is the number of cycles paid on January 1, so that not everyone is released at once.
+data Deal {
+  start: Few,
+  extra_days: Day,
+  extra_cycle_days: Few,
+  grace: Few,
+  fee: Few,
+  use_fee: Few,
+  prepaid: Few,
+}
+
+type Step =
+  | holding(Who, cycle: Few, amount: Few)
+  | current_fee(Who)
+  | consent(Who)
+  | use_payment(Who, amount: Few)
+  | airing(Cut)
+  | recut(has_ana: Bool, has_ben: Bool)
+
+data World { ana: Deal, ben: Deal, steps: List<(Day, Step)> }
+
+fn Deal.first_day(self) -> Int { 1 + @start }
+fn Deal.last_day(self) -> Int { @first_day() + @extra_days - 1 }
+fn Deal.cycle_days(self) -> Int { 1 + @extra_cycle_days }
+fn Deal.grace_days(self) -> Int { @grace % @cycle_days() }
+
+// Returns the days of each cycle.
+fn Deal.cycles(self) -> List<List<Int>> {
+  var cycles = List<List<Int>>()
+  for day in @first_day()..=@last_day() {
+    if cycles.last() is none or cycles.last()?.size == @cycle_days() { cycles.push([]) }
+    cycles[cycles.size - 1].push(day)
+  }
+
+  cycles
+}
+
+fn World.deal(self, who: Who) -> Deal {
+  if who is :ana { @ana } else { @ben }
+}
+
+fn World.dossier(self) -> Dossier {
+  var file = Dossier { title: "Fizz", contracts: [] }
+  var cut_days = Set.of([1])
+  for (day, step) in @steps {
+    event = match step {
+      :holding(who, cycle, amount) =>
+        hold(who.name, 1 + cycle % @deal(who).cycles().size, Money(amount))
+      :current_fee(who) => {
+        at = @deal(who).cycles().find_where(days => days.has(day)) else continue
+        hold(who.name, at + 1, Money(@deal(who).fee))
+      }
+      :consent(who) => consent_of(who.name)
+      :use_payment(who, amount) => pay_use(who.name, Money(amount))
+      :airing(version) => air(version.name)
+      :recut(has_ana, has_ben) => {
+        if not cut_days.add(day) { continue }
+        cut(
+          "ad_lib",
+          Who.all.filter(who => if who is :ana { has_ana } else { has_ben }).map(who => who.name),
+        )
+      }
+    }
+
+    file.history.push(on(day, event))
+  }
+
+  for event in [cut("solo", ["ana"]), cut("duet", ["ana", "ben"]), cut("ad_lib", ["ben"])] {
+    file.history.push(on(1, event))
+  }
+
+  for who in Who.all {
+    deal = @deal(who)
+    file.contracts.push(Contract {
+      performer: who.name,
+      starts: january(deal.first_day()),
+      ends: january(deal.last_day()),
+      holding_fee: Money(deal.fee),
+      use_fee: Money(deal.use_fee),
+      cycle_days: deal.cycle_days(),
+      grace_days: deal.grace_days(),
+    })
+
+    for cycle in 1..=min(deal.prepaid, deal.cycles().size) {
+      file.history.push(on(1, hold(who.name, cycle, Money(deal.fee))))
+    }
+  }
+
+  file
+}
+
+// Adds up what was sent for a cycle by this day.
+fn sent(history: [Entry], who: Who, cycle: Int, day: Int) -> Money {
+  history.sum(entry => match entry.event.value {
+    :holding_payment(payment)
+      if payment.performer == who.name and payment.cycle == cycle and entry.date.day <= day =>
+        Money(payment.amount)
+    else => 0
+  })
+}
+
+fn bound_days(history: [Entry], who: Who, deal: Deal) -> List<Int> {
+  var bound = List<Int>(), is_free = false
+  for at, days in deal.cycles() {
+    var has_consented = false
+    for days_in, day in days {
+      is_paid = sent(history, who, at + 1, day) >= Money(deal.fee)
+      if is_free and history.has(on(day, consent_of(who.name))) { has_consented = true }
+      if has_consented and is_paid { is_free = false }
+      if not is_free { bound.push(day) }
+      if days_in == deal.grace_days() and not is_paid { is_free = true }
+    }
+  }
+
+  bound
+}
+
+fn cast_on(history: [Entry], version: Str, day: Int) -> List<Who> {
+  for cut_day in reverse 1..day + 1 {
+    for entry in history {
+      if entry.date.day == cut_day
+          and entry.event.value is :version(made)
+          and made.name == version {
+        return Who.all.filter(who => made.cast.has(who.name))
+      }
+    }
+  }
+
+  panic("every version is cut on January 1")
+}
+
+fn World.may_run(self, history: [Entry], version: Str, day: Int) -> Bool {
+  cast_on(history, version, day).all(who => bound_days(history, who, @deal(who)).has(day))
+}
+
+// Spends each cycle's holding fee on its airings one by one, until it's gone.
+fn use_fees_owed(history: [Entry], who: Who, deal: Deal, today: Int) -> Money {
+  bound = bound_days(history, who, deal)
+  cycles = deal.cycles()
+  var unspent = List.filled_by(cycles.size, at => {
+    min(Money(deal.fee), sent(history, who, at + 1, min(today, cycles[at].max() else 0)))
+  })
+
+  var owed: Money = 0
+  for entry in history {
+    day = entry.date.day
+    if day > today { continue }
+    if entry.event.value is :use_payment(payment) and payment.performer == who.name {
+      owed -= payment.amount
+    }
+
+    :airing(airing) = entry.event.value else continue
+    if not cast_on(history, airing.version, day).has(who) { continue }
+    owed += Money(deal.use_fee)
+    if bound.has(day) and cycles.find_where(days => days.has(day)) is some(at) {
+      spent = min(unspent[at], Money(deal.use_fee))
+      unspent[at] -= spent
+      owed -= spent
+    }
+  }
+
+  owed
+}
+
+test "every day agrees with the model" (world: World) {
+  file = world.dossier()
+  for day in 1..=21 {
+    ad = file.as_of(january(day))
+    for who in Who.all {
+      deal = world.deal(who)
+      account = ad.accounts[who.name]
+      expect ad.is_bound(who.name) == bound_days(file.history, who, deal).has(day)
+      expect account.use_fees_owed() == use_fees_owed(file.history, who, deal, day)
+      expect account.holding_fees_paid()
+        == List.filled_by(deal.cycles().size, at => sent(file.history, who, at + 1, day)).sum()
+    }
+
+    for version in Cut.all {
+      expect ad.is_usable(version.name) == world.may_run(file.history, version.name, day)
+    }
+
+    expect ad.breaches.size == file.history.count(entry => {
+      entry.date.day <= day
+        and entry.event.value is :airing(airing)
+        and not world.may_run(file.history, airing.version, entry.date.day)
+    })
+  }
+}
+
+// Pays each fee on the day that it's due, and says whether the version was usable all along.
+fn survives(take ad: Commercial, version: Cut, fees: [upkeep.Fee], through: Int) -> Bool {
+  for day in ad.date().day..=through {
+    ad.advance_to(january(day))
+    if not ad.is_usable(version.name) { return false }
+    for fee in fees {
+      if fee.due == january(day) { ad.record(hold(fee.performer, fee.cycle, fee.amount)) }
+    }
+  }
+
+  true
+}
+
+test "paying a quote keeps a version usable, and its dates are exact" (
+  world: World,
+  horizon: Day?,
+) {
+  file = world.dossier()
+  for day in 1..=(horizon else 20) {
+    ad = file.as_of(january(day))
+    var all_fees = List<upkeep.Fee>()
+    for version in Cut.all {
+      quote = upkeep.quote(ad, version.name, horizon.map(last => january(last))) else continue
+      through = quote.through else continue
+      expect survives(ad, version, quote.fees, through.day)
+      expect quote.cost == quote.fees.sum(fee => fee.amount)
+      for fee in quote.fees {
+        all_fees.push_unique(fee)
+        expect fee.due >= through
+          or not survives(ad, version, quote.fees.filter(other => other != fee), through.day)
+      }
+
+      unpaid_until = quote.paid_through?.day else panic("a cast has dates")
+      expect survives(ad, version, [], unpaid_until)
+        and not survives(ad, version, [], unpaid_until + 1)
+
+      expiry = ad.casts[version.name]
+        .map(name => world.deal(if name == "ana" { :ana } else { :ben }).last_day())
+        .min()
+      expect quote.expires?.day == expiry and through.day == min(expiry else 0, horizon else 31)
+    }
+
+    expect upkeep.cost_of_all(ad, horizon.map(last => january(last)))
+      == all_fees.sum(fee => fee.amount)
+  }
+}
