@@ -1,5 +1,6 @@
 // Compares the library with a slow model, which lives through January one day at a time and calls
 // none of the library's rules.
+import random
 import ./commercial { Commercial }
 import ./dossier { Dossier, Entry }
 import ./events { Contract }
@@ -176,7 +177,7 @@ fn use_fees_owed(history: [Entry], who: Who, deal: Deal, today: Int) -> Money {
   owed
 }
 
-test "every day agrees with the model" (world: World) {
+fn check_against_model(world: World) {
   file = world.dossier()
   for day in 1..=21 {
     ad = file.as_of(january(day))
@@ -214,10 +215,8 @@ fn survives(take ad: Commercial, version: Cut, fees: [upkeep.Fee], through: Int)
   true
 }
 
-test "paying a quote keeps a version usable, and its dates are exact" (
-  world: World,
-  horizon: Day?,
-) {
+// Checks that paying a quote keeps a version usable, and that its dates are exact.
+fn check_quotes(world: World, horizon: Day?) {
   file = world.dossier()
   for day in 1..=(horizon else 20) {
     ad = file.as_of(january(day))
@@ -246,4 +245,43 @@ test "paying a quote keeps a version usable, and its dates are exact" (
     expect upkeep.cost_of_all(ad, horizon.map(last => january(last)))
       == all_fees.sum(fee => fee.amount)
   }
+}
+
+test "every day agrees with the model" (world: World) { check_against_model(world) }
+
+test "quotes are enough, and no more than enough" (world: World, horizon: Day?) {
+  check_quotes(world, horizon)
+}
+
+fn random_deal(edit rng: random.Rng) -> Deal {
+  Deal {
+    start: rng.below(3),
+    extra_days: 8 + rng.below(9),
+    extra_cycle_days: rng.below(5),
+    grace: rng.below(5),
+    fee: rng.below(5),
+    use_fee: rng.below(5),
+    prepaid: rng.below(3),
+  }
+}
+
+fn random_step(edit rng: random.Rng) -> Step {
+  who = Who.all[rng.below(2)]
+  match rng.below(8) {
+    0 => :holding(who, rng.below(5), rng.below(5))
+    1 | 2 => :current_fee(who)
+    3 => :consent(who)
+    4 => :use_payment(who, rng.below(5))
+    5 => :recut(rng.below(2) == 0, rng.below(2) == 0)
+    else => :airing(Cut.all[rng.below(3)])
+  }
+}
+
+// Generated histories are short, so they seldom have a release, a consent and a payment together.
+test "busy histories agree with the model" {
+  var rng = random.new(each(0..200))
+  var world = World { ana: random_deal(edit rng), ben: random_deal(edit rng), steps: [] }
+  for _ in 0..50 { world.steps.push((1 + rng.below(16), random_step(edit rng))) }
+  check_against_model(world)
+  check_quotes(world, if rng.below(2) == 0 { none } else { 1 + rng.below(16) })
 }
