@@ -1,5 +1,6 @@
 // A commercial's performers and versions as of one day. Sign contracts, and then record events and
 // advance the date in the order that things happened.
+import json { Json }
 import time { Date }
 import ./account { Account }
 import ./events { Contract, Event }
@@ -21,6 +22,8 @@ pub type Commercial {
 
 // An airing of a version that wasn't usable, with those in it who weren't under contract.
 pub data Breach { date: Date, version: Text, performers: List<Text> }
+
+pub Breach is Json { version as "edit" }
 
 pub type Refusal =
   | second_contract(performer: Text)

@@ -1,0 +1,125 @@
+// Everything there is to say about a commercial on one date, as plain data.
+import json { Json }
+import time { Date }
+import ./account { Account, Standing }
+import ./commercial { Breach, Commercial }
+import ./dossier { Dossier }
+import ./money { Money }
+import ./upkeep { Quote }
+
+pub data Report is Json {
+  title: Text,
+  date: Date,
+  edits: List<VersionRow>,
+  cost_of_all: Money,
+  performers: List<PerformerRow>,
+  breaches: List<Breach>,
+  // The number of entries that weren't counted, because they're dated after this report.
+  later_entries: Int,
+}
+
+pub data VersionRow {
+  name: Text,
+  is_usable: Bool,
+  bound: List<Text>,
+  not_bound: List<Text>,
+  upkeep: Quote?,
+}
+
+pub data PerformerRow {
+  name: Text,
+  standing: Standing,
+  starts: Date,
+  ends: Date,
+  current_cycle: Int?,
+  released_on: Date?,
+  to_rebind: Rebinding?,
+  holding_fees_paid: Money,
+  unapplied: Money,
+  use_fees: Money,
+  credit: Money,
+  use_fees_paid: Money,
+  use_fees_owed: Money,
+  // These are the cycles that have had a payment or an airing.
+  cycles: List<CycleRow>,
+}
+
+// What's still needed to bind a released performer again during the current cycle.
+pub data Rebinding { needs_consent: Bool, cycle: Int, amount: Money, cycle_ends: Date }
+
+pub data CycleRow {
+  cycle: Int,
+  starts: Date,
+  ends: Date,
+  holding_paid: Money,
+  use_fees: Money,
+  credit: Money,
+}
+
+// Quotes run through `horizon`, if that's given.
+pub fn Report.of(file: Dossier, date: Date, horizon: Date? = none) -> Report {
+  require horizon is not some(last) or last >= date
+
+  ad = file.as_of(date)
+  Report {
+    title: file.title,
+    date,
+    edits: ad.casts.map((name, _) => version_row(ad, name, horizon)),
+    cost_of_all: upkeep.cost_of_all(ad, horizon),
+    performers: ad.accounts.map((name, account) => performer_row(name, account)),
+    breaches: ad.breaches,
+    later_entries: file.history.count(entry => entry.date > date),
+  }
+}
+
+fn version_row(ad: Commercial, name: Str, horizon: Date?) -> VersionRow {
+  VersionRow {
+    name,
+    is_usable: ad.is_usable(name),
+    bound: ad.casts[name].filter(performer => ad.is_bound(performer)),
+    not_bound: ad.casts[name].filter(performer => not ad.is_bound(performer)),
+    upkeep: upkeep.quote(ad, name, horizon),
+  }
+}
+
+fn performer_row(name: Str, account: Account) -> PerformerRow {
+  PerformerRow {
+    name,
+    standing: account.standing(),
+    starts: Date.from_day_number(account.schedule.first_day),
+    ends: Date.from_day_number(account.schedule.last_day),
+    current_cycle: account.current_cycle(),
+    released_on: account.released_on.map(day => Date.from_day_number(day)),
+    to_rebind: rebinding(account),
+    holding_fees_paid: account.holding_fees_paid(),
+    unapplied: account.unapplied,
+    use_fees: account.use_fees(),
+    credit: account.credit(),
+    use_fees_paid: account.use_fees_paid,
+    use_fees_owed: account.use_fees_owed(),
+    cycles: account.tallies.keys().sorted().map(cycle => cycle_row(account, cycle)),
+  }
+}
+
+fn rebinding(account: Account) -> Rebinding? {
+  if account.standing() != :released { return none }
+  cycle = account.schedule.cycle_on(account.today)
+  Rebinding {
+    needs_consent: not account.has_consent(),
+    cycle,
+    amount: account.owed_for(cycle),
+    cycle_ends: Date.from_day_number(account.schedule.end_of(cycle)),
+  }
+}
+
+fn cycle_row(account: Account, cycle: Int) -> CycleRow {
+  tally = account.tally(cycle)
+  CycleRow {
+    cycle,
+    starts: Date.from_day_number(account.schedule.start_of(cycle)),
+    ends: Date.from_day_number(account.schedule.end_of(cycle)),
+    holding_paid: tally.holding_paid,
+    use_fees: tally.use_fees,
+    credit: tally.credit(),
+  }
+}

@@ -1,0 +1,89 @@
+import ./helpers { air, consent_of, contract_for, cut, hold, january, on, pay_use }
+
+// Ana misses her second fee, and later consents and gets a part of it.
+fn lapsed() -> Dossier {
+  Dossier {
+    title: "Fizz",
+    contracts: [contract_for("Ana")],
+    history: [
+      on(1, cut("solo", ["Ana"])),
+      on(1, hold("Ana", 1, 520)),
+      on(2, air("solo")),
+      on(12, air("solo")),
+      on(13, consent_of("Ana")),
+      on(13, hold("Ana", 2, 100)),
+      on(13, pay_use("Ana", 50)),
+      on(25, consent_of("Ana")),
+    ],
+  }
+}
+
+test "a report shows a released performer's money, and what would rebind them" {
+  expect Report.of(lapsed(), january(13)) == Report {
+    title: "Fizz",
+    date: january(13),
+    edits: [
+      VersionRow { name: "solo", is_usable: false, bound: [], not_bound: ["Ana"], upkeep: none },
+    ],
+    cost_of_all: 0,
+    performers: [
+      PerformerRow {
+        name: "Ana",
+        standing: :released,
+        starts: january(1),
+        ends: january(30),
+        current_cycle: 2,
+        released_on: january(12),
+        to_rebind: Rebinding {
+          needs_consent: false,
+          cycle: 2,
+          amount: 400,
+          cycle_ends: january(20),
+        },
+        holding_fees_paid: 620,
+        unapplied: 20,
+        use_fees: 600,
+        credit: 300,
+        use_fees_paid: 50,
+        use_fees_owed: 250,
+        cycles: [
+          CycleRow {
+            cycle: 1,
+            starts: january(1),
+            ends: january(10),
+            holding_paid: 500,
+            use_fees: 300,
+            credit: 300,
+          },
+          CycleRow {
+            cycle: 2,
+            starts: january(11),
+            ends: january(20),
+            holding_paid: 100,
+            use_fees: 0,
+            credit: 0,
+          },
+        ],
+      },
+    ],
+    breaches: [Breach { date: january(12), version: "solo", performers: ["Ana"] }],
+    later_entries: 1,
+  }
+}
+
+test "in the next cycle, rebinding starts over" {
+  expect Report.of(lapsed(), january(21)).performers[0].to_rebind
+    == Rebinding { needs_consent: true, cycle: 3, amount: 500, cycle_ends: january(30) }
+  expect Report.of(lapsed(), january(31)).performers[0].to_rebind is none
+}
+
+test "a usable edit is listed with its cost through the horizon" {
+  report = Report.of(lapsed(), january(5), january(15))
+  expect report.edits[0].is_usable and report.edits[0].bound == ["Ana"]
+  expect report.edits[0].upkeep?.cost == 500 and report.cost_of_all == 500
+}
+
+test "JSON calls a version an edit" {
+  expect json.encode(Report.of(lapsed(), january(13)))
+    .contains(`"breaches":[{"date":"2027-01-12","edit":"solo","performers":["Ana"]}]`)
+}
