@@ -7,6 +7,7 @@ import system
 import time { Date }
 import zone
 import ./dossier { Dossier }
+import ./layout
 import ./report { Report }
 
 // Lists a commercial's usable edits, who is still bound to it, and what keeping it alive would
@@ -15,6 +16,7 @@ data Options {
   file: cli.File?,
   on: Date?,       // report as of this date (default: today)
   through: Date?,  // quote through this date (default: until each edit expires)
+  json: Bool,      // print JSON, which also lists each fee and cycle
 }
 
 Options is cli.Cli {
@@ -45,7 +47,12 @@ fn run(options: Options) {
 
   file = Dossier.parse(source) catch e { fail Failure.bad_dossier("{e}") }
   summary = Report.of(file, date, options.through) catch e { fail Failure.bad_dossier("{e}") }
-  output = json.pretty(json.encode(summary)) + "\n"
+  output = if options.json {
+    json.pretty(json.encode(summary)) + "\n"
+  } else {
+    layout.text(summary)
+  }
+
   io.with_stdout(add => add(output)) catch e {
     fail Failure.write_failed("the output is incomplete: {e.text()}")
   }

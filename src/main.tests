@@ -12,9 +12,9 @@ fn example_with(good: Str, bad: Str) -> Text { example.utf8_lossy().replace(good
 
 test "the report is printed as JSON, from a file or standard input" with scenarios {
   with_tool(() => {
-    printed = run_command("ad.json --on 2026-10-01 --through 2026-12-31")
+    printed = run_command("ad.json --json --on 2026-10-01 --through 2026-12-31")
     expect printed.exit_code == 0 and printed.stdout.contains(`"cost_of_all": 1400.00`)
-    expect run_command("--on 2026-10-01 --through 2026-12-31", input: example.utf8_lossy())
+    expect run_command("--json --on 2026-10-01 --through 2026-12-31", input: example.utf8_lossy())
       == printed
   })
 }
@@ -54,7 +54,7 @@ test "a damaged dossier causes no panic or hang" (position: u16, new_byte: u8?, 
   index = Int(position) % input.size
   if new_byte is some(byte) { input[index] = byte } else { input.truncate(index) }
   _ = tasks.isolated(limits: tasks.Limits { cpu: :total(1s), memory: 1 << 28 }, () => {
-    Report.of(Dossier.parse(input), date).edits.size catch _ { 0 }
+    layout.text(Report.of(Dossier.parse(input), date)).size catch _ { 0 }
   })
 }
 
@@ -63,5 +63,38 @@ test "a reader that goes away ends the tool with 141" with scenarios {
     process = start_command("ad.json")
     process.close_output()
     expect process.wait_for_exit(1m) == 141
+  })
+}
+
+const example_report: [u8] = embed "../examples/rooftop.txt"
+
+test "the example's report is laid out for people" with scenarios {
+  with_tool(() => {
+    expect run_command("ad.json --on 2026-10-01")
+      == CommandResult { stdout: example_report.utf8_lossy() }
+  })
+}
+
+test "each standing is explained" with scenarios {
+  (date, words) = each(
+    ("2026-05-31", "Ana  starts on 2026-06-01\n"),
+    ("2026-10-20", "Ben  bound, in cycle 2 of"),
+    (
+      "2026-12-01",
+      "Ana  released on 2026-12-01; rebinding needs consent and 800.00 for cycle 3 by",
+    ),
+    ("2026-12-06", "No edit is usable.\n"),
+    ("2027-05-31", "Ana  contract ended on 2027-05-30\n"),
+  )
+  with_tool(() => {
+    expect run_command("ad.json --on {date}").stdout.contains(words)
+  })
+}
+
+test "a name can't send control codes to the terminal" with scenarios {
+  with_tool(() => {
+    printed =
+      run_command("--on 2026-10-01", input: example_with(each("Ben", "Fizz", "60s"), `\u001b[2J`))
+    expect printed.exit_code == 0 and not printed.stdout.has(27)
   })
 }

@@ -232,7 +232,7 @@ fn check_quotes(world: World, horizon: Day?) {
           or not survives(ad, version, quote.fees.filter(other => other != fee), through.day)
       }
 
-      unpaid_until = quote.paid_through?.day else panic("a cast has dates")
+      unpaid_until = quote.runs_until?.day else panic("a cast has dates")
       expect survives(ad, version, [], unpaid_until)
         and not survives(ad, version, [], unpaid_until + 1)
 

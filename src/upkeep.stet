@@ -12,7 +12,7 @@ pub data Fee { performer: Text, cycle: Int, due: Date, amount: Money }
 // The dates are none for a version with nobody in it, which never runs out and costs nothing.
 pub data Quote {
   // The last day on which it's usable if nothing more is paid.
-  paid_through: Date?,
+  runs_until: Date?,
   // The last day on which it's usable whatever is paid, which is when its first contract ends.
   expires: Date?,
   // The day that the fees keep it usable through.
@@ -32,13 +32,13 @@ pub fn quote(ad: Commercial, version: Str, horizon: Date? = none) -> Quote? {
   if not ad.is_usable(version) { return none }
   cast = ad.casts[version]
   if cast.is_empty() {
-    return Quote { paid_through: none, expires: none, through: none, fees: [], cost: 0 }
+    return Quote { runs_until: none, expires: none, through: none, fees: [], cost: 0 }
   }
 
   through = last_day_quoted(ad, cast, horizon)
   fees = cast.flat_map(name => fees_through(name, ad.accounts[name], through))
   Quote {
-    paid_through: Date.from_day_number(earliest(ad, cast, last_day_paid_for)),
+    runs_until: Date.from_day_number(earliest(ad, cast, last_day_paid_for)),
     expires: Date.from_day_number(last_day_quoted(ad, cast, none)),
     through: Date.from_day_number(through),
     fees: fees.sorted_by(fee => fee.due),

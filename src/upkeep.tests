@@ -14,7 +14,7 @@ fn running() -> Commercial {
 
 test "a quote runs until the first contract ends, and takes off what's been paid" {
   expect quote(running(), "duet") == Quote {
-    paid_through: january(11),
+    runs_until: january(11),
     expires: january(20),
     through: january(20),
     fees: [
