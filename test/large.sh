@@ -1,0 +1,38 @@
+#!/bin/sh
+# Runs a dossier that's far larger than a real one: 500 performers, 200 edits, 100,000 airings and
+# ten years of fees. Then runs the longest contract that dates allow, with a cycle for each day.
+set -eu
+
+awk 'BEGIN {
+  print "{\"title\": \"Epic\", \"contracts\": ["
+  for (p = 0; p < 500; p++)
+    printf "%s{\"performer\": \"p%d\", \"starts\": \"2020-01-01\", \"ends\": \"2031-12-31\", " \
+      "\"holding_fee\": 800, \"use_fee\": 3}\n", p ? "," : "", p
+  print "], \"history\": ["
+  for (e = 0; e < 200; e++) {
+    printf "%s{\"date\": \"2020-01-01\", \"type\": \"edit\", \"name\": \"e%d\", \"cast\": [", e ? "," : "", e
+    for (i = 0; i < 20; i++) printf "%s\"p%d\"", i ? "," : "", (e * 20 + i) % 500
+    print "]}"
+  }
+  for (p = 0; p < 500; p++) for (c = 1; c <= 41; c++)
+    printf ",{\"date\": \"2020-01-01\", \"type\": \"holding_payment\", \"performer\": \"p%d\", " \
+      "\"cycle\": %d, \"amount\": 800}\n", p, c
+  for (a = 0; a < 100000; a++)
+    printf ",{\"date\": \"%d-%02d-%02d\", \"type\": \"airing\", \"edit\": \"e%d\"}\n",
+      2020 + int(a / 10000), 1 + int(a / 28) % 12, 1 + a % 28, a % 200
+  print "]}"
+}' > large.json
+
+# The contracts have 49 cycles, so each performer has 8 fees to come.
+"$PROGRAM" large.json --on 2029-12-31 > out
+grep -qF 'Keeping them all costs 3,200,000.00,' out
+test "$(grep -c ' 32,800.00  *0.00  *12,000.00 ' out)" = 500
+
+cat > long.json <<'JSON'
+{"title": "Forever",
+ "contracts": [{"performer": "Ana", "starts": "0000-01-01", "ends": "9999-12-31",
+                "holding_fee": 1, "use_fee": 1, "cycle_days": 1}],
+ "history": [{"date": "0000-01-01", "type": "edit", "name": "solo", "cast": ["Ana"]}]}
+JSON
+"$PROGRAM" long.json --on 0000-01-01 > out
+grep -qF 'Keeping them all costs 3,652,425.00,' out
