@@ -143,6 +143,7 @@ pub fn Account.pay_holding_fee(edit self, cycle: Int, amount: Amount) {
   claim every other: Int { other == cycle or @tally(other) == (old self).tally(other) }
   claim @tally(cycle).use_fees == (old self).tally(cycle).use_fees
   claim @holding_fees_paid() == (old self).holding_fees_paid() + amount
+  claim @unbound_use_fees == old @unbound_use_fees and @use_fees_paid == old @use_fees_paid
 
   // A payment releases nobody, never stands in for consent, and rebinds nobody without it.
   claim @released_on
@@ -229,6 +230,7 @@ pub fn Account.charge_use_fee(edit self) {
 
 pub fn Account.pay_use_fees(edit self, amount: Amount) {
   claim @use_fees_paid == old @use_fees_paid + amount
+  claim identical(self, Account { ..old self, use_fees_paid: @use_fees_paid })
 
   @use_fees_paid += amount
 }
@@ -242,6 +244,9 @@ pub fn Account.use_fees(self) -> Money {
 }
 
 pub fn Account.credit(self) -> Money {
+  // Each cycle is credited once, and by itself.
+  claim result == @tallies.values().sum(tally => min(tally.holding_paid, tally.use_fees))
+
   // Nobody is docked for money that they never got, or left owing for being on the air.
   claim 0 <= result <= @holding_fees_paid() - @unapplied
   claim result <= @use_fees() - @unbound_use_fees

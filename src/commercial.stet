@@ -121,6 +121,11 @@ pub fn Commercial.record(edit self, event: Event) {
     }
   }
 
+  // Only the passing of a deadline releases anyone.
+  claim every name, before in old @accounts {
+    if before.standing() == :bound { @is_bound(name) }
+  }
+
   // Every airing of an unusable version is reported, and nothing else is.
   claim if succeeds {
     @breaches.size
