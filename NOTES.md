@@ -20,3 +20,27 @@
 5. Nobody is short-changed: a credit is never more than the performer was really paid, and no
    payment or use fee goes missing.
 6. Paying what's quoted for an edit, on time, keeps it usable for as long as the quote says.
+
+## Other rules
+- The first cycle is like any other. If a session fee covers it, record that as its holding payment.
+- A performer is still bound on the day of a deadline, even if the fee never comes. A missed holding
+  fee isn't reported as a debt, since not paying is how a producer lets someone go.
+- A last cycle that's cut short costs the whole fee, and its deadline is never after the contract ends.
+- A holding fee may be paid early or in parts. Money beyond the fee, or sent after its cycle has
+  ended, is shown as unapplied. It's never credited or moved to another cycle.
+- A part payment is credited too, since the performer did get it.
+- A contract with a holding fee of 0 never lapses.
+- Rebinding starts on the day that both the consent and the fee are in, and isn't backdated. Consent
+  from a performer who isn't released has no effect.
+- Airing an unusable edit is listed as a breach, and the whole cast is still owed use fees. Those who
+  weren't under contract that day are owed theirs with no credit.
+- Use fees owed are negative if a performer has been overpaid.
+- A performer is bound to the commercial as a whole, so they stay bound while they're paid, even if
+  no usable edit has them. An edit with no cast is always usable.
+- An unusable edit has no quote. The report says what rebinding each released performer needs.
+- Within a day, edits take effect first and airings last. An edit can't be cut twice on one day.
+- Entries dated after the report aren't counted, but a mistake in one is still refused.
+- A performer has one contract. To extend it, change its `ends`.
+- Names must match exactly. An unknown name, cycle or field, or a name that's twice in a cast, is
+  refused.
+- All of a commercial's fees and payments together must fit in a 64-bit count of cents.
