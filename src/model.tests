@@ -1,11 +1,13 @@
 // Compares the library with a slow model, which lives through January one day at a time and calls
 // none of the library's rules.
 import random
-import ./commercial { Commercial }
+import ./account { Standing }
+import ./commercial { Breach, Commercial }
 import ./dossier { Dossier, Entry }
 import ./events { Contract }
 import ./helpers { air, consent_of, cut, hold, january, on, pay_use }
 import ./money { Money }
+import ./report { CycleRow, PerformerRow, Rebinding, Report }
 import ./upkeep
 
 type Who = ana | ben
@@ -202,6 +204,149 @@ fn check_against_model(world: World) {
   }
 }
 
+// Returns the days so far on which they were on the air, once for each airing.
+fn days_aired(history: [Entry], who: Who, today: Int) -> List<Int> {
+  history
+    .filter(entry => {
+      entry.date.day <= today
+        and entry.event.value is :airing(airing)
+        and cast_on(history, airing.version, entry.date.day).has(who)
+    })
+    .map(entry => entry.date.day)
+}
+
+fn cycle_rows(history: [Entry], who: Who, deal: Deal, today: Int) -> List<CycleRow> {
+  bound = bound_days(history, who, deal)
+  aired = days_aired(history, who, today)
+  var rows = List<CycleRow>()
+  for at, days in deal.cycles() {
+    airings = aired.count(day => days.has(day) and bound.has(day))
+    has_payment = history.any(entry => {
+      entry.date.day <= today
+        and entry.event.value is :holding_payment(payment)
+        and (payment.performer == who.name and payment.cycle == at + 1)
+    })
+
+    if airings == 0 and not has_payment { continue }
+
+    last_day = days[days.size - 1]
+    holding_paid = min(Money(deal.fee), sent(history, who, at + 1, min(today, last_day)))
+    use_fees = Money(deal.use_fee) * airings
+    rows.push(CycleRow {
+      cycle: at + 1,
+      starts: january(days[0]),
+      ends: january(last_day),
+      holding_paid,
+      use_fees,
+      credit: min(holding_paid, use_fees),
+    })
+  }
+
+  rows
+}
+
+// Returns the day after they were last bound, if they've been let go. Missing a deadline on the
+// contract's last day counts too.
+fn release_day(history: [Entry], who: Who, deal: Deal, today: Int) -> Int? {
+  last_bound = try bound_days(history, who, deal).last_where(day => day <= today)
+  is_paid_up = sent(history, who, deal.cycles().size, last_bound) >= Money(deal.fee)
+  if last_bound == today or (last_bound == deal.last_day() and is_paid_up) { return none }
+  last_bound + 1
+}
+
+fn to_rebind(history: [Entry], who: Who, deal: Deal, today: Int) -> Rebinding? {
+  released = try release_day(history, who, deal, today)
+  cycles = deal.cycles()
+  at = try cycles.find_where(days => days.has(today))
+  days = cycles[at]
+  Rebinding {
+    needs_consent: not days.any(
+      day => released <= day <= today and history.has(on(day, consent_of(who.name)))
+    ),
+    cycle: at + 1,
+    amount: max(Money(deal.fee) - sent(history, who, at + 1, today), 0),
+    cycle_ends: january(days[days.size - 1]),
+  }
+}
+
+fn performer_row(history: [Entry], who: Who, deal: Deal, today: Int) -> PerformerRow {
+  var standing = Standing.released
+  if bound_days(history, who, deal).has(today) { standing = :bound }
+  if today < deal.first_day() { standing = :not_started }
+  if today > deal.last_day() { standing = :ended }
+
+  cycles = cycle_rows(history, who, deal, today)
+  holding_fees_paid = cycles.sum(row => sent(history, who, row.cycle, today))
+  PerformerRow {
+    name: who.name,
+    standing,
+    starts: january(deal.first_day()),
+    ends: january(deal.last_day()),
+    current_cycle: deal.cycles().find_where(days => days.has(today)).map(at => at + 1),
+    released_on: release_day(history, who, deal, today).map(day => january(day)),
+    to_rebind: to_rebind(history, who, deal, today),
+    holding_fees_paid,
+    unapplied: holding_fees_paid - cycles.sum(row => row.holding_paid),
+    use_fees: Money(deal.use_fee) * days_aired(history, who, today).size,
+    credit: cycles.sum(row => row.credit),
+    use_fees_paid: history.sum(entry => match entry.event.value {
+      :use_payment(payment) if payment.performer == who.name and entry.date.day <= today =>
+        Money(payment.amount)
+      else => 0
+    }),
+    use_fees_owed: use_fees_owed(history, who, deal, today),
+    cycles,
+  }
+}
+
+// Returns the names of those in a version who are bound that day, and then of the others.
+fn World.split_cast(self, history: [Entry], version: Str, day: Int) -> (List<Text>, List<Text>) {
+  var bound = List<Text>(), not_bound = List<Text>()
+  for who in cast_on(history, version, day) {
+    edit names = if bound_days(history, who, @deal(who)).has(day) { bound } else { not_bound }
+    names.push(who.name)
+  }
+
+  (bound, not_bound)
+}
+
+fn World.breaches(self, history: [Entry], today: Int) -> List<Breach> {
+  var breaches = List<Breach>()
+  for entry in history.sorted_by(entry => entry.date) {
+    :airing(airing) = entry.event.value else continue
+    (_, performers) = @split_cast(history, airing.version, entry.date.day)
+    if entry.date.day <= today and not performers.is_empty() {
+      breaches.push(Breach { date: entry.date, version: airing.version, performers })
+    }
+  }
+
+  breaches
+}
+
+// Checks every field that a user reads. The quotes are only matched with upkeep's, which
+// check_quotes tries out.
+fn check_report(world: World, horizon: Day?) {
+  file = world.dossier()
+  for day in 1..=21 {
+    through = horizon.map(last => january(max(last, day)))
+    report = Report.of(file, january(day), through)
+    ad = file.as_of(january(day))
+    expect report.title == "Fizz" and report.date == january(day)
+    expect report.edits.map(row => row.name).sorted() == ["ad_lib", "duet", "solo"]
+    for row in report.edits {
+      expect row.is_usable == world.may_run(file.history, row.name, day)
+      expect (row.bound, row.not_bound) == world.split_cast(file.history, row.name, day)
+      expect row.upkeep == upkeep.quote(ad, row.name, through)
+    }
+
+    expect report.cost_of_all == upkeep.cost_of_all(ad, through)
+    expect report.performers
+      == Who.all.map(who => performer_row(file.history, who, world.deal(who), day))
+    expect report.breaches == world.breaches(file.history, day)
+    expect report.later_entries == file.history.count(entry => entry.date.day > day)
+  }
+}
+
 // Pays each fee on the day that it's due, and says whether the version was usable all along.
 fn survives(take ad: Commercial, version: Cut, fees: [upkeep.Fee], through: Int) -> Bool {
   for day in ad.date().day..=through {
@@ -249,6 +394,10 @@ fn check_quotes(world: World, horizon: Day?) {
 
 test "every day agrees with the model" (world: World) { check_against_model(world) }
 
+test "every day's report agrees with the model" (world: World, horizon: Day?) {
+  check_report(world, horizon)
+}
+
 test "quotes are enough, and no more than enough" (world: World, horizon: Day?) {
   check_quotes(world, horizon)
 }
@@ -278,10 +427,21 @@ fn random_step(edit rng: random.Rng) -> Step {
 }
 
 // Generated histories are short, so they seldom have a release, a consent and a payment together.
-test "busy histories agree with the model" {
-  var rng = random.new(each(0..200))
+fn busy_world(edit rng: random.Rng) -> World {
   var world = World { ana: random_deal(edit rng), ben: random_deal(edit rng), steps: [] }
   for _ in 0..50 { world.steps.push((1 + rng.below(16), random_step(edit rng))) }
+  world
+}
+
+test "busy histories agree with the model" {
+  var rng = random.new(each(0..200))
+  world = busy_world(edit rng)
   check_against_model(world)
   check_quotes(world, if rng.below(2) == 0 { none } else { 1 + rng.below(16) })
+}
+
+test "the reports of busy histories agree with the model" {
+  var rng = random.new(each(0..100))
+  world = busy_world(edit rng)
+  check_report(world, if rng.below(2) == 0 { none } else { 1 + rng.below(16) })
 }

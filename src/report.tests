@@ -1,3 +1,4 @@
+import ./events { Contract }
 import ./helpers { air, consent_of, contract_for, cut, hold, january, on, pay_use }
 
 // Ana misses her second fee, and later consents and gets a part of it.
@@ -86,4 +87,22 @@ test "a usable edit is listed with its cost through the horizon" {
 test "JSON calls a version an edit" {
   expect json.encode(Report.of(lapsed(), january(13)))
     .contains(`"breaches":[{"date":"2027-01-12","edit":"solo","performers":["Ana"]}]`)
+}
+
+test "an edit isn't usable before its contracts begin or after they end, though nobody is released" {
+  file = Dossier {
+    title: "Fizz",
+    contracts: [
+      Contract { ..contract_for("Ana", 0), starts: january(5), ends: january(20) },
+      contract_for("Ben", 0),
+    ],
+    history: [on(1, cut("duet", ["Ana", "Ben"]))],
+  }
+
+  expect Report.of(file, january(each(4, 21))).edits == [
+    VersionRow { name: "duet", is_usable: false, bound: ["Ben"], not_bound: ["Ana"], upkeep: none },
+  ]
+
+  row = Report.of(file, january(each(5, 20))).edits[0]
+  expect row.is_usable and row.bound == ["Ana", "Ben"] and row.not_bound.is_empty()
 }
