@@ -75,6 +75,17 @@ test "the example's report is laid out for people" with scenarios {
   })
 }
 
+test "with --through, each cost is shown beside the date that it covers" with scenarios {
+  with_tool(() => {
+    expect run_command("ad.json --on 2026-10-01 --through 2026-12-31").stdout.contains("""
+        edit    runs until  to keep until     costs  bound
+        30s     2026-11-30  2026-12-31     1,400.00  Ana, Cy
+        bumper  2026-12-05  2026-12-31       600.00  Cy
+        Keeping them all costs 1,400.00, with each fee counted once.
+      """)
+  })
+}
+
 test "each standing is explained" with scenarios {
   (date, words) = each(
     ("2026-05-31", "Ana  starts on 2026-06-01\n"),
