@@ -61,6 +61,10 @@ pub fn Account.new(
   account
 }
 
+pub spec fn Account.has_terms_of(self, other: Account) -> Bool {
+  @schedule == other.schedule and @holding_fee == other.holding_fee and @use_fee == other.use_fee
+}
+
 pub fn Account.standing(self) -> Standing {
   if @today < @schedule.first_day { return :not_started }
   if @today > @schedule.last_day { return :ended }
@@ -126,29 +130,42 @@ pub fn Account.first_unpaid_cycle(self, day: Day) -> Int? {
   none
 }
 
+// Says whether this is what a payment toward one cycle's holding fee makes of `before`.
+pub spec fn Account.follows_holding_payment(
+  self,
+  before: Account,
+  cycle: Int,
+  amount: Money,
+) -> Bool {
+  @has_terms_of(before)
+    and @today == before.today
+    and before.schedule.has_cycle(cycle)
+    // Every cent goes to the cycle that was named or is set aside, and it's set aside only if the
+    // cycle is over or paid in full.
+    and @paid_for(cycle) + @unapplied == before.paid_for(cycle) + before.unapplied + amount
+    and @paid_for(cycle)
+      == (if @today > @schedule.end_of(cycle) {
+        before.paid_for(cycle)
+      } else {
+        min(before.paid_for(cycle) + amount, @holding_fee)
+      })
+    and (every other: Int { other == cycle or @tally(other) == before.tally(other) })
+    and @tally(cycle).use_fees == before.tally(cycle).use_fees
+    and @received() == before.received() + amount
+    and @charged() == before.charged()
+    and @unbound_use_fees == before.unbound_use_fees
+    and @use_fees_paid == before.use_fees_paid
+    // A payment releases nobody, never stands in for consent, and rebinds nobody without it.
+    and @released_on
+      == (if before.has_consent() and @is_paid_up() { none } else { before.released_on })
+    and @consented_on == if @released_on is none { none } else { before.consented_on }
+}
+
 // Records a payment, made today, toward one cycle's holding fee.
 pub fn Account.pay_holding_fee(edit self, cycle: Int, amount: Amount) {
   require @schedule.has_cycle(cycle)
 
-  // Every cent goes to the cycle that was named or is set aside, and it's set aside only if the
-  // cycle is over or paid in full.
-  claim @paid_for(cycle) + @unapplied == old @paid_for(cycle) + old @unapplied + amount
-  claim @paid_for(cycle)
-    == if @today > @schedule.end_of(cycle) {
-      old @paid_for(cycle)
-    } else {
-      min(old @paid_for(cycle) + amount, @holding_fee)
-    }
-
-  claim every other: Int { other == cycle or @tally(other) == (old self).tally(other) }
-  claim @tally(cycle).use_fees == (old self).tally(cycle).use_fees
-  claim @holding_fees_paid() == (old self).holding_fees_paid() + amount
-  claim @unbound_use_fees == old @unbound_use_fees and @use_fees_paid == old @use_fees_paid
-
-  // A payment releases nobody, never stands in for consent, and rebinds nobody without it.
-  claim @released_on
-    == if (old self).has_consent() and @is_paid_up() { none } else { old @released_on }
-  claim @consented_on == if @released_on is none { none } else { old @consented_on }
+  claim @follows_holding_payment(old self, cycle, amount)
 
   is_over = @today > @schedule.end_of(cycle)
   applied: Amount = if is_over { 0 } else { min(amount, @owed_for(cycle)) }
@@ -157,22 +174,21 @@ pub fn Account.pay_holding_fee(edit self, cycle: Int, amount: Amount) {
   @rebind_if_settled()
 }
 
+// Says whether this is what the performer's consent makes of `before`.
+pub spec fn Account.follows_consent(self, before: Account) -> Bool {
+  if before.standing() != :released {
+    identical(self, before)
+  } else if before.is_paid_up() {
+    identical(self, Account { ..before, released_on: none, consented_on: none })
+  } else {
+    identical(self, Account { ..before, consented_on: before.today })
+  }
+}
+
 // Records that the performer agreed today to be bound again. It means nothing unless they're
 // released.
 pub fn Account.give_consent(edit self) {
-  claim identical(self, Account {
-    ..old self,
-    released_on: @released_on,
-    consented_on: @consented_on,
-  })
-
-  claim if (old self).standing() != :released {
-    identical(self, old self)
-  } else if @is_paid_up() {
-    @standing() == :bound
-  } else {
-    @released_on == old @released_on and @consented_on == @today
-  }
+  claim @follows_consent(old self)
 
   if @standing() != :released { return }
   @consented_on = @today
@@ -202,24 +218,23 @@ fn Account.rebind_if_settled(edit self) {
   }
 }
 
+// Says whether this is what one airing makes of `before`.
+pub spec fn Account.follows_airing(self, before: Account) -> Bool {
+  // The fee meets only the holding fee of the cycle that today is in, and only if they're bound.
+  charged_cycle = if before.standing() == :bound { before.current_cycle() } else { none }
+  identical(self, Account { ..before, tallies: @tallies, unbound_use_fees: @unbound_use_fees })
+    and @charged() == before.charged() + @use_fee
+    and @received() == before.received()
+    and every cycle: Int {
+      @paid_for(cycle) == before.paid_for(cycle)
+        and @tally(cycle).use_fees - before.tally(cycle).use_fees
+          == if cycle == charged_cycle { @use_fee } else { 0 }
+    }
+}
+
 // Charges the use fee for an airing today.
 pub fn Account.charge_use_fee(edit self) {
-  claim identical(self, Account {
-    ..old self,
-    tallies: @tallies,
-    unbound_use_fees: @unbound_use_fees,
-  })
-
-  claim @use_fees() == (old self).use_fees() + @use_fee
-
-  // The fee meets only the holding fee of the cycle that today is in, and only if they're bound.
-  spec charged_cycle = old (if @standing() == :bound { @current_cycle() } else { none })
-  claim every cycle: Int {
-    before = (old self).tally(cycle)
-    @tally(cycle).holding_paid == before.holding_paid
-      and @tally(cycle).use_fees - before.use_fees
-        == if cycle == charged_cycle { @use_fee } else { 0 }
-  }
+  claim @follows_airing(old self)
 
   if @standing() == :bound {
     @tallies.get_or_insert(@schedule.cycle_on(@today), Tally {}).use_fees += @use_fee
@@ -228,18 +243,36 @@ pub fn Account.charge_use_fee(edit self) {
   }
 }
 
+// Says whether this is what a payment of use fees makes of `before`.
+pub spec fn Account.follows_use_payment(self, before: Account, amount: Money) -> Bool {
+  @use_fees_paid == before.use_fees_paid + amount
+    and identical(self, Account { ..before, use_fees_paid: @use_fees_paid })
+}
+
 pub fn Account.pay_use_fees(edit self, amount: Amount) {
-  claim @use_fees_paid == old @use_fees_paid + amount
-  claim identical(self, Account { ..old self, use_fees_paid: @use_fees_paid })
+  claim @follows_use_payment(old self, amount)
 
   @use_fees_paid += amount
 }
 
+// The holding payments and the use fees so far, added up with no limit on their size.
+pub spec fn Account.received(self) -> Money {
+  @tallies.values().sum(tally => tally.holding_paid) + @unapplied
+}
+
+pub spec fn Account.charged(self) -> Money {
+  @tallies.values().sum(tally => tally.use_fees) + @unbound_use_fees
+}
+
 pub fn Account.holding_fees_paid(self) -> Money {
+  claim result == @received()
+
   @tallies.values().sum(tally => tally.holding_paid) + @unapplied
 }
 
 pub fn Account.use_fees(self) -> Money {
+  claim result == @charged()
+
   @tallies.values().sum(tally => tally.use_fees) + @unbound_use_fees
 }
 

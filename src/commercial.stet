@@ -20,6 +20,15 @@ pub type Commercial {
   // No performer's cycles are left behind.
   claim every _, account in @accounts { account.today == @today }
 
+  // Everyone in a cast has a contract, and is listed once.
+  claim every _, cast in @casts { can_cast(@accounts, cast) }
+
+spec fn can_cast(accounts: Map<Text, Account>, cast: [Text]) -> Bool {
+  every at, name in cast {
+    accounts.has(name) and every before in 0..at { cast[before] != name }
+  }
+}
+
 // An airing of a version that wasn't usable, with those in it who weren't under contract.
 pub data Breach { date: Date, version: Text, performers: List<Text> }
 
@@ -110,6 +119,36 @@ pub fn Commercial.advance_to(edit self, date: Date) {
 // Records something that happened today.
 pub fn Commercial.record(edit self, event: Event) {
   claim if fails { identical(self, old self) }
+  claim @today == old @today
+  claim every name: Text { @accounts.has(name) == (old @accounts).has(name) }
+
+  // A payment or a consent reaches the performer that it names, an airing is charged once to each
+  // of its cast, and nobody else's account is touched.
+  claim if succeeds {
+    every name, before in old @accounts {
+      after = @accounts[name]
+      match event {
+        :consent(consent) if consent.performer == name => after.follows_consent(before)
+        :holding_payment(payment) if payment.performer == name =>
+          after.follows_holding_payment(before, payment.cycle, payment.amount)
+        :use_payment(payment) if payment.performer == name =>
+          after.follows_use_payment(before, payment.amount)
+        :airing(airing) if (old @casts)[airing.version].has(name) => after.follows_airing(before)
+        else => identical(after, before)
+      }
+    }
+  }
+
+  // A cast changes only when its own version is cut.
+  claim if succeeds {
+    every name: Text {
+      if event is :version(version) and version.name == name {
+        @casts.get(name) is some(cast) and cast == version.cast
+      } else {
+        @casts.get(name) == (old @casts).get(name)
+      }
+    }
+  }
 
   // Unless this is their own consent, a released performer who hasn't given one stays that way.
   claim every name, before in old @accounts {
@@ -147,21 +186,65 @@ pub fn Commercial.record(edit self, event: Event) {
 
 // An airing that shouldn't have happened still did, so its cast is owed for it.
 fn Commercial.air(edit self, version: Str) {
+  proved require @casts.has(version)
+
+  claim identical(self, Commercial { ..old self, accounts: @accounts, breaches: @breaches })
+  claim every name: Text { @accounts.has(name) == (old @accounts).has(name) }
+  claim every name, before in old @accounts {
+    if @casts[version].has(name) {
+      @accounts[name].follows_airing(before)
+    } else {
+      identical(@accounts[name], before)
+    }
+  }
+
+  claim @breaches.size == old @breaches.size + Int(not (old self).is_usable(version))
+
   cast = @casts[version]
   unbound = cast.filter(name => not @is_bound(name))
   if not unbound.is_empty() {
     @breaches.push(Breach { date: @date(), version, performers: unbound })
   }
 
-  for name in cast { @accounts[name].charge_use_fee() }
+  for at, name in cast {
+    invariant every other: Text { @accounts.has(other) == (old @accounts).has(other) }
+    invariant every other, before in old @accounts {
+      if cast[..at].has(other) {
+        @accounts[other].follows_airing(before)
+      } else {
+        identical(@accounts[other], before)
+      }
+    }
+
+    @accounts[name].charge_use_fee()
+  }
+}
+
+// Says whether everything that an event names exists.
+pub spec fn Commercial.makes_sense_of(self, event: Event) -> Bool {
+  match event {
+    :version(version) => can_cast(@accounts, version.cast)
+    :consent(consent) => @accounts.has(consent.performer)
+    :holding_payment(payment) => @accounts.get(payment.performer) is some(account)
+      and account.schedule.has_cycle(payment.cycle)
+    :use_payment(payment) => @accounts.has(payment.performer)
+    :airing(airing) => @casts.has(airing.version)
+  }
 }
 
 // Fails if the event can't be recorded.
 fn Commercial.check(self, event: Event) {
+  claim succeeds == @makes_sense_of(event)
+
   match event {
     :version(version) => {
       var seen = Set<Text>()
-      for name in version.cast {
+      for at, name in version.cast {
+        invariant can_cast(@accounts, version.cast[..at])
+        invariant every other: Text {
+          seen.has(other) == version.cast[..at].any(listed => listed == other)
+        }
+
         @check_signed(name)
         if not seen.add(name) { fail Refusal.cast_twice(name) }
       }
