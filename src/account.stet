@@ -1,5 +1,5 @@
 // One performer's side of a commercial: what they've been paid, and whether they're still bound.
-import ./money { Amount, Money }
+import ./money { Amount, Money, max_money }
 import ./schedule { Day, Schedule }
 
 pub type Account {
@@ -20,6 +20,9 @@ pub type Account {
   pub readonly use_fees_paid: Amount = 0,
 }
   claim every _, tally in @tallies { tally.holding_paid <= @holding_fee }
+
+  // Its totals can't overflow. Whoever adds to them has to prove that there's room.
+  claim @turnover() <= max_money
 
   // Nobody is held past a cycle's deadline without its whole fee.
   claim if @released_on is none and @current_cycle() is some(cycle) {
@@ -52,9 +55,12 @@ pub fn Account.new(
   use_fee: Amount,
   today: Day,
 ) -> Account {
+  proved require holding_fee * schedule.cycle_count() <= max_money
+
   claim result.today == today and result.schedule == schedule
   claim result.holding_fee == holding_fee and result.use_fee == use_fee
   claim result.tallies.is_empty() and result.consented_on is none
+  claim result.unapplied == 0 and result.unbound_use_fees == 0 and result.use_fees_paid == 0
 
   var account = Account { schedule, holding_fee, use_fee, today: min(today, schedule.first_day) }
   account.advance_to(today)
@@ -164,7 +170,9 @@ pub spec fn Account.follows_holding_payment(
 // Records a payment, made today, toward one cycle's holding fee.
 pub fn Account.pay_holding_fee(edit self, cycle: Int, amount: Amount) {
   require @schedule.has_cycle(cycle)
+  proved require @turnover() + amount <= max_money
 
+  claim never panics
   claim @follows_holding_payment(old self, cycle, amount)
 
   is_over = @today > @schedule.end_of(cycle)
@@ -234,6 +242,9 @@ pub spec fn Account.follows_airing(self, before: Account) -> Bool {
 
 // Charges the use fee for an airing today.
 pub fn Account.charge_use_fee(edit self) {
+  proved require @turnover() + @use_fee <= max_money
+
+  claim never panics
   claim @follows_airing(old self)
 
   if @standing() == :bound {
@@ -250,6 +261,9 @@ pub spec fn Account.follows_use_payment(self, before: Account, amount: Money) ->
 }
 
 pub fn Account.pay_use_fees(edit self, amount: Amount) {
+  proved require @turnover() + amount <= max_money
+
+  claim never panics
   claim @follows_use_payment(old self, amount)
 
   @use_fees_paid += amount
@@ -264,19 +278,30 @@ pub spec fn Account.charged(self) -> Money {
   @tallies.values().sum(tally => tally.use_fees) + @unbound_use_fees
 }
 
+// Every holding fee in the contract, plus every use fee and payment so far.
+pub spec fn Account.turnover(self) -> Money {
+  claim result >= 0
+
+  @holding_fee * @schedule.cycle_count() + @received() + @charged() + @use_fees_paid
+}
+
 pub fn Account.holding_fees_paid(self) -> Money {
+  claim never panics
   claim result == @received()
 
   @tallies.values().sum(tally => tally.holding_paid) + @unapplied
 }
 
 pub fn Account.use_fees(self) -> Money {
+  claim never panics
   claim result == @charged()
 
   @tallies.values().sum(tally => tally.use_fees) + @unbound_use_fees
 }
 
 pub fn Account.credit(self) -> Money {
+  claim never panics
+
   // Each cycle is credited once, and by itself.
   claim result == @tallies.values().sum(tally => min(tally.holding_paid, tally.use_fees))
 
@@ -288,4 +313,9 @@ pub fn Account.credit(self) -> Money {
 }
 
 // This is negative if they've been overpaid.
-pub fn Account.use_fees_owed(self) -> Money { @use_fees() - @credit() - @use_fees_paid }
+pub fn Account.use_fees_owed(self) -> Money {
+  claim never panics
+  claim result == @charged() - @credit() - @use_fees_paid
+
+  @use_fees() - @credit() - @use_fees_paid
+}

@@ -4,7 +4,7 @@ import json { Json }
 import time { Date }
 import ./account { Account }
 import ./events { Contract, Event }
-import ./money { Money }
+import ./money { Money, max_money }
 import ./schedule { Day }
 
 pub type Commercial {
@@ -20,8 +20,14 @@ pub type Commercial {
   // No performer's cycles are left behind.
   claim every _, account in @accounts { account.today == @today }
 
+  claim @turnover == turnover_of(@accounts)
+
   // Everyone in a cast has a contract, and is listed once.
   claim every _, cast in @casts { can_cast(@accounts, cast) }
+
+spec fn turnover_of(accounts: Map<Text, Account>) -> Money {
+  accounts.values().sum(account => account.turnover())
+}
 
 spec fn can_cast(accounts: Map<Text, Account>, cast: [Text]) -> Bool {
   every at, name in cast {
@@ -84,17 +90,21 @@ pub fn Commercial.is_usable(self, version: Str) -> Bool {
 }
 
 pub fn Commercial.sign(edit self, contract: Contract) {
+  // A contract is refused only if it's their second, or its fees are too large to add up.
+  claim fails
+    == ((old @accounts).has(contract.performer)
+      or old @turnover + contract.holding_fee * contract.schedule().cycle_count() > max_money)
   claim if fails { identical(self, old self) }
 
   // A new contract can't be used to wipe out a release.
   claim every name, account in old @accounts { identical(@accounts.get(name), account) }
 
   if @accounts.has(contract.performer) { fail Refusal.second_contract(contract.performer) }
-  account = Account(contract.schedule(), contract.holding_fee, contract.use_fee, @today)
-  fees = account.holding_fee.units.checked_mul(account.schedule.cycle_count())
-    else fail Refusal.too_much_money
+  terms = contract.schedule()
+  fees =
+    contract.holding_fee.units.checked_mul(terms.cycle_count()) else fail Refusal.too_much_money
   @turnover = @turnover_with([Money.units(fees)])
-  @accounts[contract.performer] = account
+  @accounts[contract.performer] = Account(terms, contract.holding_fee, contract.use_fee, @today)
 }
 
 // Moves every performer's cycles on to this date, and releases anyone who is left unpaid.
@@ -118,6 +128,8 @@ pub fn Commercial.advance_to(edit self, date: Date) {
 
 // Records something that happened today.
 pub fn Commercial.record(edit self, event: Event) {
+  // An event is refused only if it makes no sense, or its money is too large to add up.
+  claim succeeds == old (@makes_sense_of(event) and @turnover + @money_in(event) <= max_money)
   claim if fails { identical(self, old self) }
   claim @today == old @today
   claim every name: Text { @accounts.has(name) == (old @accounts).has(name) }
@@ -173,50 +185,59 @@ pub fn Commercial.record(edit self, event: Event) {
   }
 
   @check(event)
-  @turnover = @turnover_with(@amounts_in(event))
+  turnover = @turnover_with(@amounts_in(event))
   match event {
     :version(version) => @casts[version.name] = version.cast.map(name => Text(name))
     :consent(consent) => @accounts[consent.performer].give_consent()
     :holding_payment(payment) =>
       @accounts[payment.performer].pay_holding_fee(payment.cycle, payment.amount)
     :use_payment(payment) => @accounts[payment.performer].pay_use_fees(payment.amount)
-    :airing(airing) => @air(airing.version)
-  }
-}
-
-// An airing that shouldn't have happened still did, so its cast is owed for it.
-fn Commercial.air(edit self, version: Str) {
-  proved require @casts.has(version)
-
-  claim identical(self, Commercial { ..old self, accounts: @accounts, breaches: @breaches })
-  claim every name: Text { @accounts.has(name) == (old @accounts).has(name) }
-  claim every name, before in old @accounts {
-    if @casts[version].has(name) {
-      @accounts[name].follows_airing(before)
-    } else {
-      identical(@accounts[name], before)
+    // An airing that shouldn't have happened still did, so its cast is owed for it.
+    :airing(airing) => {
+      @note_any_breach(airing.version)
+      charge_cast(edit @accounts, @casts[airing.version])
     }
   }
 
-  claim @breaches.size == old @breaches.size + Int(not (old self).is_usable(version))
+  @turnover = turnover
+}
 
-  cast = @casts[version]
-  unbound = cast.filter(name => not @is_bound(name))
+fn Commercial.note_any_breach(edit self, version: Str) {
+  unbound = @casts[version].filter(name => not @is_bound(name))
   if not unbound.is_empty() {
     @breaches.push(Breach { date: @date(), version, performers: unbound })
   }
+}
+
+fn charge_cast(edit accounts: Map<Text, Account>, cast: [Text]) {
+  proved require can_cast(accounts, cast)
+  proved require turnover_of(accounts) + use_fees_of(accounts, cast) <= max_money
+
+  claim turnover_of(accounts) == old (turnover_of(accounts) + use_fees_of(accounts, cast))
+  claim has_charged(old accounts, accounts, cast)
 
   for at, name in cast {
-    invariant every other: Text { @accounts.has(other) == (old @accounts).has(other) }
-    invariant every other, before in old @accounts {
-      if cast[..at].has(other) {
-        @accounts[other].follows_airing(before)
-      } else {
-        identical(@accounts[other], before)
-      }
-    }
+    invariant has_charged(old accounts, accounts, cast[..at])
+    invariant turnover_of(accounts)
+      == turnover_of(old accounts) + use_fees_of(old accounts, cast[..at])
 
-    @accounts[name].charge_use_fee()
+    prove accounts[name].use_fee == (old accounts)[name].use_fee
+    prove use_fees_of(old accounts, cast[..at + 1])
+      == use_fees_of(old accounts, cast[..at]) + accounts[name].use_fee
+    prove use_fees_of(old accounts, cast[..at + 1]) <= use_fees_of(old accounts, cast)
+    prove every _, account in accounts { account.turnover() >= 0 }
+    prove accounts[name].turnover() <= turnover_of(accounts)
+    accounts[name].charge_use_fee()
+  }
+}
+
+spec fn has_charged(before: Map<Text, Account>, after: Map<Text, Account>, cast: [Text]) -> Bool {
+  (every name: Text { after.has(name) == before.has(name) }) and every name, account in before {
+    if cast.has(name) {
+      after[name].follows_airing(account)
+    } else {
+      identical(after[name], account)
+    }
   }
 }
 
@@ -267,7 +288,25 @@ fn Commercial.check_signed(self, performer: Str) {
   if not @accounts.has(performer) { fail Refusal.no_contract(performer) }
 }
 
+spec fn use_fees_of(accounts: Map<Text, Account>, cast: [Text]) -> Money {
+  cast.sum(name => Money(accounts.get(name)?.use_fee else 0))
+}
+
+// Returns what an event adds to the turnover.
+pub spec fn Commercial.money_in(self, event: Event) -> Money {
+  match event {
+    :version(_) | :consent(_) => 0
+    :holding_payment(payment) => payment.amount
+    :use_payment(payment) => payment.amount
+    :airing(airing) => use_fees_of(@accounts, @casts.get(airing.version) else [])
+  }
+}
+
 fn Commercial.amounts_in(self, event: Event) -> List<Money> {
+  proved require @makes_sense_of(event)
+
+  claim result.sum() == @money_in(event) and every amount in result { amount >= 0 }
+
   match event {
     :version(_) | :consent(_) => []
     :holding_payment(payment) => [payment.amount]
@@ -277,6 +316,11 @@ fn Commercial.amounts_in(self, event: Event) -> List<Money> {
 }
 
 fn Commercial.turnover_with(self, amounts: [Money]) -> Money {
+  proved require every amount in amounts { amount >= 0 }
+
+  claim succeeds == (@turnover + amounts.sum() <= max_money)
+  claim if succeeds { result == @turnover + amounts.sum() }
+
   var total = @turnover
   for amount in amounts {
     total = total.checked_add(amount) else fail Refusal.too_much_money

@@ -1,5 +1,6 @@
 import ./events { Contract }
 import ./helpers { air, consent_of, contract_for, cut, hold, january, on, pay_use }
+import ./money { max_money }
 
 // Ana misses her second fee, and later consents and gets a part of it.
 fn lapsed() -> Dossier {
@@ -105,4 +106,39 @@ test "an edit isn't usable before its contracts begin or after they end, though 
 
   row = Report.of(file, january(each(5, 20))).edits[0]
   expect row.is_usable and row.bound == ["Ana", "Ben"] and row.not_bound.is_empty()
+}
+
+// Ana's three fees, one airing and two payments come to max_money. `large` picks which is nearly
+// all of it.
+fn costliest(large: Int) -> Dossier {
+  var amounts: List<Money> = [1, 1, 1, 1]
+  amounts[large] = if large == 0 { (max_money - 3).div(3, :down) } else { max_money - 5 }
+  amounts[3] += max_money - (amounts[0] * 3 + amounts[1] + amounts[2] + amounts[3])
+  [holding_fee, use_fee, held, use_paid] = amounts else panic("there are four")
+  Dossier {
+    title: "Fizz",
+    contracts: [Contract { ..contract_for("Ana", holding_fee), use_fee }],
+    history: [
+      on(1, cut("solo", ["Ana"])),
+      on(1, hold("Ana", 1, held)),
+      on(1, air("solo")),
+      on(1, pay_use("Ana", use_paid)),
+    ],
+  }
+}
+
+test "the largest total is reported in full, and one cent more is refused" {
+  var file = costliest(each(0..4))
+  report = Report.of(file, january(1))
+  row = report.performers[0]
+  expect report.cost_of_all
+      + row.cycles[0].holding_paid
+      + row.holding_fees_paid
+      + row.use_fees
+      + row.use_fees_paid
+    == max_money
+  expect report.edits[0].upkeep?.cost == report.cost_of_all
+
+  file.history.push(on(2, pay_use("Ana", 0.01)))
+  expect Report.of(file, january(1)) fails :entry(4, :too_much_money)
 }
