@@ -29,7 +29,7 @@ spec fn turnover_of(accounts: Map<Text, Account>) -> Money {
   accounts.values().sum(account => account.turnover())
 }
 
-spec fn can_cast(accounts: Map<Text, Account>, cast: [Text]) -> Bool {
+pub spec fn can_cast(accounts: Map<Text, Account>, cast: [Text]) -> Bool {
   every at, name in cast {
     accounts.has(name) and every before in 0..at { cast[before] != name }
   }

@@ -1,8 +1,15 @@
 // Divides a contract into cycles, each of which has its own holding fee.
-import time
+import time { Date }
 
 // Days are counted from January 1, 1970.
 pub type Day = time.DayNumber
+
+pub fn date_of(day: Day) -> Date {
+  claim result.day_number() == day
+
+  proof time.date_round_trip_from_day(day)
+  Date.from_day_number(day)
+}
 
 // Cycles are numbered from 1, as they are on a pay stub. The last one may be cut short.
 pub data Schedule { first_day: Day, last_day: Day, cycle_days: Int, grace_days: Int }

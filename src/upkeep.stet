@@ -1,10 +1,12 @@
 // What it would cost to keep versions usable. Use fees aren't part of that, since they depend on
 // how often a version airs.
+part lemmas/upkeep
+
 import time { Date }
 import ./account { Account }
-import ./commercial { Commercial }
+import ./commercial { Commercial, can_cast }
 import ./money { Money }
-import ./schedule { Day }
+import ./schedule { Day, date_of }
 
 // What is still to be paid of one holding fee.
 pub data Fee { performer: Text, cycle: Int, due: Date, amount: Money }
@@ -22,12 +24,97 @@ pub data Quote {
   cost: Money,
 }
 
+// Says whether a cycle that isn't over, and starts by `day`, is still short of its fee.
+pub spec fn needs_fee(account: Account, cycle: Int, day: Int) -> Bool {
+  account.schedule.has_cycle(cycle)
+    and account.today <= account.schedule.end_of(cycle)
+    and account.schedule.start_of(cycle) <= day
+    and account.paid_for(cycle) < account.holding_fee
+}
+
+// Says whether this is just what's missing from such a cycle's fee, with that cycle's deadline.
+pub spec fn Fee.is_owed_to(self, account: Account, day: Int) -> Bool {
+  needs_fee(account, @cycle, day)
+    and @amount + account.paid_for(@cycle) == account.holding_fee
+    and @due.day_number() == account.schedule.deadline_of(@cycle)
+}
+
+pub spec fn lists_all(fees: [Fee], performer: Str, account: Account, day: Int) -> Bool {
+  every cycle: Int {
+    if needs_fee(account, cycle, day) {
+      any fee in fees { fee.performer == performer and fee.cycle == cycle }
+    }
+  }
+}
+
+pub spec fn has_no_repeats(fees: [Fee]) -> Bool {
+  every at, fee in fees {
+    every before in 0..at {
+      fees[before].performer != fee.performer or fees[before].cycle != fee.cycle
+    }
+  }
+}
+
+// Says whether these are the fees that a cast needs by `day`, once each, and no others.
+pub spec fn is_bill(fees: [Fee], ad: Commercial, cast: [Text], day: Int) -> Bool {
+  (every name in cast {
+    ad.accounts.get(name) is some(account) and lists_all(fees, name, account, day)
+  })
+    and (every fee in fees {
+      cast.has(fee.performer)
+        and ad.accounts.get(fee.performer) is some(account)
+        and fee.is_owed_to(account, day)
+    })
+    and has_no_repeats(fees)
+}
+
+// Says whether a bound performer would still be bound on `day`, if they were paid nothing more.
+pub spec fn lasts_unpaid(account: Account, day: Int) -> Bool {
+  day <= account.schedule.last_day and every cycle: Int { not account.misses(cycle, day) }
+}
+
 // Quotes for keeping a version until it expires, or until `horizon` if that's sooner. Returns none
 // if it isn't usable now, since then money alone can't keep it.
 pub fn quote(ad: Commercial, version: Str, horizon: Date? = none) -> Quote? {
   require horizon is not some(date) or date.day_number() >= ad.today
 
   claim (result is not none) == ad.is_usable(version)
+
+  // It expires with the first of its cast's contracts, and is quoted until then or the horizon.
+  claim if result is some(offer) {
+    if ad.casts[version].is_empty() {
+      offer.runs_until is none
+        and offer.expires is none
+        and offer.through is none
+        and offer.fees.is_empty()
+    } else {
+      offer.expires is some(expiry)
+        and offer.through is some(last)
+        and (every name in ad.casts[version] {
+          expiry.day_number() <= ad.accounts[name].schedule.last_day
+        })
+        and (any name in ad.casts[version] {
+          expiry.day_number() == ad.accounts[name].schedule.last_day
+        })
+        and last.day_number() == min(expiry.day_number(), (horizon else expiry).day_number())
+    }
+  }
+
+  // It lists every fee that its cast needs by then, once each, and no other.
+  claim if result is some(offer) and offer.through is some(last) {
+    is_bill(offer.fees, ad, ad.casts[version], last.day_number())
+  }
+
+  claim if result is some(offer) { offer.cost == offer.fees.sum(fee => fee.amount) }
+
+  // With nothing more paid, everyone lasts until `runs_until`, and someone lasts no longer.
+  claim if result is some(offer) and not ad.casts[version].is_empty() {
+    offer.runs_until is some(last)
+      and (every name in ad.casts[version] { lasts_unpaid(ad.accounts[name], last.day_number()) })
+      and any name in ad.casts[version] {
+        not lasts_unpaid(ad.accounts[name], last.day_number() + 1)
+      }
+  }
 
   if not ad.is_usable(version) { return none }
   cast = ad.casts[version]
@@ -36,12 +123,12 @@ pub fn quote(ad: Commercial, version: Str, horizon: Date? = none) -> Quote? {
   }
 
   through = last_day_quoted(ad, cast, horizon)
-  fees = cast.flat_map(name => fees_through(name, ad.accounts[name], through))
+  fees = bill(ad, cast, through)
   Quote {
-    runs_until: Date.from_day_number(earliest(ad, cast, last_day_paid_for)),
-    expires: Date.from_day_number(last_day_quoted(ad, cast, none)),
-    through: Date.from_day_number(through),
-    fees: fees.sorted_by(fee => fee.due),
+    runs_until: date_of(last_day_running(ad, cast)),
+    expires: date_of(last_day_quoted(ad, cast, none)),
+    through: date_of(through),
+    fees,
     cost: fees.sum(fee => fee.amount),
   }
 }
@@ -65,6 +152,27 @@ pub fn cost_of_all(ad: Commercial, horizon: Date? = none) -> Money {
     .sum()
 }
 
+// Lists what a cast needs by `day`, in the order that it falls due.
+fn bill(ad: Commercial, cast: [Text], day: Day) -> List<Fee> {
+  proved require can_cast(ad.accounts, cast)
+
+  claim is_bill(result, ad, cast, day)
+
+  var fees = List<Fee>()
+  for at, name in cast {
+    invariant is_bill(fees, ad, cast[..at], day)
+
+    theirs = fees_through(name, ad.accounts[name], day)
+    proof bills_join(fees, theirs, ad, cast, at, day)
+    fees.append(theirs)
+  }
+
+  spec unsorted = fees
+  fees.sort_by(fee => fee.due)
+  proof bill_has_any_order(fees, unsorted, ad, cast, day)
+  fees
+}
+
 // Lists what's unpaid for each cycle from the current one to the one that `day` is in.
 fn fees_through(performer: Str, account: Account, day: Day) -> List<Fee> {
   // No fee that could get the performer released by that day is left out.
@@ -75,19 +183,20 @@ fn fees_through(performer: Str, account: Account, day: Day) -> List<Fee> {
   }
 
   // Nothing is quoted that has been paid, or for a cycle that's over or isn't needed.
-  claim every fee in result {
-    account.schedule.has_cycle(fee.cycle)
-      and account.today <= account.schedule.end_of(fee.cycle)
-      and account.schedule.start_of(fee.cycle) <= day
-      and fee.amount > 0
-      and fee.amount + account.paid_for(fee.cycle) == account.holding_fee
-  }
+  claim every fee in result { fee.performer == performer and fee.is_owed_to(account, day) }
+  claim lists_all(result, performer, account, day) and has_no_repeats(result)
 
   terms = account.schedule
   var fees = List<Fee>()
   for cycle in terms.cycles_ended_before(account.today) + 1..terms.cycles_started_by(day) + 1 {
+    invariant every fee in fees {
+      fee.cycle < cycle and fee.performer == performer and fee.is_owed_to(account, day)
+    }
+
+    invariant has_no_repeats(fees)
+
     amount = account.owed_for(cycle)
-    due = Date.from_day_number(terms.deadline_of(cycle))
+    due = date_of(terms.deadline_of(cycle))
     if amount > 0 { fees.push(Fee { performer, cycle, due, amount }) }
   }
 
@@ -99,8 +208,22 @@ fn last_day_quoted(ad: Commercial, cast: [Text], horizon: Date?) -> Day {
   if horizon is some(date) { min(expiry, date.day_number()) } else { expiry }
 }
 
+// Returns the last day on which a bound cast all stay bound if they're paid nothing more.
+fn last_day_running(ad: Commercial, cast: [Text]) -> Day {
+  proved require every name in cast { ad.is_bound(name) }
+
+  claim every name in cast { lasts_unpaid(ad.accounts[name], result) }
+  claim any name in cast { not lasts_unpaid(ad.accounts[name], result + 1) }
+
+  earliest(ad, cast, last_day_paid_for)
+}
+
 // Returns the last day on which a bound performer stays bound if they're paid nothing more.
 fn last_day_paid_for(account: Account) -> Day {
+  claim if account.standing() == :bound {
+    lasts_unpaid(account, result) and not lasts_unpaid(account, result + 1)
+  }
+
   cycle =
     account.first_unpaid_cycle(account.schedule.last_day) else return account.schedule.last_day
   account.schedule.deadline_of(cycle)
