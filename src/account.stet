@@ -95,28 +95,31 @@ pub spec fn Account.misses(self, cycle: Int, day: Int) -> Bool {
     and @paid_for(cycle) < @holding_fee
 }
 
+// Says whether this is what waiting until `day` makes of `before`.
+pub spec fn Account.follows_wait(self, before: Account, day: Day) -> Bool {
+  identical(self, Account { ..before, today: day, released_on: @released_on })
+    and if before.released_on is not none {
+      // Time alone never rebinds anyone.
+      @released_on == before.released_on
+    } else if @released_on is some(release) {
+      // They're released the day after the first deadline that's missed.
+      (any cycle: Int {
+        before.misses(cycle, day) and release == before.schedule.deadline_of(cycle) + 1
+      })
+        and every cycle: Int {
+          if before.misses(cycle, day) { release <= before.schedule.deadline_of(cycle) + 1 }
+        }
+    } else {
+      // Nobody who is left unpaid stays bound.
+      every cycle: Int { not before.misses(cycle, day) }
+    }
+}
+
 // Moves on to a later day, and releases the performer if a deadline passes unpaid on the way.
 pub fn Account.advance_to(edit self, day: Day) {
   require day >= @today
 
-  claim identical(self, Account { ..old self, today: day, released_on: @released_on })
-
-  // Time alone never rebinds anyone.
-  claim if old @released_on is not none { @released_on == old @released_on }
-
-  // Anyone left unpaid is free by the day after the deadline.
-  claim every cycle: Int {
-    if old @released_on is none and (old self).misses(cycle, day) {
-      @released_on is some(release) and release <= @schedule.deadline_of(cycle) + 1
-    }
-  }
-
-  // Nobody is released for any other reason, or any sooner.
-  claim if old @released_on is none and @released_on is some(release) {
-    any cycle: Int {
-      (old self).misses(cycle, day) and release == @schedule.deadline_of(cycle) + 1
-    }
-  }
+  claim @follows_wait(old self, day)
 
   if @released_on is none and @first_unpaid_cycle(day) is some(cycle) {
     deadline = @schedule.deadline_of(cycle)

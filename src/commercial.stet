@@ -112,6 +112,11 @@ pub fn Commercial.advance_to(edit self, date: Date) {
   claim fails == (date.day_number() < old @today)
   claim if fails { identical(self, old self) } else { @today == date.day_number() }
 
+  // The same time passes for everyone, and nothing else changes.
+  claim identical(self, Commercial { ..old self, today: @today, accounts: @accounts })
+  claim every name: Text { @accounts.has(name) == (old @accounts).has(name) }
+  claim every name, before in old @accounts { @accounts[name].follows_wait(before, @today) }
+
   // Waiting rebinds nobody, and gives nobody's consent.
   claim every name, before in old @accounts {
     @accounts.get(name) is some(after)

@@ -1,0 +1,160 @@
+// A rule about several calls in a row. The functions here make the real calls, so their claims
+// cover every way of making them. Nothing in the command uses them.
+import time { Date }
+import ./account { Account }
+import ./commercial { Commercial }
+import ./events { Event, HoldingPayment }
+import ./upkeep { Fee }
+
+// What a team might do next. `pay` picks one of the quoted fees that are left, by its position.
+pub type Step = pay(position: Int) | wait_until(Date) | record(Event)
+
+// Gets a quote, takes these steps, and says whether the version is still usable. It skips only a
+// step that the quote doesn't cover: a recut of that version, or a wait past the quote's end or
+// past the deadline of a quoted fee that it hasn't paid.
+pub fn follow_quote(edit ad: Commercial, version: Str, horizon: Date?, steps: [Step]) -> Bool {
+  require horizon is not some(date) or date.day_number() >= ad.today
+
+  // Paying what's quoted, on time, keeps a version usable for as long as the quote says. The fees
+  // may be paid in any order, and whatever else is recorded meanwhile.
+  claim result == (old ad).is_usable(version)
+
+  offer = upkeep.quote(ad, version, horizon) else return false
+  through = if offer.through is some(last) { Int(last.day_number()) } else { Int.max_value() }
+  var unpaid = offer.fees
+  prove every name in ad.casts[version] { keeps(unpaid, name, ad.accounts[name], through) }
+  for step in steps {
+    invariant keeps_cast(unpaid, ad, version, through)
+
+    match step {
+      :pay(position) => if 0 <= position < unpaid.size {
+        pay(edit ad, edit unpaid, position, version, through)
+      }
+      :wait_until(date) => wait(edit ad, date, unpaid, version, through)
+      :record(event) => record(edit ad, event, unpaid, version, through)
+    }
+  }
+
+  ad.is_usable(version)
+}
+
+// Says whether a performer is bound, and these fees make up all that they could be released for by
+// `through`.
+spec fn keeps(fees: [Fee], name: Str, account: Account, through: Int) -> Bool {
+  account.standing() == :bound and through <= account.schedule.last_day and every cycle: Int {
+    if account.misses(cycle, through) {
+      any fee in fees { makes_up(fee, name, account, cycle) }
+    }
+  }
+}
+
+spec fn makes_up(fee: Fee, name: Str, account: Account, cycle: Int) -> Bool {
+  fee.performer == name
+    and fee.cycle == cycle
+    and account.schedule.has_cycle(cycle)
+    and fee.due.day_number() == account.schedule.deadline_of(cycle)
+    and fee.amount + account.paid_for(cycle) >= account.holding_fee
+}
+
+spec fn keeps_cast(fees: [Fee], ad: Commercial, version: Str, through: Int) -> Bool {
+  ad.casts.get(version) is some(cast) and every name in cast {
+    ad.accounts.get(name) is some(account) and keeps(fees, name, account, through)
+  }
+}
+
+// A payment that's refused leaves its fee unpaid.
+fn pay(edit ad: Commercial, edit unpaid: List<Fee>, position: Int, version: Str, through: Int) {
+  proved require 0 <= position < unpaid.size and keeps_cast(unpaid, ad, version, through)
+
+  claim keeps_cast(unpaid, ad, version, through)
+
+  fee = unpaid[position]
+
+  // allow(slow-guard): a name is short, and nothing ships this.
+  ad.record(:holding_payment(HoldingPayment {
+    performer: fee.performer,
+    cycle: fee.cycle,
+    amount: fee.amount,
+  })) catch _ {
+    return
+  }
+
+  _ = unpaid.remove(position)
+  prove every name in ad.casts[version] { keeps(unpaid, name, ad.accounts[name], through) } by {
+    prove keeps(old unpaid, name, (old ad).accounts[name], through)
+    keeps_after_payment(
+      old unpaid,
+      position,
+      name,
+      (old ad).accounts[name],
+      ad.accounts[name],
+      through,
+    )
+  }
+}
+
+proof fn keeps_after_payment(
+  fees: [Fee],
+  at: Int,
+  name: Str,
+  before: Account,
+  after: Account,
+  through: Int,
+) {
+  require 0 <= at < fees.size, keeps(fees, name, before, through)
+  require if fees[at].performer == name {
+    fees[at].amount >= 0 and after.follows_holding_payment(before, fees[at].cycle, fees[at].amount)
+  } else {
+    identical(after, before)
+  }
+
+  claim keeps(fees.without(at), name, after, through)
+
+  prove every cycle: Int {
+    if after.misses(cycle, through) {
+      any fee in fees.without(at) { makes_up(fee, name, after, cycle) }
+    }
+  } by {
+    prove before.misses(cycle, through)
+    if fees.find_where(fee => makes_up(fee, name, before, cycle)) is some(found) {
+      prove found != at
+      prove makes_up(
+        fees.without(at)[if found < at { found } else { found - 1 }],
+        name,
+        after,
+        cycle,
+      )
+    }
+  }
+}
+
+fn wait(edit ad: Commercial, date: Date, unpaid: [Fee], version: Str, through: Int) {
+  proved require keeps_cast(unpaid, ad, version, through)
+
+  claim keeps_cast(unpaid, ad, version, through)
+
+  day = date.day_number()
+  if day > through or unpaid.any(fee => fee.due.day_number() < day) { return }
+  ad.advance_to(date) catch _ { return }
+  prove every name in ad.casts[version] { keeps(unpaid, name, ad.accounts[name], through) } by {
+    spec before = (old ad).accounts[name]
+    prove keeps(unpaid, name, before, through)
+    prove every cycle: Int { not before.misses(cycle, day) }
+  }
+}
+
+fn record(edit ad: Commercial, event: Event, unpaid: [Fee], version: Str, through: Int) {
+  proved require keeps_cast(unpaid, ad, version, through)
+
+  claim keeps_cast(unpaid, ad, version, through)
+
+  if event is :version(recut) and recut.name == version { return }
+  ad.record(event) catch _ { return }
+  prove every name in ad.casts[version] { keeps(unpaid, name, ad.accounts[name], through) } by {
+    spec before = (old ad).accounts[name]
+    spec after = ad.accounts[name]
+    prove keeps(unpaid, name, before, through)
+    prove after.has_terms_of(before) and after.today == before.today and after.released_on is none
+    prove every cycle: Int { after.paid_for(cycle) >= before.paid_for(cycle) }
+  }
+}

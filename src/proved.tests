@@ -1,0 +1,21 @@
+import ./helpers { air, contract_for, cut, hold, january }
+
+// The claim would also hold if every step were skipped, so this checks that they're taken.
+test "following a quote reaches its last day, and waiting past an unpaid fee is skipped" {
+  var ad = Commercial(january(1))
+  ad.sign(contract_for("Ana"))
+  for event in [cut("solo", ["Ana"]), hold("Ana", 1)] { ad.record(event) }
+  expect follow_quote(edit ad, "solo", none, [
+    :pay(1),
+    :wait_until(january(11)),
+    :wait_until(january(12)),
+    :record(air("solo")),
+    :pay(0),
+    :wait_until(january(30)),
+    :wait_until(january(31)),
+  ])
+
+  account = ad.accounts["Ana"]
+  expect ad.date() == january(30) and account.holding_fees_paid() == 1500
+  expect account.tally(2).use_fees == 300
+}
