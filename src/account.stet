@@ -95,23 +95,27 @@ pub spec fn Account.misses(self, cycle: Int, day: Int) -> Bool {
     and @paid_for(cycle) < @holding_fee
 }
 
+// Says whether `release` is the day after the first deadline that waiting until `day` would miss,
+// or is none if it would miss none.
+pub spec fn Account.is_first_miss(self, release: Day?, day: Day) -> Bool {
+  first = release else return every cycle: Int { not @misses(cycle, day) }
+  (any cycle: Int {
+    @misses(cycle, day) and first == @schedule.deadline_of(cycle) + 1
+  })
+    and every cycle: Int {
+      if @misses(cycle, day) { first <= @schedule.deadline_of(cycle) + 1 }
+    }
+}
+
 // Says whether this is what waiting until `day` makes of `before`.
 pub spec fn Account.follows_wait(self, before: Account, day: Day) -> Bool {
   identical(self, Account { ..before, today: day, released_on: @released_on })
-    and if before.released_on is not none {
+    and if before.released_on is none {
+      // Anyone left unpaid is released, and nobody is for any other reason, or any sooner.
+      before.is_first_miss(@released_on, day)
+    } else {
       // Time alone never rebinds anyone.
       @released_on == before.released_on
-    } else if @released_on is some(release) {
-      // They're released the day after the first deadline that's missed.
-      (any cycle: Int {
-        before.misses(cycle, day) and release == before.schedule.deadline_of(cycle) + 1
-      })
-        and every cycle: Int {
-          if before.misses(cycle, day) { release <= before.schedule.deadline_of(cycle) + 1 }
-        }
-    } else {
-      // Nobody who is left unpaid stays bound.
-      every cycle: Int { not before.misses(cycle, day) }
     }
 }
 

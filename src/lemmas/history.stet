@@ -1,0 +1,250 @@
+// Why an account goes on agreeing with its history as days pass and entries are added.
+part of history
+
+pub spec fn ends_by(history: [Entry], day: Day) -> Bool {
+  every entry in history { day_of(entry) <= day }
+}
+
+// Says whether two histories tell the same story of a performer's fees and consents, up to `day`.
+spec fn agree_until(a: [Entry], b: [Entry], performer: Text, day: Day) -> Bool {
+  every last: Day {
+    if last <= day {
+      (every cycle: Int {
+        paid_toward(a, performer, cycle, last) == paid_toward(b, performer, cycle, last)
+      })
+        and every first: Day {
+          has_consented(a, performer, first, last) == has_consented(b, performer, first, last)
+        }
+    }
+  }
+}
+
+proof fn same_release(a: [Entry], b: [Entry], terms: Terms, day: Day) {
+  require agree_until(a, b, terms.performer, day)
+  decreases max(day - terms.schedule.first_day, 0)
+
+  claim released_on(a, terms, day) == released_on(b, terms, day)
+
+  if day > terms.schedule.first_day { same_release(a, b, terms, day - 1) }
+}
+
+// A day after the last entry changes no total.
+proof fn nothing_more_is_paid(history: [Entry], performer: Text, today: Day, day: Day) {
+  require ends_by(history, today), today <= day
+
+  claim holding_payments(history, performer, day) == holding_payments(history, performer, today)
+  claim use_payments(history, performer, day) == use_payments(history, performer, today)
+  claim every cycle: Int {
+    paid_toward(history, performer, cycle, day) == paid_toward(history, performer, cycle, today)
+  }
+}
+
+// What's on account for a cycle that isn't over is all that has been sent for it, up to its fee.
+proof fn paid_so_far(history: [Entry], performer: Text, account: Account, cycle: Int, day: Day) {
+  require ends_by(history, account.today), has_payments(history, performer, account)
+  require account.schedule.has_cycle(cycle), account.today <= day <= account.schedule.end_of(cycle)
+
+  claim account.paid_for(cycle)
+    == min(Money(account.holding_fee), paid_toward(history, performer, cycle, day))
+
+  nothing_more_is_paid(history, performer, account.today, day)
+}
+
+proof fn stays_released(history: [Entry], performer: Text, account: Account, day: Day) {
+  require ends_by(history, account.today), explains(history, performer, account)
+  require account.today <= day, account.released_on is not none
+  decreases day - account.today
+
+  claim released_on(history, terms_of(performer, account), day) == account.released_on
+
+  if day > account.today {
+    stays_released(history, performer, account, day - 1)
+    nothing_more_is_paid(history, performer, account.today, day)
+    if account.released_on is some(release) {
+      prove not is_rebound(history, terms_of(performer, account), release, account.today)
+      prove not is_rebound(history, terms_of(performer, account), release, day)
+    }
+  }
+}
+
+proof fn deadline_is_missed(history: [Entry], performer: Text, account: Account, day: Day) {
+  require ends_by(history, account.today),
+    has_payments(history, performer, account),
+    account.today <= day
+
+  claim if misses_deadline(history, terms_of(performer, account), day) {
+    account.misses(account.schedule.cycle_on(day), day + 1)
+      and account.schedule.deadline_of(account.schedule.cycle_on(day)) == day
+  }
+
+  claim every cycle: Int {
+    if account.misses(cycle, day + 1) and account.schedule.deadline_of(cycle) == day {
+      misses_deadline(history, terms_of(performer, account), day)
+    }
+  }
+
+  if account.schedule.covers(day) {
+    paid_so_far(history, performer, account, account.schedule.cycle_on(day), day)
+  }
+}
+
+proof fn first_miss_releases(history: [Entry], performer: Text, account: Account, day: Day) {
+  require ends_by(history, account.today), explains(history, performer, account)
+  require account.today <= day, account.released_on is none
+  decreases day - account.today
+
+  claim account.is_first_miss(released_on(history, terms_of(performer, account), day), day)
+  claim if released_on(history, terms_of(performer, account), day) is some(release) {
+    release > account.today
+  }
+
+  if day > account.today {
+    first_miss_releases(history, performer, account, day - 1)
+    deadline_is_missed(history, performer, account, day - 1)
+    prove every release: Day {
+      if release > account.today {
+        not is_rebound(history, terms_of(performer, account), release, day)
+      }
+    }
+  }
+}
+
+pub proof fn explains_wait(history: [Entry], performer: Text, before: Account, after: Account) {
+  require ends_by(history, before.today), explains(history, performer, before)
+  require before.today <= after.today, after.follows_wait(before, after.today)
+
+  claim explains(history, performer, after)
+
+  nothing_more_is_paid(history, performer, before.today, after.today)
+  prove every cycle in 1..=after.schedule.cycle_count() {
+    after.paid_for(cycle) == min(
+      Money(after.holding_fee),
+      paid_toward(history, performer, cycle, min(after.today, after.schedule.end_of(cycle))),
+    )
+  } by {
+    if before.today <= after.schedule.end_of(cycle) {
+      paid_so_far(history, performer, before, cycle, min(after.today, after.schedule.end_of(cycle)))
+    }
+  }
+
+  prove has_payments(history, performer, after)
+  if before.released_on is none {
+    first_miss_releases(history, performer, before, after.today)
+  } else {
+    stays_released(history, performer, before, after.today)
+  }
+
+  prove after.released_on == released_on(history, terms_of(performer, before), after.today)
+  prove has_standing(history, performer, after)
+}
+
+// Says whether this is what an entry does to an account, as far as payments and consents go.
+pub spec fn is_entered(entry: Entry, performer: Text, before: Account, after: Account) -> Bool {
+  match entry.event.value {
+    :consent(consent) if consent.performer == performer => after.follows_consent(before)
+    :holding_payment(payment) if payment.performer == performer =>
+      after.follows_holding_payment(before, payment.cycle, payment.amount)
+    :use_payment(payment) if payment.performer == performer =>
+      after.follows_use_payment(before, payment.amount)
+    else => identical(after, before) or after.follows_airing(before)
+  }
+}
+
+proof fn one_more_entry(history: [Entry], entry: Entry, performer: Text) {
+  claim every day: Day {
+    every cycle: Int {
+      paid_toward(history + [entry], performer, cycle, day)
+        == paid_toward(history, performer, cycle, day) + match entry.event.value {
+          :holding_payment(payment)
+            if payment.performer == performer and payment.cycle == cycle and day_of(entry) <= day =>
+              Money(payment.amount)
+          else => 0
+        }
+    }
+  }
+
+  claim every first: Day {
+    every last: Day {
+      has_consented(history + [entry], performer, first, last)
+        == (has_consented(history, performer, first, last)
+          or (entry.event.value is :consent(consent)
+            and consent.performer == performer
+            and first <= day_of(entry) <= last))
+    }
+  }
+}
+
+proof fn entry_is_paid(
+  history: [Entry],
+  entry: Entry,
+  performer: Text,
+  before: Account,
+  after: Account,
+) {
+  require day_of(entry) == before.today,
+    has_payments(history, performer, before),
+    is_entered(entry, performer, before, after)
+
+  claim has_payments(history + [entry], performer, after)
+
+  one_more_entry(history, entry, performer)
+}
+
+// An entry can end a release on its own day, and changes nothing before that.
+proof fn release_after_entry(history: [Entry], entry: Entry, terms: Terms) {
+  claim released_on(history + [entry], terms, day_of(entry))
+    == if released_on(history, terms, day_of(entry)) is some(release)
+        and not is_rebound(history + [entry], terms, release, day_of(entry)) {
+          some(release)
+        } else {
+          none
+        }
+
+  spec day = day_of(entry)
+  one_more_entry(history, entry, terms.performer)
+  if day > terms.schedule.first_day {
+    same_release(history, history + [entry], terms, day - 1)
+    prove misses_deadline(history + [entry], terms, day - 1)
+      == misses_deadline(history, terms, day - 1)
+    prove every release: Day {
+      if is_rebound(history, terms, release, day) {
+        is_rebound(history + [entry], terms, release, day)
+      }
+    }
+  }
+}
+
+pub proof fn explains_entry(
+  history: [Entry],
+  entry: Entry,
+  performer: Text,
+  before: Account,
+  after: Account,
+) {
+  require day_of(entry) == before.today,
+    explains(history, performer, before),
+    is_entered(entry, performer, before, after)
+
+  claim explains(history + [entry], performer, after)
+
+  spec terms = terms_of(performer, before)
+  entry_is_paid(history, entry, performer, before, after)
+  release_after_entry(history, entry, terms)
+  one_more_entry(history, entry, performer)
+  prove after.has_terms_of(before) and after.today == before.today
+  if before.released_on is some(release) {
+    prove not is_rebound(history, terms, release, before.today)
+    if before.schedule.covers(before.today) {
+      spec cycle = before.schedule.cycle_on(before.today)
+      prove (before.paid_for(cycle) == before.holding_fee)
+        == (paid_toward(history, performer, cycle, before.today) >= before.holding_fee)
+      prove (after.paid_for(cycle) == before.holding_fee)
+        == (paid_toward(history + [entry], performer, cycle, before.today) >= before.holding_fee)
+      prove consent_counts(history + [entry], terms, release, before.today)
+        == (before.has_consent()
+          or (entry.event.value is :consent(consent) and consent.performer == performer))
+    }
+  }
+
+  prove has_standing(history + [entry], performer, after)
+}
