@@ -1,4 +1,5 @@
 // One performer's side of a commercial: what they've been paid, and whether they're still bound.
+import ./events { Contract }
 import ./money { Amount, Money, max_money }
 import ./schedule { Day, Schedule }
 
@@ -48,6 +49,21 @@ pub fn Tally.credit(self) -> Amount {
   min(@holding_paid, @use_fees)
 }
 
+// Says whether nothing has happened to an account, apart from its first deadline passing.
+pub spec fn Account.is_new(self) -> Bool {
+  deadline = @schedule.deadline_of(1)
+  @tallies.is_empty()
+    and @consented_on is none
+    and @unapplied == 0
+    and @unbound_use_fees == 0
+    and @use_fees_paid == 0
+    and if @holding_fee > 0 and deadline < @today {
+      @released_on == deadline + 1
+    } else {
+      @released_on is none
+    }
+}
+
 // Opens an account with nothing paid, and catches it up with any deadlines that have passed.
 pub fn Account.new(
   schedule: Schedule,
@@ -59,8 +75,7 @@ pub fn Account.new(
 
   claim result.today == today and result.schedule == schedule
   claim result.holding_fee == holding_fee and result.use_fee == use_fee
-  claim result.tallies.is_empty() and result.consented_on is none
-  claim result.unapplied == 0 and result.unbound_use_fees == 0 and result.use_fees_paid == 0
+  claim result.is_new()
 
   var account = Account { schedule, holding_fee, use_fee, today: min(today, schedule.first_day) }
   account.advance_to(today)
@@ -69,6 +84,15 @@ pub fn Account.new(
 
 pub spec fn Account.has_terms_of(self, other: Account) -> Bool {
   @schedule == other.schedule and @holding_fee == other.holding_fee and @use_fee == other.use_fee
+}
+
+pub spec fn Account.is_under(self, contract: Contract) -> Bool {
+  @schedule.first_day == contract.starts.day_number()
+    and @schedule.last_day == contract.ends.day_number()
+    and @schedule.cycle_days == contract.cycle_days
+    and @schedule.grace_days == contract.grace_days
+    and @holding_fee == contract.holding_fee
+    and @use_fee == contract.use_fee
 }
 
 pub fn Account.standing(self) -> Standing {

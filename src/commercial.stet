@@ -96,6 +96,15 @@ pub fn Commercial.sign(edit self, contract: Contract) {
       or old @turnover + contract.holding_fee * contract.schedule().cycle_count() > max_money)
   claim if fails { identical(self, old self) }
 
+  // It opens one account, on the contract's terms.
+  claim identical(self, Commercial { ..old self, accounts: @accounts, turnover: @turnover })
+  claim if succeeds {
+    @accounts.get(contract.performer) is some(account)
+      and account.is_under(contract)
+      and account.is_new()
+      and every name, _ in @accounts { name == contract.performer or (old @accounts).has(name) }
+  }
+
   // A new contract can't be used to wipe out a release.
   claim every name, account in old @accounts { identical(@accounts.get(name), account) }
 

@@ -4,6 +4,8 @@ import json { Json }
 import time { Date }
 import ./commercial { Commercial, Refusal }
 import ./events { Contract, Event, Name }
+import ./history { day_of, explains, explains_all, has_signed }
+import ./replay { Replay }
 
 pub data Dossier is Json { title: Name, contracts: List<Contract>, history: List<Entry> = [] }
 
@@ -33,25 +35,73 @@ pub fn Dossier.parse(source: [u8]) -> Dossier { json.decode_strict<Dossier>(sour
 pub fn Dossier.as_of(self, date: Date) -> Commercial {
   claim if succeeds { result.today == date.day_number() }
 
+  // Each performer has their contract's terms, and the payments and the release that the history
+  // gives them.
+  claim if succeeds {
+    has_signed(@contracts, result) and explains_all(@history, result)
+  }
+
   earliest = @history.map(entry => entry.date).min() else date
-  var ad = Commercial(if earliest < date { earliest } else { date })
+  var run = Replay(if earliest < date { earliest } else { date })
   for position, contract in @contracts {
-    ad.sign(contract) catch refusal { fail Mistake.contract(position, refusal) }
+    invariant identical(run.signed, @contracts[..position]) and run.done.is_empty()
+
+    run.sign(contract) catch refusal { fail Mistake.contract(position, refusal) }
   }
 
   order = @positions_in_order()
-  counted = order.partition_point(position => @history[position].date <= date)
-  @replay(edit ad, order[..counted])
-  ad.advance_to(date) catch _ { panic("only entries up to this date were replayed") }
+  counted = @count_by(order, date)
+  @enter_all(edit run, order[..counted])
+  run.advance_to(date)
+  ad = copy run.ad
 
-  var future = copy ad
-  @replay(edit future, order[counted..])
+  spec done = @entries_at(order[..counted])
+  spec later = @entries_at(order[counted..])
+  prove identical(run.done, done)
+  prove identical(@entries_at(order), done + later)
+  prove history.splits(@history, done, later, ad.today)
+  prove every name, account in ad.accounts { explains(@history, name, account) } by {
+    history.explains_in_any_order(@history, done, later, name, account)
+  }
+
+  @enter_all(edit run, order[counted..])
   ad
+}
+
+spec fn Dossier.entries_at(self, positions: [Int]) -> [Entry] {
+  require every position in positions { 0 <= position < @history.size }
+
+  claim result.size == positions.size
+  claim every at, position in positions { identical(result[at], @history[position]) }
+
+  positions.map(position => @history[position])
+}
+
+// Counts the entries that are dated by `date`.
+fn Dossier.count_by(self, order: [Int], date: Date) -> Int {
+  proved require @is_in_order(order)
+
+  claim 0 <= result <= order.size
+  claim every entry in @entries_at(order[result..]) { day_of(entry) > date.day_number() }
+
+  order.partition_point(position => @history[position].date.day_number() <= date.day_number())
+}
+
+spec fn Dossier.is_in_order(self, order: [Int]) -> Bool {
+  (every position in order { 0 <= position < @history.size }) and every at, position in order {
+    every before in 0..at {
+      day_of(@history[order[before]]) <= day_of(@history[position])
+    }
+  }
 }
 
 // Entries have no time of day, so the way that one day's are listed mustn't matter. Its edits come
 // first and its airings last. Payments and consents give the same result in any order.
 fn Dossier.positions_in_order(self) -> List<Int> {
+  claim if succeeds {
+    @is_in_order(result) and is_permutation(@history, @entries_at(result))
+  }
+
   var cuts = Set<(Date, Text)>()
   for position, entry in @history {
     if entry.event.value is :version(version) and not cuts.add((entry.date, Text(version.name))) {
@@ -59,9 +109,12 @@ fn Dossier.positions_in_order(self) -> List<Int> {
     }
   }
 
-  List
-    .filled_by(@history.size, position => position)
-    .sorted_by(position => (@history[position].date, turn_in_day(@history[position].event.value)))
+  all = List.filled_by(@history.size, position => position)
+  prove identical(@entries_at(all), @history)
+  order = all.sorted_by(
+    position => (@history[position].date.day_number(), turn_in_day(@history[position].event.value))
+  )
+  order
 }
 
 fn turn_in_day(event: Event) -> Int {
@@ -72,10 +125,18 @@ fn turn_in_day(event: Event) -> Int {
   }
 }
 
-fn Dossier.replay(self, edit ad: Commercial, positions: [Int]) {
-  for position in positions {
-    entry = @history[position]
-    ad.advance_to(entry.date) catch _ { panic("entries are replayed in order of date") }
-    ad.record(entry.event.value) catch refusal { fail Mistake.entry(position, refusal) }
+fn Dossier.enter_all(self, edit run: Replay, positions: [Int]) {
+  proved require every position in positions { 0 <= position < @history.size }
+
+  claim if succeeds {
+    identical(run.signed, old run.signed)
+      and identical(run.done, old run.done + @entries_at(positions))
+  }
+
+  for at, position in positions {
+    invariant identical(run.signed, old run.signed)
+    invariant identical(run.done, old run.done + @entries_at(positions[..at]))
+
+    run.enter(@history[position]) catch refusal { fail Mistake.entry(position, refusal) }
   }
 }

@@ -2,7 +2,9 @@
 // they're listed. Only claims use these, and none of them calls the code that they judge, apart
 // from the calendar of cycles.
 import ./account { Account }
+import ./commercial { Commercial }
 import ./dossier { Entry }
+import ./events { Contract }
 import ./money { Money }
 import ./schedule { Day, Schedule }
 
@@ -115,4 +117,18 @@ pub spec fn has_standing(history: [Entry], performer: Text, account: Account) ->
 
 pub spec fn explains(history: [Entry], performer: Text, account: Account) -> Bool {
   has_payments(history, performer, account) and has_standing(history, performer, account)
+}
+
+// Says whether there's an account for each contract, on its terms, and no other.
+pub spec fn has_signed(contracts: [Contract], ad: Commercial) -> Bool {
+  (every contract in contracts {
+    ad.accounts.get(contract.performer) is some(account) and account.is_under(contract)
+  })
+    and every name, _ in ad.accounts {
+      any contract in contracts { contract.performer == name }
+    }
+}
+
+pub spec fn explains_all(history: [Entry], ad: Commercial) -> Bool {
+  every name, account in ad.accounts { explains(history, name, account) }
 }

@@ -248,3 +248,95 @@ pub proof fn explains_entry(
 
   prove has_standing(history + [entry], performer, after)
 }
+
+proof fn release_if_never_paid(terms: Terms, day: Day) {
+  decreases max(day - terms.schedule.first_day, 0)
+
+  spec deadline = terms.schedule.deadline_of(1)
+  claim if terms.holding_fee > 0 and deadline < day {
+    released_on([], terms, day) == deadline + 1
+  } else {
+    released_on([], terms, day) is none
+  }
+
+  if day > terms.schedule.first_day { release_if_never_paid(terms, day - 1) }
+}
+
+pub proof fn explains_new(performer: Text, account: Account) {
+  require account.is_new()
+
+  claim explains([], performer, account)
+
+  release_if_never_paid(terms_of(performer, account), account.today)
+}
+
+// Says whether a history has the entries of `done`, in any order, and otherwise only later ones.
+pub spec fn splits(history: [Entry], done: [Entry], later: [Entry], day: Day) -> Bool {
+  is_permutation(history, done + later) and every entry in later { day_of(entry) > day }
+}
+
+proof fn same_totals(
+  history: [Entry],
+  done: [Entry],
+  later: [Entry],
+  performer: Text,
+  cycle: Int,
+  day: Day,
+) {
+  require splits(history, done, later, day)
+
+  claim paid_toward(history, performer, cycle, day) == paid_toward(done, performer, cycle, day)
+  claim holding_payments(history, performer, day) == holding_payments(done, performer, day)
+  claim use_payments(history, performer, day) == use_payments(done, performer, day)
+
+  prove paid_toward(later, performer, cycle, day) == 0
+  prove holding_payments(later, performer, day) == 0
+  prove use_payments(later, performer, day) == 0
+}
+
+proof fn same_entries(history: [Entry], done: [Entry], later: [Entry], day: Day) {
+  require splits(history, done, later, day)
+
+  claim every entry in done {
+    any other in history { identical(other, entry) }
+  }
+
+  claim every entry in history {
+    day_of(entry) > day or any other in done { identical(other, entry) }
+  }
+
+  permutation_has_same_items(history, done + later)
+}
+
+pub proof fn explains_in_any_order(
+  history: [Entry],
+  done: [Entry],
+  later: [Entry],
+  performer: Text,
+  account: Account,
+) {
+  require splits(history, done, later, account.today), explains(done, performer, account)
+
+  claim explains(history, performer, account)
+
+  same_entries(history, done, later, account.today)
+  prove every last: Day {
+    if last <= account.today {
+      every cycle: Int {
+        paid_toward(history, performer, cycle, last) == paid_toward(done, performer, cycle, last)
+      }
+    }
+  } by {
+    prove every cycle: Int {
+      paid_toward(history, performer, cycle, last) == paid_toward(done, performer, cycle, last)
+    } by {
+      same_totals(history, done, later, performer, cycle, last)
+    }
+  }
+
+  prove agree_until(history, done, performer, account.today)
+  same_totals(history, done, later, performer, 1, account.today)
+  same_release(history, done, terms_of(performer, account), account.today)
+  prove has_payments(history, performer, account)
+  prove has_standing(history, performer, account)
+}
