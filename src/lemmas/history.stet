@@ -340,3 +340,45 @@ pub proof fn explains_in_any_order(
   prove has_payments(history, performer, account)
   prove has_standing(history, performer, account)
 }
+
+pub proof fn release_lasts(history: [Entry], terms: Terms, first: Day, day: Day) {
+  require first <= day
+  decreases day - first
+
+  claim if released_on(history, terms, first) is some(release) {
+    released_on(history, terms, day) == release
+      or has_consented(history, terms.performer, release, day)
+  }
+
+  if day > first { release_lasts(history, terms, first, day - 1) }
+}
+
+pub proof fn miss_lasts(history: [Entry], terms: Terms, cycle: Int, day: Day) {
+  require terms.schedule.has_cycle(cycle)
+  decreases max(day - terms.schedule.first_day, 0)
+
+  spec deadline = terms.schedule.deadline_of(cycle)
+  claim if deadline < day
+      and paid_toward(history, terms.performer, cycle, deadline) < terms.holding_fee {
+    released_on(history, terms, day) is not none
+      or has_consented(history, terms.performer, terms.schedule.start_of(cycle), day)
+  }
+
+  if day > deadline {
+    miss_lasts(history, terms, cycle, day - 1)
+    prove terms.schedule.cycle_on(deadline) == cycle
+    prove if terms.schedule.covers(day) {
+      terms.schedule.start_of(cycle) <= terms.schedule.start_of(terms.schedule.cycle_on(day))
+    }
+  }
+}
+
+pub proof fn release_has_cause(history: [Entry], terms: Terms, day: Day) {
+  decreases max(day - terms.schedule.first_day, 0)
+
+  claim if released_on(history, terms, day) is some(release) {
+    misses_deadline(history, terms, release - 1)
+  }
+
+  if day > terms.schedule.first_day { release_has_cause(history, terms, day - 1) }
+}
