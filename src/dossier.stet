@@ -4,7 +4,7 @@ import json { Json }
 import time { Date }
 import ./commercial { Commercial, Refusal }
 import ./events { Contract, Event, Name }
-import ./history { day_of, explains, explains_all, has_signed }
+import ./history { day_of, explains, explains_all, has_signed, has_versions }
 import ./replay { Replay }
 
 pub data Dossier is Json { title: Name, contracts: List<Contract>, history: List<Entry> = [] }
@@ -41,6 +41,9 @@ pub fn Dossier.as_of(self, date: Date) -> Commercial {
     has_signed(@contracts, result) and explains_all(@history, result)
   }
 
+  // It has each version that was cut by then, with its latest cast.
+  claim if succeeds { has_versions(@history, result) }
+
   earliest = @history.map(entry => entry.date).min() else date
   var run = Replay(if earliest < date { earliest } else { date })
   for position, contract in @contracts {
@@ -60,6 +63,7 @@ pub fn Dossier.as_of(self, date: Date) -> Commercial {
   prove identical(run.done, done)
   prove identical(@entries_at(order), done + later)
   prove history.splits(@history, done, later, ad.today)
+  proof history.versions_in_any_order(@history, done, later, ad)
   prove every name, account in ad.accounts { explains(@history, name, account) } by {
     history.explains_in_any_order(@history, done, later, name, account)
   }
@@ -111,10 +115,9 @@ fn Dossier.positions_in_order(self) -> List<Int> {
 
   all = List.filled_by(@history.size, position => position)
   prove identical(@entries_at(all), @history)
-  order = all.sorted_by(
+  all.sorted_by(
     position => (@history[position].date.day_number(), turn_in_day(@history[position].event.value))
   )
-  order
 }
 
 fn turn_in_day(event: Event) -> Int {

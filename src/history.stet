@@ -1,4 +1,4 @@
-// What a history means for one performer, worked out from its entries alone, in whatever order
+// What a history means, worked out from its entries alone, in whatever order
 // they're listed. Only claims use these, and none of them calls the code that they judge, apart
 // from the calendar of cycles.
 import ./account { Account }
@@ -131,4 +131,37 @@ pub spec fn has_signed(contracts: [Contract], ad: Commercial) -> Bool {
 
 pub spec fn explains_all(history: [Entry], ad: Commercial) -> Bool {
   every name, account in ad.accounts { explains(history, name, account) }
+}
+
+pub spec fn cuts(entry: Entry, version: Text) -> Bool {
+  entry.event.value is :version(cut) and cut.name == version
+}
+
+// Says whether a version was given this cast by `day`, and hasn't been cut on a later day since.
+pub spec fn has_cast(history: [Entry], version: Text, cast: [Text], day: Day) -> Bool {
+  any entry in history { is_latest_cut(history, entry, version, cast, day) }
+}
+
+spec fn is_latest_cut(
+  history: [Entry],
+  entry: Entry,
+  version: Text,
+  cast: [Text],
+  day: Day,
+) -> Bool {
+  entry.event.value is :version(cut)
+    and cut.name == version
+    and cast == cut.cast
+    and day_of(entry) <= day
+    and every other in history {
+      not (cuts(other, version) and day_of(entry) < day_of(other) <= day)
+    }
+}
+
+// Says whether a commercial has the versions that have been cut so far, each with its latest cast.
+pub spec fn has_versions(history: [Entry], ad: Commercial) -> Bool {
+  (every version, cast in ad.casts { has_cast(history, version, cast, ad.today) })
+    and every entry in history {
+      if entry.event.value is :version(cut) and day_of(entry) <= ad.today { ad.casts.has(cut.name) }
+    }
 }

@@ -4,7 +4,7 @@ import time { Date }
 import ./commercial { Commercial }
 import ./dossier { Entry }
 import ./events { Contract }
-import ./history { day_of, ends_by, explains, explains_all, has_signed }
+import ./history { day_of, ends_by, explains, explains_all, has_cast, has_signed, has_versions }
 
 pub type Replay {
   pub readonly ad: Commercial,
@@ -13,6 +13,7 @@ pub type Replay {
 }
   claim has_signed(@signed, @ad)
   claim ends_by(@done, @ad.today) and explains_all(@done, @ad)
+  claim has_versions(@done, @ad)
 
 pub fn Replay.new(date: Date) -> Replay {
   claim result.signed.is_empty() and result.done.is_empty()
@@ -43,6 +44,10 @@ pub fn Replay.advance_to(edit self, date: Date) {
   prove every name, account in @ad.accounts { explains(@done, name, account) } by {
     history.explains_wait(@done, name, (old @ad).accounts[name], account)
   }
+
+  prove every version, cast in @ad.casts { has_cast(@done, version, cast, @ad.today) } by {
+    history.cast_stays(@done, version, cast, (old @ad).today, @ad.today)
+  }
 }
 
 pub fn Replay.enter(edit self, entry: Entry) {
@@ -58,5 +63,11 @@ pub fn Replay.enter(edit self, entry: Entry) {
   }
 
   prove every name, account in @ad.accounts { account.has_terms_of(before.accounts[name]) }
+  prove every version, cast in @ad.casts {
+    has_cast(@done + [entry], version, cast, @ad.today)
+  } by {
+    history.cast_after_entry(@done, entry, version, cast)
+  }
+
   @done = proof_only(@done + [entry])
 }

@@ -382,3 +382,57 @@ pub proof fn release_has_cause(history: [Entry], terms: Terms, day: Day) {
 
   if day > terms.schedule.first_day { release_has_cause(history, terms, day - 1) }
 }
+
+pub proof fn cast_stays(history: [Entry], version: Text, cast: [Text], today: Day, day: Day) {
+  require ends_by(history, today), today <= day, has_cast(history, version, cast, today)
+
+  claim has_cast(history, version, cast, day)
+
+  if history.first_where(entry => is_latest_cut(history, entry, version, cast, today))
+      is some(latest) {
+    prove is_latest_cut(history, latest, version, cast, day)
+  }
+}
+
+pub proof fn cast_after_entry(history: [Entry], entry: Entry, version: Text, cast: [Text]) {
+  require ends_by(history, day_of(entry))
+  require if entry.event.value is :version(cut) and cut.name == version {
+    cast == cut.cast
+  } else {
+    has_cast(history, version, cast, day_of(entry))
+  }
+
+  claim has_cast(history + [entry], version, cast, day_of(entry))
+
+  if cuts(entry, version) {
+    prove is_latest_cut(
+      history + [entry],
+      (history + [entry])[history.size],
+      version,
+      cast,
+      day_of(entry),
+    )
+  } else if history.find_where(other => is_latest_cut(history, other, version, cast, day_of(entry)))
+      is some(at) {
+    prove is_latest_cut(history + [entry], (history + [entry])[at], version, cast, day_of(entry))
+  }
+}
+
+pub proof fn versions_in_any_order(
+  history: [Entry],
+  done: [Entry],
+  later: [Entry],
+  ad: Commercial,
+) {
+  require splits(history, done, later, ad.today), has_versions(done, ad)
+
+  claim has_versions(history, ad)
+
+  same_entries(history, done, later, ad.today)
+  prove every version, cast in ad.casts { has_cast(history, version, cast, ad.today) } by {
+    if done.first_where(entry => is_latest_cut(done, entry, version, cast, ad.today))
+        is some(latest) {
+      prove is_latest_cut(history, latest, version, cast, ad.today)
+    }
+  }
+}
