@@ -1,8 +1,9 @@
-// What must never happen to a performer, said of a dossier's entries and of what `as_of` returns.
-// These don't mention history.released_on, so they would catch a mistake in that too.
+// What must never happen to a performer, said of a dossier's entries and of what the library
+// returns. The first three don't mention history.released_on, so they check that too.
 import time { Date }
 import ./dossier { Dossier }
-import ./history { has_consented, paid_toward, terms_of }
+import ./history { has_cast, has_consented, is_under_contract, paid_toward, terms_of }
+import ./report { Report }
 
 // Nobody who was released is bound again, unless the history has their consent since that release.
 pub proof fn rebinding_needs_consent(file: Dossier, name: Text, earlier: Date, later: Date) {
@@ -60,6 +61,34 @@ pub proof fn paying_on_time_binds(file: Dossier, name: Text, date: Date) {
   if file.as_of(date) returns ad {
     if ad.accounts.get(name) is some(account) {
       history.release_has_cause(file.history, terms_of(name, account), ad.today)
+    }
+  }
+}
+
+// The report calls an edit usable exactly when all of its latest cast are under contract that day,
+// and lists just those who are as bound.
+pub proof fn usable_means_under_contract(file: Dossier, date: Date, horizon: Date?) {
+  require horizon is not some(last) or last >= date
+
+  spec day = date.day_number()
+  claim if Report.of(file, date, horizon) returns report {
+    every row in report.edits {
+      any cast: List<Text> {
+        has_cast(file.history, row.name, cast, day)
+          and row.is_usable == (every name in cast { is_under_contract(file, name, day) })
+          and row.bound == cast.filter(name => is_under_contract(file, name, day))
+      }
+    }
+  }
+
+  if Report.of(file, date, horizon) returns report and file.as_of(date) returns ad {
+    prove every name, _ in ad.accounts { ad.is_bound(name) == is_under_contract(file, name, day) }
+    prove every row in report.edits { row.describes(ad, horizon) }
+    prove every row in report.edits {
+      has_cast(file.history, row.name, ad.casts[row.name], day)
+        and row.is_usable
+          == (every name in ad.casts[row.name] { is_under_contract(file, name, day) })
+        and row.bound == ad.casts[row.name].filter(name => is_under_contract(file, name, day))
     }
   }
 }

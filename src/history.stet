@@ -3,7 +3,7 @@
 // from the calendar of cycles.
 import ./account { Account }
 import ./commercial { Commercial }
-import ./dossier { Entry }
+import ./dossier { Dossier, Entry }
 import ./events { Contract }
 import ./money { Money }
 import ./schedule { Day, Schedule }
@@ -86,6 +86,16 @@ pub spec fn released_on(history: [Entry], terms: Terms, day: Day) -> Day? {
   var release = released_on(history, terms, day - 1)
   if release is none and misses_deadline(history, terms, day - 1) { release = day }
   if release is some(since) and is_rebound(history, terms, since, day) { none } else { release }
+}
+
+// Says whether a performer's contract has begun and not ended, and they aren't released.
+pub spec fn is_under_contract(file: Dossier, performer: Text, day: Day) -> Bool {
+  any contract in file.contracts {
+    terms = Terms { performer, schedule: contract.schedule(), holding_fee: contract.holding_fee }
+    contract.performer == performer
+      and contract.starts.day_number() <= day <= contract.ends.day_number()
+      and released_on(file.history, terms, day) is none
+  }
 }
 
 pub spec fn terms_of(performer: Text, account: Account) -> Terms {

@@ -5,6 +5,7 @@ import ./account { Account, Standing }
 import ./commercial { Breach, Commercial }
 import ./dossier { Dossier }
 import ./money { Money }
+import ./schedule { date_of }
 import ./upkeep { Quote }
 
 pub data Report is Json {
@@ -60,6 +61,12 @@ pub data CycleRow {
 pub fn Report.of(file: Dossier, date: Date, horizon: Date? = none) -> Report {
   require horizon is not some(last) or last >= date
 
+  // It has a row for each version and each performer, in order, and those say what the fold does.
+  claim succeeds == (file.as_of(date) succeeds)
+  claim if succeeds {
+    file.as_of(date) returns ad and result.date == date and result.describes(ad, horizon)
+  }
+
   ad = file.as_of(date)
   Report {
     title: file.title,
@@ -72,7 +79,41 @@ pub fn Report.of(file: Dossier, date: Date, horizon: Date? = none) -> Report {
   }
 }
 
+pub spec fn Report.describes(self, ad: Commercial, horizon: Date?) -> Bool {
+  @edits.size == ad.casts.size
+    and (every at, version in ad.casts.entry_list() {
+      @edits[at].name == version.key and @edits[at].describes(ad, horizon)
+    })
+    and @performers.size == ad.accounts.size
+    and (every at, performer in ad.accounts.entry_list() {
+      @performers[at].name == performer.key and @performers[at].describes(performer.value)
+    })
+    and @breaches == ad.breaches
+}
+
+pub spec fn VersionRow.describes(self, ad: Commercial, horizon: Date?) -> Bool {
+  cast = ad.casts.get(@name) else return false
+  @is_usable == (every name in cast { ad.is_bound(name) })
+    and @bound == cast.filter(name => ad.is_bound(name))
+    and @not_bound == cast.filter(name => not ad.is_bound(name))
+    and (@upkeep is not none) == @is_usable
+    and @upkeep == upkeep.quote(ad, @name, horizon)
+}
+
+pub spec fn PerformerRow.describes(self, account: Account) -> Bool {
+  @standing == account.standing()
+    and @released_on?.day_number() == account.released_on
+    and @holding_fees_paid == account.received()
+    and @unapplied == account.unapplied
+    and @use_fees == account.charged()
+    and @credit == account.credit()
+    and @use_fees_paid == account.use_fees_paid
+    and @use_fees_owed == @use_fees - @credit - @use_fees_paid
+}
+
 fn version_row(ad: Commercial, name: Str, horizon: Date?) -> VersionRow {
+  claim result.name == name and result.describes(ad, horizon)
+
   VersionRow {
     name,
     is_usable: ad.is_usable(name),
@@ -83,13 +124,15 @@ fn version_row(ad: Commercial, name: Str, horizon: Date?) -> VersionRow {
 }
 
 fn performer_row(name: Str, account: Account) -> PerformerRow {
+  claim result.name == name and result.describes(account)
+
   PerformerRow {
     name,
     standing: account.standing(),
-    starts: Date.from_day_number(account.schedule.first_day),
-    ends: Date.from_day_number(account.schedule.last_day),
+    starts: date_of(account.schedule.first_day),
+    ends: date_of(account.schedule.last_day),
     current_cycle: account.current_cycle(),
-    released_on: account.released_on.map(day => Date.from_day_number(day)),
+    released_on: account.released_on.map(day => date_of(day)),
     to_rebind: rebinding(account),
     holding_fees_paid: account.holding_fees_paid(),
     unapplied: account.unapplied,
@@ -108,7 +151,7 @@ fn rebinding(account: Account) -> Rebinding? {
     needs_consent: not account.has_consent(),
     cycle,
     amount: account.owed_for(cycle),
-    cycle_ends: Date.from_day_number(account.schedule.end_of(cycle)),
+    cycle_ends: date_of(account.schedule.end_of(cycle)),
   }
 }
 
@@ -116,8 +159,8 @@ fn cycle_row(account: Account, cycle: Int) -> CycleRow {
   tally = account.tally(cycle)
   CycleRow {
     cycle,
-    starts: Date.from_day_number(account.schedule.start_of(cycle)),
-    ends: Date.from_day_number(account.schedule.end_of(cycle)),
+    starts: date_of(account.schedule.start_of(cycle)),
+    ends: date_of(account.schedule.end_of(cycle)),
     holding_paid: tally.holding_paid,
     use_fees: tally.use_fees,
     credit: tally.credit(),
