@@ -445,3 +445,21 @@ test "the reports of busy histories agree with the model" {
   world = busy_world(edit rng)
   check_report(world, if rng.below(2) == 0 { none } else { 1 + rng.below(16) })
 }
+
+// Which of a day's edits or breaches is listed first does follow the file, so those are sorted.
+fn sorted_report(file: Dossier, day: Int) -> Report {
+  var report = Report.of(file, january(day))
+  report.edits.sort_by(row => row.name[..])
+  report.breaches.sort_by(breach => (breach.date, breach.version[..]))
+  report
+}
+
+test "the order of a history's entries doesn't matter" {
+  var rng = random.new(each(0..100))
+  file = busy_world(edit rng).dossier()
+  var shuffled = copy file
+  rng.shuffle(edit shuffled.history)
+  for day in 1..=21 {
+    expect sorted_report(shuffled, day) == sorted_report(file, day)
+  }
+}
