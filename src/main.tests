@@ -34,6 +34,29 @@ test "a mistake in the dossier exits with 1, and says where it is" with scenario
   })
 }
 
+test "each kind of mistake is put in words" with scenarios {
+  (good, bad, message) = each(
+    (`"Ben", "starts"`, `"Ana", "starts"`, `"contracts[1]": "Ana" already has a contract`),
+    (
+      `"holding_fee": 600`,
+      `"holding_fee": 90000000000000000`,
+      `"contracts[2]": the amounts are too large to add up`,
+    ),
+    (`["Ana", "Cy"]`, `["Ana", "Di"]`, `"history[4]": "Di" has no contract`),
+    (`["Ana", "Cy"]`, `["Cy", "Cy"]`, `"history[4]": "Cy" is in the cast twice`),
+    (`"name": "bumper"`, `"name": "30s"`, `"history[5]": "30s" is cut twice on one day`),
+    (
+      `"Ben", "cycle": 2`,
+      `"Ben", "cycle": 5`,
+      `"history[12]": the contract of "Ben" has no cycle 5`,
+    ),
+  )
+  with_tool(() => {
+    expect run_command("", input: example_with(good, bad))
+      == CommandResult { exit_code: 1, stderr: "holdfee: {message}\n" }
+  })
+}
+
 test "a bad command line or a missing file exits with 2" with scenarios {
   with_tool(() => {
     expect run_command("x")
