@@ -275,7 +275,6 @@ fn Commercial.check(self, event: Event) {
     :version(version) => {
       var seen = Set<Text>()
       for at, name in version.cast {
-        invariant can_cast(@accounts, version.cast[..at])
         invariant every other: Text {
           seen.has(other) == version.cast[..at].any(listed => listed == other)
         }

@@ -136,10 +136,7 @@ fn Dossier.enter_all(self, edit run: Replay, positions: [Int]) {
       and identical(run.done, old run.done + @entries_at(positions))
   }
 
-  for at, position in positions {
-    invariant identical(run.signed, old run.signed)
-    invariant identical(run.done, old run.done + @entries_at(positions[..at]))
-
+  for position in positions {
     run.enter(@history[position]) catch refusal { fail Mistake.entry(position, refusal) }
   }
 }

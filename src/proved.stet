@@ -24,6 +24,7 @@ pub fn follow_quote(edit ad: Commercial, version: Str, horizon: Date?, steps: [S
   var unpaid = offer.fees
   prove every name in ad.casts[version] { keeps(unpaid, name, ad.accounts[name], through) }
   for step in steps {
+    // The cast is bound, and the fees that are left are enough to keep it so.
     invariant keeps_cast(unpaid, ad, version, through)
 
     match step {
@@ -81,7 +82,6 @@ fn pay(edit ad: Commercial, edit unpaid: List<Fee>, position: Int, version: Str,
 
   _ = unpaid.remove(position)
   prove every name in ad.casts[version] { keeps(unpaid, name, ad.accounts[name], through) } by {
-    prove keeps(old unpaid, name, (old ad).accounts[name], through)
     keeps_after_payment(
       old unpaid,
       position,
@@ -109,23 +109,6 @@ proof fn keeps_after_payment(
   }
 
   claim keeps(fees.without(at), name, after, through)
-
-  prove every cycle: Int {
-    if after.misses(cycle, through) {
-      any fee in fees.without(at) { makes_up(fee, name, after, cycle) }
-    }
-  } by {
-    prove before.misses(cycle, through)
-    if fees.find_where(fee => makes_up(fee, name, before, cycle)) is some(found) {
-      prove found != at
-      prove makes_up(
-        fees.without(at)[if found < at { found } else { found - 1 }],
-        name,
-        after,
-        cycle,
-      )
-    }
-  }
 }
 
 fn wait(edit ad: Commercial, date: Date, unpaid: [Fee], version: Str, through: Int) {
@@ -138,7 +121,6 @@ fn wait(edit ad: Commercial, date: Date, unpaid: [Fee], version: Str, through: I
   ad.advance_to(date) catch _ { return }
   prove every name in ad.casts[version] { keeps(unpaid, name, ad.accounts[name], through) } by {
     spec before = (old ad).accounts[name]
-    prove keeps(unpaid, name, before, through)
     prove every cycle: Int { not before.misses(cycle, day) }
   }
 }

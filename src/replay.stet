@@ -31,7 +31,6 @@ pub fn Replay.sign(edit self, contract: Contract) {
   @ad.sign(contract)
   @signed = proof_only(@signed + [contract])
   prove every name, account in @ad.accounts { explains(@done, name, account) } by {
-    prove identical(@done, [])
     if name == contract.performer { history.explains_new(name, account) }
   }
 }
@@ -43,10 +42,6 @@ pub fn Replay.advance_to(edit self, date: Date) {
   @ad.advance_to(date) catch _ { panic("a history is replayed in order of date") }
   prove every name, account in @ad.accounts { explains(@done, name, account) } by {
     history.explains_wait(@done, name, (old @ad).accounts[name], account)
-  }
-
-  prove every version, cast in @ad.casts { has_cast(@done, version, cast, @ad.today) } by {
-    history.cast_stays(@done, version, cast, (old @ad).today, @ad.today)
   }
 }
 

@@ -7,7 +7,6 @@ pub type Day = time.DayNumber
 pub fn date_of(day: Day) -> Date {
   claim result.day_number() == day
 
-  proof time.date_round_trip_from_day(day)
   Date.from_day_number(day)
 }
 

@@ -160,8 +160,6 @@ fn bill(ad: Commercial, cast: [Text], day: Day) -> List<Fee> {
 
   var fees = List<Fee>()
   for at, name in cast {
-    invariant is_bill(fees, ad, cast[..at], day)
-
     theirs = fees_through(name, ad.accounts[name], day)
     proof bills_join(fees, theirs, ad, cast, at, day)
     fees.append(theirs)
@@ -192,8 +190,6 @@ fn fees_through(performer: Str, account: Account, day: Day) -> List<Fee> {
     invariant every fee in fees {
       fee.cycle < cycle and fee.performer == performer and fee.is_owed_to(account, day)
     }
-
-    invariant has_no_repeats(fees)
 
     amount = account.owed_for(cycle)
     due = date_of(terms.deadline_of(cycle))

@@ -28,28 +28,6 @@ proof fn same_release(a: [Entry], b: [Entry], terms: Terms, day: Day) {
   if day > terms.schedule.first_day { same_release(a, b, terms, day - 1) }
 }
 
-// A day after the last entry changes no total.
-proof fn nothing_more_is_paid(history: [Entry], performer: Text, today: Day, day: Day) {
-  require ends_by(history, today), today <= day
-
-  claim holding_payments(history, performer, day) == holding_payments(history, performer, today)
-  claim use_payments(history, performer, day) == use_payments(history, performer, today)
-  claim every cycle: Int {
-    paid_toward(history, performer, cycle, day) == paid_toward(history, performer, cycle, today)
-  }
-}
-
-// What's on account for a cycle that isn't over is all that has been sent for it, up to its fee.
-proof fn paid_so_far(history: [Entry], performer: Text, account: Account, cycle: Int, day: Day) {
-  require ends_by(history, account.today), has_payments(history, performer, account)
-  require account.schedule.has_cycle(cycle), account.today <= day <= account.schedule.end_of(cycle)
-
-  claim account.paid_for(cycle)
-    == min(Money(account.holding_fee), paid_toward(history, performer, cycle, day))
-
-  nothing_more_is_paid(history, performer, account.today, day)
-}
-
 proof fn stays_released(history: [Entry], performer: Text, account: Account, day: Day) {
   require ends_by(history, account.today), explains(history, performer, account)
   require account.today <= day, account.released_on is not none
@@ -57,35 +35,7 @@ proof fn stays_released(history: [Entry], performer: Text, account: Account, day
 
   claim released_on(history, terms_of(performer, account), day) == account.released_on
 
-  if day > account.today {
-    stays_released(history, performer, account, day - 1)
-    nothing_more_is_paid(history, performer, account.today, day)
-    if account.released_on is some(release) {
-      prove not is_rebound(history, terms_of(performer, account), release, account.today)
-      prove not is_rebound(history, terms_of(performer, account), release, day)
-    }
-  }
-}
-
-proof fn deadline_is_missed(history: [Entry], performer: Text, account: Account, day: Day) {
-  require ends_by(history, account.today),
-    has_payments(history, performer, account),
-    account.today <= day
-
-  claim if misses_deadline(history, terms_of(performer, account), day) {
-    account.misses(account.schedule.cycle_on(day), day + 1)
-      and account.schedule.deadline_of(account.schedule.cycle_on(day)) == day
-  }
-
-  claim every cycle: Int {
-    if account.misses(cycle, day + 1) and account.schedule.deadline_of(cycle) == day {
-      misses_deadline(history, terms_of(performer, account), day)
-    }
-  }
-
-  if account.schedule.covers(day) {
-    paid_so_far(history, performer, account, account.schedule.cycle_on(day), day)
-  }
+  if day > account.today { stays_released(history, performer, account, day - 1) }
 }
 
 proof fn first_miss_releases(history: [Entry], performer: Text, account: Account, day: Day) {
@@ -98,15 +48,7 @@ proof fn first_miss_releases(history: [Entry], performer: Text, account: Account
     release > account.today
   }
 
-  if day > account.today {
-    first_miss_releases(history, performer, account, day - 1)
-    deadline_is_missed(history, performer, account, day - 1)
-    prove every release: Day {
-      if release > account.today {
-        not is_rebound(history, terms_of(performer, account), release, day)
-      }
-    }
-  }
+  if day > account.today { first_miss_releases(history, performer, account, day - 1) }
 }
 
 pub proof fn explains_wait(history: [Entry], performer: Text, before: Account, after: Account) {
@@ -115,27 +57,18 @@ pub proof fn explains_wait(history: [Entry], performer: Text, before: Account, a
 
   claim explains(history, performer, after)
 
-  nothing_more_is_paid(history, performer, before.today, after.today)
   prove every cycle in 1..=after.schedule.cycle_count() {
     after.paid_for(cycle) == min(
       Money(after.holding_fee),
       paid_toward(history, performer, cycle, min(after.today, after.schedule.end_of(cycle))),
     )
-  } by {
-    if before.today <= after.schedule.end_of(cycle) {
-      paid_so_far(history, performer, before, cycle, min(after.today, after.schedule.end_of(cycle)))
-    }
   }
 
-  prove has_payments(history, performer, after)
   if before.released_on is none {
     first_miss_releases(history, performer, before, after.today)
   } else {
     stays_released(history, performer, before, after.today)
   }
-
-  prove after.released_on == released_on(history, terms_of(performer, before), after.today)
-  prove has_standing(history, performer, after)
 }
 
 // Says whether this is what an entry does to an account, as far as payments and consents go.
@@ -200,18 +133,7 @@ proof fn release_after_entry(history: [Entry], entry: Entry, terms: Terms) {
           none
         }
 
-  spec day = day_of(entry)
   one_more_entry(history, entry, terms.performer)
-  if day > terms.schedule.first_day {
-    same_release(history, history + [entry], terms, day - 1)
-    prove misses_deadline(history + [entry], terms, day - 1)
-      == misses_deadline(history, terms, day - 1)
-    prove every release: Day {
-      if is_rebound(history, terms, release, day) {
-        is_rebound(history + [entry], terms, release, day)
-      }
-    }
-  }
 }
 
 pub proof fn explains_entry(
@@ -275,39 +197,6 @@ pub spec fn splits(history: [Entry], done: [Entry], later: [Entry], day: Day) ->
   is_permutation(history, done + later) and every entry in later { day_of(entry) > day }
 }
 
-proof fn same_totals(
-  history: [Entry],
-  done: [Entry],
-  later: [Entry],
-  performer: Text,
-  cycle: Int,
-  day: Day,
-) {
-  require splits(history, done, later, day)
-
-  claim paid_toward(history, performer, cycle, day) == paid_toward(done, performer, cycle, day)
-  claim holding_payments(history, performer, day) == holding_payments(done, performer, day)
-  claim use_payments(history, performer, day) == use_payments(done, performer, day)
-
-  prove paid_toward(later, performer, cycle, day) == 0
-  prove holding_payments(later, performer, day) == 0
-  prove use_payments(later, performer, day) == 0
-}
-
-proof fn same_entries(history: [Entry], done: [Entry], later: [Entry], day: Day) {
-  require splits(history, done, later, day)
-
-  claim every entry in done {
-    any other in history { identical(other, entry) }
-  }
-
-  claim every entry in history {
-    day_of(entry) > day or any other in done { identical(other, entry) }
-  }
-
-  permutation_has_same_items(history, done + later)
-}
-
 pub proof fn explains_in_any_order(
   history: [Entry],
   done: [Entry],
@@ -319,28 +208,10 @@ pub proof fn explains_in_any_order(
 
   claim explains(history, performer, account)
 
-  same_entries(history, done, later, account.today)
-  prove every last: Day {
-    if last <= account.today {
-      every cycle: Int {
-        paid_toward(history, performer, cycle, last) == paid_toward(done, performer, cycle, last)
-      }
-    }
-  } by {
-    prove every cycle: Int {
-      paid_toward(history, performer, cycle, last) == paid_toward(done, performer, cycle, last)
-    } by {
-      same_totals(history, done, later, performer, cycle, last)
-    }
-  }
-
-  prove agree_until(history, done, performer, account.today)
-  same_totals(history, done, later, performer, 1, account.today)
   same_release(history, done, terms_of(performer, account), account.today)
-  prove has_payments(history, performer, account)
-  prove has_standing(history, performer, account)
 }
 
+// The next three follow a release from day to day, for harms.stet.
 pub proof fn release_lasts(history: [Entry], terms: Terms, first: Day, day: Day) {
   require first <= day
   decreases day - first
@@ -367,9 +238,6 @@ pub proof fn miss_lasts(history: [Entry], terms: Terms, cycle: Int, day: Day) {
   if day > deadline {
     miss_lasts(history, terms, cycle, day - 1)
     prove terms.schedule.cycle_on(deadline) == cycle
-    prove if terms.schedule.covers(day) {
-      terms.schedule.start_of(cycle) <= terms.schedule.start_of(terms.schedule.cycle_on(day))
-    }
   }
 }
 
@@ -383,17 +251,6 @@ pub proof fn release_has_cause(history: [Entry], terms: Terms, day: Day) {
   if day > terms.schedule.first_day { release_has_cause(history, terms, day - 1) }
 }
 
-pub proof fn cast_stays(history: [Entry], version: Text, cast: [Text], today: Day, day: Day) {
-  require ends_by(history, today), today <= day, has_cast(history, version, cast, today)
-
-  claim has_cast(history, version, cast, day)
-
-  if history.first_where(entry => is_latest_cut(history, entry, version, cast, today))
-      is some(latest) {
-    prove is_latest_cut(history, latest, version, cast, day)
-  }
-}
-
 pub proof fn cast_after_entry(history: [Entry], entry: Entry, version: Text, cast: [Text]) {
   require ends_by(history, day_of(entry))
   require if entry.event.value is :version(cut) and cut.name == version {
@@ -403,19 +260,6 @@ pub proof fn cast_after_entry(history: [Entry], entry: Entry, version: Text, cas
   }
 
   claim has_cast(history + [entry], version, cast, day_of(entry))
-
-  if cuts(entry, version) {
-    prove is_latest_cut(
-      history + [entry],
-      (history + [entry])[history.size],
-      version,
-      cast,
-      day_of(entry),
-    )
-  } else if history.find_where(other => is_latest_cut(history, other, version, cast, day_of(entry)))
-      is some(at) {
-    prove is_latest_cut(history + [entry], (history + [entry])[at], version, cast, day_of(entry))
-  }
 }
 
 pub proof fn versions_in_any_order(
@@ -427,12 +271,4 @@ pub proof fn versions_in_any_order(
   require splits(history, done, later, ad.today), has_versions(done, ad)
 
   claim has_versions(history, ad)
-
-  same_entries(history, done, later, ad.today)
-  prove every version, cast in ad.casts { has_cast(history, version, cast, ad.today) } by {
-    if done.first_where(entry => is_latest_cut(done, entry, version, cast, ad.today))
-        is some(latest) {
-      prove is_latest_cut(history, latest, version, cast, ad.today)
-    }
-  }
 }

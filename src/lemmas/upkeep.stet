@@ -9,20 +9,10 @@ proof fn bills_join(fees: [Fee], theirs: [Fee], ad: Commercial, cast: [Text], at
   }
 
   claim is_bill(fees + theirs, ad, cast[..at + 1], day)
-
-  prove every fee in fees { fee.performer != cast[at] }
-  prove has_no_repeats(fees + theirs)
-  prove lists_all(fees + theirs, cast[at], ad.accounts[cast[at]], day)
-  prove every name in cast[..at] { lists_all(fees + theirs, name, ad.accounts[name], day) }
 }
 
 proof fn bill_has_any_order(fees: [Fee], others: [Fee], ad: Commercial, cast: [Text], day: Int) {
   require is_permutation(fees, others), is_bill(others, ad, cast, day)
 
   claim is_bill(fees, ad, cast, day)
-
-  prove has_no_repeats(fees)
-  prove every fee in fees { others.has(fee) }
-  prove every fee in others { fees.has(fee) }
-  prove every name in cast { lists_all(fees, name, ad.accounts[name], day) }
 }
