@@ -76,6 +76,19 @@ pub fn Schedule.deadline_of(self, cycle: Int) -> Day {
   @days_into(cycle, @grace_days)
 }
 
+// The other modules' claims all use this calendar, so here it's tied to the contract's own terms.
+pub proof fn cycles_have_their_length(terms: Schedule, cycle: Int) {
+  require terms.has_cycle(cycle)
+
+  spec days = terms.end_of(cycle) - terms.start_of(cycle) + 1
+  claim terms.start_of(1) == terms.first_day
+  claim if cycle < terms.cycle_count() {
+    days == terms.cycle_days
+  } else {
+    1 <= days <= terms.cycle_days
+  }
+}
+
 // Counts on from the start of a cycle, and stops at the end of the contract.
 fn Schedule.days_into(self, cycle: Int, days: Int) -> Day {
   start = @start_of(cycle)
