@@ -39,6 +39,7 @@
   no usable edit has them. An edit with no cast is always usable.
 - An unusable edit has no quote. The report says what rebinding each released performer needs.
 - Within a day, edits take effect first and airings last. An edit can't be cut twice on one day.
+- The order of a history's entries decides only how one day's new edits, or its breaches, are listed.
 - Entries dated after the report aren't counted, but a mistake in one is still refused.
 - A performer has one contract. To extend it, change its `ends`.
 - Names must match exactly. An unknown name, cycle or field, or a name that's twice in a cast, is

@@ -61,6 +61,7 @@ the questions that the spec leaves open.
 ## The library
 
 Every module in src/ but main.stet is the library, and none of them reads files or the clock.
+history.stet, harms.stet, proved.stet and lemmas/ are there only for the proofs.
 
 - `Report.of(Dossier.parse(bytes), date)` gives all that the command prints, as data.
 - `Dossier.as_of(date)` folds a history into a `Commercial`, which has `is_usable` and `is_bound`.
@@ -70,21 +71,51 @@ Every module in src/ but main.stet is the library, and none of them reads files 
 
 ## What's proved, and what's tested
 
-Proved, for every call that returns:
+### Proved
 
-- An edit is usable exactly when everyone in it is bound. So nobody in it is outside their contract,
-  released, or past the current cycle's deadline without its whole fee.
-- As time passes, a performer is released on the day after the first deadline that's missed, and
-  never otherwise.
-- Neither a payment, nor time, nor anyone else's consent rebinds a released performer who hasn't
-  consented. A consent from before the release doesn't count.
+These hold for every call that returns. The first five go from a dossier's entries, in any order, to
+what `Dossier.as_of` and `Report.of` return.
+
+- The report has each edit that was cut by its date. It calls one usable exactly when all of its
+  latest cast are within their contracts and not released, and lists just those as bound.
+- A performer is released on the day after a deadline that's missed, and never otherwise. Anyone
+  whose fees were all paid on time is bound throughout their contract.
+- A released performer is bound again exactly when the history has the current cycle's whole fee and
+  their own consent, dated in that cycle and since the release. A late payment alone rebinds nobody.
+- Every payment dated by the report counts once, for the performer that it names. A holding payment
+  goes to the cycle that it names, or is kept as unapplied.
 - A performer's credit is the sum, over their cycles, of the smaller of what was paid toward that
   cycle's holding fee and that cycle's use fees. So no fee is credited twice or in another cycle.
-- Every cent of a holding payment that reaches a performer's account goes to the cycle that it names,
-  or is kept as unapplied.
-- A contract or an event that's refused changes nothing.
+  What they're owed is their use fees, less that credit and their use payments.
+- `Commercial.record` charges an airing once to each of the edit's cast, in the current cycle if
+  they're bound and with no credit if they aren't. No event touches anyone else's account. An airing
+  adds a breach exactly when its edit isn't usable.
+- A quote lists what's unpaid for each of its cast's cycles, from the current one to the one that
+  its last day is in, once each and with the right deadline. Its cost is their sum, and its three
+  dates are exact.
+- Paying a quote's fees by their deadlines, in any order, keeps the edit usable through the quote's
+  last day, whatever else is recorded, unless that edit is recut.
+- `sign` refuses only a second contract, and `record` only an unknown name or cycle, or a name that's
+  twice in a cast. Both also refuse money that's too large to add up. A refusal changes nothing.
+- No performer's totals can overflow. Code that changes an `Account` directly has to prove that
+  there's room, as `Commercial` does.
 
-Only tested, mostly against a separate day-by-day model: putting the history in order, passing each
-payment and airing to the right performers, the use fees still owed, and the quotes' dates and totals,
-including that paying a quote on time keeps its edit usable. Reading the file, laying out the report
-and refusing amounts that would overflow are tested by examples.
+### Only tested
+
+Against a separate day-by-day model, which checks every field of the report:
+
+- That a dossier's airings come after the same day's edits, payments and consents, and that they add
+  up to the use fees and breaches in the report. The proofs follow one airing at a time.
+- The names and date in a breach, and the cost of keeping all the edits.
+- A performer's row, apart from their standing, release date and totals: their contract's dates,
+  their cycles, and what rebinding needs. The count of later entries too.
+- That a valid dossier is accepted. The proofs about dossiers don't say when one is refused.
+
+By examples: reading the file, refusing an edit that's cut twice on one day, the text and the JSON,
+the command's options and exit codes, and that a quote's cost and the cost of all the edits don't
+overflow on the largest amounts that are accepted.
+
+### Checked as it runs
+
+A horizon before the report's date panics in the library, and the command refuses it first. Any sum
+that isn't proved to fit is checked, so it would panic and not give a wrong figure.

@@ -66,7 +66,7 @@ pub proof fn paying_on_time_binds(file: Dossier, name: Text, date: Date) {
 }
 
 // The report calls an edit usable exactly when all of its latest cast are under contract that day,
-// and lists just those who are as bound.
+// and its `bound` list has just those of them who are.
 pub proof fn usable_means_under_contract(file: Dossier, date: Date, horizon: Date?) {
   require horizon is not some(last) or last >= date
 

@@ -1,6 +1,6 @@
-// What a history means, worked out from its entries alone, in whatever order
-// they're listed. Only claims use these, and none of them calls the code that they judge, apart
-// from the calendar of cycles.
+// What a history means, worked out from its entries alone, in whatever order they're listed, and
+// what it is for a commercial to agree with that. Only claims use this module. Keep it apart from
+// the code that it judges: the two share only the calendar of cycles.
 import ./account { Account }
 import ./commercial { Commercial }
 import ./dossier { Dossier, Entry }
