@@ -73,7 +73,7 @@ history.stet, harms.stet, proved.stet and lemmas/ are there only for the proofs.
 
 ### Proved
 
-These hold for every call that returns. The first five go from a dossier's entries, in any order, to
+These hold for every call that returns. The first four go from a dossier's entries, in any order, to
 what `Dossier.as_of` and `Report.of` return.
 
 - The report has each edit that was cut by its date. It calls one usable exactly when all of its
