@@ -1,6 +1,7 @@
 #!/bin/sh
 # Runs a dossier that's far larger than a real one: 500 performers, 200 edits, 100,000 airings and
-# ten years of fees. Then runs the longest contract that dates allow, with a cycle for each day.
+# ten years of fees. Then runs the longest contract that dates allow, with a cycle for each day, and
+# many edits whose contracts have no end.
 set -eu
 
 awk 'BEGIN {
@@ -36,3 +37,22 @@ cat > long.json <<'JSON'
 JSON
 "$PROGRAM" long.json --on 0000-01-01 > out
 grep -qF 'Keeping them all costs 3,652,425.00,' out
+
+# A contract with no end is written as ending in 9999. These 30 have 32,004 cycles each, and the
+# report is only a few pages, so it should take no time.
+awk 'BEGIN {
+  print "{\"title\": \"Evergreen\", \"contracts\": ["
+  for (p = 0; p < 30; p++)
+    printf "%s{\"performer\": \"p%d\", \"starts\": \"2026-06-01\", \"ends\": \"9999-12-31\", " \
+      "\"holding_fee\": 800, \"use_fee\": 3}\n", p ? "," : "", p
+  print "], \"history\": ["
+  for (e = 0; e < 100; e++) {
+    printf "%s{\"date\": \"2026-06-01\", \"type\": \"edit\", \"name\": \"e%d\", \"cast\": [", e ? "," : "", e
+    for (i = 0; i < 10; i++) printf "%s\"p%d\"", i ? "," : "", (e * 10 + i) % 30
+    print "]}"
+  }
+  print "]}"
+}' > open.json
+timeout 5 "$PROGRAM" open.json --on 2026-06-01 > out
+test "$(grep -c ' 9999-12-31  256,032,000.00 ' out)" = 100
+grep -qF 'Keeping them all costs 768,096,000.00,' out
