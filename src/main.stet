@@ -35,6 +35,11 @@ fn local_today() -> Date {
   here.to_local(Clock.now()).date
 }
 
+fn render(file: Dossier, date: Date, horizon: Date?, as_json: Bool) -> Text {
+  summary = Report.of(file, date, horizon)
+  if as_json { json.pretty(json.encode(summary)) + "\n" } else { layout.text(summary) }
+}
+
 fn run(options: Options) {
   date = options.on else local_today()
   if options.through is some(horizon) and horizon < date {
@@ -46,11 +51,8 @@ fn run(options: Options) {
   }
 
   file = Dossier.parse(source) catch e { fail Failure.bad_dossier("{e}") }
-  summary = Report.of(file, date, options.through) catch e { fail Failure.bad_dossier("{e}") }
-  output = if options.json {
-    json.pretty(json.encode(summary)) + "\n"
-  } else {
-    layout.text(summary)
+  output = render(file, date, options.through, options.json) catch e {
+    fail Failure.bad_dossier("{e}")
   }
 
   io.with_stdout(add => add(output)) catch e {

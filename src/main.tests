@@ -1,6 +1,12 @@
-// These tests run the real main on a simulated machine.
+// Most of these tests run the real main on a simulated machine.
+import random
 import tasks
 import server/scenarios { CommandResult, run_command, start_command }
+import ./dossier { Entry }
+import ./events { Contract }
+import ./helpers { contract_for, cut, on }
+import ./money { Money }
+import ./schedule { date_of }
 
 const example: [u8] = embed "../examples/rooftop.json"
 
@@ -131,4 +137,34 @@ test "a name can't send control codes to the terminal" with scenarios {
       run_command("--on 2026-10-01", input: example_with(each("Ben", "Fizz", "60s"), `\u001b[2J`))
     expect printed.exit_code == 0 and not printed.stdout.has(27)
   })
+}
+
+// Ana is in 200 edits, and is never paid. The dates are drawn evenly from the whole calendar, since
+// generated ones are seldom far apart.
+test "a text report's time and memory don't depend on how many cycles there are" {
+  var rng = random.new(each(0..5))
+  days = List.filled_by(4, _ => rng.below(2_900_000)).sorted()
+  [first, later, horizon, last] = days else panic("there are four")
+  today = each(first, later)
+  through: Date? = if each(true, false) { date_of(horizon) } else { none }
+  fee = each(0, 800)
+  terms = Contract {
+    ..contract_for("Ana", Money(fee)),
+    starts: date_of(first),
+    ends: date_of(last),
+    cycle_days: each(1, 91),
+  }
+
+  history = List.filled_by(200, at => Entry { ..on(1, cut("e{at}", ["Ana"])), date: terms.starts })
+  file = Dossier { title: "Fizz", contracts: [terms], history }
+  printed = tasks.isolated(limits: tasks.Limits { cpu: :total(1s), memory: 32 << 20 }, () => {
+    render(file, date_of(today), through, as_json: false)
+  })
+
+  cycles = ((through else terms.ends).day_number() - first) / terms.cycle_days + 1
+  if fee > 0 and today > first {
+    expect printed.contains("No edit is usable.")
+  } else {
+    expect printed.contains("Keeping them all costs {(cycles * fee).with_commas()}.00,")
+  }
 }
