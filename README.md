@@ -26,6 +26,7 @@ are still to be paid until the first of its cast's contracts ends.
 - `--on DATE` is the report's date, which is today by default.
 - `--through DATE` quotes only the cycles that start by that date.
 - `--json` prints JSON, which also lists each fee with its deadline, and each cycle's credit.
+  If contracts have no end, use it with `--through`, or it lists every fee until the year 9999.
 
 With no file, it reads standard input. It exits with 1 for a mistake in the file, 2 for a bad option
 or a file that can't be read, and 3 if output was lost.
@@ -68,6 +69,8 @@ history.stet, harms.stet, proved.stet and lemmas/ are there only for the proofs.
 - To keep one up to date yourself, call its `sign`, `record` and `advance_to`, as
   [examples/library.stet](examples/library.stet) does.
 - `upkeep.quote` prices one edit, and `upkeep.cost_of_all` prices them all.
+- `quote` and `Report.of` list each fee. With `lists_fees: false`, `fees` is none, the costs are the
+  same, and a long contract takes no longer than a short one.
 
 ## What's proved, and what's tested
 
@@ -91,8 +94,8 @@ what `Dossier.as_of` and `Report.of` return.
   they're bound and with no credit if they aren't. No event touches anyone else's account. An airing
   adds a breach exactly when its edit isn't usable.
 - A quote lists what's unpaid for each of its cast's cycles, from the current one to the one that
-  its last day is in, once each and with the right deadline. Its cost is their sum, and its three
-  dates are exact.
+  its last day is in, once each and with the right deadline. Its cost is their sum, even if it's
+  asked not to list them, and its three dates are exact.
 - Paying a quote's fees by their deadlines, in any order, keeps the edit usable through the quote's
   last day, whatever else is recorded, unless that edit is recut.
 - `sign` refuses only a second contract, and `record` only an unknown name or cycle, or a name that's
@@ -112,7 +115,8 @@ Against a separate day-by-day model, which checks every field of the report:
 - That a valid dossier is accepted. The proofs about dossiers don't say when one is refused.
 
 By examples: reading the file, refusing an edit that's cut twice on one day, the text and the JSON,
-the command's options and exit codes, and that a quote's cost and the cost of all the edits don't
+the command's options and exit codes, that a quote's fees are in order of deadline, that long
+contracts don't slow the text report, and that a quote's cost and the cost of all the edits don't
 overflow on the largest amounts that are accepted.
 
 ### Checked as it runs

@@ -160,6 +160,8 @@ pub fn Account.advance_to(edit self, day: Day) {
 // Returns the first cycle that isn't paid in full, from the current one to the one that `day` is
 // in.
 pub fn Account.first_unpaid_cycle(self, day: Day) -> Int? {
+  // With no fee, the search would go through every cycle of a long contract.
+  if @holding_fee == 0 { return none }
   for cycle in @schedule.cycles_ended_before(@today) + 1..=@schedule.cycles_started_by(day) {
     if @owed_for(cycle) > 0 { return cycle }
   }

@@ -67,11 +67,16 @@ pub proof fn paying_on_time_binds(file: Dossier, name: Text, date: Date) {
 
 // The report calls an edit usable exactly when all of its latest cast are under contract that day,
 // and its `bound` list has just those of them who are.
-pub proof fn usable_means_under_contract(file: Dossier, date: Date, horizon: Date?) {
+pub proof fn usable_means_under_contract(
+  file: Dossier,
+  date: Date,
+  horizon: Date?,
+  lists_fees: Bool,
+) {
   require horizon is not some(last) or last >= date
 
   spec day = date.day_number()
-  claim if Report.of(file, date, horizon) returns report {
+  claim if Report.of(file, date, horizon, lists_fees) returns report {
     every row in report.edits {
       any cast: List<Text> {
         has_cast(file.history, row.name, cast, day)
@@ -81,9 +86,9 @@ pub proof fn usable_means_under_contract(file: Dossier, date: Date, horizon: Dat
     }
   }
 
-  if Report.of(file, date, horizon) returns report and file.as_of(date) returns ad {
+  if Report.of(file, date, horizon, lists_fees) returns report and file.as_of(date) returns ad {
     prove every name, _ in ad.accounts { ad.is_bound(name) == is_under_contract(file, name, day) }
-    prove every row in report.edits { row.describes(ad, horizon) }
+    prove every row in report.edits { row.describes(ad, horizon, lists_fees) }
     prove every row in report.edits {
       has_cast(file.history, row.name, ad.casts[row.name], day)
         and row.is_usable

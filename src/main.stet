@@ -36,7 +36,7 @@ fn local_today() -> Date {
 }
 
 fn render(file: Dossier, date: Date, horizon: Date?, as_json: Bool) -> Text {
-  summary = Report.of(file, date, horizon)
+  summary = Report.of(file, date, horizon, lists_fees: as_json)
   if as_json { json.pretty(json.encode(summary)) + "\n" } else { layout.text(summary) }
 }
 

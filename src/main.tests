@@ -157,9 +157,16 @@ test "a text report's time and memory don't depend on how many cycles there are"
 
   history = List.filled_by(200, at => Entry { ..on(1, cut("e{at}", ["Ana"])), date: terms.starts })
   file = Dossier { title: "Fizz", contracts: [terms], history }
-  printed = tasks.isolated(limits: tasks.Limits { cpu: :total(1s), memory: 32 << 20 }, () => {
-    render(file, date_of(today), through, as_json: false)
-  })
+  limits = tasks.Limits { cpu: :total(1s), memory: 32 << 20 }
+  printed =
+    tasks.isolated(limits: limits, () => render(file, date_of(today), through, as_json: false))
+
+  // JSON lists each fee, so it has to be as cheap only if there are none.
+  if fee == 0 {
+    listed =
+      tasks.isolated(limits: limits, () => render(file, date_of(today), through, as_json: true))
+    expect listed.count(`"fees": []`) == 200
+  }
 
   cycles = ((through else terms.ends).day_number() - first) / terms.cycle_days + 1
   if fee > 0 and today > first {

@@ -369,12 +369,15 @@ fn check_quotes(world: World, horizon: Day?) {
     for version in Cut.all {
       quote = upkeep.quote(ad, version.name, horizon.map(last => january(last))) else continue
       through = quote.through else continue
-      expect survives(ad, version, quote.fees, through.day)
-      expect quote.cost == quote.fees.sum(fee => fee.amount)
-      for fee in quote.fees {
+      fees = quote.fees else panic("a quote lists its fees by default")
+      expect survives(ad, version, fees, through.day)
+      expect upkeep.quote(ad, version.name, through, lists_fees: false)
+        == upkeep.Quote { ..quote, fees: none }
+      expect quote.cost == fees.sum(fee => fee.amount)
+      for fee in fees {
         all_fees.push_unique(fee)
         expect fee.due >= through
-          or not survives(ad, version, quote.fees.filter(other => other != fee), through.day)
+          or not survives(ad, version, fees.filter(other => other != fee), through.day)
       }
 
       unpaid_until = quote.runs_until?.day else panic("a cast has dates")

@@ -21,7 +21,7 @@ pub fn follow_quote(edit ad: Commercial, version: Str, horizon: Date?, steps: [S
 
   offer = upkeep.quote(ad, version, horizon) else return false
   through = if offer.through is some(last) { Int(last.day_number()) } else { Int.max_value() }
-  var unpaid = offer.fees
+  var unpaid = offer.fees else panic("a quote lists its fees by default")
   prove every name in ad.casts[version] { keeps(unpaid, name, ad.accounts[name], through) }
   for step in steps {
     // The cast is bound, and the fees that are left are enough to keep it so.

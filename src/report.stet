@@ -57,21 +57,28 @@ pub data CycleRow {
   credit: Money,
 }
 
-// Quotes run through `horizon`, if that's given.
-pub fn Report.of(file: Dossier, date: Date, horizon: Date? = none) -> Report {
+// Quotes run through `horizon`, if that's given. `lists_fees` is as in upkeep.quote.
+pub fn Report.of(
+  file: Dossier,
+  date: Date,
+  horizon: Date? = none,
+  lists_fees: Bool = true,
+) -> Report {
   require horizon is not some(last) or last >= date
 
   // It has a row for each version and each performer, in order, and those say what the fold does.
   claim succeeds == (file.as_of(date) succeeds)
   claim if succeeds {
-    file.as_of(date) returns ad and result.date == date and result.describes(ad, horizon)
+    file.as_of(date) returns ad
+      and result.date == date
+      and result.describes(ad, horizon, lists_fees)
   }
 
   ad = file.as_of(date)
   Report {
     title: file.title,
     date,
-    edits: ad.casts.map((name, _) => version_row(ad, name, horizon)),
+    edits: ad.casts.map((name, _) => version_row(ad, name, horizon, lists_fees)),
     cost_of_all: upkeep.cost_of_all(ad, horizon),
     performers: ad.accounts.map((name, account) => performer_row(name, account)),
     breaches: ad.breaches,
@@ -79,10 +86,10 @@ pub fn Report.of(file: Dossier, date: Date, horizon: Date? = none) -> Report {
   }
 }
 
-pub spec fn Report.describes(self, ad: Commercial, horizon: Date?) -> Bool {
+pub spec fn Report.describes(self, ad: Commercial, horizon: Date?, lists_fees: Bool) -> Bool {
   @edits.size == ad.casts.size
     and (every at, version in ad.casts.entry_list() {
-      @edits[at].name == version.key and @edits[at].describes(ad, horizon)
+      @edits[at].name == version.key and @edits[at].describes(ad, horizon, lists_fees)
     })
     and @performers.size == ad.accounts.size
     and (every at, performer in ad.accounts.entry_list() {
@@ -91,13 +98,13 @@ pub spec fn Report.describes(self, ad: Commercial, horizon: Date?) -> Bool {
     and @breaches == ad.breaches
 }
 
-pub spec fn VersionRow.describes(self, ad: Commercial, horizon: Date?) -> Bool {
+pub spec fn VersionRow.describes(self, ad: Commercial, horizon: Date?, lists_fees: Bool) -> Bool {
   cast = ad.casts.get(@name) else return false
   @is_usable == (every name in cast { ad.is_bound(name) })
     and @bound == cast.filter(name => ad.is_bound(name))
     and @not_bound == cast.filter(name => not ad.is_bound(name))
     and (@upkeep is not none) == @is_usable
-    and @upkeep == upkeep.quote(ad, @name, horizon)
+    and @upkeep == upkeep.quote(ad, @name, horizon, lists_fees)
 }
 
 pub spec fn PerformerRow.describes(self, account: Account) -> Bool {
@@ -111,15 +118,15 @@ pub spec fn PerformerRow.describes(self, account: Account) -> Bool {
     and @use_fees_owed == @use_fees - @credit - @use_fees_paid
 }
 
-fn version_row(ad: Commercial, name: Str, horizon: Date?) -> VersionRow {
-  claim result.name == name and result.describes(ad, horizon)
+fn version_row(ad: Commercial, name: Str, horizon: Date?, lists_fees: Bool) -> VersionRow {
+  claim result.name == name and result.describes(ad, horizon, lists_fees)
 
   VersionRow {
     name,
     is_usable: ad.is_usable(name),
     bound: ad.casts[name].filter(performer => ad.is_bound(performer)),
     not_bound: ad.casts[name].filter(performer => not ad.is_bound(performer)),
-    upkeep: upkeep.quote(ad, name, horizon),
+    upkeep: upkeep.quote(ad, name, horizon, lists_fees),
   }
 }
 

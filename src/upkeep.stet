@@ -3,7 +3,7 @@
 part lemmas/upkeep
 
 import time { Date }
-import ./account { Account }
+import ./account { Account, Tally }
 import ./commercial { Commercial, can_cast }
 import ./money { Money }
 import ./schedule { Day, date_of }
@@ -19,8 +19,8 @@ pub data Quote {
   expires: Date?,
   // The day that the fees keep it usable through.
   through: Date?,
-  // These are in the order that they fall due.
-  fees: List<Fee>,
+  // These are in the order that they fall due, or are none if they weren't asked for.
+  fees: List<Fee>?,
   cost: Money,
 }
 
@@ -68,14 +68,37 @@ pub spec fn is_bill(fees: [Fee], ad: Commercial, cast: [Text], day: Int) -> Bool
     and has_no_repeats(fees)
 }
 
+// Adds up what's missing from the fees of the cycles from `first` to `last`.
+pub spec fn unpaid_in(account: Account, first: Int, last: Int) -> Money {
+  require 1 <= first, last <= account.schedule.cycle_count()
+  decreases max(last, 0)
+
+  claim if account.holding_fee == 0 { result == 0 }
+
+  if last < first { return 0 }
+  unpaid_in(account, first, last - 1) + account.holding_fee - account.paid_for(last)
+}
+
+// Does the same from the current cycle to the one that `day` is in.
+pub spec fn unpaid_by(account: Account, day: Day) -> Money {
+  terms = account.schedule
+  unpaid_in(account, terms.cycles_ended_before(account.today) + 1, terms.cycles_started_by(day))
+}
+
 // Says whether a bound performer would still be bound on `day`, if they were paid nothing more.
 pub spec fn lasts_unpaid(account: Account, day: Int) -> Bool {
   day <= account.schedule.last_day and every cycle: Int { not account.misses(cycle, day) }
 }
 
 // Quotes for keeping a version until it expires, or until `horizon` if that's sooner. Returns none
-// if it isn't usable now, since then money alone can't keep it.
-pub fn quote(ad: Commercial, version: Str, horizon: Date? = none) -> Quote? {
+// if it isn't usable now, since then money alone can't keep it. A contract with no end has tens
+// of thousands of fees, so turn `lists_fees` off if their cost is all that you need.
+pub fn quote(
+  ad: Commercial,
+  version: Str,
+  horizon: Date? = none,
+  lists_fees: Bool = true,
+) -> Quote? {
   require horizon is not some(date) or date.day_number() >= ad.today
 
   claim (result is not none) == ad.is_usable(version)
@@ -86,7 +109,8 @@ pub fn quote(ad: Commercial, version: Str, horizon: Date? = none) -> Quote? {
       offer.runs_until is none
         and offer.expires is none
         and offer.through is none
-        and offer.fees.is_empty()
+        and offer.cost == 0
+        and (offer.fees is not some(fees) or fees.is_empty())
     } else {
       offer.expires is some(expiry)
         and offer.through is some(last)
@@ -101,11 +125,19 @@ pub fn quote(ad: Commercial, version: Str, horizon: Date? = none) -> Quote? {
   }
 
   // It lists every fee that its cast needs by then, once each, and no other.
-  claim if result is some(offer) and offer.through is some(last) {
-    is_bill(offer.fees, ad, ad.casts[version], last.day_number())
+  claim if result is some(offer) { (offer.fees is not none) == lists_fees }
+  claim if result is some(offer) and offer.through is some(last) and offer.fees is some(fees) {
+    is_bill(fees, ad, ad.casts[version], last.day_number())
   }
 
-  claim if result is some(offer) { offer.cost == offer.fees.sum(fee => fee.amount) }
+  // Its cost is the sum of those fees, whether or not it lists them.
+  claim if result is some(offer) and offer.fees is some(fees) {
+    offer.cost == fees.sum(fee => fee.amount)
+  }
+
+  claim if result is some(offer) and offer.through is some(last) {
+    offer.cost == ad.casts[version].sum(name => unpaid_by(ad.accounts[name], last.day_number()))
+  }
 
   // With nothing more paid, everyone lasts until `runs_until`, and someone lasts no longer.
   claim if result is some(offer) and not ad.casts[version].is_empty() {
@@ -119,17 +151,17 @@ pub fn quote(ad: Commercial, version: Str, horizon: Date? = none) -> Quote? {
   if not ad.is_usable(version) { return none }
   cast = ad.casts[version]
   if cast.is_empty() {
-    return Quote { runs_until: none, expires: none, through: none, fees: [], cost: 0 }
+    fees: List<Fee>? = if lists_fees { [] } else { none }
+    return Quote { runs_until: none, expires: none, through: none, fees, cost: 0 }
   }
 
   through = last_day_quoted(ad, cast, horizon)
-  fees = bill(ad, cast, through)
   Quote {
     runs_until: date_of(last_day_running(ad, cast)),
     expires: date_of(last_day_quoted(ad, cast, none)),
     through: date_of(through),
-    fees,
-    cost: fees.sum(fee => fee.amount),
+    fees: if lists_fees { bill(ad, cast, through) } else { none },
+    cost: cast.sum(name => cost_through(ad.accounts[name], through)),
   }
 }
 
@@ -147,9 +179,23 @@ pub fn cost_of_all(ad: Commercial, horizon: Date? = none) -> Money {
     }
   }
 
-  needed_through
-    .map((name, day) => fees_through(name, ad.accounts[name], day).sum(fee => fee.amount))
-    .sum()
+  needed_through.map((name, day) => cost_through(ad.accounts[name], day)).sum()
+}
+
+// Adds up what fees_through would list. It visits only the cycles that have had a payment or an
+// airing, so a long contract takes no longer than a short one.
+fn cost_through(account: Account, day: Day) -> Money {
+  claim result == unpaid_by(account, day)
+
+  first = account.schedule.cycles_ended_before(account.today) + 1
+  last = account.schedule.cycles_started_by(day)
+  paid = account.tallies.entry_list().sum(entry => {
+    Money(if first <= entry.key <= last { entry.value.holding_paid } else { 0 })
+  })
+
+  prove paid == paid_in(account.tallies.entry_list(), first, last)
+  proof unpaid_is_fees_less_payments(account, first, last)
+  account.holding_fee * max(last - first + 1, 0) - paid
 }
 
 // Lists what a cast needs by `day`, in the order that it falls due.
@@ -157,9 +203,13 @@ fn bill(ad: Commercial, cast: [Text], day: Day) -> List<Fee> {
   proved require can_cast(ad.accounts, cast)
 
   claim is_bill(result, ad, cast, day)
+  claim result.sum(fee => fee.amount) == cast.sum(name => unpaid_by(ad.accounts[name], day))
 
   var fees = List<Fee>()
   for at, name in cast {
+    invariant fees.sum(fee => fee.amount)
+      == cast[..at].sum(listed => unpaid_by(ad.accounts[listed], day))
+
     theirs = fees_through(name, ad.accounts[name], day)
     proof bills_join(fees, theirs, ad, cast, at, day)
     fees.append(theirs)
@@ -183,13 +233,18 @@ fn fees_through(performer: Str, account: Account, day: Day) -> List<Fee> {
   // Nothing is quoted that has been paid, or for a cycle that's over or isn't needed.
   claim every fee in result { fee.performer == performer and fee.is_owed_to(account, day) }
   claim lists_all(result, performer, account, day) and has_no_repeats(result)
+  claim result.sum(fee => fee.amount) == unpaid_by(account, day)
 
+  if account.holding_fee == 0 { return [] }  // This saves walking a long contract for nothing.
   terms = account.schedule
   var fees = List<Fee>()
   for cycle in terms.cycles_ended_before(account.today) + 1..terms.cycles_started_by(day) + 1 {
     invariant every fee in fees {
       fee.cycle < cycle and fee.performer == performer and fee.is_owed_to(account, day)
     }
+
+    invariant fees.sum(fee => fee.amount)
+      == unpaid_in(account, terms.cycles_ended_before(account.today) + 1, cycle - 1)
 
     amount = account.owed_for(cycle)
     due = date_of(terms.deadline_of(cycle))

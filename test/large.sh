@@ -54,5 +54,5 @@ awk 'BEGIN {
   print "]}"
 }' > open.json
 timeout 5 "$PROGRAM" open.json --on 2026-06-01 > out
-test "$(grep -c ' 9999-12-31  256,032,000.00 ' out)" = 100
+test "$(grep -c ' 9999-12-31     256,032,000.00 ' out)" = 100
 grep -qF 'Keeping them all costs 768,096,000.00,' out

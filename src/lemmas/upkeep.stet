@@ -1,4 +1,4 @@
-// Why a bill stays right as it's put together and sorted.
+// Why a bill stays right as it's put together and sorted, and why its cost needs no list.
 part of upkeep
 
 proof fn bills_join(fees: [Fee], theirs: [Fee], ad: Commercial, cast: [Text], at: Int, day: Int) {
@@ -15,4 +15,42 @@ proof fn bill_has_any_order(fees: [Fee], others: [Fee], ad: Commercial, cast: [T
   require is_permutation(fees, others), is_bill(others, ad, cast, day)
 
   claim is_bill(fees, ad, cast, day)
+}
+
+spec fn paid_in(tallies: [MapEntry<Int, Tally>], first: Int, last: Int) -> Money {
+  tallies.sum(entry => Money(if first <= entry.key <= last { entry.value.holding_paid } else { 0 }))
+}
+
+proof fn unpaid_is_fees_less_payments(account: Account, first: Int, last: Int) {
+  require 1 <= first, last <= account.schedule.cycle_count()
+  decreases max(last, 0)
+
+  claim unpaid_in(account, first, last)
+    == account.holding_fee * max(last - first + 1, 0)
+      - paid_in(account.tallies.entry_list(), first, last)
+
+  if first <= last {
+    unpaid_is_fees_less_payments(account, first, last - 1)
+    paid_in_splits(account.tallies.entry_list(), first, last)
+    paid_in_one(account.tallies, last)
+  }
+}
+
+proof fn paid_in_splits(tallies: [MapEntry<Int, Tally>], first: Int, last: Int) {
+  require first <= last
+
+  claim paid_in(tallies, first, last)
+    == paid_in(tallies, first, last - 1) + paid_in(tallies, last, last)
+}
+
+proof fn paid_in_one(tallies: Map<Int, Tally>, cycle: Int) {
+  require Int.min_value() <= cycle <= Int.max_value()
+
+  claim paid_in(tallies.entry_list(), cycle, cycle) == (tallies.get(cycle)?.holding_paid else 0)
+
+  map_sum_without(tallies.entry_list(), cycle, entry => if cycle <= entry.key <= cycle {
+    entry.value.holding_paid.units
+  } else {
+    0
+  })
 }
