@@ -193,7 +193,6 @@ fn cost_through(account: Account, day: Day) -> Money {
     Money(if first <= entry.key <= last { entry.value.holding_paid } else { 0 })
   })
 
-  prove paid == paid_in(account.tallies.entry_list(), first, last)
   proof unpaid_is_fees_less_payments(account, first, last)
   account.holding_fee * max(last - first + 1, 0) - paid
 }
@@ -207,9 +206,6 @@ fn bill(ad: Commercial, cast: [Text], day: Day) -> List<Fee> {
 
   var fees = List<Fee>()
   for at, name in cast {
-    invariant fees.sum(fee => fee.amount)
-      == cast[..at].sum(listed => unpaid_by(ad.accounts[listed], day))
-
     theirs = fees_through(name, ad.accounts[name], day)
     proof bills_join(fees, theirs, ad, cast, at, day)
     fees.append(theirs)

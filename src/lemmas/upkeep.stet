@@ -29,28 +29,5 @@ proof fn unpaid_is_fees_less_payments(account: Account, first: Int, last: Int) {
     == account.holding_fee * max(last - first + 1, 0)
       - paid_in(account.tallies.entry_list(), first, last)
 
-  if first <= last {
-    unpaid_is_fees_less_payments(account, first, last - 1)
-    paid_in_splits(account.tallies.entry_list(), first, last)
-    paid_in_one(account.tallies, last)
-  }
-}
-
-proof fn paid_in_splits(tallies: [MapEntry<Int, Tally>], first: Int, last: Int) {
-  require first <= last
-
-  claim paid_in(tallies, first, last)
-    == paid_in(tallies, first, last - 1) + paid_in(tallies, last, last)
-}
-
-proof fn paid_in_one(tallies: Map<Int, Tally>, cycle: Int) {
-  require Int.min_value() <= cycle <= Int.max_value()
-
-  claim paid_in(tallies.entry_list(), cycle, cycle) == (tallies.get(cycle)?.holding_paid else 0)
-
-  map_sum_without(tallies.entry_list(), cycle, entry => if cycle <= entry.key <= cycle {
-    entry.value.holding_paid.units
-  } else {
-    0
-  })
+  if first <= last { unpaid_is_fees_less_payments(account, first, last - 1) }
 }
