@@ -1,6 +1,17 @@
 # Notes
 
 ## Open questions about the spec
+- **Should extending a contract be a dated event?** Today you change its `ends`, and the history is
+  read as if the contract had always been that long. So a breach after the old end disappears. If
+  the old end cut a deadline short, a fee that was late can also become on time, which binds a
+  released performer with no consent on record. A dated extension would keep both.
+- **Is a holding fee owed for days on which a performer was held?** We say no. With 30 days of grace
+  they can be held and aired for 31 days, then released, and be owed only use fees. Likewise a
+  365-day contract has a fifth cycle of one day: its whole fee is quoted, but the edit runs to the
+  end without it. The alternative is to report such a fee as a debt.
+- **Are names that look alike the same name?** We say no. A recut of "30s" that's typed "30s " or
+  "30S" makes a second edit, so the first stays usable with its old cast, and its airings pay nobody
+  who was added. The alternative is to refuse names that differ only in case or outer spaces.
 - **What does "credited at most once" limit?** We treat a cycle's use fees as one bill, and credit
   that cycle's holding fee against it once. So one fee can offset several airings, up to its amount.
   The other reading is that it offsets only the first airing.
@@ -9,7 +20,8 @@
 - **What does rebinding cost?** We ask for consent and the fee of the current cycle. Cycles that the
   performer sat out aren't owed, and there's no penalty, though some union contracts have one.
 - **How long does consent last?** We count it only if it's dated while the performer is released,
-  and only until that cycle ends, since by then they may have signed with a rival.
+  and only until that cycle ends, since by then they may have signed with a rival. So one that's
+  given on the deadline itself, for a fee that will be late, doesn't count.
 
 ## Rules that must always hold
 1. An edit is usable only while everyone in it is under contract.
@@ -38,10 +50,13 @@
 - A performer is bound to the commercial as a whole, so they stay bound while they're paid, even if
   no usable edit has them. An edit with no cast is always usable.
 - An unusable edit has no quote. The report says what rebinding each released performer needs.
-- Within a day, edits take effect first and airings last. An edit can't be cut twice on one day.
+- In a dossier, a day's edits take effect first and its airings last, and an edit can't be cut twice
+  on one day. `Commercial.record` has neither rule, and takes events in the order of its calls.
+- Call `Commercial.sign` by a contract's first deadline. Any later, and a performer who has a holding
+  fee starts out released, since a payment can't be backdated.
 - The order of a history's entries decides only how one day's new edits, or its breaches, are listed.
 - Entries dated after the report aren't counted, but a mistake in one is still refused.
-- A performer has one contract. To extend it, change its `ends`.
+- A performer has one contract. To extend it, change its `ends`, which also changes past reports.
 - Names must match exactly. An unknown name, cycle or field, or a name that's twice in a cast, is
   refused.
 - All of a commercial's fees and payments together must fit in a 64-bit count of cents.
