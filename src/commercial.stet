@@ -6,6 +6,7 @@ import ./account { Account }
 import ./events { Contract, Event }
 import ./money { Money, max_money }
 import ./schedule { Day }
+import ./spellings { Spellings, look_alike }
 
 pub type Commercial {
   pub readonly today: Day,
@@ -16,6 +17,9 @@ pub type Commercial {
   // Every holding fee in the contracts, plus every use fee and payment so far. No total or quote
   // can be more than this, so it's the only sum that has to be checked for overflow.
   turnover: Money = 0,
+  // The same names again, so that a look-alike is found without going through them all.
+  performer_names: Spellings = Spellings(),
+  version_names: Spellings = Spellings(),
 }
   // No performer's cycles are left behind.
   claim every _, account in @accounts { account.today == @today }
@@ -24,6 +28,21 @@ pub type Commercial {
 
   // Everyone in a cast has a contract, and is listed once.
   claim every _, cast in @casts { can_cast(@accounts, cast) }
+
+  claim every name: Text { @performer_names.has(name) == @accounts.has(name) }
+  claim every name: Text { @version_names.has(name) == @casts.has(name) }
+
+  // No two performers, and no two versions, have names that look alike.
+  claim every name, _ in @accounts { not @has_performer_like(name) }
+  claim every name, _ in @casts { not @has_version_like(name) }
+
+pub spec fn Commercial.has_performer_like(self, name: Str) -> Bool {
+  any other, _ in @accounts { look_alike(other, name) }
+}
+
+pub spec fn Commercial.has_version_like(self, name: Str) -> Bool {
+  any other, _ in @casts { look_alike(other, name) }
+}
 
 spec fn turnover_of(accounts: Map<Text, Account>) -> Money {
   accounts.values().sum(account => account.turnover())
@@ -42,6 +61,7 @@ pub Breach is Json { version as "edit" }
 
 pub type Refusal =
   | second_contract(performer: Text)
+  | look_alike(name: Text, twin: Text)
   | no_contract(performer: Text)
   | cast_twice(performer: Text)
   | no_such_cycle(performer: Text, cycle: Int)
@@ -53,6 +73,7 @@ Refusal is Shown {
   fn text(self) -> Text {
     match self {
       :second_contract(name) => "\"{name}\" already has a contract"
+      :look_alike(name, twin) => "\"{name}\" differs from \"{twin}\" only in case or outer spaces"
       :no_contract(name) => "\"{name}\" has no contract"
       :cast_twice(name) => "\"{name}\" is in the cast twice"
       :no_such_cycle(name, cycle) => "the contract of \"{name}\" has no cycle {cycle}"
@@ -90,14 +111,22 @@ pub fn Commercial.is_usable(self, version: Str) -> Bool {
 }
 
 pub fn Commercial.sign(edit self, contract: Contract) {
-  // A contract is refused only if it's their second, or its fees are too large to add up.
+  // A contract is refused only if it's their second, their name looks like another performer's, or
+  // its fees are too large to add up.
   claim fails
     == ((old @accounts).has(contract.performer)
+      or (old self).has_performer_like(contract.performer)
       or old @turnover + contract.holding_fee * contract.schedule().cycle_count() > max_money)
   claim if fails { identical(self, old self) }
 
   // It opens one account, on the contract's terms.
-  claim identical(self, Commercial { ..old self, accounts: @accounts, turnover: @turnover })
+  claim identical(self, Commercial {
+    ..old self,
+    accounts: @accounts,
+    turnover: @turnover,
+    performer_names: @performer_names,
+  })
+
   claim if succeeds {
     @accounts.get(contract.performer) is some(account)
       and account.is_under(contract)
@@ -109,11 +138,17 @@ pub fn Commercial.sign(edit self, contract: Contract) {
   claim every name, account in old @accounts { identical(@accounts.get(name), account) }
 
   if @accounts.has(contract.performer) { fail Refusal.second_contract(contract.performer) }
+  check_spelling(@performer_names, contract.performer)
   terms = contract.schedule()
   fees =
     contract.holding_fee.units.checked_mul(terms.cycle_count()) else fail Refusal.too_much_money
   @turnover = @turnover_with([Money.units(fees)])
   @accounts[contract.performer] = Account(terms, contract.holding_fee, contract.use_fee, @today)
+  @performer_names.add(contract.performer)
+}
+
+fn check_spelling(names: Spellings, name: Str) {
+  if names.twin_of(name) is some(twin) { fail Refusal.look_alike(name, twin) }
 }
 
 // Moves every performer's cycles on to this date, and releases anyone who is left unpaid.
@@ -201,7 +236,10 @@ pub fn Commercial.record(edit self, event: Event) {
   @check(event)
   turnover = @turnover_with(@amounts_in(event))
   match event {
-    :version(version) => @casts[version.name] = version.cast.map(name => Text(name))
+    :version(version) => {
+      @casts[version.name] = version.cast.map(name => Text(name))
+      @version_names.add(version.name)
+    }
     :consent(consent) => @accounts[consent.performer].give_consent()
     :holding_payment(payment) =>
       @accounts[payment.performer].pay_holding_fee(payment.cycle, payment.amount)
@@ -255,10 +293,10 @@ spec fn has_charged(before: Map<Text, Account>, after: Map<Text, Account>, cast:
   }
 }
 
-// Says whether everything that an event names exists.
+// Says whether everything that an event names exists, and a version doesn't look like another.
 pub spec fn Commercial.makes_sense_of(self, event: Event) -> Bool {
   match event {
-    :version(version) => can_cast(@accounts, version.cast)
+    :version(version) => can_cast(@accounts, version.cast) and not @has_version_like(version.name)
     :consent(consent) => @accounts.has(consent.performer)
     :holding_payment(payment) => @accounts.get(payment.performer) is some(account)
       and account.schedule.has_cycle(payment.cycle)
@@ -273,6 +311,7 @@ fn Commercial.check(self, event: Event) {
 
   match event {
     :version(version) => {
+      check_spelling(@version_names, version.name)
       var seen = Set<Text>()
       for at, name in version.cast {
         invariant every other: Text {

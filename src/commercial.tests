@@ -79,6 +79,29 @@ test "mistakes are refused" {
   expect ad.advance_to(january(11)) fails :in_the_past(_)
 }
 
+test "a name that looks like another of its kind is refused" {
+  var ad = without_ben()
+  expect ad.sign(contract_for("ben ")) fails :look_alike("ben ", "Ben")
+  expect ad.record(cut(" Solo", ["Ben"])) fails :look_alike(" Solo", "solo")
+  expect ad.accounts.keys() == ["Ana", "Ben"] and ad.casts.keys() == ["duet", "solo"]
+}
+
+test "a name with no twin is kept as it was typed, and has to be matched exactly" {
+  var ad = without_ben()
+  ad.sign(contract_for(" Solo "))
+  for event in [cut("ANA ", [" Solo "]), cut("ANA ", ["Ana"])] { ad.record(event) }
+  expect ad.accounts.keys() == ["Ana", "Ben", " Solo "] and ad.casts["ANA "] == ["Ana"]
+  expect ad.record(air("ANA")) fails :no_such_version("ANA")
+}
+
+test "a name that was refused for another reason isn't taken" {
+  var ad = without_ben()
+  expect ad.record(cut("Trio", ["Cy"])) fails :no_contract("Cy")
+  expect ad.sign(contract_for("CY", 50_000_000_000_000_000)) fails :too_much_money
+  ad.sign(contract_for("Cy"))
+  ad.record(cut("trio", ["Cy"]))
+}
+
 test "amounts that would overflow a total are refused, and change nothing" {
   var ad = without_ben()
   ad.sign(Contract { ..contract_for("Cy"), use_fee: 50_000_000_000_000_000 })

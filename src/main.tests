@@ -48,6 +48,16 @@ test "each kind of mistake is put in words" with scenarios {
       `"holding_fee": 90000000000000000`,
       `"contracts[2]": the amounts are too large to add up`,
     ),
+    (
+      `"Ben", "starts"`,
+      `" ana", "starts"`,
+      `"contracts[1]": " ana" differs from "Ana" only in case or outer spaces`,
+    ),
+    (
+      `"name": "bumper"`,
+      `"name": "30S "`,
+      `"history[5]": "30S " differs from "30s" only in case or outer spaces`,
+    ),
     (`["Ana", "Cy"]`, `["Ana", "Di"]`, `"history[4]": "Di" has no contract`),
     (`["Ana", "Cy"]`, `["Cy", "Cy"]`, `"history[4]": "Cy" is in the cast twice`),
     (`"name": "bumper"`, `"name": "30s"`, `"history[5]": "30s" is cut twice on one day`),
