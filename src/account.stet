@@ -259,6 +259,48 @@ fn Account.rebind_if_settled(edit self) {
   }
 }
 
+// Says whether this is what extending the contract to `last_day` makes of `before`.
+pub spec fn Account.follows_extension(self, before: Account, last_day: Day) -> Bool {
+  old_end = before.schedule.last_day
+
+  // The other terms stay, and so does all the money.
+  @schedule.last_day == last_day
+    and @schedule.has_calendar_of(before.schedule)
+    and identical(self, Account {
+      ..before,
+      schedule: @schedule,
+      released_on: @released_on,
+      consented_on: @consented_on,
+    })
+    and if before.today <= old_end {
+      @released_on == before.released_on and @consented_on == before.consented_on
+    } else {
+      @released_on == (before.released_on else old_end + 1) and @consented_on is none
+    }
+}
+
+// Moves the contract's end to a later day, from today on.
+pub fn Account.extend(edit self, last_day: Day) {
+  require last_day > @schedule.last_day and last_day >= @today
+  proved require @turnover() + @fees_added_by(last_day) <= max_money
+
+  claim @follows_extension(old self, last_day)
+
+  // They've been free since it ended, and may have signed with a rival, so it takes a new consent.
+  if @standing() == :ended {
+    @released_on = @released_on else @schedule.last_day + 1
+    @consented_on = none
+  }
+
+  @schedule = Schedule { ..@schedule, last_day }
+}
+
+pub spec fn Account.fees_added_by(self, last_day: Day) -> Money {
+  require last_day >= @schedule.last_day
+
+  @holding_fee * @schedule.cycles_added_by(last_day)
+}
+
 // Says whether this is what one airing makes of `before`.
 pub spec fn Account.follows_airing(self, before: Account) -> Bool {
   // The fee meets only the holding fee of the cycle that today is in, and only if they're bound.

@@ -161,3 +161,77 @@ test "an airing while released is owed in full, even after a rebinding" {
   account.pay_holding_fee(2, 500)
   expect account.credit() == 0 and account.use_fees_owed() == 300
 }
+
+// Returns an account on day 120, whose third cycle and its grace are cut short to days 120 and 121.
+// The first two fees are paid.
+fn ending() -> Account {
+  var account = Account.new(Schedule { ..three_cycles, last_day: 121 }, 500, 300, 100)
+  for cycle in [1, 2] { account.pay_holding_fee(cycle, 500) }
+  account.advance_to(120)
+  account
+}
+
+test "an extension in time gives a short cycle its days back, with no second fee" {
+  var account = ending()
+  account.pay_holding_fee(3, 500)
+  account.advance_to(each(120, 121))
+  account.extend(139)
+  account.advance_to(132)
+  expect account.standing() == :bound and account.owed_for(3) == 0
+  account.advance_to(133)
+  expect account.released_on == 133
+}
+
+test "an extension in time gives a deadline its grace back" {
+  var account = ending()
+  account.advance_to(121)
+  account.extend(139)
+  account.advance_to(122)
+  expect account.standing() == :bound
+  account.advance_to(123)
+  expect account.released_on == 123
+}
+
+test "an extension in time leaves a release and a consent as they were" {
+  var account = lapsed()
+  account.advance_to(129)
+  account.give_consent()
+  account.extend(139)
+  expect account.standing() == :released and account.released_on == 113
+  account.pay_holding_fee(3, 500)
+  expect account.standing() == :bound
+}
+
+test "a late extension releases even a performer who is paid up, until they consent" {
+  fee = each(0, 500)
+  var account = Account.new(Schedule { ..three_cycles, last_day: 101 }, Money(fee), 300, 100)
+  account.pay_holding_fee(1, Money(fee))
+  account.advance_to(each(102, 109))
+  account.give_consent()
+  account.extend(139)
+  expect account.standing() == :released and account.released_on == 102
+  account.give_consent()
+  expect account.standing() == :bound
+}
+
+test "a late extension keeps an earlier release, but not an earlier consent" {
+  var account = Account.new(Schedule { ..three_cycles, last_day: 105 }, 500, 300, 104)
+  account.give_consent()
+  account.advance_to(106)
+  account.extend(139)
+  account.pay_holding_fee(1, 500)
+  expect account.standing() == :released and account.released_on == 103
+}
+
+test "what was paid or aired after the old end isn't credited after an extension" {
+  var account = ending()
+  account.pay_holding_fee(3, 100)
+  account.advance_to(122)
+  account.pay_holding_fee(3, 400)
+  account.charge_use_fee()
+  account.extend(139)
+  account.give_consent()
+  expect account.standing() == :released and account.owed_for(3) == 400
+  account.pay_holding_fee(3, 400)
+  expect account.standing() == :bound and account.unapplied == 400 and account.credit() == 0
+}

@@ -20,6 +20,22 @@ pub fn Schedule.cycle_count(self) -> Int { (@last_day - @first_day) / @cycle_day
 
 pub fn Schedule.has_cycle(self, cycle: Int) -> Bool { 1 <= cycle <= @cycle_count() }
 
+// Counts the cycles that it would gain by running on until a later day.
+pub fn Schedule.cycles_added_by(self, last_day: Day) -> Int {
+  require last_day >= @last_day
+
+  claim result >= 0
+
+  Schedule { ..self, last_day }.cycle_count() - @cycle_count()
+}
+
+// Says whether two schedules differ only in their last days.
+pub spec fn Schedule.has_calendar_of(self, other: Schedule) -> Bool {
+  @first_day == other.first_day
+    and @cycle_days == other.cycle_days
+    and @grace_days == other.grace_days
+}
+
 // Returns the cycle that a day is in.
 pub fn Schedule.cycle_on(self, day: Day) -> Int {
   require @covers(day)

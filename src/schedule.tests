@@ -12,6 +12,10 @@ test "a deadline comes after the days of grace, but never after the contract" {
   expect [1, 2, 3].map(cycle => schedule.deadline_of(cycle)) == [103, 113, 121]
 }
 
+test "a later end adds a cycle only once the short one is whole" {
+  expect [122, 129, 130, 140].map(day => schedule.cycles_added_by(day)) == [0, 0, 1, 2]
+}
+
 test "a cycle may be far longer than the contract" {
   long = Schedule { ..schedule, cycle_days: Int.max_value(), grace_days: Int.max_value() - 1 }
   expect long.cycle_count() == 1 and long.end_of(1) == 121 and long.deadline_of(1) == 121
