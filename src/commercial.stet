@@ -5,7 +5,7 @@ import time { Date }
 import ./account { Account }
 import ./events { Contract, Event }
 import ./money { Money, max_money }
-import ./schedule { Day }
+import ./schedule { Day, date_of }
 import ./spellings { Spellings, look_alike }
 
 pub type Commercial {
@@ -66,6 +66,8 @@ pub type Refusal =
   | cast_twice(performer: Text)
   | no_such_cycle(performer: Text, cycle: Int)
   | no_such_version(Text)
+  | not_longer(performer: Text, ends: Date)
+  | ends_in_the_past(Date)
   | in_the_past(Date)
   | too_much_money
 
@@ -78,6 +80,8 @@ Refusal is Shown {
       :cast_twice(name) => "\"{name}\" is in the cast twice"
       :no_such_cycle(name, cycle) => "the contract of \"{name}\" has no cycle {cycle}"
       :no_such_version(name) => "there's no edit \"{name}\" yet"
+      :not_longer(name, ends) => "the contract of \"{name}\" already runs until {ends}"
+      :ends_in_the_past(ends) => "the extension ends on {ends}, which is before its own date"
       :in_the_past(date) => "{date} has already passed"
       :too_much_money => "the amounts are too large to add up"
     }
@@ -140,9 +144,7 @@ pub fn Commercial.sign(edit self, contract: Contract) {
   if @accounts.has(contract.performer) { fail Refusal.second_contract(contract.performer) }
   check_spelling(@performer_names, contract.performer)
   terms = contract.schedule()
-  fees =
-    contract.holding_fee.units.checked_mul(terms.cycle_count()) else fail Refusal.too_much_money
-  @turnover = @turnover_with([Money.units(fees)])
+  @turnover = @turnover_with([fees_for(contract.holding_fee, terms.cycle_count())])
   @accounts[contract.performer] = Account(terms, contract.holding_fee, contract.use_fee, @today)
   @performer_names.add(contract.performer)
 }
@@ -183,8 +185,8 @@ pub fn Commercial.record(edit self, event: Event) {
   claim @today == old @today
   claim every name: Text { @accounts.has(name) == (old @accounts).has(name) }
 
-  // A payment or a consent reaches the performer that it names, an airing is charged once to each
-  // of its cast, and nobody else's account is touched.
+  // A payment, a consent or an extension reaches the performer that it names, an airing is charged
+  // once to each of its cast, and nobody else's account is touched.
   claim if succeeds {
     every name, before in old @accounts {
       after = @accounts[name]
@@ -194,6 +196,8 @@ pub fn Commercial.record(edit self, event: Event) {
           after.follows_holding_payment(before, payment.cycle, payment.amount)
         :use_payment(payment) if payment.performer == name =>
           after.follows_use_payment(before, payment.amount)
+        :extension(extension) if extension.performer == name =>
+          after.follows_extension(before, extension.ends.day_number())
         :airing(airing) if (old @casts)[airing.version].has(name) => after.follows_airing(before)
         else => identical(after, before)
       }
@@ -217,11 +221,17 @@ pub fn Commercial.record(edit self, event: Event) {
       (event is :consent(consent) and consent.performer == name)
         or (@accounts.get(name) is some(after)
           and after.released_on == before.released_on
-          and after.consented_on == before.consented_on)
+          and (after.consented_on == before.consented_on
+            or (event is :extension(_) and after.consented_on is none)))
     }
   }
 
-  // Only the passing of a deadline releases anyone.
+  // No event binds someone whose contract has ended, or leaves them a consent to be bound with.
+  claim every name, before in old @accounts {
+    if before.standing() == :ended { not @is_bound(name) and not @accounts[name].has_consent() }
+  }
+
+  // No event releases anyone who is bound.
   claim every name, before in old @accounts {
     if before.standing() == :bound { @is_bound(name) }
   }
@@ -244,6 +254,7 @@ pub fn Commercial.record(edit self, event: Event) {
     :holding_payment(payment) =>
       @accounts[payment.performer].pay_holding_fee(payment.cycle, payment.amount)
     :use_payment(payment) => @accounts[payment.performer].pay_use_fees(payment.amount)
+    :extension(extension) => @accounts[extension.performer].extend(extension.ends.day_number())
     // An airing that shouldn't have happened still did, so its cast is owed for it.
     :airing(airing) => {
       @note_any_breach(airing.version)
@@ -293,7 +304,8 @@ spec fn has_charged(before: Map<Text, Account>, after: Map<Text, Account>, cast:
   }
 }
 
-// Says whether everything that an event names exists, and a version doesn't look like another.
+// Says whether everything that an event names exists, a version doesn't look like another, and an
+// extension ends later than its contract and no earlier than today.
 pub spec fn Commercial.makes_sense_of(self, event: Event) -> Bool {
   match event {
     :version(version) => can_cast(@accounts, version.cast) and not @has_version_like(version.name)
@@ -302,6 +314,9 @@ pub spec fn Commercial.makes_sense_of(self, event: Event) -> Bool {
       and account.schedule.has_cycle(payment.cycle)
     :use_payment(payment) => @accounts.has(payment.performer)
     :airing(airing) => @casts.has(airing.version)
+    :extension(extension) => @accounts.get(extension.performer) is some(account)
+      and extension.ends.day_number() > account.schedule.last_day
+      and extension.ends.day_number() >= @today
   }
 }
 
@@ -333,6 +348,16 @@ fn Commercial.check(self, event: Event) {
         fail Refusal.no_such_cycle(payment.performer, payment.cycle)
       }
     }
+    :extension(extension) => {
+      @check_signed(extension.performer)
+      ends = extension.ends.day_number()
+      last_day = @accounts[extension.performer].schedule.last_day
+      if ends <= last_day {
+        fail Refusal.not_longer(extension.performer, date_of(last_day))
+      }
+
+      if ends < @today { fail Refusal.ends_in_the_past(extension.ends) }
+    }
   }
 }
 
@@ -346,25 +371,41 @@ spec fn use_fees_of(accounts: Map<Text, Account>, cast: [Text]) -> Money {
 
 // Returns what an event adds to the turnover.
 pub spec fn Commercial.money_in(self, event: Event) -> Money {
+  require @makes_sense_of(event)
+
   match event {
     :version(_) | :consent(_) => 0
     :holding_payment(payment) => payment.amount
     :use_payment(payment) => payment.amount
     :airing(airing) => use_fees_of(@accounts, @casts.get(airing.version) else [])
+    :extension(extension) =>
+      @accounts[extension.performer].fees_added_by(extension.ends.day_number())
   }
 }
 
 fn Commercial.amounts_in(self, event: Event) -> List<Money> {
   proved require @makes_sense_of(event)
 
-  claim result.sum() == @money_in(event) and every amount in result { amount >= 0 }
+  claim if succeeds {
+    result.sum() == @money_in(event) and every amount in result { amount >= 0 }
+  } else {
+    @money_in(event) > max_money
+  }
 
   match event {
     :version(_) | :consent(_) => []
     :holding_payment(payment) => [payment.amount]
     :use_payment(payment) => [payment.amount]
     :airing(airing) => @casts[airing.version].map(name => Money(@accounts[name].use_fee))
+    :extension(extension) => {
+      account = @accounts[extension.performer]
+      [fees_for(account.holding_fee, account.schedule.cycles_added_by(extension.ends.day_number()))]
+    }
   }
+}
+
+fn fees_for(holding_fee: Money, cycles: Int) -> Money {
+  Money.units(holding_fee.units.checked_mul(cycles) else fail Refusal.too_much_money)
 }
 
 fn Commercial.turnover_with(self, amounts: [Money]) -> Money {

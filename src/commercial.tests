@@ -1,4 +1,4 @@
-import ./helpers { air, consent_of, contract_for, cut, hold, january, pay_use }
+import ./helpers { air, consent_of, contract_for, cut, extension_of, hold, january, pay_use }
 
 // Returns a commercial on January 12. Ana has been paid for the second cycle, and Ben hasn't.
 fn without_ben() -> Commercial {
@@ -113,4 +113,38 @@ test "amounts that would overflow a total are refused, and change nothing" {
   expect ad.record(pay_use("Ben", 50_000_000_000_000_000)) fails :too_much_money
   expect ad.sign(contract_for("Di", 20_000_000_000_000_000)) fails :too_much_money
   expect ad.sign(contract_for("Di", 50_000_000_000_000_000)) fails :too_much_money
+}
+
+test "an extension reaches only its own performer, and can be repeated" {
+  var ad = Commercial(january(1))
+  for name in ["Ana", "Ben"] {
+    ad.sign(Contract { ..contract_for(name, 0), ends: january(5) })
+  }
+
+  expect ad.record(hold("Ana", 2)) fails :no_such_cycle("Ana", 2)
+  for event in [extension_of("Ana", january(6)), extension_of("Ana", january(11)), hold("Ana", 2)] {
+    ad.record(event)
+  }
+
+  ad.advance_to(january(11))
+  expect ad.is_bound("Ana") and not ad.is_bound("Ben")
+}
+
+test "an extension has to lengthen a contract, and reach its own day" {
+  var ad = without_ben()
+  ad.sign(Contract { ..contract_for("Cy"), ends: january(5) })
+  expect ad.record(extension_of("Di", january(31))) fails :no_contract("Di")
+  expect ad.record(extension_of("Ana", january(each(29, 30)))) fails :not_longer("Ana", _)
+  expect ad.record(extension_of("Cy", january(11))) fails :ends_in_the_past(_)
+  ad.record(extension_of("Cy", january(12)))
+  expect ad.record(extension_of("Cy", january(12))) fails :not_longer("Cy", _)
+}
+
+test "the fees that an extension adds count toward the limit on money" {
+  var ad = Commercial(january(1))
+  ad.sign(Contract { ..contract_for("Ana", 40_000_000_000_000_000), ends: january(1) })
+  expect ad.record(extension_of("Ana", january(each(21, 31)))) fails :too_much_money
+  expect ad.accounts["Ana"].schedule.cycle_count() == 1
+  ad.record(extension_of("Ana", january(20)))
+  expect ad.record(pay_use("Ana", 20_000_000_000_000_000)) fails :too_much_money
 }

@@ -16,6 +16,7 @@ pub type Mistake =
   | contract(position: Int, Refusal)
   | entry(position: Int, Refusal)
   | cut_twice(position: Int, version: Text)
+  | extended_twice(position: Int, performer: Text)
 
 Mistake is Shown {
   fn text(self) -> Text {
@@ -23,6 +24,8 @@ Mistake is Shown {
       :contract(position, refusal) => "\"contracts[{position}]\": {refusal}"
       :entry(position, refusal) => "\"history[{position}]\": {refusal}"
       :cut_twice(position, name) => "\"history[{position}]\": \"{name}\" is cut twice on one day"
+      :extended_twice(position, name) =>
+        "\"history[{position}]\": the contract of \"{name}\" is extended twice on one day"
     }
   }
 }
@@ -99,20 +102,15 @@ spec fn Dossier.is_in_order(self, order: [Int]) -> Bool {
   }
 }
 
-// Entries have no time of day, so the way that one day's are listed mustn't matter. Its edits come
-// first and its airings last. Payments and consents give the same result in any order.
+// Entries have no time of day, so the way that one day's are listed mustn't matter. Its edits and
+// extensions come first and its airings last. Payments and consents give the same result in any
+// order.
 fn Dossier.positions_in_order(self) -> List<Int> {
   claim if succeeds {
     @is_in_order(result) and is_permutation(@history, @entries_at(result))
   }
 
-  var cuts = Set<(Date, Text)>()
-  for position, entry in @history {
-    if entry.event.value is :version(version) and not cuts.add((entry.date, Text(version.name))) {
-      fail Mistake.cut_twice(position, version.name)
-    }
-  }
-
+  @check_repeats()
   all = List.filled_by(@history.size, position => position)
   prove identical(@entries_at(all), @history)
   all.sorted_by(
@@ -120,9 +118,24 @@ fn Dossier.positions_in_order(self) -> List<Int> {
   )
 }
 
+// Fails if two entries of one day would need an order.
+fn Dossier.check_repeats(self) {
+  var cuts = Set<(Date, Text)>(), extensions = Set<(Date, Text)>()
+  for position, entry in @history {
+    if entry.event.value is :version(version) and not cuts.add((entry.date, Text(version.name))) {
+      fail Mistake.cut_twice(position, version.name)
+    }
+
+    if entry.event.value is :extension(extension)
+        and not extensions.add((entry.date, Text(extension.performer))) {
+      fail Mistake.extended_twice(position, extension.performer)
+    }
+  }
+}
+
 fn turn_in_day(event: Event) -> Int {
   match event {
-    :version(_) => 0
+    :version(_) | :extension(_) => 0
     :consent(_) | :holding_payment(_) | :use_payment(_) => 1
     :airing(_) => 2
   }

@@ -1,4 +1,4 @@
-import ./helpers { air, consent_of, contract_for, cut, hold, january, on, pay_use }
+import ./helpers { air, consent_of, contract_for, cut, extension_of, hold, january, on, pay_use }
 
 fn dossier_of(history: List<Entry>) -> Dossier {
   Dossier { title: "Fizz", contracts: [contract_for("Ana")], history }
@@ -16,7 +16,8 @@ const source = """
       \{"date": "2027-01-02", "type": "holding_payment", "performer": "Ana", "cycle": 1, "amount": 500},
       \{"date": "2027-01-03", "type": "consent", "performer": "Ana"},
       \{"date": "2027-01-04", "type": "airing", "edit": "solo"},
-      \{"date": "2027-01-05", "type": "use_payment", "performer": "Ana", "amount": 12.5}
+      \{"date": "2027-01-05", "type": "use_payment", "performer": "Ana", "amount": 12.5},
+      \{"date": "2027-01-06", "type": "extension", "performer": "Ana", "ends": "2027-01-31"}
     ]
   }
   """
@@ -28,6 +29,7 @@ test "every kind of entry is read" {
     on(3, consent_of("Ana")),
     on(4, air("solo")),
     on(5, pay_use("Ana", 12.5)),
+    on(6, extension_of("Ana", january(31))),
   ])
 }
 
@@ -44,6 +46,8 @@ test "bad terms, amounts, dates and fields are refused" {
     (`"name": "solo"`, `"name": " "`),
     (`"edit": "solo"`, `"edit": "solo", "times": 3`),
     (`"airing"`, `"rerun"`),
+    (`, "ends": "2027-01-31"`, ""),
+    (`"2027-01-31"`, `"2027-01-31", "holding_fee": 600`),
   )
   expect Dossier.parse(source.replace(good, bad)) fails json.Error { .. }
 }
@@ -72,4 +76,30 @@ test "a mistake is found on any date, and says where it is" {
 
   twice = Dossier { title: "Fizz", contracts: [contract_for("Ana"), contract_for("Ana")] }
   expect twice.as_of(date) fails :contract(1, :second_contract("Ana"))
+}
+
+test "an extension comes before its day's other entries, however they're listed" {
+  file = dossier_of([
+    on(31, air("solo")),
+    on(31, hold("Ana", 4)),
+    on(31, consent_of("Ana")),
+    on(31, extension_of("Ana", january(31))),
+    on(1, cut("solo", ["Ana"])),
+  ])
+  ad = file.as_of(january(31))
+  expect ad.is_usable("solo") and ad.breaches.is_empty() and ad.accounts["Ana"].credit() == 300
+}
+
+test "a mistake about an extension is found on any date" {
+  date = january(each(1, 31))
+  longer = extension_of("Ana", january(31))
+  expect dossier_of([on(9, longer), on(8, hold("Ana", 4))]).as_of(date) fails :entry(
+    1,
+    :no_such_cycle("Ana", 4),
+  )
+  expect dossier_of([on(9, longer), on(8, longer)]).as_of(date) fails :entry(
+    0,
+    :not_longer("Ana", _),
+  )
+  expect dossier_of([on(9, longer), on(9, longer)]).as_of(date) fails :extended_twice(1, "Ana")
 }

@@ -37,6 +37,7 @@ pub type Event =
   | holding_payment(HoldingPayment)
   | use_payment(UsePayment)
   | airing(Airing)
+  | extension(Extension)
 
 pub Event is Json {
   tag = :member("type")
@@ -56,3 +57,6 @@ pub data UsePayment { performer: Name, amount: Amount }
 pub data Airing { version: Name }
 
 pub Airing is Json { version as "edit" }
+
+// A later last day for a performer's contract, which counts from the day that it's recorded.
+pub data Extension { performer: Name, ends: Date }

@@ -2,7 +2,9 @@
 import format
 import time { Date }
 import ./dossier { Entry }
-import ./events { Airing, Consent, Contract, Event, HoldingPayment, Name, UsePayment, Version }
+import ./events {
+  Airing, Consent, Contract, Event, Extension, HoldingPayment, Name, UsePayment, Version,
+}
 import ./money { Amount }
 
 // Returns a day of January 2027.
@@ -30,6 +32,10 @@ pub fn hold(performer: Name, cycle: Int, amount: Amount = 500) -> Event {
 
 pub fn pay_use(performer: Name, amount: Amount) -> Event {
   :use_payment(UsePayment { performer, amount })
+}
+
+pub fn extension_of(performer: Name, ends: Date) -> Event {
+  :extension(Extension { performer, ends })
 }
 
 pub fn air(version: Name) -> Event { :airing(Airing { version }) }

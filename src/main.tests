@@ -73,6 +73,29 @@ test "each kind of mistake is put in words" with scenarios {
   })
 }
 
+test "each mistake in an extension is put in words" with scenarios {
+  (performer, date, ends, message) = each(
+    ("Di", "2027-02-01", "2027-12-31", `"Di" has no contract`),
+    ("Ana", "2027-02-01", "2027-06-30", `the contract of "Ana" already runs until 2027-06-30`),
+    (
+      "Ana",
+      "2027-08-01",
+      "2027-07-31",
+      "the extension ends on 2027-07-31, which is before its own date",
+    ),
+    ("Ana", "2027-01-15", "2027-12-31", `the contract of "Ana" is extended twice on one day`),
+  )
+  entries = """
+    "history": [
+    \{"date": "2027-01-15", "type": "extension", "performer": "Ana", "ends": "2027-06-30"},
+    \{"date": "{date}", "type": "extension", "performer": "{performer}", "ends": "{ends}"},
+    """
+  with_tool(() => {
+    expect run_command("", input: example_with(`"history": [`, entries))
+      == CommandResult { exit_code: 1, stderr: "holdfee: \"history[1]\": {message}\n" }
+  })
+}
+
 test "a bad command line or a missing file exits with 2" with scenarios {
   with_tool(() => {
     expect run_command("x")
