@@ -5,7 +5,7 @@ import ./account { Standing }
 import ./commercial { Breach, Commercial }
 import ./dossier { Dossier, Entry }
 import ./events { Contract }
-import ./helpers { air, consent_of, cut, hold, january, on, pay_use }
+import ./helpers { air, consent_of, cut, extension_of, hold, january, on, pay_use }
 import ./money { Money }
 import ./report { CycleRow, PerformerRow, Rebinding, Report }
 import ./upkeep
@@ -33,19 +33,39 @@ type Step =
   | use_payment(Who, amount: Few)
   | airing(Cut)
   | recut(has_ana: Bool, has_ben: Bool)
+  | extension(Who, extra_days: Few)
 
 data World { ana: Deal, ben: Deal, steps: List<(Day, Step)> }
 
 fn Deal.first_day(self) -> Int { 1 + @start }
-fn Deal.last_day(self) -> Int { @first_day() + @extra_days - 1 }
+fn Deal.signed_last_day(self) -> Int { @first_day() + @extra_days - 1 }
 fn Deal.cycle_days(self) -> Int { 1 + @extra_cycle_days }
 fn Deal.grace_days(self) -> Int { @grace % @cycle_days() }
 
-// Returns the days of each cycle.
-fn Deal.cycles(self) -> List<List<Int>> {
+// Returns the contract's last day, as it stands today.
+fn last_day(history: [Entry], who: Who, deal: Deal, today: Int) -> Int {
+  var latest = 0, ends = deal.signed_last_day()
+  for entry in history {
+    :extension(extension) = entry.event.value else continue
+    if extension.performer == who.name and latest < entry.date.day <= today {
+      latest = entry.date.day
+      ends = extension.ends.day
+    }
+  }
+
+  ends
+}
+
+// Says whether a day begins with the contract over, whether or not it's then extended.
+fn wakes_up_free(history: [Entry], who: Who, deal: Deal, day: Int) -> Bool {
+  day > last_day(history, who, deal, day - 1)
+}
+
+// Returns the days of each cycle, as they stand today.
+fn cycles_on(history: [Entry], who: Who, deal: Deal, today: Int) -> List<List<Int>> {
   var cycles = List<List<Int>>()
-  for day in @first_day()..=@last_day() {
-    if cycles.last() is none or cycles.last()?.size == @cycle_days() { cycles.push([]) }
+  for day in deal.first_day()..=last_day(history, who, deal, today) {
+    if cycles.last() is none or cycles.last()?.size == deal.cycle_days() { cycles.push([]) }
     cycles[cycles.size - 1].push(day)
   }
 
@@ -56,15 +76,31 @@ fn World.deal(self, who: Who) -> Deal {
   if who is :ana { @ana } else { @ben }
 }
 
+// Each one is the shortest that's allowed, plus its extra days. None runs past January 30.
+fn World.extensions(self) -> List<Entry> {
+  var entries = List<Entry>(), taken = Set<(Int, Who)>()
+  for (day, step) in @steps.sorted_by(dated => dated.0) {
+    :extension(who, extra_days) = step else continue
+    ends = max(last_day(entries, who, @deal(who), day) + 1, day) + extra_days
+    if ends <= 30 and taken.add((day, who)) {
+      entries.push(on(day, extension_of(who.name, january(ends))))
+    }
+  }
+
+  entries
+}
+
 fn World.dossier(self) -> Dossier {
+  extensions = @extensions()
   var file = Dossier { title: "Fizz", contracts: [] }
   var cut_days = Set.of([1])
   for (day, step) in @steps {
     event = match step {
       :holding(who, cycle, amount) =>
-        hold(who.name, 1 + cycle % @deal(who).cycles().size, Money(amount))
+        hold(who.name, 1 + cycle % cycles_on(extensions, who, @deal(who), day).size, Money(amount))
       :current_fee(who) => {
-        at = @deal(who).cycles().find_where(days => days.has(day)) else continue
+        at = cycles_on(extensions, who, @deal(who), day).find_where(days => days.has(day))
+          else continue
         hold(who.name, at + 1, Money(@deal(who).fee))
       }
       :consent(who) => consent_of(who.name)
@@ -77,10 +113,13 @@ fn World.dossier(self) -> Dossier {
           Who.all.filter(who => if who is :ana { has_ana } else { has_ben }).map(who => who.name),
         )
       }
+      :extension(_, _) => continue
     }
 
     file.history.push(on(day, event))
   }
+
+  file.history.extend(extensions)
 
   for event in [cut("solo", ["ana"]), cut("duet", ["ana", "ben"]), cut("ad_lib", ["ben"])] {
     file.history.push(on(1, event))
@@ -91,14 +130,14 @@ fn World.dossier(self) -> Dossier {
     file.contracts.push(Contract {
       performer: who.name,
       starts: january(deal.first_day()),
-      ends: january(deal.last_day()),
+      ends: january(deal.signed_last_day()),
       holding_fee: Money(deal.fee),
       use_fee: Money(deal.use_fee),
       cycle_days: deal.cycle_days(),
       grace_days: deal.grace_days(),
     })
 
-    for cycle in 1..=min(deal.prepaid, deal.cycles().size) {
+    for cycle in 1..=min(deal.prepaid, cycles_on(extensions, who, deal, 1).size) {
       file.history.push(on(1, hold(who.name, cycle, Money(deal.fee))))
     }
   }
@@ -116,12 +155,31 @@ fn sent(history: [Entry], who: Who, cycle: Int, day: Int) -> Money {
   })
 }
 
+// Adds up the part of that which came while the contract hadn't ended.
+fn sent_in_term(history: [Entry], who: Who, deal: Deal, cycle: Int, day: Int) -> Money {
+  history.sum(entry => match entry.event.value {
+    :holding_payment(payment)
+      if payment.cycle == cycle
+        and payment.performer == who.name
+        and entry.date.day <= day
+        and entry.date.day <= last_day(history, who, deal, entry.date.day) => Money(payment.amount)
+    else => 0
+  })
+}
+
 fn bound_days(history: [Entry], who: Who, deal: Deal) -> List<Int> {
+  extensions = history.filter(entry => entry.event.value is :extension(_))
   var bound = List<Int>(), is_free = false
-  for at, days in deal.cycles() {
+  for at, days in cycles_on(extensions, who, deal, 31) {
     var has_consented = false
     for days_in, day in days {
-      is_paid = sent(history, who, at + 1, day) >= Money(deal.fee)
+      if wakes_up_free(extensions, who, deal, day) {
+        is_free = true
+        has_consented = false
+      }
+
+      if day > last_day(extensions, who, deal, day) { continue }
+      is_paid = sent_in_term(history, who, deal, at + 1, day) >= Money(deal.fee)
       if is_free and history.has(on(day, consent_of(who.name))) { has_consented = true }
       if has_consented and is_paid { is_free = false }
       if not is_free { bound.push(day) }
@@ -153,9 +211,12 @@ fn World.may_run(self, history: [Entry], version: Str, day: Int) -> Bool {
 // Spends each cycle's holding fee on its airings one by one, until it's gone.
 fn use_fees_owed(history: [Entry], who: Who, deal: Deal, today: Int) -> Money {
   bound = bound_days(history, who, deal)
-  cycles = deal.cycles()
+  cycles = cycles_on(history, who, deal, today)
   var unspent = List.filled_by(cycles.size, at => {
-    min(Money(deal.fee), sent(history, who, at + 1, min(today, cycles[at].max() else 0)))
+    min(
+      Money(deal.fee),
+      sent_in_term(history, who, deal, at + 1, min(today, cycles[at].max() else 0)),
+    )
   })
 
   var owed: Money = 0
@@ -189,7 +250,12 @@ fn check_against_model(world: World) {
       expect ad.is_bound(who.name) == bound_days(file.history, who, deal).has(day)
       expect account.use_fees_owed() == use_fees_owed(file.history, who, deal, day)
       expect account.holding_fees_paid()
-        == List.filled_by(deal.cycles().size, at => sent(file.history, who, at + 1, day)).sum()
+        == List
+          .filled_by(
+            cycles_on(file.history, who, deal, day).size,
+            at => sent(file.history, who, at + 1, day),
+          )
+          .sum()
     }
 
     for version in Cut.all {
@@ -219,7 +285,7 @@ fn cycle_rows(history: [Entry], who: Who, deal: Deal, today: Int) -> List<CycleR
   bound = bound_days(history, who, deal)
   aired = days_aired(history, who, today)
   var rows = List<CycleRow>()
-  for at, days in deal.cycles() {
+  for at, days in cycles_on(history, who, deal, today) {
     airings = aired.count(day => days.has(day) and bound.has(day))
     has_payment = history.any(entry => {
       entry.date.day <= today
@@ -229,13 +295,13 @@ fn cycle_rows(history: [Entry], who: Who, deal: Deal, today: Int) -> List<CycleR
 
     if airings == 0 and not has_payment { continue }
 
-    last_day = days[days.size - 1]
-    holding_paid = min(Money(deal.fee), sent(history, who, at + 1, min(today, last_day)))
+    ends = days[days.size - 1]
+    holding_paid = min(Money(deal.fee), sent_in_term(history, who, deal, at + 1, min(today, ends)))
     use_fees = Money(deal.use_fee) * airings
     rows.push(CycleRow {
       cycle: at + 1,
       starts: january(days[0]),
-      ends: january(last_day),
+      ends: january(ends),
       holding_paid,
       use_fees,
       credit: min(holding_paid, use_fees),
@@ -249,22 +315,26 @@ fn cycle_rows(history: [Entry], who: Who, deal: Deal, today: Int) -> List<CycleR
 // contract's last day counts too.
 fn release_day(history: [Entry], who: Who, deal: Deal, today: Int) -> Int? {
   last_bound = try bound_days(history, who, deal).last_where(day => day <= today)
-  is_paid_up = sent(history, who, deal.cycles().size, last_bound) >= Money(deal.fee)
-  if last_bound == today or (last_bound == deal.last_day() and is_paid_up) { return none }
+  last_cycle = cycles_on(history, who, deal, today).size
+  is_paid_up = sent_in_term(history, who, deal, last_cycle, last_bound) >= Money(deal.fee)
+  has_served = last_bound == last_day(history, who, deal, today) and is_paid_up
+  if last_bound == today or has_served { return none }
   last_bound + 1
 }
 
 fn to_rebind(history: [Entry], who: Who, deal: Deal, today: Int) -> Rebinding? {
   released = try release_day(history, who, deal, today)
-  cycles = deal.cycles()
+  cycles = cycles_on(history, who, deal, today)
   at = try cycles.find_where(days => days.has(today))
   days = cycles[at]
+  late_extension = days.last_where(day => day <= today and wakes_up_free(history, who, deal, day))
+  since = max(released, late_extension else released)
   Rebinding {
     needs_consent: not days.any(
-      day => released <= day <= today and history.has(on(day, consent_of(who.name)))
+      day => since <= day <= today and history.has(on(day, consent_of(who.name)))
     ),
     cycle: at + 1,
-    amount: max(Money(deal.fee) - sent(history, who, at + 1, today), 0),
+    amount: max(Money(deal.fee) - sent_in_term(history, who, deal, at + 1, today), 0),
     cycle_ends: january(days[days.size - 1]),
   }
 }
@@ -273,7 +343,7 @@ fn performer_row(history: [Entry], who: Who, deal: Deal, today: Int) -> Performe
   var standing = Standing.released
   if bound_days(history, who, deal).has(today) { standing = :bound }
   if today < deal.first_day() { standing = :not_started }
-  if today > deal.last_day() { standing = :ended }
+  if today > last_day(history, who, deal, today) { standing = :ended }
 
   cycles = cycle_rows(history, who, deal, today)
   holding_fees_paid = cycles.sum(row => sent(history, who, row.cycle, today))
@@ -281,8 +351,10 @@ fn performer_row(history: [Entry], who: Who, deal: Deal, today: Int) -> Performe
     name: who.name,
     standing,
     starts: january(deal.first_day()),
-    ends: january(deal.last_day()),
-    current_cycle: deal.cycles().find_where(days => days.has(today)).map(at => at + 1),
+    ends: january(last_day(history, who, deal, today)),
+    current_cycle: cycles_on(history, who, deal, today)
+      .find_where(days => days.has(today))
+      .map(at => at + 1),
     released_on: release_day(history, who, deal, today).map(day => january(day)),
     to_rebind: to_rebind(history, who, deal, today),
     holding_fees_paid,
@@ -384,8 +456,8 @@ fn check_quotes(world: World, horizon: Day?) {
       expect survives(ad, version, [], unpaid_until)
         and not survives(ad, version, [], unpaid_until + 1)
 
-      expiry = ad.casts[version.name]
-        .map(name => world.deal(if name == "ana" { :ana } else { :ben }).last_day())
+      expiry = cast_on(file.history, version.name, day)
+        .map(who => last_day(file.history, who, world.deal(who), day))
         .min()
       expect quote.expires?.day == expiry and through.day == min(expiry else 0, horizon else 31)
     }
@@ -449,6 +521,54 @@ test "the reports of busy histories agree with the model" {
   check_report(world, if rng.below(2) == 0 { none } else { 1 + rng.below(16) })
 }
 
+// Shortens a busy world's contracts and extends them, so that many end before they're extended.
+fn extended_world(edit rng: random.Rng) -> World {
+  var world = busy_world(edit rng)
+  world.ana.extra_days = 1 + rng.below(8)
+  world.ben.extra_days = 1 + rng.below(8)
+  for _ in 0..8 {
+    who = Who.all[rng.below(2)]
+    world.steps.push((1 + rng.below(16), :extension(who, rng.below(5))))
+    world.steps.push((1 + rng.below(16), :consent(who)))
+  }
+
+  world
+}
+
+test "extended contracts agree with the model" {
+  var rng = random.new(each(0..200))
+  world = extended_world(edit rng)
+  check_against_model(world)
+  check_quotes(world, if rng.below(2) == 0 { none } else { 1 + rng.below(16) })
+}
+
+test "the reports of extended contracts agree with the model" {
+  var rng = random.new(each(0..100))
+  world = extended_world(edit rng)
+  check_report(world, if rng.below(2) == 0 { none } else { 1 + rng.below(16) })
+}
+
+// Later payments and extensions may rely on the one that's taken out, so they go with it.
+test "an extension changes no earlier report, apart from the count of later entries" {
+  var rng = random.new(each(0..100))
+  file = extended_world(edit rng).dossier()
+  for extension in file.history.filter(entry => entry.event.value is :extension(_)) {
+    without = Dossier {
+      ..file,
+      history: file.history.filter(entry => {
+        entry.date < extension.date
+          or entry.event.value is not (:extension(_) | :holding_payment(_))
+      }),
+    }
+
+    for day in 1..extension.date.day {
+      before = Report.of(without, january(day))
+      later_entries = before.later_entries + file.history.size - without.history.size
+      expect Report.of(file, january(day)) == Report { ..before, later_entries }
+    }
+  }
+}
+
 // Which of a day's edits or breaches is listed first does follow the file, so those are sorted.
 fn sorted_report(file: Dossier, day: Int) -> Report {
   var report = Report.of(file, january(day))
@@ -459,7 +579,8 @@ fn sorted_report(file: Dossier, day: Int) -> Report {
 
 test "the order of a history's entries doesn't matter" {
   var rng = random.new(each(0..100))
-  file = busy_world(edit rng).dossier()
+  world = if each(true, false) { busy_world(edit rng) } else { extended_world(edit rng) }
+  file = world.dossier()
   var shuffled = copy file
   rng.shuffle(edit shuffled.history)
   for day in 1..=21 {
