@@ -4,7 +4,7 @@ import json { Json }
 import time { Date }
 import ./commercial { Commercial, Refusal }
 import ./events { Contract, Event, Name }
-import ./history { day_of, explains, explains_all, has_signed, has_versions }
+import ./history { day_of, explains, explains_all, has_signed, has_versions, is_in_turn, terms_of }
 import ./replay { Replay }
 
 pub data Dossier is Json { title: Name, contracts: List<Contract>, history: List<Entry> = [] }
@@ -38,10 +38,10 @@ pub fn Dossier.parse(source: [u8]) -> Dossier { json.decode_strict<Dossier>(sour
 pub fn Dossier.as_of(self, date: Date) -> Commercial {
   claim if succeeds { result.today == date.day_number() }
 
-  // Each performer has their contract's terms, and the payments and the release that the history
-  // gives them.
+  // Each performer has their contract's terms, and the extensions, the payments and the release
+  // that the history gives them.
   claim if succeeds {
-    has_signed(@contracts, result) and explains_all(@history, result)
+    has_signed(@contracts, result) and explains_all(@contracts, @history, result)
   }
 
   // It has each version that was cut by then, with its latest cast.
@@ -67,8 +67,16 @@ pub fn Dossier.as_of(self, date: Date) -> Commercial {
   prove identical(@entries_at(order), done + later)
   prove history.splits(@history, done, later, ad.today)
   proof history.versions_in_any_order(@history, done, later, ad)
-  prove every name, account in ad.accounts { explains(@history, name, account) } by {
-    history.explains_in_any_order(@history, done, later, name, account)
+  prove every contract in @contracts {
+    explains(@history, terms_of(contract), ad.accounts[contract.performer])
+  } by {
+    history.explains_in_any_order(
+      @history,
+      done,
+      later,
+      terms_of(contract),
+      ad.accounts[contract.performer],
+    )
   }
 
   @enter_all(edit run, order[counted..])
@@ -110,6 +118,8 @@ fn Dossier.positions_in_order(self) -> List<Int> {
     @is_in_order(result) and is_permutation(@history, @entries_at(result))
   }
 
+  claim if succeeds { is_in_turn(@entries_at(result)) }
+
   @check_repeats()
   all = List.filled_by(@history.size, position => position)
   prove identical(@entries_at(all), @history)
@@ -143,6 +153,7 @@ fn turn_in_day(event: Event) -> Int {
 
 fn Dossier.enter_all(self, edit run: Replay, positions: [Int]) {
   proved require every position in positions { 0 <= position < @history.size }
+  proved require is_in_turn(run.done + @entries_at(positions))
 
   claim if succeeds {
     identical(run.signed, old run.signed)

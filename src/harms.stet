@@ -1,8 +1,11 @@
 // What must never happen to a performer, said of a dossier's entries and of what the library
-// returns. The first three don't mention history.released_on, so they check that too.
+// returns. Only the last rests on history.released_on, so the others check that too.
 import time { Date }
-import ./dossier { Dossier }
-import ./history { has_cast, has_consented, is_under_contract, paid_toward, terms_of }
+import ./dossier { Dossier, Entry }
+import ./events { Contract }
+import ./history {
+  has_cast, has_consented, is_under_contract, late_extension, paid_toward, splits, terms_of,
+}
 import ./report { Report }
 
 // Nobody who was released is bound again, unless the history has their consent since that release.
@@ -18,9 +21,72 @@ pub proof fn rebinding_needs_consent(file: Dossier, name: Text, earlier: Date, l
   }
 
   if file.as_of(earlier) returns before and file.as_of(later) returns after {
-    if before.accounts.get(name) is some(account) and after.is_bound(name) {
-      prove after.accounts[name].has_terms_of(account)
-      history.release_lasts(file.history, terms_of(name, account), before.today, after.today)
+    if file.contracts.first_where(contract => contract.performer == name) is some(contract) {
+      history.release_lasts(file.history, terms_of(contract), before.today, after.today)
+    }
+  }
+}
+
+// Nobody whose contract had no days left after one date is bound on a later one, unless the history
+// has their consent from after that first date. So neither an extension nor an older consent will
+// do.
+pub proof fn outliving_a_contract_needs_consent(
+  file: Dossier,
+  name: Text,
+  earlier: Date,
+  later: Date,
+) {
+  require earlier.day_number() < later.day_number()
+
+  claim if file.as_of(earlier) returns before and file.as_of(later) returns after {
+    if before.accounts.get(name) is some(account)
+        and account.schedule.last_day <= before.today
+        and after.is_bound(name) {
+      has_consented(file.history, name, before.today + 1, after.today)
+    }
+  }
+
+  if file.as_of(earlier) returns before and file.as_of(later) returns after {
+    if file.contracts.first_where(contract => contract.performer == name) is some(contract)
+        and before.accounts[name].schedule.last_day <= before.today {
+      history.end_lasts(file.history, terms_of(contract), before.today, after.today)
+    }
+  }
+}
+
+// Adding later entries, such as an extension, anywhere in a history changes nobody's contract,
+// release or payments on an earlier date.
+pub proof fn later_entries_leave_the_past(
+  file: Dossier,
+  longer: Dossier,
+  added: [Entry],
+  name: Text,
+  date: Date,
+) {
+  require identical(longer.contracts, file.contracts)
+  require splits(longer.history, file.history, added, date.day_number())
+
+  claim if file.as_of(date) returns ad and longer.as_of(date) returns other {
+    if ad.accounts.get(name) is some(account) {
+      other.accounts.get(name) is some(same)
+        and same.has_terms_of(account)
+        and same.standing() == account.standing()
+        and same.released_on == account.released_on
+        and same.received() == account.received()
+        and same.use_fees_paid == account.use_fees_paid
+        and every cycle: Int { same.paid_for(cycle) == account.paid_for(cycle) }
+    }
+  }
+
+  if file.as_of(date) returns ad and longer.as_of(date) returns _ {
+    if file.contracts.first_where(contract => contract.performer == name) is some(contract) {
+      history.explains_in_any_order(
+        longer.history,
+        file.history,
+        added,
+        terms_of(contract),
+        ad.accounts[name],
+      )
     }
   }
 }
@@ -40,14 +106,21 @@ pub proof fn late_fee_binds_nobody(file: Dossier, name: Text, date: Date, cycle:
   }
 
   if file.as_of(date) returns ad {
-    if ad.accounts.get(name) is some(account) and account.schedule.has_cycle(cycle) {
-      history.miss_lasts(file.history, terms_of(name, account), cycle, ad.today)
+    if file.contracts.first_where(contract => contract.performer == name) is some(contract)
+        and ad.is_bound(name)
+        and ad.accounts[name].schedule.has_cycle(cycle) {
+      history.short_fee_lasts(file.history, terms_of(contract), cycle, ad.today)
     }
   }
 }
 
-// Anyone whose fees were all paid by their deadlines is bound on every day of their contract.
-pub proof fn paying_on_time_binds(file: Dossier, name: Text, date: Date) {
+// Anyone whose fees were all paid by their deadlines is bound on every day of their contract,
+// unless it had ended before it was extended.
+pub proof fn paying_on_time_binds(file: Dossier, contract: Contract, date: Date) {
+  require file.contracts.has(contract)
+  require late_extension(file.history, terms_of(contract), date.day_number()) is none
+
+  spec name = contract.performer
   claim if file.as_of(date) returns ad {
     if ad.accounts.get(name) is some(account) and account.schedule.covers(ad.today) {
       ad.is_bound(name) or any cycle in 1..=account.schedule.cycle_count() {
@@ -59,8 +132,8 @@ pub proof fn paying_on_time_binds(file: Dossier, name: Text, date: Date) {
   }
 
   if file.as_of(date) returns ad {
-    if ad.accounts.get(name) is some(account) {
-      history.release_has_cause(file.history, terms_of(name, account), ad.today)
+    if ad.accounts.get(name) is some(account) and account.schedule.covers(ad.today) {
+      history.release_has_short_fee(file.history, terms_of(contract), ad.today)
     }
   }
 }

@@ -10,9 +10,59 @@ import ./schedule { Day, Schedule }
 
 part lemmas/history
 
+// A contract as it was signed, before any extension.
 pub spec data Terms { performer: Text, schedule: Schedule, holding_fee: Money }
 
+pub spec fn terms_of(contract: Contract) -> Terms {
+  Terms {
+    performer: contract.performer,
+    schedule: contract.schedule(),
+    holding_fee: contract.holding_fee,
+  }
+}
+
 pub spec fn day_of(entry: Entry) -> Day { entry.date.day_number() }
+
+// Returns the last day that an entry gives a contract, if it's an extension that's dated by `day`,
+// or else the one that was signed.
+pub spec fn end_given(entry: Entry, terms: Terms, day: Int) -> Day {
+  match entry.event.value {
+    :extension(extension)
+      if extension.performer == terms.performer
+        and day_of(entry) <= min(day, extension.ends.day_number()) => extension.ends.day_number()
+    else => terms.schedule.last_day
+  }
+}
+
+// Returns a contract's last day, as it stands once this day's entries are in.
+pub spec fn last_day(history: [Entry], terms: Terms, day: Int) -> Day {
+  claim result >= terms.schedule.last_day
+  claim every entry in history { end_given(entry, terms, day) <= result }
+  claim result == terms.schedule.last_day
+    or any entry in history { end_given(entry, terms, day) == result }
+
+  entry = history.last() else return terms.schedule.last_day
+  max(last_day(history[..history.size - 1], terms, day), end_given(entry, terms, day))
+}
+
+pub spec fn schedule_on(history: [Entry], terms: Terms, day: Day) -> Schedule {
+  Schedule { ..terms.schedule, last_day: last_day(history, terms, day) }
+}
+
+// Says whether a contract was over when this day began, and was then extended.
+pub spec fn is_extended_late(history: [Entry], terms: Terms, day: Day) -> Bool {
+  last_day(history, terms, day - 1) < day <= last_day(history, terms, day)
+}
+
+// Returns the latest such day so far.
+pub spec fn late_extension(history: [Entry], terms: Terms, day: Day) -> Day? {
+  decreases max(day - terms.schedule.first_day, 0)
+
+  claim if result is some(late) { terms.schedule.first_day < late <= day }
+
+  if day <= terms.schedule.first_day { return none }
+  if is_extended_late(history, terms, day) { day } else { late_extension(history, terms, day - 1) }
+}
 
 // Adds up what was sent toward one cycle's holding fee, on or before `day`.
 pub spec fn paid_toward(history: [Entry], performer: Text, cycle: Int, day: Day) -> Money {
@@ -24,6 +74,35 @@ pub spec fn paid_toward(history: [Entry], performer: Text, cycle: Int, day: Day)
         Money(payment.amount)
     else => 0
   })
+}
+
+// Does the same, but leaves out what came when the cycle was over, as the contract then stood.
+pub spec fn paid_in_time(history: [Entry], terms: Terms, cycle: Int, day: Day) -> Money {
+  claim result >= 0
+
+  history.sum(entry => part_in_time(entry, history, terms, cycle, day))
+}
+
+pub spec fn part_in_time(
+  entry: Entry,
+  history: [Entry],
+  terms: Terms,
+  cycle: Int,
+  day: Day,
+) -> Money {
+  match entry.event.value {
+    :holding_payment(payment)
+      if payment.performer == terms.performer
+        and payment.cycle == cycle
+        and day_of(entry) <= day
+        and not is_over(schedule_on(history, terms, day_of(entry)), cycle, day_of(entry)) =>
+          Money(payment.amount)
+    else => 0
+  }
+}
+
+pub spec fn is_over(schedule: Schedule, cycle: Int, day: Day) -> Bool {
+  schedule.has_cycle(cycle) and schedule.end_of(cycle) < day
 }
 
 pub spec fn holding_payments(history: [Entry], performer: Text, day: Day) -> Money {
@@ -53,26 +132,30 @@ pub spec fn has_consented(history: [Entry], performer: Text, first: Day, last: D
 
 // Says whether `day` is a deadline, and it ended without the whole fee.
 pub spec fn misses_deadline(history: [Entry], terms: Terms, day: Day) -> Bool {
-  if not terms.schedule.covers(day) { return false }
-  cycle = terms.schedule.cycle_on(day)
-  day == terms.schedule.deadline_of(cycle)
-    and paid_toward(history, terms.performer, cycle, day) < terms.holding_fee
+  schedule = schedule_on(history, terms, day)
+  if not schedule.covers(day) { return false }
+  cycle = schedule.cycle_on(day)
+  day == schedule.deadline_of(cycle)
+    and paid_in_time(history, terms, cycle, day) < terms.holding_fee
 }
 
-// Says whether they've consented since their release, and during the cycle that `day` is in.
+// Says whether they've consented since their release and any late extension, and during the cycle
+// that `day` is in.
 pub spec fn consent_counts(history: [Entry], terms: Terms, release: Day, day: Day) -> Bool {
-  terms.schedule.covers(day)
-    and has_consented(
-      history,
-      terms.performer,
-      max(release, terms.schedule.start_of(terms.schedule.cycle_on(day))),
-      day,
-    )
+  schedule = schedule_on(history, terms, day)
+  if not schedule.covers(day) { return false }
+  since = max(release, late_extension(history, terms, day) else release)
+  has_consented(
+    history,
+    terms.performer,
+    max(since, schedule.start_of(schedule.cycle_on(day))),
+    day,
+  )
 }
 
 pub spec fn is_rebound(history: [Entry], terms: Terms, release: Day, day: Day) -> Bool {
   consent_counts(history, terms, release, day)
-    and paid_toward(history, terms.performer, terms.schedule.cycle_on(day), day)
+    and paid_in_time(history, terms, schedule_on(history, terms, day).cycle_on(day), day)
       >= terms.holding_fee
 }
 
@@ -85,38 +168,34 @@ pub spec fn released_on(history: [Entry], terms: Terms, day: Day) -> Day? {
   if day <= terms.schedule.first_day { return none }
   var release = released_on(history, terms, day - 1)
   if release is none and misses_deadline(history, terms, day - 1) { release = day }
+  if release is none and is_extended_late(history, terms, day) {
+    release = last_day(history, terms, day - 1) + 1
+  }
+
   if release is some(since) and is_rebound(history, terms, since, day) { none } else { release }
 }
 
 // Says whether a performer's contract has begun and not ended, and they aren't released.
 pub spec fn is_under_contract(file: Dossier, performer: Text, day: Day) -> Bool {
   any contract in file.contracts {
-    terms = Terms { performer, schedule: contract.schedule(), holding_fee: contract.holding_fee }
     contract.performer == performer
-      and contract.starts.day_number() <= day <= contract.ends.day_number()
-      and released_on(file.history, terms, day) is none
+      and contract.starts.day_number() <= day <= last_day(file.history, terms_of(contract), day)
+      and released_on(file.history, terms_of(contract), day) is none
   }
 }
 
-pub spec fn terms_of(performer: Text, account: Account) -> Terms {
-  Terms { performer, schedule: account.schedule, holding_fee: account.holding_fee }
-}
-
 // Says whether an account has the payments that the history gives it so far, each in its cycle.
-pub spec fn has_payments(history: [Entry], performer: Text, account: Account) -> Bool {
-  account.received() == holding_payments(history, performer, account.today)
-    and account.use_fees_paid == use_payments(history, performer, account.today)
-    and every cycle in 1..=account.schedule.cycle_count() {
-      account.paid_for(cycle) == min(
-        Money(account.holding_fee),
-        paid_toward(history, performer, cycle, min(account.today, account.schedule.end_of(cycle))),
-      )
+pub spec fn has_payments(history: [Entry], terms: Terms, account: Account) -> Bool {
+  account.received() == holding_payments(history, terms.performer, account.today)
+    and account.use_fees_paid == use_payments(history, terms.performer, account.today)
+    and every cycle: Int {
+      account.paid_for(cycle)
+        == min(terms.holding_fee, paid_in_time(history, terms, cycle, account.today))
     }
 }
 
 // Says whether an account has the release and the consent that the history gives it so far.
-pub spec fn has_standing(history: [Entry], performer: Text, account: Account) -> Bool {
-  terms = terms_of(performer, account)
+pub spec fn has_standing(history: [Entry], terms: Terms, account: Account) -> Bool {
   account.released_on == released_on(history, terms, account.today)
     and if account.released_on is some(release) {
       account.has_consent() == consent_counts(history, terms, release, account.today)
@@ -125,22 +204,33 @@ pub spec fn has_standing(history: [Entry], performer: Text, account: Account) ->
     }
 }
 
-pub spec fn explains(history: [Entry], performer: Text, account: Account) -> Bool {
-  has_payments(history, performer, account) and has_standing(history, performer, account)
+// Says whether an account has these terms, and the extensions that the history gives it so far.
+pub spec fn has_terms(history: [Entry], terms: Terms, account: Account) -> Bool {
+  account.schedule == schedule_on(history, terms, account.today)
+    and account.holding_fee == terms.holding_fee
 }
 
-// Says whether there's an account for each contract, on its terms, and no other.
+pub spec fn explains(history: [Entry], terms: Terms, account: Account) -> Bool {
+  has_terms(history, terms, account)
+    and has_payments(history, terms, account)
+    and has_standing(history, terms, account)
+}
+
+// Says whether there's an account for each contract, with its use fee, and no other.
 pub spec fn has_signed(contracts: [Contract], ad: Commercial) -> Bool {
   (every contract in contracts {
-    ad.accounts.get(contract.performer) is some(account) and account.is_under(contract)
+    ad.accounts.get(contract.performer) is some(account) and account.use_fee == contract.use_fee
   })
     and every name, _ in ad.accounts {
       any contract in contracts { contract.performer == name }
     }
 }
 
-pub spec fn explains_all(history: [Entry], ad: Commercial) -> Bool {
-  every name, account in ad.accounts { explains(history, name, account) }
+pub spec fn explains_all(contracts: [Contract], history: [Entry], ad: Commercial) -> Bool {
+  every contract in contracts {
+    ad.accounts.get(contract.performer) is some(account)
+      and explains(history, terms_of(contract), account)
+  }
 }
 
 pub spec fn cuts(entry: Entry, version: Text) -> Bool {

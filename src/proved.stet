@@ -136,7 +136,16 @@ fn record(edit ad: Commercial, event: Event, unpaid: [Fee], version: Str, throug
     spec before = (old ad).accounts[name]
     spec after = ad.accounts[name]
     prove keeps(unpaid, name, before, through)
-    prove after.has_terms_of(before) and after.today == before.today and after.released_on is none
+    prove after.holding_fee == before.holding_fee
+      and after.schedule.has_calendar_of(before.schedule)
+    prove after.schedule.last_day >= before.schedule.last_day
+    prove after.today == before.today and after.released_on is none
     prove every cycle: Int { after.paid_for(cycle) >= before.paid_for(cycle) }
+    prove every cycle: Int {
+      if after.misses(cycle, through) {
+        before.misses(cycle, through)
+          and after.schedule.deadline_of(cycle) == before.schedule.deadline_of(cycle)
+      }
+    }
   }
 }

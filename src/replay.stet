@@ -4,7 +4,9 @@ import time { Date }
 import ./commercial { Commercial }
 import ./dossier { Entry }
 import ./events { Contract }
-import ./history { day_of, ends_by, explains, explains_all, has_cast, has_signed, has_versions }
+import ./history {
+  day_of, ends_by, explains, explains_all, has_cast, has_signed, has_versions, may_follow, terms_of,
+}
 
 pub type Replay {
   pub readonly ad: Commercial,
@@ -12,7 +14,7 @@ pub type Replay {
   pub readonly done: ProofOnly<List<Entry>> = proof_only([]),
 }
   claim has_signed(@signed, @ad)
-  claim ends_by(@done, @ad.today) and explains_all(@done, @ad)
+  claim ends_by(@done, @ad.today) and explains_all(@signed, @done, @ad)
   claim has_versions(@done, @ad)
 
 pub fn Replay.new(date: Date) -> Replay {
@@ -29,10 +31,8 @@ pub fn Replay.sign(edit self, contract: Contract) {
   }
 
   @ad.sign(contract)
+  proof history.explains_new(contract, @ad.accounts[contract.performer])
   @signed = proof_only(@signed + [contract])
-  prove every name, account in @ad.accounts { explains(@done, name, account) } by {
-    if name == contract.performer { history.explains_new(name, account) }
-  }
 }
 
 pub fn Replay.advance_to(edit self, date: Date) {
@@ -40,12 +40,17 @@ pub fn Replay.advance_to(edit self, date: Date) {
   claim identical(@signed, old @signed) and identical(@done, old @done)
 
   @ad.advance_to(date) catch _ { panic("a history is replayed in order of date") }
-  prove every name, account in @ad.accounts { explains(@done, name, account) } by {
-    history.explains_wait(@done, name, (old @ad).accounts[name], account)
+  prove every contract in @signed {
+    explains(@done, terms_of(contract), @ad.accounts[contract.performer])
+  } by {
+    spec name = contract.performer
+    history.explains_wait(@done, terms_of(contract), (old @ad).accounts[name], @ad.accounts[name])
   }
 }
 
 pub fn Replay.enter(edit self, entry: Entry) {
+  proved require may_follow(@done, entry)
+
   claim if succeeds {
     identical(@signed, old @signed) and identical(@done, old @done + [entry])
   }
@@ -53,11 +58,20 @@ pub fn Replay.enter(edit self, entry: Entry) {
   @advance_to(entry.date)
   spec before = @ad
   @ad.record(entry.event.value)
-  prove every name, account in @ad.accounts { explains(@done + [entry], name, account) } by {
-    history.explains_entry(@done, entry, name, before.accounts[name], account)
+  prove every contract in @signed {
+    explains(@done + [entry], terms_of(contract), @ad.accounts[contract.performer])
+  } by {
+    spec name = contract.performer
+    history.explains_entry(
+      @done,
+      entry,
+      terms_of(contract),
+      before.accounts[name],
+      @ad.accounts[name],
+    )
   }
 
-  prove every name, account in @ad.accounts { account.has_terms_of(before.accounts[name]) }
+  prove every name, account in @ad.accounts { account.use_fee == before.accounts[name].use_fee }
   prove every version, cast in @ad.casts {
     has_cast(@done + [entry], version, cast, @ad.today)
   } by {

@@ -5,73 +5,137 @@ pub spec fn ends_by(history: [Entry], day: Day) -> Bool {
   every entry in history { day_of(entry) <= day }
 }
 
-// Says whether two histories tell the same story of a performer's fees and consents, up to `day`.
-spec fn agree_until(a: [Entry], b: [Entry], performer: Text, day: Day) -> Bool {
+// Says whether two histories tell the same story of a performer's extensions, fees and consents, up
+// to `day`.
+spec fn agree_until(a: [Entry], b: [Entry], terms: Terms, day: Int) -> Bool {
   every last: Day {
     if last <= day {
-      (every cycle: Int {
-        paid_toward(a, performer, cycle, last) == paid_toward(b, performer, cycle, last)
-      })
+      last_day(a, terms, last) == last_day(b, terms, last)
+        and (every cycle: Int {
+          paid_in_time(a, terms, cycle, last) == paid_in_time(b, terms, cycle, last)
+        })
         and every first: Day {
-          has_consented(a, performer, first, last) == has_consented(b, performer, first, last)
+          has_consented(a, terms.performer, first, last)
+            == has_consented(b, terms.performer, first, last)
         }
     }
   }
 }
 
+proof fn same_late_extension(a: [Entry], b: [Entry], terms: Terms, day: Day) {
+  require every last: Day {
+    if last <= day { last_day(a, terms, last) == last_day(b, terms, last) }
+  }
+
+  decreases max(day - terms.schedule.first_day, 0)
+
+  claim late_extension(a, terms, day) == late_extension(b, terms, day)
+
+  if day > terms.schedule.first_day { same_late_extension(a, b, terms, day - 1) }
+}
+
 proof fn same_release(a: [Entry], b: [Entry], terms: Terms, day: Day) {
-  require agree_until(a, b, terms.performer, day)
+  require agree_until(a, b, terms, day)
   decreases max(day - terms.schedule.first_day, 0)
 
   claim released_on(a, terms, day) == released_on(b, terms, day)
 
-  if day > terms.schedule.first_day { same_release(a, b, terms, day - 1) }
+  if day > terms.schedule.first_day {
+    same_release(a, b, terms, day - 1)
+    same_late_extension(a, b, terms, day)
+    prove misses_deadline(a, terms, day - 1) == misses_deadline(b, terms, day - 1)
+    prove is_extended_late(a, terms, day) == is_extended_late(b, terms, day)
+    prove every release: Day {
+      is_rebound(a, terms, release, day) == is_rebound(b, terms, release, day)
+    }
+  }
 }
 
-proof fn stays_released(history: [Entry], performer: Text, account: Account, day: Day) {
-  require ends_by(history, account.today), explains(history, performer, account)
+proof fn nothing_new(history: [Entry], terms: Terms, today: Day, day: Day) {
+  require ends_by(history, today), today <= day
+  decreases day - today
+
+  claim last_day(history, terms, day) == last_day(history, terms, today)
+  claim late_extension(history, terms, day) == late_extension(history, terms, today)
+  claim every cycle: Int {
+    paid_in_time(history, terms, cycle, day) == paid_in_time(history, terms, cycle, today)
+  }
+
+  prove last_day(history, terms, day) == last_day(history, terms, today)
+
+  if day > today { nothing_new(history, terms, today, day - 1) }
+}
+
+proof fn consent_waits(history: [Entry], terms: Terms, release: Day, today: Day, day: Day) {
+  require ends_by(history, today), terms.schedule.first_day <= today <= day
+
+  spec schedule = schedule_on(history, terms, today)
+  claim consent_counts(history, terms, release, day)
+    == (consent_counts(history, terms, release, today)
+      and schedule.covers(day)
+      and schedule.cycle_on(day) == schedule.cycle_on(today))
+
+  nothing_new(history, terms, today, day)
+}
+
+proof fn stays_released(history: [Entry], terms: Terms, account: Account, day: Day) {
+  require ends_by(history, account.today), explains(history, terms, account)
   require account.today <= day, account.released_on is not none
   decreases day - account.today
 
-  claim released_on(history, terms_of(performer, account), day) == account.released_on
+  claim released_on(history, terms, day) == account.released_on
 
-  if day > account.today { stays_released(history, performer, account, day - 1) }
+  if day > account.today and account.released_on is some(release) {
+    stays_released(history, terms, account, day - 1)
+    nothing_new(history, terms, account.today, day)
+    consent_waits(history, terms, release, account.today, day)
+    prove not is_rebound(history, terms, release, account.today)
+    prove not is_rebound(history, terms, release, day)
+  }
 }
 
-proof fn first_miss_releases(history: [Entry], performer: Text, account: Account, day: Day) {
-  require ends_by(history, account.today), explains(history, performer, account)
+proof fn first_miss_releases(history: [Entry], terms: Terms, account: Account, day: Day) {
+  require ends_by(history, account.today), explains(history, terms, account)
   require account.today <= day, account.released_on is none
   decreases day - account.today
 
-  claim account.is_first_miss(released_on(history, terms_of(performer, account), day), day)
-  claim if released_on(history, terms_of(performer, account), day) is some(release) {
-    release > account.today
-  }
+  claim account.is_first_miss(released_on(history, terms, day), day)
+  claim if released_on(history, terms, day) is some(release) { release > account.today }
 
-  if day > account.today { first_miss_releases(history, performer, account, day - 1) }
+  if day > account.today {
+    first_miss_releases(history, terms, account, day - 1)
+    nothing_new(history, terms, account.today, day - 1)
+    nothing_new(history, terms, account.today, day)
+    prove not is_extended_late(history, terms, day)
+    prove every release: Day {
+      if release > account.today { not is_rebound(history, terms, release, day) }
+    }
+
+    prove misses_deadline(history, terms, day - 1)
+      == (account.schedule.covers(day - 1)
+        and account.schedule.deadline_of(account.schedule.cycle_on(day - 1)) == day - 1
+        and account.misses(account.schedule.cycle_on(day - 1), day))
+  }
 }
 
-pub proof fn explains_wait(history: [Entry], performer: Text, before: Account, after: Account) {
-  require ends_by(history, before.today), explains(history, performer, before)
+pub proof fn explains_wait(history: [Entry], terms: Terms, before: Account, after: Account) {
+  require ends_by(history, before.today), explains(history, terms, before)
   require before.today <= after.today, after.follows_wait(before, after.today)
 
-  claim explains(history, performer, after)
+  claim explains(history, terms, after)
 
-  prove every cycle in 1..=after.schedule.cycle_count() {
-    after.paid_for(cycle) == min(
-      Money(after.holding_fee),
-      paid_toward(history, performer, cycle, min(after.today, after.schedule.end_of(cycle))),
-    )
-  }
-
-  if before.released_on is none {
-    first_miss_releases(history, performer, before, after.today)
+  nothing_new(history, terms, before.today, after.today)
+  prove has_terms(history, terms, after) and has_payments(history, terms, after)
+  if before.released_on is some(release) {
+    stays_released(history, terms, before, after.today)
+    consent_waits(history, terms, release, before.today, after.today)
   } else {
-    stays_released(history, performer, before, after.today)
+    first_miss_releases(history, terms, before, after.today)
   }
 }
 
-// Says whether this is what an entry does to an account, as far as payments and consents go.
+// Says whether this is what an entry does to an account, as far as payments, consents and
+// extensions go.
 pub spec fn is_entered(entry: Entry, performer: Text, before: Account, after: Account) -> Bool {
   match entry.event.value {
     :consent(consent) if consent.performer == performer => after.follows_consent(before)
@@ -79,23 +143,54 @@ pub spec fn is_entered(entry: Entry, performer: Text, before: Account, after: Ac
       after.follows_holding_payment(before, payment.cycle, payment.amount)
     :use_payment(payment) if payment.performer == performer =>
       after.follows_use_payment(before, payment.amount)
+    :extension(extension) if extension.performer == performer => after.follows_extension(
+      before,
+      extension.ends.day_number(),
+    )
+      and after.schedule.last_day > before.schedule.last_day
+      and after.schedule.last_day >= before.today
     else => identical(after, before) or after.follows_airing(before)
   }
 }
 
-proof fn one_more_entry(history: [Entry], entry: Entry, performer: Text) {
-  claim every day: Day {
-    every cycle: Int {
-      paid_toward(history + [entry], performer, cycle, day)
-        == paid_toward(history, performer, cycle, day) + match entry.event.value {
-          :holding_payment(payment)
-            if payment.performer == performer and payment.cycle == cycle and day_of(entry) <= day =>
-              Money(payment.amount)
-          else => 0
-        }
-    }
-  }
+// An extension has to be entered before any consent or holding payment that's dated on or after it.
+pub spec fn may_precede(earlier: Entry, entry: Entry) -> Bool {
+  entry.event.value is not :extension(_)
+    or earlier.event.value is not (:consent(_) | :holding_payment(_))
+    or day_of(earlier) < day_of(entry)
+}
 
+pub spec fn may_follow(history: [Entry], entry: Entry) -> Bool {
+  every earlier in history { may_precede(earlier, entry) }
+}
+
+pub spec fn is_in_turn(history: [Entry]) -> Bool {
+  every at, entry in history {
+    every before in 0..at { may_precede(history[before], entry) }
+  }
+}
+
+proof fn one_more_end(history: [Entry], entry: Entry, terms: Terms) {
+  claim every day: Int {
+    last_day(history + [entry], terms, day)
+      == max(last_day(history, terms, day), end_given(entry, terms, day))
+  }
+}
+
+proof fn one_more_payment(history: [Entry], entry: Entry, terms: Terms, cycle: Int, day: Day) {
+  require may_follow(history, entry)
+
+  claim paid_in_time(history + [entry], terms, cycle, day)
+    == paid_in_time(history, terms, cycle, day) + part_in_time(entry, history, terms, cycle, day)
+
+  one_more_end(history, entry, terms)
+  prove every other in history + [entry] {
+    part_in_time(other, history + [entry], terms, cycle, day)
+      == part_in_time(other, history, terms, cycle, day)
+  }
+}
+
+proof fn one_more_consent(history: [Entry], entry: Entry, performer: Text) {
   claim every first: Day {
     every last: Day {
       has_consented(history + [entry], performer, first, last)
@@ -110,65 +205,143 @@ proof fn one_more_entry(history: [Entry], entry: Entry, performer: Text) {
 proof fn entry_is_paid(
   history: [Entry],
   entry: Entry,
-  performer: Text,
+  terms: Terms,
   before: Account,
   after: Account,
 ) {
-  require day_of(entry) == before.today,
-    has_payments(history, performer, before),
-    is_entered(entry, performer, before, after)
+  require day_of(entry) == before.today, may_follow(history, entry)
+  require has_terms(history, terms, before), has_payments(history, terms, before)
+  require is_entered(entry, terms.performer, before, after)
 
-  claim has_payments(history + [entry], performer, after)
+  claim has_terms(history + [entry], terms, after) and has_payments(history + [entry], terms, after)
 
-  one_more_entry(history, entry, performer)
+  one_more_end(history, entry, terms)
+  prove after.today == before.today
+  prove every cycle: Int {
+    after.paid_for(cycle)
+      == min(terms.holding_fee, paid_in_time(history + [entry], terms, cycle, after.today))
+  } by {
+    one_more_payment(history, entry, terms, cycle, after.today)
+  }
 }
 
-// An entry can end a release on its own day, and changes nothing before that.
+// An entry changes nothing before its own day.
+proof fn same_past(history: [Entry], entry: Entry, terms: Terms, day: Day) {
+  require may_follow(history, entry), day < day_of(entry)
+
+  claim released_on(history + [entry], terms, day) == released_on(history, terms, day)
+  claim late_extension(history + [entry], terms, day) == late_extension(history, terms, day)
+  claim misses_deadline(history + [entry], terms, day) == misses_deadline(history, terms, day)
+  claim last_day(history + [entry], terms, day) == last_day(history, terms, day)
+
+  one_more_end(history, entry, terms)
+  one_more_consent(history, entry, terms.performer)
+  prove every last: Day {
+    every cycle: Int {
+      if last <= day {
+        paid_in_time(history + [entry], terms, cycle, last)
+          == paid_in_time(history, terms, cycle, last)
+      }
+    }
+  } by {
+    one_more_payment(history, entry, terms, cycle, last)
+  }
+
+  same_release(history + [entry], history, terms, day)
+  same_late_extension(history + [entry], history, terms, day)
+}
+
+// Says whether an entry extends a contract that has ended.
+spec fn revives(history: [Entry], entry: Entry, terms: Terms) -> Bool {
+  last_day(history, terms, day_of(entry)) < day_of(entry) <= end_given(entry, terms, day_of(entry))
+}
+
+proof fn release_after_revival(history: [Entry], entry: Entry, terms: Terms) {
+  require may_follow(history, entry), revives(history, entry, terms)
+
+  spec day = day_of(entry)
+  claim released_on(history + [entry], terms, day)
+    == (released_on(history, terms, day) else last_day(history, terms, day) + 1)
+  claim every release: Day { not consent_counts(history + [entry], terms, release, day) }
+
+  one_more_end(history, entry, terms)
+  same_past(history, entry, terms, day - 1)
+  prove last_day(history, terms, day - 1) == last_day(history, terms, day)
+  prove late_extension(history + [entry], terms, day) == day
+  prove every release: Day { not consent_counts(history + [entry], terms, release, day) }
+}
+
+// Any other entry can end a release on its own day, and can't start one.
 proof fn release_after_entry(history: [Entry], entry: Entry, terms: Terms) {
-  claim released_on(history + [entry], terms, day_of(entry))
-    == if released_on(history, terms, day_of(entry)) is some(release)
-        and not is_rebound(history + [entry], terms, release, day_of(entry)) {
+  require may_follow(history, entry), not revives(history, entry, terms)
+
+  spec day = day_of(entry)
+  claim released_on(history + [entry], terms, day)
+    == if released_on(history, terms, day) is some(release)
+        and not is_rebound(history + [entry], terms, release, day) {
           some(release)
         } else {
           none
         }
 
-  one_more_entry(history, entry, terms.performer)
+  claim late_extension(history + [entry], terms, day) == late_extension(history, terms, day)
+
+  one_more_end(history, entry, terms)
+  one_more_consent(history, entry, terms.performer)
+  if day > terms.schedule.first_day {
+    same_past(history, entry, terms, day - 1)
+    prove is_extended_late(history + [entry], terms, day) == is_extended_late(history, terms, day)
+    prove late_extension(history + [entry], terms, day) == late_extension(history, terms, day)
+    spec schedule = schedule_on(history, terms, day)
+    if schedule.covers(day) {
+      one_more_payment(history, entry, terms, schedule.cycle_on(day), day)
+    }
+
+    prove every release: Day {
+      if is_rebound(history, terms, release, day) {
+        is_rebound(history + [entry], terms, release, day)
+      }
+    }
+  }
 }
 
 pub proof fn explains_entry(
   history: [Entry],
   entry: Entry,
-  performer: Text,
+  terms: Terms,
   before: Account,
   after: Account,
 ) {
-  require day_of(entry) == before.today,
-    explains(history, performer, before),
-    is_entered(entry, performer, before, after)
+  require day_of(entry) == before.today, may_follow(history, entry)
+  require explains(history, terms, before), is_entered(entry, terms.performer, before, after)
 
-  claim explains(history + [entry], performer, after)
+  claim explains(history + [entry], terms, after)
 
-  spec terms = terms_of(performer, before)
-  entry_is_paid(history, entry, performer, before, after)
-  release_after_entry(history, entry, terms)
-  one_more_entry(history, entry, performer)
-  prove after.has_terms_of(before) and after.today == before.today
-  if before.released_on is some(release) {
-    prove not is_rebound(history, terms, release, before.today)
-    if before.schedule.covers(before.today) {
-      spec cycle = before.schedule.cycle_on(before.today)
-      prove (before.paid_for(cycle) == before.holding_fee)
-        == (paid_toward(history, performer, cycle, before.today) >= before.holding_fee)
-      prove (after.paid_for(cycle) == before.holding_fee)
-        == (paid_toward(history + [entry], performer, cycle, before.today) >= before.holding_fee)
-      prove consent_counts(history + [entry], terms, release, before.today)
-        == (before.has_consent()
-          or (entry.event.value is :consent(consent) and consent.performer == performer))
+  entry_is_paid(history, entry, terms, before, after)
+  prove after.today == before.today
+  if revives(history, entry, terms) {
+    release_after_revival(history, entry, terms)
+    prove has_standing(history + [entry], terms, after)
+  } else {
+    release_after_entry(history, entry, terms)
+    one_more_consent(history, entry, terms.performer)
+    prove after.current_cycle() == before.current_cycle()
+    if before.released_on is some(release) {
+      prove not is_rebound(history, terms, release, before.today)
+      if before.schedule.covers(before.today) {
+        spec cycle = before.schedule.cycle_on(before.today)
+        prove (before.paid_for(cycle) == before.holding_fee)
+          == (paid_in_time(history, terms, cycle, before.today) >= before.holding_fee)
+        prove (after.paid_for(cycle) == before.holding_fee)
+          == (paid_in_time(history + [entry], terms, cycle, before.today) >= before.holding_fee)
+        prove consent_counts(history + [entry], terms, release, before.today)
+          == (before.has_consent()
+            or (entry.event.value is :consent(consent) and consent.performer == terms.performer))
+      }
     }
-  }
 
-  prove has_standing(history + [entry], performer, after)
+    prove has_standing(history + [entry], terms, after)
+  }
 }
 
 proof fn release_if_never_paid(terms: Terms, day: Day) {
@@ -184,12 +357,12 @@ proof fn release_if_never_paid(terms: Terms, day: Day) {
   if day > terms.schedule.first_day { release_if_never_paid(terms, day - 1) }
 }
 
-pub proof fn explains_new(performer: Text, account: Account) {
-  require account.is_new()
+pub proof fn explains_new(contract: Contract, account: Account) {
+  require account.is_new(), account.is_under(contract)
 
-  claim explains([], performer, account)
+  claim explains([], terms_of(contract), account)
 
-  release_if_never_paid(terms_of(performer, account), account.today)
+  release_if_never_paid(terms_of(contract), account.today)
 }
 
 // Says whether a history has the entries of `done`, in any order, and otherwise only later ones.
@@ -197,21 +370,74 @@ pub spec fn splits(history: [Entry], done: [Entry], later: [Entry], day: Day) ->
   is_permutation(history, done + later) and every entry in later { day_of(entry) > day }
 }
 
+proof fn same_end_in_any_order(
+  history: [Entry],
+  done: [Entry],
+  later: [Entry],
+  terms: Terms,
+  day: Day,
+) {
+  require splits(history, done, later, day)
+
+  claim every last: Day {
+    if last <= day {
+      last_day(history, terms, last) == last_day(done, terms, last)
+    }
+  }
+}
+
+proof fn same_pay_in_any_order(
+  history: [Entry],
+  done: [Entry],
+  later: [Entry],
+  terms: Terms,
+  cycle: Int,
+  day: Day,
+) {
+  require splits(history, done, later, day)
+
+  claim paid_in_time(history, terms, cycle, day) == paid_in_time(done, terms, cycle, day)
+
+  same_end_in_any_order(history, done, later, terms, day)
+  prove every entry in history {
+    part_in_time(entry, history, terms, cycle, day) == part_in_time(entry, done, terms, cycle, day)
+  }
+
+  prove paid_in_time(history, terms, cycle, day)
+    == history.sum(entry => part_in_time(entry, done, terms, cycle, day))
+  prove later.sum(entry => part_in_time(entry, done, terms, cycle, day)) == 0
+}
+
 pub proof fn explains_in_any_order(
   history: [Entry],
   done: [Entry],
   later: [Entry],
-  performer: Text,
+  terms: Terms,
   account: Account,
 ) {
-  require splits(history, done, later, account.today), explains(done, performer, account)
+  require splits(history, done, later, account.today), explains(done, terms, account)
 
-  claim explains(history, performer, account)
+  claim explains(history, terms, account)
 
-  same_release(history, done, terms_of(performer, account), account.today)
+  same_end_in_any_order(history, done, later, terms, account.today)
+  prove every last: Day {
+    every cycle: Int {
+      if last <= account.today {
+        paid_in_time(history, terms, cycle, last) == paid_in_time(done, terms, cycle, last)
+      }
+    }
+  } by {
+    if last <= account.today {
+      same_pay_in_any_order(history, done, later, terms, cycle, last)
+    }
+  }
+
+  prove agree_until(history, done, terms, account.today)
+  same_release(history, done, terms, account.today)
+  same_late_extension(history, done, terms, account.today)
 }
 
-// The next three follow a release from day to day, for harms.stet.
+// The next few follow a release from day to day, for harms.stet.
 pub proof fn release_lasts(history: [Entry], terms: Terms, first: Day, day: Day) {
   require first <= day
   decreases day - first
@@ -224,31 +450,102 @@ pub proof fn release_lasts(history: [Entry], terms: Terms, first: Day, day: Day)
   if day > first { release_lasts(history, terms, first, day - 1) }
 }
 
-pub proof fn miss_lasts(history: [Entry], terms: Terms, cycle: Int, day: Day) {
-  require terms.schedule.has_cycle(cycle)
-  decreases max(day - terms.schedule.first_day, 0)
+pub proof fn end_lasts(history: [Entry], terms: Terms, first: Day, day: Day) {
+  require last_day(history, terms, first) <= first < day
+  decreases day - first
 
-  spec deadline = terms.schedule.deadline_of(cycle)
-  claim if deadline < day
-      and paid_toward(history, terms.performer, cycle, deadline) < terms.holding_fee {
-    released_on(history, terms, day) is not none
-      or has_consented(history, terms.performer, terms.schedule.start_of(cycle), day)
-  }
+  claim last_day(history, terms, day) < day
+    or has_consented(history, terms.performer, first + 1, day)
+    or (released_on(history, terms, day) is not none
+      and late_extension(history, terms, day) is some(late)
+      and late > first)
 
-  if day > deadline {
-    miss_lasts(history, terms, cycle, day - 1)
-    prove terms.schedule.cycle_on(deadline) == cycle
+  if day > first + 1 { end_lasts(history, terms, first, day - 1) }
+}
+
+proof fn miss_lasts(history: [Entry], terms: Terms, deadline: Day, day: Day) {
+  require misses_deadline(history, terms, deadline), deadline < day
+  decreases day - deadline
+
+  spec schedule = schedule_on(history, terms, deadline)
+  claim released_on(history, terms, day) is not none
+    or has_consented(history, terms.performer, schedule.start_of(schedule.cycle_on(deadline)), day)
+
+  if day > deadline + 1 { miss_lasts(history, terms, deadline, day - 1) }
+  spec now = schedule_on(history, terms, day)
+  if now.covers(day) {
+    prove now.cycle_on(deadline) == schedule.cycle_on(deadline)
+    prove now.cycle_on(deadline) <= now.cycle_on(day)
+    prove schedule.start_of(schedule.cycle_on(deadline)) <= now.start_of(now.cycle_on(day))
   }
 }
 
-pub proof fn release_has_cause(history: [Entry], terms: Terms, day: Day) {
+pub proof fn short_fee_lasts(history: [Entry], terms: Terms, cycle: Int, day: Day) {
+  require schedule_on(history, terms, day).has_cycle(cycle), day <= last_day(history, terms, day)
+
+  spec schedule = schedule_on(history, terms, day)
+  spec deadline = schedule.deadline_of(cycle)
+  claim if deadline < day
+      and paid_toward(history, terms.performer, cycle, deadline) < terms.holding_fee {
+    released_on(history, terms, day) is not none
+      or has_consented(history, terms.performer, schedule.start_of(cycle), day)
+  }
+
+  if deadline < day and paid_toward(history, terms.performer, cycle, deadline) < terms.holding_fee {
+    if last_day(history, terms, deadline) < deadline {
+      end_lasts(history, terms, deadline, day)
+    } else {
+      prove schedule_on(history, terms, deadline).cycle_on(deadline) == cycle
+      prove paid_in_time(history, terms, cycle, deadline)
+        <= paid_toward(history, terms.performer, cycle, deadline)
+      miss_lasts(history, terms, deadline, day)
+    }
+  }
+}
+
+proof fn has_no_gap(history: [Entry], terms: Terms, day: Day) {
+  require late_extension(history, terms, day) is none, day <= last_day(history, terms, day)
+  decreases max(day - terms.schedule.first_day, 0)
+
+  claim every earlier: Day {
+    if earlier < day { earlier < last_day(history, terms, earlier) }
+  }
+
+  if day > terms.schedule.first_day { has_no_gap(history, terms, day - 1) }
+}
+
+proof fn release_has_cause(history: [Entry], terms: Terms, day: Day) {
   decreases max(day - terms.schedule.first_day, 0)
 
   claim if released_on(history, terms, day) is some(release) {
-    misses_deadline(history, terms, release - 1)
+    misses_deadline(history, terms, release - 1) or late_extension(history, terms, day) is not none
   }
 
   if day > terms.schedule.first_day { release_has_cause(history, terms, day - 1) }
+}
+
+pub proof fn release_has_short_fee(history: [Entry], terms: Terms, day: Day) {
+  require late_extension(history, terms, day) is none, day <= last_day(history, terms, day)
+
+  spec schedule = schedule_on(history, terms, day)
+  claim if released_on(history, terms, day) is some(release) {
+    cycle = schedule.cycle_on(release - 1)
+    schedule.deadline_of(cycle) == release - 1
+      and paid_toward(history, terms.performer, cycle, release - 1) < terms.holding_fee
+  }
+
+  has_no_gap(history, terms, day)
+  release_has_cause(history, terms, day)
+  if released_on(history, terms, day) is some(release) {
+    spec cycle = schedule.cycle_on(release - 1)
+    prove schedule_on(history, terms, release - 1).cycle_on(release - 1) == cycle
+    prove every sent: Day {
+      if sent < release { not is_over(schedule_on(history, terms, sent), cycle, sent) }
+    }
+
+    prove paid_in_time(history, terms, cycle, release - 1)
+      == paid_toward(history, terms.performer, cycle, release - 1)
+  }
 }
 
 pub proof fn cast_after_entry(history: [Entry], entry: Entry, version: Text, cast: [Text]) {
