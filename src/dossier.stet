@@ -64,7 +64,6 @@ pub fn Dossier.as_of(self, date: Date) -> Commercial {
   spec done = @entries_at(order[..counted])
   spec later = @entries_at(order[counted..])
   prove identical(run.done, done)
-  prove identical(@entries_at(order), done + later)
   prove history.splits(@history, done, later, ad.today)
   proof history.versions_in_any_order(@history, done, later, ad)
   prove every contract in @contracts {
@@ -122,7 +121,6 @@ fn Dossier.positions_in_order(self) -> List<Int> {
 
   @check_repeats()
   all = List.filled_by(@history.size, position => position)
-  prove identical(@entries_at(all), @history)
   all.sorted_by(
     position => (@history[position].date.day_number(), turn_in_day(@history[position].event.value))
   )

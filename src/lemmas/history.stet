@@ -43,11 +43,6 @@ proof fn same_release(a: [Entry], b: [Entry], terms: Terms, day: Day) {
   if day > terms.schedule.first_day {
     same_release(a, b, terms, day - 1)
     same_late_extension(a, b, terms, day)
-    prove misses_deadline(a, terms, day - 1) == misses_deadline(b, terms, day - 1)
-    prove is_extended_late(a, terms, day) == is_extended_late(b, terms, day)
-    prove every release: Day {
-      is_rebound(a, terms, release, day) == is_rebound(b, terms, release, day)
-    }
   }
 }
 
@@ -60,8 +55,6 @@ proof fn nothing_new(history: [Entry], terms: Terms, today: Day, day: Day) {
   claim every cycle: Int {
     paid_in_time(history, terms, cycle, day) == paid_in_time(history, terms, cycle, today)
   }
-
-  prove last_day(history, terms, day) == last_day(history, terms, today)
 
   if day > today { nothing_new(history, terms, today, day - 1) }
 }
@@ -234,8 +227,6 @@ proof fn same_past(history: [Entry], entry: Entry, terms: Terms, day: Day) {
   claim misses_deadline(history + [entry], terms, day) == misses_deadline(history, terms, day)
   claim last_day(history + [entry], terms, day) == last_day(history, terms, day)
 
-  one_more_end(history, entry, terms)
-  one_more_consent(history, entry, terms.performer)
   prove every last: Day {
     every cycle: Int {
       if last <= day {
@@ -248,7 +239,6 @@ proof fn same_past(history: [Entry], entry: Entry, terms: Terms, day: Day) {
   }
 
   same_release(history + [entry], history, terms, day)
-  same_late_extension(history + [entry], history, terms, day)
 }
 
 // Says whether an entry extends a contract that has ended.
@@ -473,11 +463,7 @@ proof fn miss_lasts(history: [Entry], terms: Terms, deadline: Day, day: Day) {
 
   if day > deadline + 1 { miss_lasts(history, terms, deadline, day - 1) }
   spec now = schedule_on(history, terms, day)
-  if now.covers(day) {
-    prove now.cycle_on(deadline) == schedule.cycle_on(deadline)
-    prove now.cycle_on(deadline) <= now.cycle_on(day)
-    prove schedule.start_of(schedule.cycle_on(deadline)) <= now.start_of(now.cycle_on(day))
-  }
+  if now.covers(day) { prove now.cycle_on(deadline) == schedule.cycle_on(deadline) }
 }
 
 pub proof fn short_fee_lasts(history: [Entry], terms: Terms, cycle: Int, day: Day) {
@@ -496,8 +482,6 @@ pub proof fn short_fee_lasts(history: [Entry], terms: Terms, cycle: Int, day: Da
       end_lasts(history, terms, deadline, day)
     } else {
       prove schedule_on(history, terms, deadline).cycle_on(deadline) == cycle
-      prove paid_in_time(history, terms, cycle, deadline)
-        <= paid_toward(history, terms.performer, cycle, deadline)
       miss_lasts(history, terms, deadline, day)
     }
   }
