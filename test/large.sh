@@ -56,3 +56,39 @@ awk 'BEGIN {
 timeout 5 "$PROGRAM" open.json --on 2026-06-01 > out
 test "$(grep -c ' 9999-12-31     256,032,000.00 ' out)" = 100
 grep -qF 'Keeping them all costs 768,096,000.00,' out
+
+# Look-alikes are found by a lookup, so 50,000 performers and edits take little time, and the one
+# twin is still caught.
+crowd() {
+  awk -v last="$1" 'BEGIN {
+    print "{\"title\": \"Crowd\", \"contracts\": ["
+    for (p = 0; p < 50000; p++)
+      printf "%s{\"performer\": \"p%d\", \"starts\": \"2026-06-01\", \"ends\": \"2026-12-31\", " \
+        "\"holding_fee\": 1, \"use_fee\": 3}\n", p ? "," : "", p
+    print "], \"history\": ["
+    for (e = 0; e < 50000; e++)
+      printf "{\"date\": \"2026-06-01\", \"type\": \"edit\", \"name\": \"e%d\", \"cast\": [\"p%d\"]},\n", e, e
+    printf "{\"date\": \"2026-06-01\", \"type\": \"edit\", \"name\": \"%s\", \"cast\": []}]}\n", last
+  }' > crowd.json
+}
+crowd logo
+timeout 20 "$PROGRAM" crowd.json --on 2026-06-01 > out
+grep -qF 'Keeping them all costs 150,000.00,' out
+crowd 'E7 '
+code=0
+timeout 20 "$PROGRAM" crowd.json --on 2026-06-01 2> err || code=$?
+test "$code" = 1
+grep -qF '"history[50000]": "E7 " differs from "e7"' err
+
+# A contract is extended in each of 9,000 years, a day late every time, and at last to the end of
+# the calendar. Ana never consents, so her first release stands.
+awk 'BEGIN {
+  print "{\"title\": \"Renewed\", \"contracts\": [{\"performer\": \"Ana\", \"starts\": \"0001-01-01\","
+  print "\"ends\": \"0001-12-31\", \"holding_fee\": 0, \"use_fee\": 1, \"cycle_days\": 1}], \"history\": ["
+  for (y = 2; y <= 9001; y++)
+    printf "%s{\"date\": \"%04d-01-01\", \"type\": \"extension\", \"performer\": \"Ana\", " \
+      "\"ends\": \"%04d-12-31\"}\n", (y > 2 ? "," : ""), y, (y < 9001 ? y : 9999)
+  print "]}"
+}' > renewed.json
+timeout 5 "$PROGRAM" renewed.json --on 9999-12-31 > out
+grep -qF 'Ana  released on 0002-01-01; rebinding needs consent by 9999-12-31' out
