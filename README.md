@@ -54,10 +54,22 @@ The history's entries may be in any order. Each has a `date` and a `type`:
 | `airing` | `edit` | One airing |
 | `use_payment` | `performer`, `amount` | A payment of use fees |
 | `consent` | `performer` | A released performer agrees to be bound again |
+| `extension` | `performer`, `ends` | From this date, their contract ends on a later day |
 
 A performer whose fee isn't paid in full by its deadline is released the next day. To bind them
-again takes their consent and the current cycle's fee. [NOTES.md](NOTES.md) has the finer rules, and
-the questions that the spec leaves open.
+again takes their consent and the current cycle's fee.
+
+Change a contract in the file only to correct a mistake, since that changes past reports. To extend
+one, add an entry:
+
+    {"date": "2027-01-15", "type": "extension", "performer": "Ana", "ends": "2027-06-30"}
+
+If that's dated by the contract's last day, whoever was bound stays bound. If it's any later, the
+performer has been free, and is shown as released. Binding them again then takes the current cycle's
+fee, and a consent that's dated on or after the extension.
+
+Two edits, or two performers, can't have names that differ only in case or in spaces at either end,
+such as "30s" and "30S ". [NOTES.md](NOTES.md) has the finer rules.
 
 ## The library
 
@@ -76,17 +88,24 @@ history.stet, harms.stet, proved.stet and lemmas/ are there only for the proofs.
 
 ### Proved
 
-These hold for every call that returns. The first four go from a dossier's entries, in any order, to
+These hold for every call that returns. The first seven go from a dossier's entries, in any order, to
 what `Dossier.as_of` and `Report.of` return.
 
 - The report has each edit that was cut by its date. It calls one usable exactly when all of its
   latest cast are within their contracts and not released, and lists just those as bound.
-- A performer is released on the day after a deadline that's missed, and never otherwise. Anyone
-  whose fees were all paid on time is bound throughout their contract.
+- A contract ends on the latest day that it, or an extension dated by the report, gives. Its other
+  terms stay as they were signed.
+- A performer is released on the day after a deadline that's missed, or after an end that's extended
+  too late, and never otherwise. Anyone whose fees were all paid on time is bound throughout their
+  contract, unless it was extended too late.
 - A released performer is bound again exactly when the history has the current cycle's whole fee and
-  their own consent, dated in that cycle and since the release. A late payment alone rebinds nobody.
+  their own consent, dated in that cycle, and since the release and any late extension. A late
+  payment alone rebinds nobody.
+- Once a contract's last day is over, its performer is never bound again without a later consent.
+- An extension changes nobody's contract, standing, release date or payments on an earlier date.
 - Every payment dated by the report counts once, for the performer that it names. A holding payment
-  goes to the cycle that it names, or is kept as unapplied.
+  goes to the cycle that it names, or is kept as unapplied. What came when its cycle was over stays
+  unapplied, even if an extension reopens that cycle.
 - A performer's credit is the sum, over their cycles, of the smaller of what was paid toward that
   cycle's holding fee and that cycle's use fees. So no fee is credited twice or in another cycle.
   What they're owed is their use fees, less that credit and their use payments.
@@ -98,8 +117,10 @@ what `Dossier.as_of` and `Report.of` return.
   asked not to list them, and its three dates are exact.
 - Paying a quote's fees by their deadlines, in any order, keeps the edit usable through the quote's
   last day, whatever else is recorded, unless that edit is recut.
-- `sign` refuses only a second contract, and `record` only an unknown name or cycle, or a name that's
-  twice in a cast. Both also refuse money that's too large to add up. A refusal changes nothing.
+- `sign` refuses only a second contract. `record` refuses only an unknown name or cycle, a name that's
+  twice in a cast, or an extension that ends before today or no later than its contract. Both also
+  refuse a look-alike name, and money that's too large to add up. A refusal changes nothing.
+- No two performers, and no two edits, have names that look alike. Which names do is only tested.
 - No performer's totals can overflow. Code that changes an `Account` directly has to prove that
   there's room, as `Commercial` does.
 
@@ -107,17 +128,20 @@ what `Dossier.as_of` and `Report.of` return.
 
 Against a separate day-by-day model, which checks every field of the report:
 
-- That a dossier's airings come after the same day's edits, payments and consents, and that they add
-  up to the use fees and breaches in the report. The proofs follow one airing at a time.
+- That a dossier's airings come after the same day's other entries, and that they add up to the use
+  fees and breaches in the report. The proofs follow one airing at a time.
 - The names and date in a breach, and the cost of keeping all the edits.
 - A performer's row, apart from their standing, release date and totals: their contract's dates,
   their cycles, and what rebinding needs. The count of later entries too.
 - That a valid dossier is accepted. The proofs about dossiers don't say when one is refused.
 
-By examples: reading the file, refusing an edit that's cut twice on one day, the text and the JSON,
-the command's options and exit codes, that a quote's fees are in order of deadline, that long
-contracts don't slow the text report, and that a quote's cost and the cost of all the edits don't
-overflow on the largest amounts that are accepted.
+On random histories: that an extension leaves the rest of an earlier report alone too, apart from the
+count of later entries.
+
+By examples: reading the file, refusing two cuts of an edit or two extensions of a contract on one
+day, the text and the JSON, the command's options and exit codes, that a quote's fees are in order of
+deadline, that long contracts don't slow the text report, and that a quote's cost and the cost of all
+the edits don't overflow on the largest amounts that are accepted.
 
 ### Checked as it runs
 
