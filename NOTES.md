@@ -11,11 +11,14 @@ None.
 4. A holding fee is credited at most once, and only against airings in its own cycle.
 5. Nobody is short-changed: a credit is never more than the performer was really paid, and no
    payment or use fee goes missing.
-6. Paying what's quoted for an edit, on time, keeps it usable for as long as the quote says.
-7. An extension changes nothing in the report for any earlier date, apart from the count of later
-   entries.
+6. Paying what's quoted for an edit, or the fees due, on time, keeps it usable for as long as its
+   quote says, unless it's recut or a holding fee is raised afterwards.
+7. An extension, or new rates, change nothing in the report for any earlier date, apart from the
+   count of later entries.
 8. Someone who was released, or whose contract had ended, is never bound again without their
    recorded consent.
+9. New rates never change the fee of an airing made, or a cycle begun, before their `from`.
+10. The fees due add up to the cost of keeping all the edits.
 
 ## Other rules
 - The first cycle is like any other. If a session fee covers it, record that as its holding payment.
@@ -23,12 +26,14 @@ None.
   fee is never a debt, even for days of grace, since not paying is how a producer lets someone go.
 - A last cycle that's cut short is quoted its whole fee, even if it has one day. Its deadline is never
   after the contract ends.
-- A holding fee may be paid early or in parts. Money beyond the fee, or sent after its cycle has
-  ended, is shown as unapplied. It's never credited or moved to another cycle.
+- A holding fee may be paid early or in parts. Money beyond the fee as it now stands, or sent after
+  its cycle has ended, is shown as unapplied. It's never credited or moved to another cycle.
+- A raise can use up an overpayment of its cycle, or leave a prepaid cycle short, with the same
+  deadline. A cut leaves the excess unapplied.
 - One holding fee offsets all of its cycle's airings, up to its amount. A part payment is credited
   too, since the performer did get it.
 - An unpaid use fee releases nobody.
-- A performer with a holding fee of 0 never misses a deadline.
+- A cycle whose fee is 0 has no deadline to miss.
 - Rebinding costs the current cycle's fee, and no more. It starts on the day that both the consent
   and the fee are in, and isn't backdated.
 - Consent counts only while the performer is released, so not on the deadline itself, and it lapses
@@ -39,30 +44,43 @@ None.
 - A performer is bound to the commercial as a whole, so they stay bound while they're paid, even if
   no usable edit has them. An edit with no cast is always usable.
 - An unusable edit has no quote. The report says what rebinding each released performer needs.
-- In a dossier, a day's edits and extensions take effect first and its airings last. An edit can't be
-  cut twice on one day, nor a contract extended twice. `Commercial.record` has none of these rules,
-  and takes events in the order of its calls.
+- In a dossier, a day's new rates take effect first, in order of `from`, then its edits and
+  extensions, and its airings last. An edit can't be cut twice on one day, nor a contract extended
+  twice, nor a performer given two sets of rates with one `from`. `Commercial.record` has none of
+  these rules, and takes events in the order of its calls. So there the later of two calls wins, and
+  an airing that's already recorded keeps its fee.
 - Call `Commercial.sign` by a contract's first deadline. Any later, and a performer who has a holding
   fee starts out released, since a payment can't be backdated.
 - The order of a history's entries decides only how one day's new edits, or its breaches, are listed.
 - Entries dated after the report aren't counted, but a mistake in one is still refused.
 - A performer has one contract, which can be extended many times. An extension counts for nothing
   until its date, so a payment for a cycle that it adds is refused if it's dated earlier.
-- An extension keeps the fees, cycle length and grace, and the cycles run on from `starts`. A last
+- An extension keeps the rates, cycle length and grace, and the cycles run on from `starts`. A last
   cycle that was cut short gets its days back, with no second fee.
 - An extension that's dated by the contract's last day binds and releases nobody. A deadline that the
   old end cut short gets its grace back.
 - After a later extension the performer is released, even with a holding fee of 0. The release dates
   from the day after the old end, unless an earlier one still stands. Only a consent that's dated on
   or after the extension counts, and the extension itself isn't one.
-- After an extension, earlier breaches stay breaches, with no credit, and unapplied money stays
-  unapplied.
+- After an extension, earlier breaches stay breaches, with no credit, and money that came after its
+  cycle had ended stays unapplied.
 - An extension is refused if its `ends` is before its own date, or isn't after the contract's last
   day as it then stands.
+- New rates count for nothing until their date. A fee's rate on a day comes from the latest-dated
+  entry that gives that fee and whose `from` has come, or else from the contract.
+- An airing costs that day's use fee, bound or not. A cycle's holding fee is the rate on its first
+  day, also for rebinding, and if an extension reopens or adds the cycle later.
+- New rates aren't consent, and extend nothing. A cut on a cycle's first day can complete a rebinding
+  that the performer has already consented to, which only `Commercial.record` can bring about.
+- New rates are refused if they give neither fee, or their `from` is before their date. A field
+  that's null is one that's left out.
+- The report's rates run on past the contract's end. An entry that changes no rate adds no row, but
+  its performer is still listed.
 - Names must match exactly. An unknown name, cycle or field, or a name that's twice in a cast, is
   refused.
-- Two edits, or two performers, are refused if their names differ only in case or in spaces at either
-  end. Case and spaces are Unicode's, so "ß" matches "ss", and a tab or a no-break space is a space.
-  Any other difference makes two names, even how an accent is encoded.
-- All of a commercial's fees and payments together, with the fees that extensions add, must fit in a
-  64-bit count of cents.
+- Two edits, or two performers, are refused if their names differ only in case, in spaces at either
+  end, or in how an accent is encoded. Case and spaces are Unicode's, so "ß" matches "ss", and a tab
+  or a no-break space is a space. Any other difference makes two names, such as a missing accent.
+- All of a commercial's fees and payments together must fit in a 64-bit count of cents, after each
+  entry. That counts each cycle of each contract at its fee as it then stands, and a use fee when
+  it's charged.
