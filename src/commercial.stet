@@ -75,7 +75,8 @@ Refusal is Shown {
   fn text(self) -> Text {
     match self {
       :second_contract(name) => "\"{name}\" already has a contract"
-      :look_alike(name, twin) => "\"{name}\" differs from \"{twin}\" only in case or outer spaces"
+      :look_alike(name, twin) =>
+        "\"{name}\" differs from \"{twin}\" only in {spellings.difference(name, twin)}"
       :no_contract(name) => "\"{name}\" has no contract"
       :cast_twice(name) => "\"{name}\" is in the cast twice"
       :no_such_cycle(name, cycle) => "the contract of \"{name}\" has no cycle {cycle}"

@@ -73,6 +73,17 @@ test "each kind of mistake is put in words" with scenarios {
   })
 }
 
+test "an accent that's encoded another way is refused, and the message says so" with scenarios {
+  input = example_with(`"name": "60s"`, `"name": "Caf\u00e9"`).replace("bumper", `Cafe\u0301`)
+  with_tool(() => {
+    expect run_command("", input: input) == CommandResult {
+      exit_code: 1,
+      stderr: "holdfee: \"history[5]\": \"Cafe\u{301}\" differs from \"Caf\u{e9}\" only in case, "
+        + "outer spaces or how an accent is encoded\n",
+    }
+  })
+}
+
 test "each mistake in an extension is put in words" with scenarios {
   (performer, date, ends, message) = each(
     ("Di", "2027-02-01", "2027-12-31", `"Di" has no contract`),

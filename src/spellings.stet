@@ -1,13 +1,23 @@
-// Finds names that differ only in case or in spaces at either end. One of them is probably a slip.
+// Finds names that differ only in case, in spaces at either end, or in how an accent is encoded.
+// One of them is probably a slip.
 import unicode
 
 // A set of names, no two of which look alike.
 pub type Spellings { by_key: Map<Text, Text> = Map() }
   claim every key, name in @by_key { key == key_of(name) }
 
-fn key_of(name: Str) -> Text { unicode.fold_full(unicode.trim(name)) }
+fn key_of(name: Str) -> Text { unicode.name_key(name) }
 
 pub spec fn look_alike(a: Str, b: Str) -> Bool { a != b and key_of(a) == key_of(b) }
+
+// Says how two look-alikes differ. An accent's encoding can't be seen, so it has to be mentioned.
+pub fn difference(a: Str, b: Str) -> Str {
+  if unicode.fold_full(unicode.trim(a)) == unicode.fold_full(unicode.trim(b)) {
+    "case or outer spaces"
+  } else {
+    "case, outer spaces or how an accent is encoded"
+  }
+}
 
 pub fn Spellings.new() -> Spellings {
   claim every name: Text { not result.has(name) }

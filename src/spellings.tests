@@ -1,4 +1,4 @@
-test "names look alike if they differ only in case or in spaces at either end" {
+test "names look alike if they differ only in case, outer spaces or how an accent is encoded" {
   (first, second) = each(
     ("30s", "30S"),
     ("30s", "30s "),
@@ -6,7 +6,11 @@ test "names look alike if they differ only in case or in spaces at either end" {
     ("30s", "\t30s\u{a0}"),
     ("Zoë", "ZOË"),
     ("Straße", "STRASSE"),
+    ("Weiß", "Weiss"),
     ("Νίκος", "ΝΊΚΟΣ"),
+    ("Zoë", "Zoe\u{308}"),
+    ("ZOE\u{308} ", "Zoë"),
+    ("Vie\u{323}\u{302}t", "Vie\u{302}\u{323}t"),
   )
   var names = Spellings()
   names.add(first)
@@ -19,7 +23,8 @@ test "any other difference makes two names" {
     ("Ana Li", "Ana  Li"),
     ("30s", "30s."),
     ("Zoë", "Zoe"),
-    ("Zoë", "Zoe\u{308}"),
+    ("Zoë", "Zoe\u{301}"),
+    ("m2", "m²"),
   )
   var names = Spellings()
   names.add(first)
