@@ -14,20 +14,18 @@ pub type Account {
   pub readonly consented_on: Day? = none,
   // The cycles that have had a payment or an airing, by number.
   pub readonly tallies: Map<Int, Tally> = Map(),
-  // Payments that pay for no cycle, because they were more than its fee or came after it ended.
-  pub readonly unapplied: Amount = 0,
+  // Holding payments that came after their cycle had ended, and so never pay for it.
+  pub readonly sent_too_late: Amount = 0,
   // Use fees for airings on days when they weren't bound. No holding fee offsets these.
   pub readonly unbound_use_fees: Amount = 0,
   pub readonly use_fees_paid: Amount = 0,
 }
-  claim every _, tally in @tallies { tally.holding_paid <= @holding_fee }
-
   // Its totals can't overflow. Whoever adds to them has to prove that there's room.
   claim @turnover() <= max_money
 
   // Nobody is held past a cycle's deadline without its whole fee.
   claim if @released_on is none and @current_cycle() is some(cycle) {
-    @today <= @schedule.deadline_of(cycle) or @paid_for(cycle) == @holding_fee
+    @today <= @schedule.deadline_of(cycle) or @sent_for(cycle) >= @fee_for(cycle)
   }
 
   // A consent is never carried over from before a release.
@@ -38,15 +36,15 @@ pub type Account {
 
 pub type Standing = not_started | bound | released | ended
 
-// What was paid toward one cycle's holding fee, and the use fees that its airings ran up.
-pub data Tally { holding_paid: Amount = 0, use_fees: Amount = 0 }
+// What was sent for one cycle before it ended, and the use fees that its airings ran up.
+pub data Tally { holding_sent: Amount = 0, use_fees: Amount = 0 }
 
 // A credit is worked out from the cycle's totals and never stored, so it can't be applied twice.
-pub fn Tally.credit(self) -> Amount {
-  claim result <= @holding_paid and result <= @use_fees
-  claim result == @holding_paid or result == @use_fees
+pub fn Tally.credit(self, holding_fee: Amount) -> Amount {
+  claim result <= @holding_sent and result <= holding_fee and result <= @use_fees
+  claim result == @holding_sent or result == holding_fee or result == @use_fees
 
-  min(@holding_paid, @use_fees)
+  min(min(@holding_sent, holding_fee), @use_fees)
 }
 
 // Says whether nothing has happened to an account, apart from its first deadline passing.
@@ -54,10 +52,10 @@ pub spec fn Account.is_new(self) -> Bool {
   deadline = @schedule.deadline_of(1)
   @tallies.is_empty()
     and @consented_on is none
-    and @unapplied == 0
+    and @sent_too_late == 0
     and @unbound_use_fees == 0
     and @use_fees_paid == 0
-    and if @holding_fee > 0 and deadline < @today {
+    and if @fee_for(1) > 0 and deadline < @today {
       @released_on == deadline + 1
     } else {
       @released_on is none
@@ -107,16 +105,24 @@ pub fn Account.current_cycle(self) -> Int? {
 
 pub fn Account.tally(self, cycle: Int) -> Tally { @tallies.get(cycle) else Tally {} }
 
-pub fn Account.paid_for(self, cycle: Int) -> Amount { @tally(cycle).holding_paid }
+// Returns a cycle's holding fee, which is 0 if the contract has no such cycle.
+pub fn Account.fee_for(self, cycle: Int) -> Amount {
+  if @schedule.has_cycle(cycle) { @holding_fee } else { 0 }
+}
+
+pub fn Account.sent_for(self, cycle: Int) -> Amount { @tally(cycle).holding_sent }
+
+// Returns the part of what was sent that counts toward a cycle's fee.
+pub fn Account.paid_for(self, cycle: Int) -> Amount { min(@sent_for(cycle), @fee_for(cycle)) }
 
 // Returns what is still to be paid of a cycle's holding fee.
-pub fn Account.owed_for(self, cycle: Int) -> Amount { @holding_fee - @paid_for(cycle) }
+pub fn Account.owed_for(self, cycle: Int) -> Amount { @fee_for(cycle) - @paid_for(cycle) }
 
 // Says whether waiting until `day`, with no more payments, would miss this cycle's deadline.
 pub spec fn Account.misses(self, cycle: Int, day: Int) -> Bool {
   @schedule.has_cycle(cycle)
     and @today <= @schedule.deadline_of(cycle) < day
-    and @paid_for(cycle) < @holding_fee
+    and @sent_for(cycle) < @fee_for(cycle)
 }
 
 // Says whether `release` is the day after the first deadline that waiting until `day` would miss,
@@ -179,15 +185,10 @@ pub spec fn Account.follows_holding_payment(
   @has_terms_of(before)
     and @today == before.today
     and before.schedule.has_cycle(cycle)
-    // Every cent goes to the cycle that was named or is set aside, and it's set aside only if the
-    // cycle is over or paid in full.
-    and @paid_for(cycle) + @unapplied == before.paid_for(cycle) + before.unapplied + amount
-    and @paid_for(cycle)
-      == (if @today > @schedule.end_of(cycle) {
-        before.paid_for(cycle)
-      } else {
-        min(before.paid_for(cycle) + amount, @holding_fee)
-      })
+    // Every cent goes to the cycle that was named, or is set aside if that cycle is over.
+    and @sent_for(cycle) + @sent_too_late == before.sent_for(cycle) + before.sent_too_late + amount
+    and @sent_for(cycle)
+      == before.sent_for(cycle) + (if @today > @schedule.end_of(cycle) { 0 } else { amount })
     and (every other: Int { other == cycle or @tally(other) == before.tally(other) })
     and @tally(cycle).use_fees == before.tally(cycle).use_fees
     and @received() == before.received() + amount
@@ -209,9 +210,9 @@ pub fn Account.pay_holding_fee(edit self, cycle: Int, amount: Amount) {
   claim @follows_holding_payment(old self, cycle, amount)
 
   is_over = @today > @schedule.end_of(cycle)
-  applied: Amount = if is_over { 0 } else { min(amount, @owed_for(cycle)) }
-  @tallies.get_or_insert(cycle, Tally {}).holding_paid += applied
-  @unapplied += amount - applied
+  in_time: Amount = if is_over { 0 } else { amount }
+  @tallies.get_or_insert(cycle, Tally {}).holding_sent += in_time
+  @sent_too_late += amount - in_time
   @rebind_if_settled()
 }
 
@@ -309,7 +310,7 @@ pub spec fn Account.follows_airing(self, before: Account) -> Bool {
     and @charged() == before.charged() + @use_fee
     and @received() == before.received()
     and every cycle: Int {
-      @paid_for(cycle) == before.paid_for(cycle)
+      @sent_for(cycle) == before.sent_for(cycle)
         and @tally(cycle).use_fees - before.tally(cycle).use_fees
           == if cycle == charged_cycle { @use_fee } else { 0 }
     }
@@ -346,7 +347,7 @@ pub fn Account.pay_use_fees(edit self, amount: Amount) {
 
 // The holding payments and the use fees so far, added up with no limit on their size.
 pub spec fn Account.received(self) -> Money {
-  @tallies.values().sum(tally => tally.holding_paid) + @unapplied
+  @tallies.values().sum(tally => tally.holding_sent) + @sent_too_late
 }
 
 pub spec fn Account.charged(self) -> Money {
@@ -364,7 +365,16 @@ pub fn Account.holding_fees_paid(self) -> Money {
   claim never panics
   claim result == @received()
 
-  @tallies.values().sum(tally => tally.holding_paid) + @unapplied
+  @tallies.values().sum(tally => tally.holding_sent) + @sent_too_late
+}
+
+// Adds up the payments that pay for no cycle, because they're more than its fee or came too late.
+pub fn Account.unapplied(self) -> Money {
+  claim never panics
+  claim result == @received() - @tallies.entry_list().sum(entry => Money(@paid_for(entry.key)))
+
+  @holding_fees_paid()
+    - @tallies.entry_list().sum(entry => Money(min(entry.value.holding_sent, @fee_for(entry.key))))
 }
 
 pub fn Account.use_fees(self) -> Money {
@@ -378,13 +388,14 @@ pub fn Account.credit(self) -> Money {
   claim never panics
 
   // Each cycle is credited once, and by itself.
-  claim result == @tallies.values().sum(tally => min(tally.holding_paid, tally.use_fees))
+  claim result
+    == @tallies.entry_list().sum(entry => Money(min(@paid_for(entry.key), entry.value.use_fees)))
 
   // Nobody is docked for money that they never got, or left owing for being on the air.
-  claim 0 <= result <= @holding_fees_paid() - @unapplied
+  claim 0 <= result <= @holding_fees_paid() - @unapplied()
   claim result <= @use_fees() - @unbound_use_fees
 
-  @tallies.values().sum(tally => tally.credit())
+  @tallies.entry_list().sum(entry => Money(entry.value.credit(@fee_for(entry.key))))
 }
 
 // This is negative if they've been overpaid.

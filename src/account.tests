@@ -49,10 +49,10 @@ test "installments add up, and what's too much or too late is set aside" {
   var account = signed()
   account.pay_holding_fee(2, 300)
   account.pay_holding_fee(2, 300)
-  expect account.paid_for(2) == 500 and account.unapplied == 100
+  expect account.sent_for(2) == 600 and account.paid_for(2) == 500 and account.unapplied() == 100
   account.advance_to(130)
   account.pay_holding_fee(3, 500)
-  expect account.paid_for(3) == 0 and account.unapplied == 600
+  expect account.paid_for(3) == 0 and account.unapplied() == 600
 }
 
 // Returns an account that missed its second deadline, on the day of its release.
@@ -233,5 +233,5 @@ test "what was paid or aired after the old end isn't credited after an extension
   account.give_consent()
   expect account.standing() == :released and account.owed_for(3) == 400
   account.pay_holding_fee(3, 400)
-  expect account.standing() == :bound and account.unapplied == 400 and account.credit() == 0
+  expect account.standing() == :bound and account.unapplied() == 400 and account.credit() == 0
 }

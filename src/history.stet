@@ -189,8 +189,7 @@ pub spec fn has_payments(history: [Entry], terms: Terms, account: Account) -> Bo
   account.received() == holding_payments(history, terms.performer, account.today)
     and account.use_fees_paid == use_payments(history, terms.performer, account.today)
     and every cycle: Int {
-      account.paid_for(cycle)
-        == min(terms.holding_fee, paid_in_time(history, terms, cycle, account.today))
+      account.sent_for(cycle) == paid_in_time(history, terms, cycle, account.today)
     }
 }
 

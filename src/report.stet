@@ -111,7 +111,7 @@ pub spec fn PerformerRow.describes(self, account: Account) -> Bool {
   @standing == account.standing()
     and @released_on?.day_number() == account.released_on
     and @holding_fees_paid == account.received()
-    and @unapplied == account.unapplied
+    and @unapplied == account.unapplied()
     and @use_fees == account.charged()
     and @credit == account.credit()
     and @use_fees_paid == account.use_fees_paid
@@ -142,7 +142,7 @@ fn performer_row(name: Str, account: Account) -> PerformerRow {
     released_on: account.released_on.map(day => date_of(day)),
     to_rebind: rebinding(account),
     holding_fees_paid: account.holding_fees_paid(),
-    unapplied: account.unapplied,
+    unapplied: account.unapplied(),
     use_fees: account.use_fees(),
     credit: account.credit(),
     use_fees_paid: account.use_fees_paid,
@@ -168,8 +168,8 @@ fn cycle_row(account: Account, cycle: Int) -> CycleRow {
     cycle,
     starts: date_of(account.schedule.start_of(cycle)),
     ends: date_of(account.schedule.end_of(cycle)),
-    holding_paid: tally.holding_paid,
+    holding_paid: account.paid_for(cycle),
     use_fees: tally.use_fees,
-    credit: tally.credit(),
+    credit: tally.credit(account.fee_for(cycle)),
   }
 }

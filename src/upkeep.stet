@@ -3,7 +3,7 @@
 part lemmas/upkeep
 
 import time { Date }
-import ./account { Account, Tally }
+import ./account { Account }
 import ./commercial { Commercial, can_cast }
 import ./money { Money }
 import ./schedule { Day, date_of }
@@ -190,7 +190,7 @@ fn cost_through(account: Account, day: Day) -> Money {
   first = account.schedule.cycles_ended_before(account.today) + 1
   last = account.schedule.cycles_started_by(day)
   paid = account.tallies.entry_list().sum(entry => {
-    Money(if first <= entry.key <= last { entry.value.holding_paid } else { 0 })
+    Money(if first <= entry.key <= last { account.paid_for(entry.key) } else { 0 })
   })
 
   proof unpaid_is_fees_less_payments(account, first, last)

@@ -211,8 +211,7 @@ proof fn entry_is_paid(
   one_more_end(history, entry, terms)
   prove after.today == before.today
   prove every cycle: Int {
-    after.paid_for(cycle)
-      == min(terms.holding_fee, paid_in_time(history + [entry], terms, cycle, after.today))
+    after.sent_for(cycle) == paid_in_time(history + [entry], terms, cycle, after.today)
   } by {
     one_more_payment(history, entry, terms, cycle, after.today)
   }

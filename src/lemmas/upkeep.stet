@@ -17,8 +17,10 @@ proof fn bill_has_any_order(fees: [Fee], others: [Fee], ad: Commercial, cast: [T
   claim is_bill(fees, ad, cast, day)
 }
 
-spec fn paid_in(tallies: [MapEntry<Int, Tally>], first: Int, last: Int) -> Money {
-  tallies.sum(entry => Money(if first <= entry.key <= last { entry.value.holding_paid } else { 0 }))
+spec fn paid_in(account: Account, first: Int, last: Int) -> Money {
+  account.tallies.entry_list().sum(entry => {
+    Money(if first <= entry.key <= last { account.paid_for(entry.key) } else { 0 })
+  })
 }
 
 proof fn unpaid_is_fees_less_payments(account: Account, first: Int, last: Int) {
@@ -26,8 +28,7 @@ proof fn unpaid_is_fees_less_payments(account: Account, first: Int, last: Int) {
   decreases max(last, 0)
 
   claim unpaid_in(account, first, last)
-    == account.holding_fee * max(last - first + 1, 0)
-      - paid_in(account.tallies.entry_list(), first, last)
+    == account.holding_fee * max(last - first + 1, 0) - paid_in(account, first, last)
 
   if first <= last { unpaid_is_fees_less_payments(account, first, last - 1) }
 }
