@@ -1,12 +1,13 @@
 // One performer's side of a commercial: what they've been paid, and whether they're still bound.
 import ./events { Contract }
 import ./money { Amount, Money, max_money }
+import ./rate { Rate }
 import ./schedule { Day, Schedule }
 
 pub type Account {
   pub readonly schedule: Schedule,
-  pub readonly holding_fee: Amount,
-  pub readonly use_fee: Amount,
+  pub readonly holding_rate: Rate,
+  pub readonly use_rate: Rate,
   pub readonly today: Day,
   // The first day on which they were free, if they're released now.
   pub readonly released_on: Day? = none,
@@ -72,16 +73,30 @@ pub fn Account.new(
   proved require holding_fee * schedule.cycle_count() <= max_money
 
   claim result.today == today and result.schedule == schedule
-  claim result.holding_fee == holding_fee and result.use_fee == use_fee
+  claim result.has_flat_fees(holding_fee, use_fee)
   claim result.is_new()
 
-  var account = Account { schedule, holding_fee, use_fee, today: min(today, schedule.first_day) }
+  var account = Account {
+    schedule,
+    holding_rate: Rate(holding_fee),
+    use_rate: Rate(use_fee),
+    today: min(today, schedule.first_day),
+  }
+
   account.advance_to(today)
   account
 }
 
+pub spec fn Account.has_flat_fees(self, holding_fee: Money, use_fee: Money) -> Bool {
+  every day: Day {
+    @holding_rate.on(day) == holding_fee and @use_rate.on(day) == use_fee
+  }
+}
+
 pub spec fn Account.has_terms_of(self, other: Account) -> Bool {
-  @schedule == other.schedule and @holding_fee == other.holding_fee and @use_fee == other.use_fee
+  @schedule == other.schedule
+    and identical(@holding_rate, other.holding_rate)
+    and identical(@use_rate, other.use_rate)
 }
 
 pub spec fn Account.is_under(self, contract: Contract) -> Bool {
@@ -89,8 +104,7 @@ pub spec fn Account.is_under(self, contract: Contract) -> Bool {
     and @schedule.last_day == contract.ends.day_number()
     and @schedule.cycle_days == contract.cycle_days
     and @schedule.grace_days == contract.grace_days
-    and @holding_fee == contract.holding_fee
-    and @use_fee == contract.use_fee
+    and @has_flat_fees(contract.holding_fee, contract.use_fee)
 }
 
 pub fn Account.standing(self) -> Standing {
@@ -106,9 +120,10 @@ pub fn Account.current_cycle(self) -> Int? {
 pub fn Account.tally(self, cycle: Int) -> Tally { @tallies.get(cycle) else Tally {} }
 
 // Returns a cycle's holding fee, which is 0 if the contract has no such cycle.
-pub fn Account.fee_for(self, cycle: Int) -> Amount {
-  if @schedule.has_cycle(cycle) { @holding_fee } else { 0 }
-}
+pub fn Account.fee_for(self, cycle: Int) -> Amount { @holding_rate.for_cycle(@schedule, cycle) }
+
+// Returns the fee for an airing today.
+pub fn Account.use_fee(self) -> Amount { @use_rate.on(@today) }
 
 pub fn Account.sent_for(self, cycle: Int) -> Amount { @tally(cycle).holding_sent }
 
@@ -166,10 +181,22 @@ pub fn Account.advance_to(edit self, day: Day) {
 // Returns the first cycle that isn't paid in full, from the current one to the one that `day` is
 // in.
 pub fn Account.first_unpaid_cycle(self, day: Day) -> Int? {
-  // With no fee, the search would go through every cycle of a long contract.
-  if @holding_fee == 0 { return none }
-  for cycle in @schedule.cycles_ended_before(@today) + 1..=@schedule.cycles_started_by(day) {
+  @first_unpaid_in(@schedule.cycles_ended_before(@today) + 1, @schedule.cycles_started_by(day))
+}
+
+pub fn Account.first_unpaid_in(self, first: Int, last: Int) -> Int? {
+  require 1 <= first, last <= @schedule.cycle_count()
+
+  claim if result is some(cycle) { first <= cycle <= last and @owed_for(cycle) > 0 }
+  claim every cycle in first..(result else last + 1) { @owed_for(cycle) == 0 }
+
+  var cycle = first
+  while cycle <= last {
     if @owed_for(cycle) > 0 { return cycle }
+
+    // With no fee, the search would go through every cycle of a long contract.
+    if @fee_for(cycle) == 0 { cycle = @holding_rate.last_cycle_like(@schedule, cycle) }
+    cycle += 1
   }
 
   none
@@ -299,7 +326,60 @@ pub fn Account.extend(edit self, last_day: Day) {
 pub spec fn Account.fees_added_by(self, last_day: Day) -> Money {
   require last_day >= @schedule.last_day
 
-  @holding_fee * @schedule.cycles_added_by(last_day)
+  longer = Schedule { ..@schedule, last_day }
+  @holding_rate.fees_in(longer, @schedule.cycle_count() + 1, longer.cycle_count())
+}
+
+// Says whether this is what new rates make of `before`.
+pub spec fn Account.follows_rates(
+  self,
+  before: Account,
+  from: Day,
+  holding_fee: Amount?,
+  use_fee: Amount?,
+) -> Bool {
+  @holding_rate.follows_change(before.holding_rate, from, holding_fee)
+    and @use_rate.follows_change(before.use_rate, from, use_fee)
+    // The contract's days stay, and so does all that was sent or charged.
+    and identical(self, Account {
+      ..before,
+      holding_rate: @holding_rate,
+      use_rate: @use_rate,
+      released_on: @released_on,
+      consented_on: @consented_on,
+    })
+    // They release nobody, never stand in for consent, and rebind nobody without it.
+    and @released_on
+      == (if before.has_consent() and @is_paid_up() { none } else { before.released_on })
+    and @consented_on == if @released_on is none { none } else { before.consented_on }
+}
+
+// Changes the fees that are given, from today or a later day on.
+pub fn Account.change_rates(edit self, from: Day, holding_fee: Amount?, use_fee: Amount?) {
+  require from >= @today
+  proved require @turnover() + @fees_changed_by(from, holding_fee) <= max_money
+
+  claim @follows_rates(old self, from, holding_fee, use_fee)
+  claim @turnover() == old (@turnover() + @fees_changed_by(from, holding_fee))
+
+  // A cycle that began before `from` keeps its fee.
+  claim every cycle in 1..=@schedule.cycles_started_before(from) {
+    @fee_for(cycle) == (old self).fee_for(cycle)
+  }
+
+  if holding_fee is some(fee) { @holding_rate.change(from, fee) }
+  if use_fee is some(fee) { @use_rate.change(from, fee) }
+
+  // A cut can leave a performer who has consented with their whole fee.
+  @rebind_if_settled()
+}
+
+// This is negative if the contract's holding fees would come to less.
+pub spec fn Account.fees_changed_by(self, from: Day, holding_fee: Amount?) -> Money {
+  fee = holding_fee else return 0
+  kept = @schedule.cycles_started_before(from)
+  last = @schedule.cycle_count()
+  fee * (last - kept) - @holding_rate.fees_in(@schedule, kept + 1, last)
 }
 
 // Says whether this is what one airing makes of `before`.
@@ -307,26 +387,27 @@ pub spec fn Account.follows_airing(self, before: Account) -> Bool {
   // The fee meets only the holding fee of the cycle that today is in, and only if they're bound.
   charged_cycle = if before.standing() == :bound { before.current_cycle() } else { none }
   identical(self, Account { ..before, tallies: @tallies, unbound_use_fees: @unbound_use_fees })
-    and @charged() == before.charged() + @use_fee
+    and @charged() == before.charged() + @use_fee()
     and @received() == before.received()
     and every cycle: Int {
       @sent_for(cycle) == before.sent_for(cycle)
         and @tally(cycle).use_fees - before.tally(cycle).use_fees
-          == if cycle == charged_cycle { @use_fee } else { 0 }
+          == if cycle == charged_cycle { @use_fee() } else { 0 }
     }
 }
 
 // Charges the use fee for an airing today.
 pub fn Account.charge_use_fee(edit self) {
-  proved require @turnover() + @use_fee <= max_money
+  proved require @turnover() + @use_fee() <= max_money
 
   claim never panics
   claim @follows_airing(old self)
 
+  fee = @use_fee()
   if @standing() == :bound {
-    @tallies.get_or_insert(@schedule.cycle_on(@today), Tally {}).use_fees += @use_fee
+    @tallies.get_or_insert(@schedule.cycle_on(@today), Tally {}).use_fees += fee
   } else {
-    @unbound_use_fees += @use_fee
+    @unbound_use_fees += fee
   }
 }
 
@@ -354,11 +435,14 @@ pub spec fn Account.charged(self) -> Money {
   @tallies.values().sum(tally => tally.use_fees) + @unbound_use_fees
 }
 
-// Every holding fee in the contract, plus every use fee and payment so far.
+// Every holding fee in the contract as it now stands, plus every use fee and payment so far.
 pub spec fn Account.turnover(self) -> Money {
   claim result >= 0
 
-  @holding_fee * @schedule.cycle_count() + @received() + @charged() + @use_fees_paid
+  @holding_rate.fees_in(@schedule, 1, @schedule.cycle_count())
+    + @received()
+    + @charged()
+    + @use_fees_paid
 }
 
 pub fn Account.holding_fees_paid(self) -> Money {

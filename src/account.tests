@@ -235,3 +235,72 @@ test "what was paid or aired after the old end isn't credited after an extension
   account.pay_holding_fee(3, 400)
   expect account.standing() == :bound and account.unapplied() == 400 and account.credit() == 0
 }
+
+test "an airing costs its own day's use fee, bound or not" {
+  var account = signed()
+  account.change_rates(105, none, 350)
+  for day in [104, 105, 113] {
+    account.advance_to(day)
+    account.charge_use_fee()
+  }
+
+  expect account.tally(1).use_fees == 650 and account.unbound_use_fees == 350
+  expect account.fee_for(2) == 500
+}
+
+test "a raise leaves a prepaid cycle short, with the same deadline" {
+  var account = signed()
+  account.pay_holding_fee(2, 500)
+  account.advance_to(each(100, 110))
+  account.change_rates(110, 600, none)
+  account.advance_to(112)
+  expect account.standing() == :bound and account.owed_for(2) == 100
+  account.advance_to(113)
+  expect account.released_on == 113
+}
+
+test "a raise uses up an overpayment, and a cut leaves the excess unapplied" {
+  var account = signed()
+  account.pay_holding_fee(2, 700)
+  account.change_rates(110, 600, none)
+  expect account.paid_for(2) == 600 and account.unapplied() == 100
+  account.change_rates(101, 100, none)
+  account.advance_to(110)
+  account.charge_use_fee()
+  expect account.paid_for(1) == 500 and account.unapplied() == 600 and account.credit() == 100
+}
+
+test "a cycle under way keeps its fee, for rebinding too" {
+  var account = lapsed()
+  account.change_rates(113, Money(each(0, 900)), none)
+  account.give_consent()
+  expect account.standing() == :released and account.owed_for(2) == 500
+  account.pay_holding_fee(2, 500)
+  expect account.standing() == :bound
+}
+
+test "a cycle that an extension reopens keeps its fee, and one that it adds has the new one" {
+  var account = ending()
+  account.advance_to(123)
+  account.change_rates(123, 900, none)
+  expect account.standing() == :ended
+  account.extend(139)
+  expect account.owed_for(3) == 500 and account.owed_for(4) == 900
+}
+
+test "a cycle with no fee has no deadline, but the next with a fee has" {
+  var account = signed()
+  account.change_rates(101, 0, none)
+  account.change_rates(111, 1, none)
+  account.advance_to(129)
+  expect account.released_on == 123
+}
+
+test "a cut rebinds only a performer who has consented" {
+  var account = lapsed()
+  account.advance_to(120)
+  has_consented = each(true, false)
+  if has_consented { account.give_consent() }
+  account.change_rates(120, 0, none)
+  expect (account.standing() == :bound) == has_consented
+}

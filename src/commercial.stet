@@ -5,7 +5,7 @@ import time { Date }
 import ./account { Account }
 import ./events { Contract, Event }
 import ./money { Money, max_money }
-import ./schedule { Day, date_of }
+import ./schedule { Day, Schedule, date_of }
 import ./spellings { Spellings, look_alike }
 
 pub type Commercial {
@@ -108,7 +108,8 @@ pub fn Commercial.is_usable(self, version: Str) -> Bool {
         and account.schedule.first_day <= @today <= account.schedule.last_day
         and account.released_on is none
         and (@today <= account.schedule.deadline_of(account.schedule.cycle_on(@today))
-          or account.paid_for(account.schedule.cycle_on(@today)) == account.holding_fee)
+          or account.paid_for(account.schedule.cycle_on(@today))
+            == account.fee_for(account.schedule.cycle_on(@today)))
     }
   }
 
@@ -285,9 +286,9 @@ fn charge_cast(edit accounts: Map<Text, Account>, cast: [Text]) {
     invariant turnover_of(accounts)
       == turnover_of(old accounts) + use_fees_of(old accounts, cast[..at])
 
-    prove accounts[name].use_fee == (old accounts)[name].use_fee
+    prove accounts[name].use_fee() == (old accounts)[name].use_fee()
     prove use_fees_of(old accounts, cast[..at + 1])
-      == use_fees_of(old accounts, cast[..at]) + accounts[name].use_fee
+      == use_fees_of(old accounts, cast[..at]) + accounts[name].use_fee()
     prove use_fees_of(old accounts, cast[..at + 1]) <= use_fees_of(old accounts, cast)
     prove every _, account in accounts { account.turnover() >= 0 }
     prove accounts[name].turnover() <= turnover_of(accounts)
@@ -367,7 +368,7 @@ fn Commercial.check_signed(self, performer: Str) {
 }
 
 spec fn use_fees_of(accounts: Map<Text, Account>, cast: [Text]) -> Money {
-  cast.sum(name => Money(accounts.get(name)?.use_fee else 0))
+  cast.sum(name => Money(accounts.get(name)?.use_fee() else 0))
 }
 
 // Returns what an event adds to the turnover.
@@ -397,10 +398,15 @@ fn Commercial.amounts_in(self, event: Event) -> List<Money> {
     :version(_) | :consent(_) => []
     :holding_payment(payment) => [payment.amount]
     :use_payment(payment) => [payment.amount]
-    :airing(airing) => @casts[airing.version].map(name => Money(@accounts[name].use_fee))
+    :airing(airing) => @casts[airing.version].map(name => Money(@accounts[name].use_fee()))
     :extension(extension) => {
       account = @accounts[extension.performer]
-      [fees_for(account.holding_fee, account.schedule.cycles_added_by(extension.ends.day_number()))]
+      longer = Schedule { ..account.schedule, last_day: extension.ends.day_number() }
+      first = account.schedule.cycle_count() + 1
+      [
+        account.holding_rate.total(longer, first, longer.cycle_count())
+          else fail Refusal.too_much_money,
+      ]
     }
   }
 }

@@ -100,7 +100,7 @@ pub proof fn late_fee_binds_nobody(file: Dossier, name: Text, date: Date, cycle:
         and account.schedule.has_cycle(cycle) {
       deadline = account.schedule.deadline_of(cycle)
       ad.today <= deadline
-        or paid_toward(file.history, name, cycle, deadline) >= account.holding_fee
+        or paid_toward(file.history, name, cycle, deadline) >= account.fee_for(cycle)
         or has_consented(file.history, name, account.schedule.start_of(cycle), ad.today)
     }
   }
@@ -126,7 +126,7 @@ pub proof fn paying_on_time_binds(file: Dossier, contract: Contract, date: Date)
       ad.is_bound(name) or any cycle in 1..=account.schedule.cycle_count() {
         deadline = account.schedule.deadline_of(cycle)
         deadline < ad.today
-          and paid_toward(file.history, name, cycle, deadline) < account.holding_fee
+          and paid_toward(file.history, name, cycle, deadline) < account.fee_for(cycle)
       }
     }
   }

@@ -206,7 +206,7 @@ pub spec fn has_standing(history: [Entry], terms: Terms, account: Account) -> Bo
 // Says whether an account has these terms, and the extensions that the history gives it so far.
 pub spec fn has_terms(history: [Entry], terms: Terms, account: Account) -> Bool {
   account.schedule == schedule_on(history, terms, account.today)
-    and account.holding_fee == terms.holding_fee
+    and every day: Day { account.holding_rate.on(day) == terms.holding_fee }
 }
 
 pub spec fn explains(history: [Entry], terms: Terms, account: Account) -> Bool {
@@ -218,7 +218,7 @@ pub spec fn explains(history: [Entry], terms: Terms, account: Account) -> Bool {
 // Says whether there's an account for each contract, with its use fee, and no other.
 pub spec fn has_signed(contracts: [Contract], ad: Commercial) -> Bool {
   (every contract in contracts {
-    ad.accounts.get(contract.performer) is some(account) and account.use_fee == contract.use_fee
+    ad.accounts.get(contract.performer) is some(account) and account.use_fee() == contract.use_fee
   })
     and every name, _ in ad.accounts {
       any contract in contracts { contract.performer == name }

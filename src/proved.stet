@@ -54,7 +54,7 @@ spec fn makes_up(fee: Fee, name: Str, account: Account, cycle: Int) -> Bool {
     and fee.cycle == cycle
     and account.schedule.has_cycle(cycle)
     and fee.due.day_number() == account.schedule.deadline_of(cycle)
-    and fee.amount + account.paid_for(cycle) >= account.holding_fee
+    and fee.amount + account.paid_for(cycle) >= account.fee_for(cycle)
 }
 
 spec fn keeps_cast(fees: [Fee], ad: Commercial, version: Str, through: Int) -> Bool {
@@ -136,7 +136,7 @@ fn record(edit ad: Commercial, event: Event, unpaid: [Fee], version: Str, throug
     spec before = (old ad).accounts[name]
     spec after = ad.accounts[name]
     prove keeps(unpaid, name, before, through)
-    prove after.holding_fee == before.holding_fee
+    prove identical(after.holding_rate, before.holding_rate)
       and after.schedule.has_calendar_of(before.schedule)
     prove after.schedule.last_day >= before.schedule.last_day
     prove after.today == before.today and after.released_on is none

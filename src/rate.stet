@@ -59,7 +59,7 @@ pub fn Rate.last_cycle_like(self, terms: Schedule, cycle: Int) -> Int {
   claim every other in cycle..=result { @for_cycle(terms, other) == @for_cycle(terms, cycle) }
 
   next = @steps.get(@steps_by(terms.start_of(cycle))) else return terms.cycle_count()
-  terms.cycles_started_by(next.from - 1)
+  terms.cycles_started_before(next.from)
 }
 
 // The holding fees of the cycles from `first` to `last`, added up with no limit on their size.

@@ -20,15 +20,6 @@ pub fn Schedule.cycle_count(self) -> Int { (@last_day - @first_day) / @cycle_day
 
 pub fn Schedule.has_cycle(self, cycle: Int) -> Bool { 1 <= cycle <= @cycle_count() }
 
-// Counts the cycles that it would gain by running on until a later day.
-pub fn Schedule.cycles_added_by(self, last_day: Day) -> Int {
-  require last_day >= @last_day
-
-  claim result >= 0
-
-  Schedule { ..self, last_day }.cycle_count() - @cycle_count()
-}
-
 // Says whether two schedules differ only in their last days.
 pub spec fn Schedule.has_calendar_of(self, other: Schedule) -> Bool {
   @first_day == other.first_day
@@ -64,6 +55,14 @@ pub fn Schedule.cycles_started_by(self, day: Day) -> Int {
   claim every cycle in 1..=@cycle_count() { (cycle <= result) == (@start_of(cycle) <= day) }
 
   if day < @first_day { 0 } else { @cycle_on(min(day, @last_day)) }
+}
+
+// Counts the cycles that start before this day.
+pub fn Schedule.cycles_started_before(self, day: Day) -> Int {
+  claim 0 <= result <= @cycle_count()
+  claim every cycle in 1..=@cycle_count() { (cycle <= result) == (@start_of(cycle) < day) }
+
+  if day <= @first_day { 0 } else { @cycles_started_by(day - 1) }
 }
 
 pub fn Schedule.start_of(self, cycle: Int) -> Day {

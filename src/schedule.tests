@@ -13,7 +13,13 @@ test "a deadline comes after the days of grace, but never after the contract" {
 }
 
 test "a later end adds a cycle only once the short one is whole" {
-  expect [122, 129, 130, 140].map(day => schedule.cycles_added_by(day)) == [0, 0, 1, 2]
+  expect [122, 129, 130, 140].map(last_day => Schedule { ..schedule, last_day }.cycle_count())
+    == [3, 3, 4, 5]
+}
+
+test "a cycle hasn't started before its own first day" {
+  expect [100, 101, 110, 111, 130].map(day => schedule.cycles_started_before(day))
+    == [0, 1, 1, 2, 3]
 }
 
 test "a cycle may be far longer than the contract" {

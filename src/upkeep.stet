@@ -29,13 +29,13 @@ pub spec fn needs_fee(account: Account, cycle: Int, day: Int) -> Bool {
   account.schedule.has_cycle(cycle)
     and account.today <= account.schedule.end_of(cycle)
     and account.schedule.start_of(cycle) <= day
-    and account.paid_for(cycle) < account.holding_fee
+    and account.paid_for(cycle) < account.fee_for(cycle)
 }
 
 // Says whether this is just what's missing from such a cycle's fee, with that cycle's deadline.
 pub spec fn Fee.is_owed_to(self, account: Account, day: Int) -> Bool {
   needs_fee(account, @cycle, day)
-    and @amount + account.paid_for(@cycle) == account.holding_fee
+    and @amount + account.paid_for(@cycle) == account.fee_for(@cycle)
     and @due.day_number() == account.schedule.deadline_of(@cycle)
 }
 
@@ -73,10 +73,8 @@ pub spec fn unpaid_in(account: Account, first: Int, last: Int) -> Money {
   require 1 <= first, last <= account.schedule.cycle_count()
   decreases max(last, 0)
 
-  claim if account.holding_fee == 0 { result == 0 }
-
   if last < first { return 0 }
-  unpaid_in(account, first, last - 1) + account.holding_fee - account.paid_for(last)
+  unpaid_in(account, first, last - 1) + account.fee_for(last) - account.paid_for(last)
 }
 
 // Does the same from the current cycle to the one that `day` is in.
@@ -182,8 +180,8 @@ pub fn cost_of_all(ad: Commercial, horizon: Date? = none) -> Money {
   needed_through.map((name, day) => cost_through(ad.accounts[name], day)).sum()
 }
 
-// Adds up what fees_through would list. It visits only the cycles that have had a payment or an
-// airing, so a long contract takes no longer than a short one.
+// Adds up what fees_through would list. It visits only the rate's steps and the cycles that have
+// had a payment or an airing, so a long contract takes no longer than a short one.
 fn cost_through(account: Account, day: Day) -> Money {
   claim result == unpaid_by(account, day)
 
@@ -194,7 +192,9 @@ fn cost_through(account: Account, day: Day) -> Money {
   })
 
   proof unpaid_is_fees_less_payments(account, first, last)
-  account.holding_fee * max(last - first + 1, 0) - paid
+  fees = account.holding_rate.total(account.schedule, first, last)
+    else panic("a contract's fees fit in its turnover")
+  fees - paid
 }
 
 // Lists what a cast needs by `day`, in the order that it falls due.
@@ -231,20 +231,20 @@ fn fees_through(performer: Str, account: Account, day: Day) -> List<Fee> {
   claim lists_all(result, performer, account, day) and has_no_repeats(result)
   claim result.sum(fee => fee.amount) == unpaid_by(account, day)
 
-  if account.holding_fee == 0 { return [] }  // This saves walking a long contract for nothing.
   terms = account.schedule
-  var fees = List<Fee>()
-  for cycle in terms.cycles_ended_before(account.today) + 1..terms.cycles_started_by(day) + 1 {
+  last = terms.cycles_started_by(day)
+  var fees = List<Fee>(), next = terms.cycles_ended_before(account.today) + 1
+  while account.first_unpaid_in(next, last) is some(cycle) {
     invariant every fee in fees {
-      fee.cycle < cycle and fee.performer == performer and fee.is_owed_to(account, day)
+      fee.cycle < next and fee.performer == performer and fee.is_owed_to(account, day)
     }
 
     invariant fees.sum(fee => fee.amount)
-      == unpaid_in(account, terms.cycles_ended_before(account.today) + 1, cycle - 1)
+      == unpaid_in(account, terms.cycles_ended_before(account.today) + 1, next - 1)
 
-    amount = account.owed_for(cycle)
     due = date_of(terms.deadline_of(cycle))
-    if amount > 0 { fees.push(Fee { performer, cycle, due, amount }) }
+    fees.push(Fee { performer, cycle, due, amount: account.owed_for(cycle) })
+    next = cycle + 1
   }
 
   fees

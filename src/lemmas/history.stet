@@ -319,10 +319,10 @@ pub proof fn explains_entry(
       prove not is_rebound(history, terms, release, before.today)
       if before.schedule.covers(before.today) {
         spec cycle = before.schedule.cycle_on(before.today)
-        prove (before.paid_for(cycle) == before.holding_fee)
-          == (paid_in_time(history, terms, cycle, before.today) >= before.holding_fee)
-        prove (after.paid_for(cycle) == before.holding_fee)
-          == (paid_in_time(history + [entry], terms, cycle, before.today) >= before.holding_fee)
+        prove (before.paid_for(cycle) == before.fee_for(cycle))
+          == (paid_in_time(history, terms, cycle, before.today) >= before.fee_for(cycle))
+        prove (after.paid_for(cycle) == before.fee_for(cycle))
+          == (paid_in_time(history + [entry], terms, cycle, before.today) >= before.fee_for(cycle))
         prove consent_counts(history + [entry], terms, release, before.today)
           == (before.has_consent()
             or (entry.event.value is :consent(consent) and consent.performer == terms.performer))

@@ -28,7 +28,7 @@ proof fn unpaid_is_fees_less_payments(account: Account, first: Int, last: Int) {
   decreases max(last, 0)
 
   claim unpaid_in(account, first, last)
-    == account.holding_fee * max(last - first + 1, 0) - paid_in(account, first, last)
+    == account.holding_rate.fees_in(account.schedule, first, last) - paid_in(account, first, last)
 
   if first <= last { unpaid_is_fees_less_payments(account, first, last - 1) }
 }
