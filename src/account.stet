@@ -122,6 +122,15 @@ pub fn Account.tally(self, cycle: Int) -> Tally { @tallies.get(cycle) else Tally
 // Returns a cycle's holding fee, which is 0 if the contract has no such cycle.
 pub fn Account.fee_for(self, cycle: Int) -> Amount { @holding_rate.for_cycle(@schedule, cycle) }
 
+// Adds up the holding fees of the cycles from `first` to `last`, paid or not.
+pub fn Account.fees_of_cycles(self, first: Int, last: Int) -> Money {
+  require 1 <= first, last <= @schedule.cycle_count()
+
+  claim result == @holding_rate.fees_in(@schedule, first, last)
+
+  @holding_rate.total(@schedule, first, last) else panic("its fees are part of its turnover")
+}
+
 // Returns the fee for an airing today.
 pub fn Account.use_fee(self) -> Amount { @use_rate.on(@today) }
 

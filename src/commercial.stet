@@ -3,7 +3,7 @@
 import json { Json }
 import time { Date }
 import ./account { Account }
-import ./events { Contract, Event }
+import ./events { Contract, Event, Rates }
 import ./money { Money, max_money }
 import ./schedule { Day, Schedule, date_of }
 import ./spellings { Spellings, look_alike }
@@ -14,7 +14,7 @@ pub type Commercial {
   pub readonly accounts: Map<Text, Account> = Map(),
   pub readonly casts: Map<Text, List<Text>> = Map(),
   pub readonly breaches: List<Breach> = [],
-  // Every holding fee in the contracts, plus every use fee and payment so far. No total or quote
+  // Every holding fee as it now stands, plus every use fee and payment so far. No total or quote
   // can be more than this, so it's the only sum that has to be checked for overflow.
   turnover: Money = 0,
   // The same names again, so that a look-alike is found without going through them all.
@@ -68,6 +68,8 @@ pub type Refusal =
   | no_such_version(Text)
   | not_longer(performer: Text, ends: Date)
   | ends_in_the_past(Date)
+  | no_new_fee
+  | from_the_past(Date)
   | in_the_past(Date)
   | too_much_money
 
@@ -83,6 +85,8 @@ Refusal is Shown {
       :no_such_version(name) => "there's no edit \"{name}\" yet"
       :not_longer(name, ends) => "the contract of \"{name}\" already runs until {ends}"
       :ends_in_the_past(ends) => "the extension ends on {ends}, which is before its own date"
+      :no_new_fee => "new rates need a holding_fee or a use_fee"
+      :from_the_past(from) => "the rates start on {from}, which is before their own date"
       :in_the_past(date) => "{date} has already passed"
       :too_much_money => "the amounts are too large to add up"
     }
@@ -146,7 +150,7 @@ pub fn Commercial.sign(edit self, contract: Contract) {
   if @accounts.has(contract.performer) { fail Refusal.second_contract(contract.performer) }
   check_spelling(@performer_names, contract.performer)
   terms = contract.schedule()
-  @turnover = @turnover_with([fees_for(contract.holding_fee, terms.cycle_count())])
+  @turnover = plus(@turnover, fees_for(contract.holding_fee, terms.cycle_count()))
   @accounts[contract.performer] = Account(terms, contract.holding_fee, contract.use_fee, @today)
   @performer_names.add(contract.performer)
 }
@@ -187,8 +191,8 @@ pub fn Commercial.record(edit self, event: Event) {
   claim @today == old @today
   claim every name: Text { @accounts.has(name) == (old @accounts).has(name) }
 
-  // A payment, a consent or an extension reaches the performer that it names, an airing is charged
-  // once to each of its cast, and nobody else's account is touched.
+  // A payment, a consent, an extension or new rates reach the performer that they name, an airing
+  // is charged once to each of its cast, and nobody else's account is touched.
   claim if succeeds {
     every name, before in old @accounts {
       after = @accounts[name]
@@ -200,6 +204,8 @@ pub fn Commercial.record(edit self, event: Event) {
           after.follows_use_payment(before, payment.amount)
         :extension(extension) if extension.performer == name =>
           after.follows_extension(before, extension.ends.day_number())
+        :rates(rates) if rates.performer == name =>
+          after.follows_rates(before, rates.first_day(@today), rates.holding_fee, rates.use_fee)
         :airing(airing) if (old @casts)[airing.version].has(name) => after.follows_airing(before)
         else => identical(after, before)
       }
@@ -246,7 +252,7 @@ pub fn Commercial.record(edit self, event: Event) {
   }
 
   @check(event)
-  turnover = @turnover_with(@amounts_in(event))
+  turnover = plus(@turnover, @amount_in(event))
   match event {
     :version(version) => {
       @casts[version.name] = version.cast.map(name => Text(name))
@@ -257,6 +263,11 @@ pub fn Commercial.record(edit self, event: Event) {
       @accounts[payment.performer].pay_holding_fee(payment.cycle, payment.amount)
     :use_payment(payment) => @accounts[payment.performer].pay_use_fees(payment.amount)
     :extension(extension) => @accounts[extension.performer].extend(extension.ends.day_number())
+    :rates(rates) => @accounts[rates.performer].change_rates(
+      rates.first_day(@today),
+      rates.holding_fee,
+      rates.use_fee,
+    )
     // An airing that shouldn't have happened still did, so its cast is owed for it.
     :airing(airing) => {
       @note_any_breach(airing.version)
@@ -306,8 +317,9 @@ spec fn has_charged(before: Map<Text, Account>, after: Map<Text, Account>, cast:
   }
 }
 
-// Says whether everything that an event names exists, a version doesn't look like another, and an
-// extension ends later than its contract and no earlier than today.
+// Says whether everything that an event names exists, a version doesn't look like another, an
+// extension ends later than its contract and no earlier than today, and new rates have a fee and
+// start no earlier than today.
 pub spec fn Commercial.makes_sense_of(self, event: Event) -> Bool {
   match event {
     :version(version) => can_cast(@accounts, version.cast) and not @has_version_like(version.name)
@@ -319,6 +331,9 @@ pub spec fn Commercial.makes_sense_of(self, event: Event) -> Bool {
     :extension(extension) => @accounts.get(extension.performer) is some(account)
       and extension.ends.day_number() > account.schedule.last_day
       and extension.ends.day_number() >= @today
+    :rates(rates) => @accounts.has(rates.performer)
+      and (rates.holding_fee is not none or rates.use_fee is not none)
+      and (rates.from is not some(from) or from.day_number() >= @today)
   }
 }
 
@@ -360,6 +375,13 @@ fn Commercial.check(self, event: Event) {
 
       if ends < @today { fail Refusal.ends_in_the_past(extension.ends) }
     }
+    :rates(rates) => {
+      @check_signed(rates.performer)
+      if rates.holding_fee is none and rates.use_fee is none { fail Refusal.no_new_fee }
+      if rates.from is some(from) and from.day_number() < @today {
+        fail Refusal.from_the_past(from)
+      }
+    }
   }
 }
 
@@ -371,7 +393,7 @@ spec fn use_fees_of(accounts: Map<Text, Account>, cast: [Text]) -> Money {
   cast.sum(name => Money(accounts.get(name)?.use_fee() else 0))
 }
 
-// Returns what an event adds to the turnover.
+// Returns what an event adds to the turnover, which is negative for a cut.
 pub spec fn Commercial.money_in(self, event: Event) -> Money {
   require @makes_sense_of(event)
 
@@ -382,49 +404,60 @@ pub spec fn Commercial.money_in(self, event: Event) -> Money {
     :airing(airing) => use_fees_of(@accounts, @casts.get(airing.version) else [])
     :extension(extension) =>
       @accounts[extension.performer].fees_added_by(extension.ends.day_number())
+    :rates(rates) =>
+      @accounts[rates.performer].fees_changed_by(rates.first_day(@today), rates.holding_fee)
   }
 }
 
-fn Commercial.amounts_in(self, event: Event) -> List<Money> {
+fn Commercial.amount_in(self, event: Event) -> Money {
   proved require @makes_sense_of(event)
 
-  claim if succeeds {
-    result.sum() == @money_in(event) and every amount in result { amount >= 0 }
-  } else {
-    @money_in(event) > max_money
-  }
+  claim if succeeds { result == @money_in(event) } else { @turnover + @money_in(event) > max_money }
 
   match event {
-    :version(_) | :consent(_) => []
-    :holding_payment(payment) => [payment.amount]
-    :use_payment(payment) => [payment.amount]
-    :airing(airing) => @casts[airing.version].map(name => Money(@accounts[name].use_fee()))
-    :extension(extension) => {
-      account = @accounts[extension.performer]
-      longer = Schedule { ..account.schedule, last_day: extension.ends.day_number() }
-      first = account.schedule.cycle_count() + 1
-      [
-        account.holding_rate.total(longer, first, longer.cycle_count())
-          else fail Refusal.too_much_money,
-      ]
-    }
+    :version(_) | :consent(_) => 0
+    :holding_payment(payment) => payment.amount
+    :use_payment(payment) => payment.amount
+    :airing(airing) => @cost_of_airing(@casts[airing.version])
+    :extension(extension) =>
+      cost_of_extension(@accounts[extension.performer], extension.ends.day_number())
+    :rates(rates) => cost_of_rates(@accounts[rates.performer], rates)
   }
+}
+
+fn Commercial.cost_of_airing(self, cast: [Text]) -> Money {
+  proved require can_cast(@accounts, cast)
+
+  claim if succeeds {
+    result == use_fees_of(@accounts, cast)
+  } else {
+    use_fees_of(@accounts, cast) > max_money
+  }
+
+  var total: Money = 0
+  for name in cast { total = plus(total, @accounts[name].use_fee()) }
+  total
+}
+
+fn cost_of_extension(account: Account, last_day: Day) -> Money {
+  longer = Schedule { ..account.schedule, last_day }
+  account.holding_rate.total(longer, account.schedule.cycle_count() + 1, longer.cycle_count())
+    else fail Refusal.too_much_money
+}
+
+// It adds up only the fees that are replaced, so that a long run of entries doesn't go back over
+// the earlier ones.
+fn cost_of_rates(account: Account, rates: Rates) -> Money {
+  fee = rates.holding_fee else return 0
+  kept = account.schedule.cycles_started_before(rates.first_day(account.today))
+  last = account.schedule.cycle_count()
+  fees_for(fee, last - kept) - account.fees_of_cycles(kept + 1, last)
 }
 
 fn fees_for(holding_fee: Money, cycles: Int) -> Money {
   Money.units(holding_fee.units.checked_mul(cycles) else fail Refusal.too_much_money)
 }
 
-fn Commercial.turnover_with(self, amounts: [Money]) -> Money {
-  proved require every amount in amounts { amount >= 0 }
-
-  claim succeeds == (@turnover + amounts.sum() <= max_money)
-  claim if succeeds { result == @turnover + amounts.sum() }
-
-  var total = @turnover
-  for amount in amounts {
-    total = total.checked_add(amount) else fail Refusal.too_much_money
-  }
-
-  total
+fn plus(total: Money, amount: Money) -> Money {
+  total.checked_add(amount) else fail Refusal.too_much_money
 }

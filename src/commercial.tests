@@ -1,4 +1,6 @@
-import ./helpers { air, consent_of, contract_for, cut, extension_of, hold, january, pay_use }
+import ./helpers {
+  air, consent_of, contract_for, cut, extension_of, hold, january, pay_use, rates_of,
+}
 
 // Returns a commercial on January 12. Ana has been paid for the second cycle, and Ben hasn't.
 fn without_ben() -> Commercial {
@@ -147,4 +149,44 @@ test "the fees that an extension adds count toward the limit on money" {
   expect ad.accounts["Ana"].schedule.cycle_count() == 1
   ad.record(extension_of("Ana", january(20)))
   expect ad.record(pay_use("Ana", 20_000_000_000_000_000)) fails :too_much_money
+}
+
+test "new rates reach only their own performer, and the later of two calls wins" {
+  var ad = without_ben()
+  ad.record(air("solo"))
+  ad.record(rates_of("Ana", january(21), 700, 400))
+  ad.record(rates_of("Ana", holding_fee: 600, use_fee: 350))
+  ad.advance_to(january(21))
+  ad.record(air("duet"))
+  expect [2, 3].map(cycle => ad.accounts["Ana"].fee_for(cycle)) == [500, 600]
+  expect ad.accounts["Ana"].use_fees() == 650
+  expect ad.accounts["Ben"].fee_for(3) == 500 and ad.accounts["Ben"].use_fees() == 300
+}
+
+test "new rates need a performer and a fee, and can't start in the past" {
+  var ad = without_ben()
+  expect ad.record(rates_of("Cy", use_fee: 1)) fails :no_contract("Cy")
+  expect ad.record(rates_of("Ana", january(20))) fails :no_new_fee
+  expect ad.record(rates_of("Ana", january(11), 600)) fails :from_the_past(_)
+  ad.record(rates_of("Ana", january(each(12, 31)), 600))
+}
+
+test "the limit on money counts each cycle at its fee as it now stands" {
+  large: Money = 40_000_000_000_000_000
+  var ad = Commercial(january(1))
+  ad.sign(contract_for("Ana"))
+  expect ad.record(rates_of("Ana", january(1), large, 1)) fails :too_much_money
+  expect ad.accounts["Ana"].fee_for(1) == 500 and ad.accounts["Ana"].use_fee() == 300
+  ad.record(rates_of("Ana", january(2), large))
+  expect ad.record(extension_of("Ana", january(31))) fails :too_much_money
+  expect ad.record(pay_use("Ana", large)) fails :too_much_money
+  ad.record(rates_of("Ana", january(21), 1))
+  ad.record(pay_use("Ana", large))
+}
+
+test "a new use fee counts toward the limit when it's charged" {
+  var ad = without_ben()
+  ad.record(rates_of("Ana", use_fee: 50_000_000_000_000_000))
+  ad.record(air("solo"))
+  expect ad.record(air("solo")) fails :too_much_money
 }

@@ -6,6 +6,7 @@ import ./commercial { Commercial, Refusal }
 import ./events { Contract, Event, Name }
 import ./history { day_of, explains, explains_all, has_signed, has_versions, is_in_turn, terms_of }
 import ./replay { Replay }
+import ./schedule { Day }
 
 pub data Dossier is Json { title: Name, contracts: List<Contract>, history: List<Entry> = [] }
 
@@ -17,6 +18,7 @@ pub type Mistake =
   | entry(position: Int, Refusal)
   | cut_twice(position: Int, version: Text)
   | extended_twice(position: Int, performer: Text)
+  | rates_twice(position: Int, performer: Text)
 
 Mistake is Shown {
   fn text(self) -> Text {
@@ -26,6 +28,8 @@ Mistake is Shown {
       :cut_twice(position, name) => "\"history[{position}]\": \"{name}\" is cut twice on one day"
       :extended_twice(position, name) =>
         "\"history[{position}]\": the contract of \"{name}\" is extended twice on one day"
+      :rates_twice(position, name) =>
+        "\"history[{position}]\": \"{name}\" already has rates with this date and this \"from\""
     }
   }
 }
@@ -109,9 +113,9 @@ spec fn Dossier.is_in_order(self, order: [Int]) -> Bool {
   }
 }
 
-// Entries have no time of day, so the way that one day's are listed mustn't matter. Its edits and
-// extensions come first and its airings last. Payments and consents give the same result in any
-// order.
+// Entries have no time of day, so the way that one day's are listed mustn't matter. Its new rates
+// come first, then its edits and extensions, and its airings last. Payments and consents give the
+// same result in any order.
 fn Dossier.positions_in_order(self) -> List<Int> {
   claim if succeeds {
     @is_in_order(result) and is_permutation(@history, @entries_at(result))
@@ -121,14 +125,13 @@ fn Dossier.positions_in_order(self) -> List<Int> {
 
   @check_repeats()
   all = List.filled_by(@history.size, position => position)
-  all.sorted_by(
-    position => (@history[position].date.day_number(), turn_in_day(@history[position].event.value))
-  )
+  all.sorted_by(position => place_of(@history[position]))
 }
 
 // Fails if two entries of one day would need an order.
 fn Dossier.check_repeats(self) {
   var cuts = Set<(Date, Text)>(), extensions = Set<(Date, Text)>()
+  var steps = Set<(Date, Day, Text)>()
   for position, entry in @history {
     if entry.event.value is :version(version) and not cuts.add((entry.date, Text(version.name))) {
       fail Mistake.cut_twice(position, version.name)
@@ -138,14 +141,25 @@ fn Dossier.check_repeats(self) {
         and not extensions.add((entry.date, Text(extension.performer))) {
       fail Mistake.extended_twice(position, extension.performer)
     }
+
+    if entry.event.value is :rates(rates)
+        and not steps.add(
+          (entry.date, rates.first_day(entry.date.day_number()), Text(rates.performer))
+        ) {
+      fail Mistake.rates_twice(position, rates.performer)
+    }
   }
 }
 
-fn turn_in_day(event: Event) -> Int {
-  match event {
-    :version(_) | :extension(_) => 0
-    :consent(_) | :holding_payment(_) | :use_payment(_) => 1
-    :airing(_) => 2
+// New rates replace the others from their `from` on, so a day's go in that order. After that they
+// go by name, since one performer's cut can make room under the limit on money for another's raise.
+fn place_of(entry: Entry) -> (Day, Int, Day, Str) {
+  day = entry.date.day_number()
+  match entry.event.value {
+    :rates(rates) => (day, 0, rates.first_day(day), rates.performer)
+    :version(_) | :extension(_) => (day, 1, day, "")
+    :consent(_) | :holding_payment(_) | :use_payment(_) => (day, 2, day, "")
+    :airing(_) => (day, 3, day, "")
   }
 }
 

@@ -1,4 +1,6 @@
-import ./helpers { air, consent_of, contract_for, cut, extension_of, hold, january, on, pay_use }
+import ./helpers {
+  air, consent_of, contract_for, cut, extension_of, hold, january, on, pay_use, rates_of,
+}
 
 fn dossier_of(history: List<Entry>) -> Dossier {
   Dossier { title: "Fizz", contracts: [contract_for("Ana")], history }
@@ -17,7 +19,9 @@ const source = """
       \{"date": "2027-01-03", "type": "consent", "performer": "Ana"},
       \{"date": "2027-01-04", "type": "airing", "edit": "solo"},
       \{"date": "2027-01-05", "type": "use_payment", "performer": "Ana", "amount": 12.5},
-      \{"date": "2027-01-06", "type": "extension", "performer": "Ana", "ends": "2027-01-31"}
+      \{"date": "2027-01-06", "type": "extension", "performer": "Ana", "ends": "2027-01-31"},
+      \{"date": "2027-01-07", "type": "rates", "performer": "Ana", "use_fee": 7},
+      \{"date": "2027-01-08", "type": "rates", "performer": "Ana", "from": "2027-01-09", "holding_fee": 8.25}
     ]
   }
   """
@@ -30,6 +34,8 @@ test "every kind of entry is read" {
     on(4, air("solo")),
     on(5, pay_use("Ana", 12.5)),
     on(6, extension_of("Ana", january(31))),
+    on(7, rates_of("Ana", use_fee: 7)),
+    on(8, rates_of("Ana", january(9), 8.25)),
   ])
 }
 
@@ -48,6 +54,8 @@ test "bad terms, amounts, dates and fields are refused" {
     (`"airing"`, `"rerun"`),
     (`, "ends": "2027-01-31"`, ""),
     (`"2027-01-31"`, `"2027-01-31", "holding_fee": 600`),
+    ("8.25", "-8.25"),
+    (`"use_fee": 7`, `"use_fee": 7, "grace_days": 1`),
   )
   expect Dossier.parse(source.replace(good, bad)) fails json.Error { .. }
 }
@@ -102,4 +110,43 @@ test "a mistake about an extension is found on any date" {
     :not_longer("Ana", _),
   )
   expect dossier_of([on(9, longer), on(9, longer)]).as_of(date) fails :extended_twice(1, "Ana")
+}
+
+test "new rates come before their day's other entries, and the latest `from` wins" {
+  history = [
+    on(1, air("solo")),
+    on(1, hold("Ana", 1, 600)),
+    on(1, rates_of("Ana", january(11), 700)),
+    on(1, rates_of("Ana", holding_fee: 600, use_fee: 900)),
+    on(1, cut("solo", ["Ana"])),
+  ]
+  file = dossier_of(if each(true, false) { history } else { history.reversed() })
+  account = file.as_of(january(2)).accounts["Ana"]
+  expect account.credit() == 600 and account.use_fees() == 900 and account.fee_for(2) == 700
+}
+
+test "a mistake in new rates is found on any date" {
+  date = january(each(1, 31))
+  raise = on(9, rates_of("Ana", holding_fee: 600))
+  expect dossier_of([raise, on(9, rates_of("Ana", january(9), use_fee: 1))])
+    .as_of(date) fails :rates_twice(1, "Ana")
+  expect dossier_of([raise, on(9, rates_of("Ana", january(8), 1))]).as_of(date) fails :entry(
+    1,
+    :from_the_past(_),
+  )
+  expect dossier_of([raise, on(8, rates_of("Ana", january(9), 1))]).as_of(date) succeeds
+}
+
+test "whether a cut makes room for a raise doesn't depend on how they're listed" {
+  history = [
+    on(1, rates_of("Ana", holding_fee: 1)),
+    on(1, rates_of("Ben", holding_fee: 30_000_000_000_000_000)),
+  ]
+  file = Dossier {
+    title: "Fizz",
+    contracts: [contract_for("Ana", 30_000_000_000_000_000), contract_for("Ben")],
+    history: if each(true, false) { history } else { history.reversed() },
+  }
+
+  expect file.as_of(january(1)) succeeds
 }

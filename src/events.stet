@@ -3,7 +3,7 @@
 import json { Json }
 import time { Date }
 import ./money { Amount }
-import ./schedule { Schedule }
+import ./schedule { Day, Schedule }
 
 pub type Name = Text where not it.is_blank(), "can't be blank"
 
@@ -38,6 +38,7 @@ pub type Event =
   | use_payment(UsePayment)
   | airing(Airing)
   | extension(Extension)
+  | rates(Rates)
 
 pub Event is Json {
   tag = :member("type")
@@ -60,3 +61,15 @@ pub Airing is Json { version as "edit" }
 
 // A later last day for a performer's contract, which counts from the day that it's recorded.
 pub data Extension { performer: Name, ends: Date }
+
+// New fees for a performer, which replace any older ones from `from` on. A fee that's left out
+// isn't changed.
+pub data Rates {
+  performer: Name,
+  from: Date? = none,
+  holding_fee: Amount? = none,
+  use_fee: Amount? = none,
+}
+
+// With no `from`, they start on the day that they're agreed.
+pub fn Rates.first_day(self, agreed_on: Day) -> Day { @from?.day_number() else agreed_on }

@@ -3,7 +3,7 @@ import format
 import time { Date }
 import ./dossier { Entry }
 import ./events {
-  Airing, Consent, Contract, Event, Extension, HoldingPayment, Name, UsePayment, Version,
+  Airing, Consent, Contract, Event, Extension, HoldingPayment, Name, Rates, UsePayment, Version,
 }
 import ./money { Amount }
 
@@ -36,6 +36,15 @@ pub fn pay_use(performer: Name, amount: Amount) -> Event {
 
 pub fn extension_of(performer: Name, ends: Date) -> Event {
   :extension(Extension { performer, ends })
+}
+
+pub fn rates_of(
+  performer: Name,
+  from: Date? = none,
+  holding_fee: Amount? = none,
+  use_fee: Amount? = none,
+) -> Event {
+  :rates(Rates { performer, from, holding_fee, use_fee })
 }
 
 pub fn air(version: Name) -> Event { :airing(Airing { version }) }

@@ -107,6 +107,28 @@ test "each mistake in an extension is put in words" with scenarios {
   })
 }
 
+test "each mistake in new rates is put in words" with scenarios {
+  (fields, message) = each(
+    (`"Di", "use_fee": 1`, `"Di" has no contract`),
+    (`"Ben"`, "new rates need a holding_fee or a use_fee"),
+    (
+      `"Ben", "from": "2027-01-14", "use_fee": 1`,
+      "the rates start on 2027-01-14, which is before their own date",
+    ),
+    (`"Ana", "use_fee": 1`, `"Ana" already has rates with this date and this "from"`),
+    (`"Ben", "holding_fee": 92233720368547758`, "the amounts are too large to add up"),
+  )
+  entries = """
+    "history": [
+    \{"date": "2027-01-15", "type": "rates", "performer": "Ana", "holding_fee": 900},
+    \{"date": "2027-01-15", "type": "rates", "performer": {fields}},
+    """
+  with_tool(() => {
+    expect run_command("", input: example_with(`"history": [`, entries))
+      == CommandResult { exit_code: 1, stderr: "holdfee: \"history[1]\": {message}\n" }
+  })
+}
+
 test "a bad command line or a missing file exits with 2" with scenarios {
   with_tool(() => {
     expect run_command("x")

@@ -192,9 +192,7 @@ fn cost_through(account: Account, day: Day) -> Money {
   })
 
   proof unpaid_is_fees_less_payments(account, first, last)
-  fees = account.holding_rate.total(account.schedule, first, last)
-    else panic("a contract's fees fit in its turnover")
-  fees - paid
+  account.fees_of_cycles(first, last) - paid
 }
 
 // Lists what a cast needs by `day`, in the order that it falls due.
