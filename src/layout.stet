@@ -12,6 +12,7 @@ pub fn text(summary: Report) -> Text {
     usable_edits(summary),
     unusable_edits(summary),
     section("Performers", summary.performers.map(row => [row.name, standing(row)])),
+    rates(summary.performers),
     fees(summary.performers),
     section("Airings that weren't allowed", summary.breaches.map(breach_cells)),
     later_entries(summary.later_entries),
@@ -69,6 +70,17 @@ fn still_needed(needs: Rebinding) -> Text {
   if needs.needs_consent { parts.push("consent") }
   if needs.amount > 0 { parts.push("{figure(needs.amount)} for cycle {needs.cycle}") }
   parts.join(" and ")
+}
+
+fn rates(performers: [PerformerRow]) -> Text {
+  rows =
+    with_header(["performer", "from", "holding fee", "use fee"], performers.flat_map(rate_cells))
+  section("Rates", rows, [:left, :left, :right, :right])
+}
+
+fn rate_cells(row: PerformerRow) -> List<List<Text>> {
+  changes = row.rates else return []
+  changes.map(rate => [row.name, "{rate.from}", figure(rate.holding_fee), figure(rate.use_fee)])
 }
 
 fn fees(performers: [PerformerRow]) -> Text {

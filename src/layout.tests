@@ -1,5 +1,6 @@
 // The columns of this report all differ, so a value in the wrong one shows.
 import ./helpers { january }
+import ./report { RateRow }
 import ./upkeep { Quote }
 
 fn bound_row(name: Text) -> PerformerRow {
@@ -64,7 +65,14 @@ test "each value is printed under its own heading" {
       released_row("Ben", true, 0),
       released_row("Cy", false, 70),
       released_row("Di", true, 80),
-      PerformerRow { ..bound_row("Ed"), standing: :not_started },
+      PerformerRow {
+        ..bound_row("Ed"),
+        standing: :not_started,
+        rates: [
+          RateRow { from: january(1), holding_fee: 1111, use_fee: 22 },
+          RateRow { from: january(9), holding_fee: 3, use_fee: 4.44 },
+        ],
+      },
       PerformerRow { ..bound_row("Flo"), standing: :ended },
     ],
     breaches: [Breach { date: january(12), version: "trio", performers: ["Ben", "Cy"] }],
@@ -91,6 +99,11 @@ test "each value is printed under its own heading" {
       Di   released on 2027-01-04; rebinding needs consent and 80.00 for cycle 2 by 2027-01-20
       Ed   starts on 2027-01-01
       Flo  contract ended on 2027-01-30
+
+    Rates
+      performer  from        holding fee  use fee
+      Ed         2027-01-01     1,111.00    22.00
+      Ed         2027-01-09         3.00     4.44
 
     Fees
       performer  holding paid  unapplied  use fees  credited  use paid  use owed

@@ -5,7 +5,7 @@ import ./account { Account, Standing }
 import ./commercial { Breach, Commercial }
 import ./dossier { Dossier }
 import ./money { Money }
-import ./schedule { date_of }
+import ./schedule { Day, date_of }
 import ./upkeep { Quote }
 
 pub data Report is Json {
@@ -43,6 +43,8 @@ pub data PerformerRow {
   use_fees_owed: Money,
   // These are the cycles that have had a payment or an airing.
   cycles: List<CycleRow>,
+  // This is none if they've had no new rates.
+  rates: List<RateRow>? = none,
 }
 
 // What's still needed to bind a released performer again during the current cycle.
@@ -56,6 +58,8 @@ pub data CycleRow {
   use_fees: Money,
   credit: Money,
 }
+
+pub data RateRow { from: Date, holding_fee: Money, use_fee: Money }
 
 // Quotes run through `horizon`, if that's given. `lists_fees` is as in upkeep.quote.
 pub fn Report.of(
@@ -148,6 +152,7 @@ fn performer_row(name: Str, account: Account) -> PerformerRow {
     use_fees_paid: account.use_fees_paid,
     use_fees_owed: account.use_fees_owed(),
     cycles: account.tallies.keys().sorted().map(cycle => cycle_row(account, cycle)),
+    rates: rate_rows(account),
   }
 }
 
@@ -171,5 +176,24 @@ fn cycle_row(account: Account, cycle: Int) -> CycleRow {
     holding_paid: account.paid_for(cycle),
     use_fees: tally.use_fees,
     credit: tally.credit(account.fee_for(cycle)),
+  }
+}
+
+// There's a row for the contract's first day, and for each later day on which either rate changes.
+fn rate_rows(account: Account) -> List<RateRow>? {
+  steps = account.holding_rate.steps + account.use_rate.steps
+  if steps.is_empty() { return none }
+  starts = account.schedule.first_day
+  days = [starts] + steps.map(step => step.from).filter(day => day > starts).sorted()
+  var rows = days.map(day => rate_row(account, day))
+  rows.dedup_by(row => (row.holding_fee, row.use_fee))
+  rows
+}
+
+fn rate_row(account: Account, day: Day) -> RateRow {
+  RateRow {
+    from: date_of(day),
+    holding_fee: account.holding_rate.on(day),
+    use_fee: account.use_rate.on(day),
   }
 }

@@ -1,5 +1,5 @@
 import ./events { Contract }
-import ./helpers { air, consent_of, contract_for, cut, hold, january, on, pay_use }
+import ./helpers { air, consent_of, contract_for, cut, hold, january, on, pay_use, rates_of }
 import ./money { max_money }
 
 // Ana misses her second fee, and later consents and gets a part of it.
@@ -141,4 +141,39 @@ test "the largest total is reported in full, and one cent more is refused" {
 
   file.history.push(on(2, pay_use("Ana", 0.01)))
   expect Report.of(file, january(1)) fails :entry(4, :too_much_money)
+}
+
+fn rates_on(day: Int, history: List<dossier.Entry>) -> List<RateRow>? {
+  terms = Contract { ..contract_for("Ana"), starts: january(5), ends: january(20) }
+  Report.of(
+    Dossier { title: "Fizz", contracts: [terms], history },
+    january(day),
+  ).performers[0].rates
+}
+
+test "the rates begin on the contract's first day, and run on past its last" {
+  history = [
+    on(2, rates_of("Ana", january(each(2, 5)), 600)),
+    on(3, rates_of("Ana", january(25), 1, 2)),
+  ]
+  expect rates_on(3, history) == [
+    RateRow { from: january(5), holding_fee: 600, use_fee: 300 },
+    RateRow { from: january(25), holding_fee: 1, use_fee: 2 },
+  ]
+}
+
+test "an entry that changes no rate adds no row, but lists its performer from its date on" {
+  history = [on(9, rates_of("Ana", use_fee: 300))]
+  expect rates_on(8, history) is none
+  expect rates_on(9, history) == [RateRow { from: january(5), holding_fee: 500, use_fee: 300 }]
+}
+
+test "JSON has rates only for those who have had new ones" {
+  var file = lapsed()
+  expect not json.encode(Report.of(file, january(13))).contains("rates")
+  file.history.push(on(13, rates_of("Ana", use_fee: 350)))
+  expect json.encode(Report.of(file, january(13))).contains(
+    `"rates":[{"from":"2027-01-01","holding_fee":500.00,"use_fee":300.00},`
+      + `{"from":"2027-01-13","holding_fee":500.00,"use_fee":350.00}]`
+  )
 }
