@@ -5,12 +5,14 @@ import ./account { Standing }
 import ./commercial { Breach, Commercial }
 import ./dossier { Dossier, Entry }
 import ./events { Contract }
-import ./helpers { air, consent_of, cut, extension_of, hold, january, on, pay_use }
-import ./money { Money }
-import ./report { CycleRow, PerformerRow, Rebinding, Report }
+import ./helpers { air, consent_of, cut, extension_of, hold, january, on, pay_use, rates_of }
+import ./money { Amount, Money }
+import ./report { CycleRow, PerformerRow, RateRow, Rebinding, Report }
+import ./schedule
 import ./upkeep
 
 type Who = ana | ben
+type Kind = holding | use
 type Cut = solo | duet | ad_lib
 type Day = Int where 1 <= it <= 16
 type Few = Int where 0 <= it <= 4
@@ -34,6 +36,7 @@ type Step =
   | airing(Cut)
   | recut(has_ana: Bool, has_ben: Bool)
   | extension(Who, extra_days: Few)
+  | rates(Who, delay: Few?, holding_fee: Few?, use_fee: Few?)
 
 data World { ana: Deal, ben: Deal, steps: List<(Day, Step)> }
 
@@ -72,6 +75,30 @@ fn cycles_on(history: [Entry], who: Who, deal: Deal, today: Int) -> List<List<In
   cycles
 }
 
+// Returns a fee's rate on `day`, as it stands today.
+fn rate(history: [Entry], who: Who, deal: Deal, kind: Kind, day: Int, today: Int) -> Money {
+  var latest = (0, 0), amount = Money(if kind is :holding { deal.fee } else { deal.use_fee })
+  for entry in history {
+    :rates(rates) = entry.event.value else continue
+    given = (if kind is :holding { rates.holding_fee } else { rates.use_fee }) else continue
+    agreed = (Int(entry.date.day), Int((rates.from else entry.date).day))
+    if rates.performer == who.name and agreed.0 <= today and agreed.1 <= day and agreed > latest {
+      latest = agreed
+      amount = given
+    }
+  }
+
+  amount
+}
+
+fn cycle_fee(history: [Entry], who: Who, deal: Deal, cycle: Int, today: Int) -> Money {
+  rate(history, who, deal, :holding, deal.first_day() + (cycle - 1) * deal.cycle_days(), today)
+}
+
+fn airing_fee(history: [Entry], who: Who, deal: Deal, day: Int) -> Money {
+  rate(history, who, deal, :use, day, day)
+}
+
 fn World.deal(self, who: Who) -> Deal {
   if who is :ana { @ana } else { @ben }
 }
@@ -90,8 +117,32 @@ fn World.extensions(self) -> List<Entry> {
   entries
 }
 
+// These leave out the ones that would be refused.
+fn World.rates(self) -> List<Entry> {
+  var entries = List<Entry>(), taken = Set<(Int, Who, Int)>()
+  for (day, step) in @steps {
+    :rates(who, delay, holding_fee, use_fee) = step else continue
+    if holding_fee is none and use_fee is none { continue }
+    if not taken.add((day, who, delay else 0)) { continue }
+    entries.push(
+      on(
+        day,
+        rates_of(
+          who.name,
+          delay.map(days => january(day + days)),
+          holding_fee.map(fee => Amount(Money(fee))),
+          use_fee.map(fee => Amount(Money(fee))),
+        ),
+      )
+    )
+  }
+
+  entries
+}
+
 fn World.dossier(self) -> Dossier {
   extensions = @extensions()
+  rates = @rates()
   var file = Dossier { title: "Fizz", contracts: [] }
   var cut_days = Set.of([1])
   for (day, step) in @steps {
@@ -101,7 +152,7 @@ fn World.dossier(self) -> Dossier {
       :current_fee(who) => {
         at = cycles_on(extensions, who, @deal(who), day).find_where(days => days.has(day))
           else continue
-        hold(who.name, at + 1, Money(@deal(who).fee))
+        hold(who.name, at + 1, cycle_fee(rates, who, @deal(who), at + 1, day))
       }
       :consent(who) => consent_of(who.name)
       :use_payment(who, amount) => pay_use(who.name, Money(amount))
@@ -113,13 +164,13 @@ fn World.dossier(self) -> Dossier {
           Who.all.filter(who => if who is :ana { has_ana } else { has_ben }).map(who => who.name),
         )
       }
-      :extension(_, _) => continue
+      :extension(_, _) | :rates(_, _, _, _) => continue
     }
 
     file.history.push(on(day, event))
   }
 
-  file.history.extend(extensions)
+  file.history.extend(extensions + rates)
 
   for event in [cut("solo", ["ana"]), cut("duet", ["ana", "ben"]), cut("ad_lib", ["ben"])] {
     file.history.push(on(1, event))
@@ -169,6 +220,7 @@ fn sent_in_term(history: [Entry], who: Who, deal: Deal, cycle: Int, day: Int) ->
 
 fn bound_days(history: [Entry], who: Who, deal: Deal) -> List<Int> {
   extensions = history.filter(entry => entry.event.value is :extension(_))
+  rates = history.filter(entry => entry.event.value is :rates(_))
   var bound = List<Int>(), is_free = false
   for at, days in cycles_on(extensions, who, deal, 31) {
     var has_consented = false
@@ -179,7 +231,8 @@ fn bound_days(history: [Entry], who: Who, deal: Deal) -> List<Int> {
       }
 
       if day > last_day(extensions, who, deal, day) { continue }
-      is_paid = sent_in_term(history, who, deal, at + 1, day) >= Money(deal.fee)
+      is_paid =
+        sent_in_term(history, who, deal, at + 1, day) >= cycle_fee(rates, who, deal, at + 1, day)
       if is_free and history.has(on(day, consent_of(who.name))) { has_consented = true }
       if has_consented and is_paid { is_free = false }
       if not is_free { bound.push(day) }
@@ -214,7 +267,7 @@ fn use_fees_owed(history: [Entry], who: Who, deal: Deal, today: Int) -> Money {
   cycles = cycles_on(history, who, deal, today)
   var unspent = List.filled_by(cycles.size, at => {
     min(
-      Money(deal.fee),
+      cycle_fee(history, who, deal, at + 1, today),
       sent_in_term(history, who, deal, at + 1, min(today, cycles[at].max() else 0)),
     )
   })
@@ -229,9 +282,10 @@ fn use_fees_owed(history: [Entry], who: Who, deal: Deal, today: Int) -> Money {
 
     :airing(airing) = entry.event.value else continue
     if not cast_on(history, airing.version, day).has(who) { continue }
-    owed += Money(deal.use_fee)
+    fee = airing_fee(history, who, deal, day)
+    owed += fee
     if bound.has(day) and cycles.find_where(days => days.has(day)) is some(at) {
-      spent = min(unspent[at], Money(deal.use_fee))
+      spent = min(unspent[at], fee)
       unspent[at] -= spent
       owed -= spent
     }
@@ -286,18 +340,19 @@ fn cycle_rows(history: [Entry], who: Who, deal: Deal, today: Int) -> List<CycleR
   aired = days_aired(history, who, today)
   var rows = List<CycleRow>()
   for at, days in cycles_on(history, who, deal, today) {
-    airings = aired.count(day => days.has(day) and bound.has(day))
+    airings = aired.filter(day => days.has(day) and bound.has(day))
     has_payment = history.any(entry => {
       entry.date.day <= today
         and entry.event.value is :holding_payment(payment)
         and (payment.performer == who.name and payment.cycle == at + 1)
     })
 
-    if airings == 0 and not has_payment { continue }
+    if airings.is_empty() and not has_payment { continue }
 
     ends = days[days.size - 1]
-    holding_paid = min(Money(deal.fee), sent_in_term(history, who, deal, at + 1, min(today, ends)))
-    use_fees = Money(deal.use_fee) * airings
+    fee = cycle_fee(history, who, deal, at + 1, today)
+    holding_paid = min(fee, sent_in_term(history, who, deal, at + 1, min(today, ends)))
+    use_fees = airings.sum(day => airing_fee(history, who, deal, day))
     rows.push(CycleRow {
       cycle: at + 1,
       starts: january(days[0]),
@@ -316,7 +371,8 @@ fn cycle_rows(history: [Entry], who: Who, deal: Deal, today: Int) -> List<CycleR
 fn release_day(history: [Entry], who: Who, deal: Deal, today: Int) -> Int? {
   last_bound = try bound_days(history, who, deal).last_where(day => day <= today)
   last_cycle = cycles_on(history, who, deal, today).size
-  is_paid_up = sent_in_term(history, who, deal, last_cycle, last_bound) >= Money(deal.fee)
+  is_paid_up = sent_in_term(history, who, deal, last_cycle, last_bound)
+    >= cycle_fee(history, who, deal, last_cycle, today)
   has_served = last_bound == last_day(history, who, deal, today) and is_paid_up
   if last_bound == today or has_served { return none }
   last_bound + 1
@@ -329,14 +385,33 @@ fn to_rebind(history: [Entry], who: Who, deal: Deal, today: Int) -> Rebinding? {
   days = cycles[at]
   late_extension = days.last_where(day => day <= today and wakes_up_free(history, who, deal, day))
   since = max(released, late_extension else released)
+  fee = cycle_fee(history, who, deal, at + 1, today)
   Rebinding {
     needs_consent: not days.any(
       day => since <= day <= today and history.has(on(day, consent_of(who.name)))
     ),
     cycle: at + 1,
-    amount: max(Money(deal.fee) - sent_in_term(history, who, deal, at + 1, today), 0),
+    amount: max(fee - sent_in_term(history, who, deal, at + 1, today), 0),
     cycle_ends: january(days[days.size - 1]),
   }
+}
+
+fn rate_rows(history: [Entry], who: Who, deal: Deal, today: Int) -> List<RateRow>? {
+  theirs = history.filter(entry => {
+    entry.date.day <= today and entry.event.value is :rates(rates) and rates.performer == who.name
+  })
+
+  if theirs.is_empty() { return none }
+  var rows = List<RateRow>()
+  for day in deal.first_day()..=31 {
+    holding_fee = rate(theirs, who, deal, :holding, day, today)
+    use_fee = rate(theirs, who, deal, :use, day, today)
+    if rows.last()?.holding_fee != holding_fee or rows.last()?.use_fee != use_fee {
+      rows.push(RateRow { from: january(day), holding_fee, use_fee })
+    }
+  }
+
+  rows
 }
 
 fn performer_row(history: [Entry], who: Who, deal: Deal, today: Int) -> PerformerRow {
@@ -359,7 +434,7 @@ fn performer_row(history: [Entry], who: Who, deal: Deal, today: Int) -> Performe
     to_rebind: to_rebind(history, who, deal, today),
     holding_fees_paid,
     unapplied: holding_fees_paid - cycles.sum(row => row.holding_paid),
-    use_fees: Money(deal.use_fee) * days_aired(history, who, today).size,
+    use_fees: days_aired(history, who, today).sum(day => airing_fee(history, who, deal, day)),
     credit: cycles.sum(row => row.credit),
     use_fees_paid: history.sum(entry => match entry.event.value {
       :use_payment(payment) if payment.performer == who.name and entry.date.day <= today =>
@@ -368,6 +443,7 @@ fn performer_row(history: [Entry], who: Who, deal: Deal, today: Int) -> Performe
     }),
     use_fees_owed: use_fees_owed(history, who, deal, today),
     cycles,
+    rates: rate_rows(history, who, deal, today),
   }
 }
 
@@ -569,6 +645,65 @@ test "an extension changes no earlier report, apart from the count of later entr
   }
 }
 
+fn few_or_none(edit rng: random.Rng) -> Few? {
+  if rng.below(3) == 0 { none } else { rng.below(5) }
+}
+
+// Adds new rates to a busy or an extended world, with more payments and consents so that not
+// everyone stays released.
+fn repriced_world(edit rng: random.Rng) -> World {
+  var world = if rng.below(2) == 0 { busy_world(edit rng) } else { extended_world(edit rng) }
+  for _ in 0..12 {
+    who = Who.all[rng.below(2)]
+    step = Step.rates(who, few_or_none(edit rng), few_or_none(edit rng), few_or_none(edit rng))
+    world.steps.push((1 + rng.below(16), step))
+    day = 1 + rng.below(16)
+    world.steps.push((day, :consent(who)))
+    world.steps.push((day, :current_fee(who)))
+  }
+
+  world
+}
+
+test "new rates agree with the model" {
+  var rng = random.new(each(0..150))
+  world = repriced_world(edit rng)
+  check_against_model(world)
+  check_quotes(world, if rng.below(2) == 0 { none } else { 1 + rng.below(16) })
+}
+
+test "the reports of new rates agree with the model" {
+  var rng = random.new(each(0..100))
+  world = repriced_world(edit rng)
+  check_report(world, if rng.below(2) == 0 { none } else { 1 + rng.below(16) })
+}
+
+test "new rates change no earlier report, and no fee from before their `from`" {
+  var rng = random.new(each(0..40))
+  file = repriced_world(edit rng).dossier()
+  for entry in file.history {
+    :rates(rates) = entry.event.value else continue
+    without = Dossier { ..file, history: file.history.filter(other => other != entry) }
+    for day in 1..entry.date.day {
+      before = Report.of(without, january(day))
+      later_entries = before.later_entries + 1
+      expect Report.of(file, january(day)) == Report { ..before, later_entries }
+    }
+
+    from = (rates.from else entry.date).day_number()
+    eve = schedule.date_of(from - 1)
+    expect file.as_of(eve).accounts[rates.performer].use_fees()
+      == without.as_of(eve).accounts[rates.performer].use_fees()
+
+    account = file.as_of(january(31)).accounts[rates.performer]
+    other = without.as_of(january(31)).accounts[rates.performer]
+    for cycle in 1..=account.schedule.cycle_count() {
+      expect account.schedule.start_of(cycle) >= from
+        or account.fee_for(cycle) == other.fee_for(cycle)
+    }
+  }
+}
+
 // Which of a day's edits or breaches is listed first does follow the file, so those are sorted.
 fn sorted_report(file: Dossier, day: Int) -> Report {
   var report = Report.of(file, january(day))
@@ -579,7 +714,12 @@ fn sorted_report(file: Dossier, day: Int) -> Report {
 
 test "the order of a history's entries doesn't matter" {
   var rng = random.new(each(0..100))
-  world = if each(true, false) { busy_world(edit rng) } else { extended_world(edit rng) }
+  world = match each(0..3) {
+    0 => busy_world(edit rng)
+    1 => extended_world(edit rng)
+    else => repriced_world(edit rng)
+  }
+
   file = world.dossier()
   var shuffled = copy file
   rng.shuffle(edit shuffled.history)
