@@ -471,6 +471,38 @@ fn World.breaches(self, history: [Entry], today: Int) -> List<Breach> {
   breaches
 }
 
+// Goes through each cycle of each contract, and asks which usable versions reach it.
+fn World.fees_due(
+  self,
+  history: [Entry],
+  versions: [Text],
+  today: Int,
+  horizon: Int,
+) -> List<upkeep.DueFee> {
+  usable = versions.filter(version => @may_run(history, version, today))
+  var fees = List<upkeep.DueFee>()
+  for who in Who.all {
+    deal = @deal(who)
+    for at, days in cycles_on(history, who, deal, today) {
+      ends = days[days.size - 1]
+      amount = cycle_fee(history, who, deal, at + 1, today)
+        - sent_in_term(history, who, deal, at + 1, today)
+      if ends < today or days[0] > horizon or amount <= 0 { continue }
+      edits = usable.filter(version => {
+        cast = cast_on(history, version, today)
+        cast.has(who)
+          and cast.all(other => days[0] <= last_day(history, other, @deal(other), today))
+      })
+
+      if edits.is_empty() { continue }
+      due = january(days.get(deal.grace_days()) else ends)
+      fees.push(upkeep.DueFee { due, performer: who.name, cycle: at + 1, amount, edits })
+    }
+  }
+
+  fees.sorted_by(fee => (fee.due, fee.performer == "ben"))
+}
+
 // Checks every field that a user reads. The quotes are only matched with upkeep's, which
 // check_quotes tries out.
 fn check_report(world: World, horizon: Day?) {
@@ -488,6 +520,8 @@ fn check_report(world: World, horizon: Day?) {
     }
 
     expect report.cost_of_all == upkeep.cost_of_all(ad, through)
+    due = world.fees_due(file.history, report.edits.map(row => row.name), day, through?.day else 31)
+    expect upkeep.fees_due(ad, through) == due and report.cost_of_all == due.sum(fee => fee.amount)
     expect report.performers
       == Who.all.map(who => performer_row(file.history, who, world.deal(who), day))
     expect report.breaches == world.breaches(file.history, day)
@@ -514,11 +548,12 @@ fn check_quotes(world: World, horizon: Day?) {
   for day in 1..=(horizon else 20) {
     ad = file.as_of(january(day))
     var all_fees = List<upkeep.Fee>()
+    due = upkeep.fees_due(ad, horizon.map(last => january(last))).map(fee => fee.to_fee())
     for version in Cut.all {
       quote = upkeep.quote(ad, version.name, horizon.map(last => january(last))) else continue
       through = quote.through else continue
       fees = quote.fees else panic("a quote lists its fees by default")
-      expect survives(ad, version, fees, through.day)
+      expect survives(ad, version, fees, through.day) and survives(ad, version, due, through.day)
       expect upkeep.quote(ad, version.name, through, lists_fees: false)
         == upkeep.Quote { ..quote, fees: none }
       expect quote.cost == fees.sum(fee => fee.amount)

@@ -11,6 +11,13 @@ import ./schedule { Day, date_of }
 // What is still to be paid of one holding fee.
 pub data Fee { performer: Text, cycle: Int, due: Date, amount: Money }
 
+// One of the fees that it takes to keep every version, with the versions whose quotes need it.
+pub data DueFee { due: Date, performer: Text, cycle: Int, amount: Money, edits: List<Text> }
+
+pub fn DueFee.to_fee(self) -> Fee {
+  Fee { performer: @performer, cycle: @cycle, due: @due, amount: @amount }
+}
+
 // The dates are none for a version with nobody in it, which never runs out and costs nothing.
 pub data Quote {
   // The last day on which it's usable if nothing more is paid.
@@ -168,16 +175,69 @@ pub fn quote(
 pub fn cost_of_all(ad: Commercial, horizon: Date? = none) -> Money {
   require horizon is not some(date) or date.day_number() >= ad.today
 
-  var needed_through = Map<Text, Day>()
+  needed = needed_through(ad, horizon)
+  ad.accounts
+    .map((name, account) => if needed.get(name) is some(day) {
+      cost_through(account, day)
+    } else {
+      Money(0)
+    })
+    .sum()
+}
+
+// Lists the fees that make up that cost, by deadline and then in the contracts' order.
+pub fn fees_due(ad: Commercial, horizon: Date? = none) -> List<DueFee> {
+  require horizon is not some(date) or date.day_number() >= ad.today
+
+  roles = roles_by_performer(ad, horizon)
+  bill_of_all(ad, horizon).map(fee => {
+    starts = ad.accounts[fee.performer].schedule.start_of(fee.cycle)
+    edits = roles[fee.performer].filter(role => starts <= role.through).map(role => role.version)
+    DueFee { due: fee.due, performer: fee.performer, cycle: fee.cycle, amount: fee.amount, edits }
+  })
+}
+
+// Returns the last day of a version's quote, if it has one.
+fn quoted_through(ad: Commercial, version: Str, horizon: Date?) -> Day? {
+  if not ad.is_usable(version) or ad.casts[version].is_empty() { return none }
+  last_day_quoted(ad, ad.casts[version], horizon)
+}
+
+// Returns the last day that any quote needs each performer for.
+fn needed_through(ad: Commercial, horizon: Date?) -> Map<Text, Day> {
+  var needed = Map<Text, Day>()
   for version, cast in ad.casts {
-    if cast.is_empty() or not ad.is_usable(version) { continue }
-    through = last_day_quoted(ad, cast, horizon)
+    through = quoted_through(ad, version, horizon) else continue
+    for name in cast { needed[name] = max(through, needed.get(name) else through) }
+  }
+
+  needed
+}
+
+// A usable version that a performer is in, and the last day of its quote.
+data Role { version: Text, through: Day }
+
+fn roles_by_performer(ad: Commercial, horizon: Date?) -> Map<Text, List<Role>> {
+  var roles = Map<Text, List<Role>>()
+  for version, cast in ad.casts {
+    through = quoted_through(ad, version, horizon) else continue
     for name in cast {
-      needed_through[name] = max(through, needed_through.get(name) else through)
+      roles.get_or_insert(name, []).push(Role { version, through })
     }
   }
 
-  needed_through.map((name, day) => cost_through(ad.accounts[name], day)).sum()
+  roles
+}
+
+fn bill_of_all(ad: Commercial, horizon: Date?) -> List<Fee> {
+  needed = needed_through(ad, horizon)
+  var fees = List<Fee>()
+  for name, account in ad.accounts {
+    if needed.get(name) is some(day) { fees.append(fees_through(name, account, day)) }
+  }
+
+  fees.sort_by(fee => fee.due)  // This is stable, so a day's fees stay in the contracts' order.
+  fees
 }
 
 // Adds up what fees_through would list. It visits only the rate's steps and the cycles that have

@@ -1,5 +1,5 @@
 import ./events { Contract }
-import ./helpers { contract_for, cut, hold, january }
+import ./helpers { contract_for, cut, hold, january, rates_of }
 
 // It's January 5. Ben's contract ends after two cycles, and Ana has some of her second fee.
 fn running() -> Commercial {
@@ -42,4 +42,35 @@ test "an unusable version has no quote, and one with no cast is free" {
   ad.advance_to(january(12))
   expect quote(ad, "duet") is none and quote(ad, "unknown") is none
   expect quote(ad, "logo")?.cost == 0 and cost_of_all(ad) == 0
+}
+
+test "each cycle is quoted at its own fee, and one with no fee is left out" {
+  var ad = running()
+  ad.record(rates_of("Ana", january(6), 0))
+  ad.record(rates_of("Ana", january(12), 700))
+  expect quote(ad, "solo") == Quote {
+    runs_until: january(21),
+    expires: january(30),
+    through: january(30),
+    fees: [Fee { performer: "Ana", cycle: 3, due: january(21), amount: 700 }],
+    cost: 700,
+  }
+}
+
+test "each fee that's due is listed once, with the versions that need it" {
+  expect fees_due(running()) == [
+    DueFee { due: january(11), performer: "Ana", cycle: 2, amount: 400, edits: ["duet", "solo"] },
+    DueFee { due: january(14), performer: "Ben", cycle: 2, amount: 200, edits: ["duet"] },
+    DueFee { due: january(21), performer: "Ana", cycle: 3, amount: 500, edits: ["solo"] },
+  ]
+}
+
+test "a horizon limits the fees due by their cycles' first days, and not by their deadlines" {
+  expect [10, 11, 21].map(day => fees_due(running(), january(day)).size) == [0, 2, 3]
+}
+
+test "nothing is due for a performer who is bound, but in no usable version" {
+  var ad = running()
+  ad.advance_to(january(12))
+  expect ad.is_bound("Ben") and fees_due(ad).is_empty()
 }
