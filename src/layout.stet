@@ -5,11 +5,13 @@ import unicode { Align }
 import ./commercial { Breach }
 import ./money { Money }
 import ./report { PerformerRow, Rebinding, Report, VersionRow }
+import ./upkeep { DueFee }
 
 pub fn text(summary: Report) -> Text {
   sections = [
     "{printf.replace_control_chars(summary.title)}, as of {summary.date}\n",
     usable_edits(summary),
+    fees_due(summary.due else []),
     unusable_edits(summary),
     section("Performers", summary.performers.map(row => [row.name, standing(row)])),
     rates(summary.performers),
@@ -38,6 +40,15 @@ fn usable_cells(row: VersionRow) -> List<Text>? {
     figure(quote.cost),
     names(row.bound),
   ]
+}
+
+fn fees_due(due: [DueFee]) -> Text {
+  rows = with_header(["due", "performer", "cycle", "amount", "edits"], due.map(due_cells))
+  section("Holding fees due", rows, [:left, :left, :right, :right])
+}
+
+fn due_cells(fee: DueFee) -> List<Text> {
+  ["{fee.due}", fee.performer, "{fee.cycle}", figure(fee.amount), names(fee.edits)]
 }
 
 fn unusable_edits(summary: Report) -> Text {
@@ -136,8 +147,8 @@ fn with_header(header: List<Text>, rows: List<List<Text>>) -> List<List<Text>> {
 
 fn figure(amount: Money) -> Text { amount.text().with_commas() }
 
-fn names(performers: [Text]) -> Text {
-  if performers.is_empty() { "-" } else { performers.join(", ") }
+fn names(listed: [Text]) -> Text {
+  if listed.is_empty() { "-" } else { listed.join(", ") }
 }
 
 fn date_or_dash(date: Date?) -> Text {

@@ -16,6 +16,7 @@ data Options {
   file: cli.File?,
   on: Date?,       // report as of this date (default: today)
   through: Date?,  // quote through this date (default: until each edit expires)
+  due: Bool,       // list the holding fees that keeping every edit takes
   json: Bool,      // print JSON, which also lists each fee and cycle
 }
 
@@ -35,8 +36,14 @@ fn local_today() -> Date {
   here.to_local(Clock.now()).date
 }
 
-fn render(file: Dossier, date: Date, horizon: Date?, as_json: Bool) -> Text {
-  summary = Report.of(file, date, horizon, lists_fees: as_json)
+fn render(
+  file: Dossier,
+  date: Date,
+  horizon: Date?,
+  as_json: Bool,
+  lists_due: Bool = false,
+) -> Text {
+  summary = Report.of(file, date, horizon, lists_fees: as_json, lists_due: lists_due)
   if as_json { json.pretty(json.encode(summary)) + "\n" } else { layout.text(summary) }
 }
 
@@ -51,7 +58,7 @@ fn run(options: Options) {
   }
 
   file = Dossier.parse(source) catch e { fail Failure.bad_dossier("{e}") }
-  output = render(file, date, options.through, options.json) catch e {
+  output = render(file, date, options.through, options.json, options.due) catch e {
     fail Failure.bad_dossier("{e}")
   }
 

@@ -181,6 +181,31 @@ test "with --through, each cost is shown beside the date that it covers" with sc
   })
 }
 
+test "--due lists the fees under the usable edits, as far as --through" with scenarios {
+  with_tool(() => {
+    expect run_command("ad.json --on 2026-10-01 --through 2026-12-31 --due").stdout.contains("""
+        Keeping them all costs 1,400.00, with each fee counted once.
+
+      Holding fees due
+        due         performer  cycle  amount  edits
+        2026-11-30  Ana            3  800.00  30s
+        2026-12-05  Cy             3  600.00  30s, bumper
+
+      Unusable edits
+      """)
+  })
+}
+
+test "with nothing due, the text has no section, and the JSON has an empty list" with scenarios {
+  with_tool(() => {
+    command = "ad.json --on 2026-10-01 --through 2026-10-01"
+    expect run_command("{command} --due") == run_command(command)
+    expect run_command("{command} --json --due").stdout.replace("  \"due\": [],\n", "")
+      == run_command("{command} --json").stdout
+    expect run_command("{command} --json --due").stdout.contains(`"due": []`)
+  })
+}
+
 test "each standing is explained" with scenarios {
   (date, words) = each(
     ("2026-05-31", "Ana  starts on 2026-06-01\n"),

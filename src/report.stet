@@ -6,13 +6,15 @@ import ./commercial { Breach, Commercial }
 import ./dossier { Dossier }
 import ./money { Money }
 import ./schedule { Day, date_of }
-import ./upkeep { Quote }
+import ./upkeep { DueFee, Quote }
 
 pub data Report is Json {
   title: Text,
   date: Date,
   edits: List<VersionRow>,
   cost_of_all: Money,
+  // The fees that make up that cost, or none if they weren't asked for.
+  due: List<DueFee>? = none,
   performers: List<PerformerRow>,
   breaches: List<Breach>,
   // The number of entries that weren't counted, because they're dated after this report.
@@ -61,12 +63,14 @@ pub data CycleRow {
 
 pub data RateRow { from: Date, holding_fee: Money, use_fee: Money }
 
-// Quotes run through `horizon`, if that's given. `lists_fees` is as in upkeep.quote.
+// Quotes run through `horizon`, if that's given. `lists_fees` is as in upkeep.quote, and
+// `lists_due` adds upkeep.fees_due.
 pub fn Report.of(
   file: Dossier,
   date: Date,
   horizon: Date? = none,
   lists_fees: Bool = true,
+  lists_due: Bool = false,
 ) -> Report {
   require horizon is not some(last) or last >= date
 
@@ -76,6 +80,8 @@ pub fn Report.of(
     file.as_of(date) returns ad
       and result.date == date
       and result.describes(ad, horizon, lists_fees)
+      and result.cost_of_all == upkeep.cost_of_all(ad, horizon)
+      and if lists_due { result.due == upkeep.fees_due(ad, horizon) } else { result.due is none }
   }
 
   ad = file.as_of(date)
@@ -84,6 +90,7 @@ pub fn Report.of(
     date,
     edits: ad.casts.map((name, _) => version_row(ad, name, horizon, lists_fees)),
     cost_of_all: upkeep.cost_of_all(ad, horizon),
+    due: if lists_due { upkeep.fees_due(ad, horizon) } else { none },
     performers: ad.accounts.map((name, account) => performer_row(name, account)),
     breaches: ad.breaches,
     later_entries: file.history.count(entry => entry.date > date),

@@ -85,6 +85,12 @@ test "a usable edit is listed with its cost through the horizon" {
   expect report.edits[0].upkeep?.cost == 500 and report.cost_of_all == 500
 }
 
+test "JSON lists the fees due" {
+  expect json.encode(Report.of(lapsed(), january(5), january(15), lists_due: true)).contains(
+    `"due":[{"due":"2027-01-11","performer":"Ana","cycle":2,"amount":500.00,"edits":["solo"]}]`
+  )
+}
+
 test "JSON calls a version an edit" {
   expect json.encode(Report.of(lapsed(), january(13)))
     .contains(`"breaches":[{"date":"2027-01-12","edit":"solo","performers":["Ana"]}]`)
