@@ -1,15 +1,9 @@
 // Whole reports, word for word, for contracts that are extended.
-import format
-import time { Date }
 import ./dossier { Dossier, Entry }
-import ./events { Contract, Event }
-import ./helpers { air, consent_of, cut, extension_of, hold }
+import ./events { Contract }
+import ./helpers { air, consent_of, cut, date, dated, extension_of, hold }
 import ./layout
 import ./report { Report }
-
-fn date(text: Str) -> Date { Date.parse(text) else panic("these dates are all valid") }
-
-fn dated(day: Str, event: Event) -> Entry { Entry { date: date(day), event: format.Flat(event) } }
 
 fn printed(file: Dossier, day: Str) -> Text { layout.text(Report.of(file, date(day))) }
 

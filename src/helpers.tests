@@ -52,3 +52,9 @@ pub fn air(version: Name) -> Event { :airing(Airing { version }) }
 pub fn on(day: Int, event: Event) -> Entry {
   Entry { date: january(day), event: format.Flat(event) }
 }
+
+pub fn date(text: Str) -> Date { Date.parse(text) else panic("these dates are all valid") }
+
+pub fn dated(day: Str, event: Event) -> Entry {
+  Entry { date: date(day), event: format.Flat(event) }
+}
