@@ -4,7 +4,7 @@ import tasks
 import server/scenarios { CommandResult, run_command, start_command }
 import ./dossier { Entry }
 import ./events { Contract }
-import ./helpers { contract_for, cut, on }
+import ./helpers { contract_for, cut, on, rates_of }
 import ./money { Money }
 import ./schedule { date_of }
 
@@ -265,4 +265,18 @@ test "a text report's time and memory don't depend on how many cycles there are"
   } else {
     expect printed.contains("Keeping them all costs {(cycles * fee).with_commas()}.00,")
   }
+}
+
+// Ana is held for nothing until the year 9000, and then for 1.00 a day.
+test "a text report stays cheap when a contract with no end has new rates" {
+  terms = Contract { ..contract_for("Ana"), ends: helpers.date("9999-12-31"), cycle_days: 1 }
+  history = List.filled_by(200, at => on(1, cut("e{at}", ["Ana"]))) + [
+    on(1, rates_of("Ana", holding_fee: 0)),
+    on(2, rates_of("Ana", helpers.date("9000-01-01"), 1)),
+  ]
+  file = Dossier { title: "Fizz", contracts: [terms], history }
+  today = helpers.date(each("2027-01-02", "8999-12-31"))
+  limits = tasks.Limits { cpu: :total(1s), memory: 32 << 20 }
+  printed = tasks.isolated(limits: limits, () => render(file, today, none, as_json: false))
+  expect printed.count(" 9000-01-01  9999-12-31     365,242.00 ") == 200
 }

@@ -28,6 +28,8 @@ awk 'BEGIN {
 "$PROGRAM" large.json --on 2029-12-31 > out
 grep -qF 'Keeping them all costs 3,200,000.00,' out
 test "$(grep -c ' 32,800.00  *0.00  *12,000.00 ' out)" = 500
+"$PROGRAM" large.json --on 2029-12-31 --due > out
+test "$(grep -c ' 800.00  e' out)" = 4000
 
 cat > long.json <<'JSON'
 {"title": "Forever",
@@ -92,3 +94,20 @@ awk 'BEGIN {
 }' > renewed.json
 timeout 5 "$PROGRAM" renewed.json --on 9999-12-31 > out
 grep -qF 'Ana  released on 0002-01-01; rebinding needs consent by 9999-12-31' out
+
+# A contract with a cycle for each day has new rates in each month of 9,000 years, all agreed on its
+# first day. Ana is held for nothing until the last of them, which is for December 9000 and on.
+awk 'BEGIN {
+  print "{\"title\": \"Repriced\", \"contracts\": [{\"performer\": \"Ana\", \"starts\": \"0001-01-01\","
+  print "\"ends\": \"9999-12-31\", \"holding_fee\": 5, \"use_fee\": 1, \"cycle_days\": 1}], \"history\": ["
+  for (m = 0; m < 108000; m++)
+    printf "{\"date\": \"0001-01-01\", \"type\": \"rates\", \"performer\": \"Ana\", " \
+      "\"from\": \"%04d-%02d-01\", \"holding_fee\": %d, \"use_fee\": %d},\n",
+      1 + int(m / 12), 1 + m % 12, (m < 107999 ? 0 : 2), m
+  print "{\"date\": \"0001-01-01\", \"type\": \"edit\", \"name\": \"solo\", \"cast\": [\"Ana\"]}]}"
+}' > repriced.json
+timeout 10 "$PROGRAM" repriced.json --on 5000-01-01 > out
+grep -qF 'solo  9000-12-01  9999-12-31     729,816.00' out
+test "$(grep -c '^  Ana  *[0-9]*-..-01 ' out)" = 108000
+timeout 10 "$PROGRAM" repriced.json --on 5000-01-01 --through 9000-12-31 --due > out
+test "$(grep -c ' 2.00  solo$' out)" = 31
