@@ -4,7 +4,10 @@ import json { Json }
 import time { Date }
 import ./commercial { Commercial, Refusal }
 import ./events { Contract, Event, Name }
-import ./history { day_of, explains, explains_all, has_signed, has_versions, is_in_turn, terms_of }
+import ./history {
+  day_of, explains, explains_all, has_no_rival_rates, has_signed, has_versions, is_in_turn,
+  terms_of,
+}
 import ./replay { Replay }
 import ./schedule { Day }
 
@@ -42,8 +45,8 @@ pub fn Dossier.parse(source: [u8]) -> Dossier { json.decode_strict<Dossier>(sour
 pub fn Dossier.as_of(self, date: Date) -> Commercial {
   claim if succeeds { result.today == date.day_number() }
 
-  // Each performer has their contract's terms, and the extensions, the payments and the release
-  // that the history gives them.
+  // Each performer has their contract's terms, and the extensions, the rates, the payments and the
+  // release that the history gives them.
   claim if succeeds {
     has_signed(@contracts, result) and explains_all(@contracts, @history, result)
   }
@@ -130,9 +133,18 @@ fn Dossier.positions_in_order(self) -> List<Int> {
 
 // Fails if two entries of one day would need an order.
 fn Dossier.check_repeats(self) {
+  claim if succeeds { has_no_rival_rates(@history) }
+
   var cuts = Set<(Date, Text)>(), extensions = Set<(Date, Text)>()
   var steps = Set<(Date, Day, Text)>()
   for position, entry in @history {
+    invariant has_no_rival_rates(@history[..position])
+    invariant every earlier in @history[..position] {
+      if earlier.event.value is :rates(rates) {
+        steps.has((earlier.date, rates.first_day(day_of(earlier)), Text(rates.performer)))
+      }
+    }
+
     if entry.event.value is :version(version) and not cuts.add((entry.date, Text(version.name))) {
       fail Mistake.cut_twice(position, version.name)
     }

@@ -7,6 +7,7 @@ import ./history {
   has_cast, has_consented, is_under_contract, late_extension, paid_toward, splits, terms_of,
 }
 import ./report { Report }
+import ./schedule { Day }
 
 // Nobody who was released is bound again, unless the history has their consent since that release.
 pub proof fn rebinding_needs_consent(file: Dossier, name: Text, earlier: Date, later: Date) {
@@ -54,8 +55,8 @@ pub proof fn outliving_a_contract_needs_consent(
   }
 }
 
-// Adding later entries, such as an extension, anywhere in a history changes nobody's contract,
-// release or payments on an earlier date.
+// Adding later entries, such as an extension or new rates, anywhere in a history changes nobody's
+// contract, rates, release or payments on an earlier date.
 pub proof fn later_entries_leave_the_past(
   file: Dossier,
   longer: Dossier,
@@ -69,7 +70,11 @@ pub proof fn later_entries_leave_the_past(
   claim if file.as_of(date) returns ad and longer.as_of(date) returns other {
     if ad.accounts.get(name) is some(account) {
       other.accounts.get(name) is some(same)
-        and same.has_terms_of(account)
+        and same.schedule == account.schedule
+        and (every day: Day {
+          same.holding_rate.on(day) == account.holding_rate.on(day)
+            and same.use_rate.on(day) == account.use_rate.on(day)
+        })
         and same.standing() == account.standing()
         and same.released_on == account.released_on
         and same.received() == account.received()

@@ -4,20 +4,21 @@
 import ./account { Account }
 import ./commercial { Commercial }
 import ./dossier { Dossier, Entry }
-import ./events { Contract }
+import ./events { Contract, Rates }
 import ./money { Money }
 import ./schedule { Day, Schedule }
 
 part lemmas/history
 
-// A contract as it was signed, before any extension.
-pub spec data Terms { performer: Text, schedule: Schedule, holding_fee: Money }
+// A contract as it was signed, before any extension or new rates.
+pub spec data Terms { performer: Text, schedule: Schedule, holding_fee: Money, use_fee: Money }
 
 pub spec fn terms_of(contract: Contract) -> Terms {
   Terms {
     performer: contract.performer,
     schedule: contract.schedule(),
     holding_fee: contract.holding_fee,
+    use_fee: contract.use_fee,
   }
 }
 
@@ -62,6 +63,63 @@ pub spec fn late_extension(history: [Entry], terms: Terms, day: Day) -> Day? {
 
   if day <= terms.schedule.first_day { return none }
   if is_extended_late(history, terms, day) { day } else { late_extension(history, terms, day - 1) }
+}
+
+pub type Kind = holding | use
+
+// An amount for a fee, with the day that it was agreed and the day that it starts.
+pub spec data Price { agreed: Int, from: Int, amount: Money }
+
+// A contract's own prices rank as older than any entry's.
+pub spec fn signed_price(terms: Terms, kind: Kind) -> Price {
+  amount = if kind is :holding { terms.holding_fee } else { terms.use_fee }
+  Price { agreed: Int.min_value(), from: Int.min_value(), amount }
+}
+
+// The later agreement wins, and then the later start. Only a refused file can tie on both.
+pub spec fn Price.yields_to(self, other: Price) -> Bool {
+  if @agreed != other.agreed { return @agreed < other.agreed }
+  if @from != other.from { @from < other.from } else { @amount <= other.amount }
+}
+
+pub spec fn from_of(entry: Entry, rates: Rates) -> Day { (rates.from else entry.date).day_number() }
+
+// Returns the price that an entry gives a fee on `day`, if it's new rates that are dated by `today`
+// and have started by that day, or else the one that was signed.
+pub spec fn price_given(entry: Entry, terms: Terms, kind: Kind, day: Int, today: Int) -> Price {
+  signed = signed_price(terms, kind)
+  :rates(rates) = entry.event.value else return signed
+  amount = (if kind is :holding { rates.holding_fee } else { rates.use_fee }) else return signed
+  agreed = day_of(entry)
+  from = from_of(entry, rates)
+  if rates.performer == terms.performer and agreed <= today and agreed <= from <= day {
+    Price { agreed, from, amount }
+  } else {
+    signed
+  }
+}
+
+// Returns a fee's price on `day`, as it stands once today's entries are in.
+pub spec fn price_on(history: [Entry], terms: Terms, kind: Kind, day: Int, today: Int) -> Price {
+  claim signed_price(terms, kind).yields_to(result)
+  claim every entry in history {
+    price_given(entry, terms, kind, day, today).yields_to(result)
+  }
+
+  claim result == signed_price(terms, kind)
+    or any entry in history { price_given(entry, terms, kind, day, today) == result }
+
+  entry = history.last() else return signed_price(terms, kind)
+  others = price_on(history[..history.size - 1], terms, kind, day, today)
+  given = price_given(entry, terms, kind, day, today)
+  if others.yields_to(given) { given } else { others }
+}
+
+// Returns the holding fee of the cycle that `day` is in, which is the rate on its first day.
+pub spec fn fee_on(history: [Entry], terms: Terms, day: Day) -> Money {
+  schedule = schedule_on(history, terms, day)
+  if not schedule.covers(day) { return 0 }
+  price_on(history, terms, :holding, schedule.start_of(schedule.cycle_on(day)), day).amount
 }
 
 // Adds up what was sent toward one cycle's holding fee, on or before `day`.
@@ -136,7 +194,7 @@ pub spec fn misses_deadline(history: [Entry], terms: Terms, day: Day) -> Bool {
   if not schedule.covers(day) { return false }
   cycle = schedule.cycle_on(day)
   day == schedule.deadline_of(cycle)
-    and paid_in_time(history, terms, cycle, day) < terms.holding_fee
+    and paid_in_time(history, terms, cycle, day) < fee_on(history, terms, day)
 }
 
 // Says whether they've consented since their release and any late extension, and during the cycle
@@ -156,7 +214,7 @@ pub spec fn consent_counts(history: [Entry], terms: Terms, release: Day, day: Da
 pub spec fn is_rebound(history: [Entry], terms: Terms, release: Day, day: Day) -> Bool {
   consent_counts(history, terms, release, day)
     and paid_in_time(history, terms, schedule_on(history, terms, day).cycle_on(day), day)
-      >= terms.holding_fee
+      >= fee_on(history, terms, day)
 }
 
 // Returns the day of their release, if they're released once this day's entries are in.
@@ -203,10 +261,19 @@ pub spec fn has_standing(history: [Entry], terms: Terms, account: Account) -> Bo
     }
 }
 
-// Says whether an account has these terms, and the extensions that the history gives it so far.
+// Says whether an account has the rates that the history gives it so far, on days past and to come.
+pub spec fn has_rates(history: [Entry], terms: Terms, account: Account) -> Bool {
+  every day: Day {
+    account.holding_rate.on(day) == price_on(history, terms, :holding, day, account.today).amount
+      and account.use_rate.on(day) == price_on(history, terms, :use, day, account.today).amount
+  }
+}
+
+// Says whether an account has these terms, and the extensions and rates that the history gives it
+// so far.
 pub spec fn has_terms(history: [Entry], terms: Terms, account: Account) -> Bool {
   account.schedule == schedule_on(history, terms, account.today)
-    and every day: Day { account.holding_rate.on(day) == terms.holding_fee }
+    and has_rates(history, terms, account)
 }
 
 pub spec fn explains(history: [Entry], terms: Terms, account: Account) -> Bool {
@@ -215,11 +282,9 @@ pub spec fn explains(history: [Entry], terms: Terms, account: Account) -> Bool {
     and has_standing(history, terms, account)
 }
 
-// Says whether there's an account for each contract, with its use fee, and no other.
+// Says whether there's an account for each contract, and no other.
 pub spec fn has_signed(contracts: [Contract], ad: Commercial) -> Bool {
-  (every contract in contracts {
-    ad.accounts.get(contract.performer) is some(account) and account.use_fee() == contract.use_fee
-  })
+  (every contract in contracts { ad.accounts.has(contract.performer) })
     and every name, _ in ad.accounts {
       any contract in contracts { contract.performer == name }
     }

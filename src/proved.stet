@@ -3,15 +3,15 @@
 import time { Date }
 import ./account { Account }
 import ./commercial { Commercial }
-import ./events { Event, HoldingPayment }
+import ./events { Event, HoldingPayment, Rates }
 import ./upkeep { Fee }
 
 // What a team might do next. `pay` picks one of the quoted fees that are left, by its position.
 pub type Step = pay(position: Int) | wait_until(Date) | record(Event)
 
 // Gets a quote, takes these steps, and says whether the version is still usable. It skips only a
-// step that the quote doesn't cover: a recut of that version, or a wait past the quote's end or
-// past the deadline of a quoted fee that it hasn't paid.
+// step that the quote doesn't cover: a recut of that version, a raise for a cycle that it quotes,
+// or a wait past the quote's end or past the deadline of a quoted fee that it hasn't paid.
 pub fn follow_quote(edit ad: Commercial, version: Str, horizon: Date?, steps: [Step]) -> Bool {
   require horizon is not some(date) or date.day_number() >= ad.today
 
@@ -54,7 +54,7 @@ spec fn makes_up(fee: Fee, name: Str, account: Account, cycle: Int) -> Bool {
     and fee.cycle == cycle
     and account.schedule.has_cycle(cycle)
     and fee.due.day_number() == account.schedule.deadline_of(cycle)
-    and fee.amount + account.paid_for(cycle) >= account.fee_for(cycle)
+    and fee.amount + account.sent_for(cycle) >= account.fee_for(cycle)
 }
 
 spec fn keeps_cast(fees: [Fee], ad: Commercial, version: Str, through: Int) -> Bool {
@@ -131,16 +131,25 @@ fn record(edit ad: Commercial, event: Event, unpaid: [Fee], version: Str, throug
   claim keeps_cast(unpaid, ad, version, through)
 
   if event is :version(recut) and recut.name == version { return }
+  if event is :rates(rates)
+      and ad.casts[version].has(rates.performer)
+      and raises(rates, ad.accounts[rates.performer], through) {
+    return
+  }
+
   ad.record(event) catch _ { return }
   prove every name in ad.casts[version] { keeps(unpaid, name, ad.accounts[name], through) } by {
     spec before = (old ad).accounts[name]
     spec after = ad.accounts[name]
     prove keeps(unpaid, name, before, through)
-    prove identical(after.holding_rate, before.holding_rate)
-      and after.schedule.has_calendar_of(before.schedule)
+    prove every cycle in 1..=before.schedule.cycle_count() {
+      before.schedule.start_of(cycle) > through or after.fee_for(cycle) <= before.fee_for(cycle)
+    }
+
+    prove after.schedule.has_calendar_of(before.schedule)
     prove after.schedule.last_day >= before.schedule.last_day
     prove after.today == before.today and after.released_on is none
-    prove every cycle: Int { after.paid_for(cycle) >= before.paid_for(cycle) }
+    prove every cycle: Int { after.sent_for(cycle) >= before.sent_for(cycle) }
     prove every cycle: Int {
       if after.misses(cycle, through) {
         before.misses(cycle, through)
@@ -148,4 +157,17 @@ fn record(edit ad: Commercial, event: Event, unpaid: [Fee], version: Str, throug
       }
     }
   }
+}
+
+// Says whether new rates would raise the holding fee of a cycle that starts by `through`.
+fn raises(rates: Rates, account: Account, through: Int) -> Bool {
+  fee = rates.holding_fee else return false
+  from = rates.first_day(account.today)
+  for cycle in 1..account.schedule.cycle_count() + 1 {
+    if from <= account.schedule.start_of(cycle) <= through and fee > account.fee_for(cycle) {
+      return true
+    }
+  }
+
+  false
 }

@@ -71,7 +71,6 @@ pub fn Replay.enter(edit self, entry: Entry) {
     )
   }
 
-  prove every name, account in @ad.accounts { account.use_fee() == before.accounts[name].use_fee() }
   prove every version, cast in @ad.casts {
     has_cast(@done + [entry], version, cast, @ad.today)
   } by {

@@ -5,12 +5,13 @@ pub spec fn ends_by(history: [Entry], day: Day) -> Bool {
   every entry in history { day_of(entry) <= day }
 }
 
-// Says whether two histories tell the same story of a performer's extensions, fees and consents, up
-// to `day`.
+// Says whether two histories tell the same story of a performer's extensions, rates, payments and
+// consents, up to `day`.
 spec fn agree_until(a: [Entry], b: [Entry], terms: Terms, day: Int) -> Bool {
   every last: Day {
     if last <= day {
       last_day(a, terms, last) == last_day(b, terms, last)
+        and fee_on(a, terms, last) == fee_on(b, terms, last)
         and (every cycle: Int {
           paid_in_time(a, terms, cycle, last) == paid_in_time(b, terms, cycle, last)
         })
@@ -59,6 +60,33 @@ proof fn nothing_new(history: [Entry], terms: Terms, today: Day, day: Day) {
   if day > today { nothing_new(history, terms, today, day - 1) }
 }
 
+proof fn no_new_price(history: [Entry], terms: Terms, today: Day, day: Day) {
+  require ends_by(history, today), today <= day
+
+  claim every kind: Kind {
+    every other: Int {
+      price_on(history, terms, kind, other, day) == price_on(history, terms, kind, other, today)
+    }
+  }
+}
+
+// A day's price is settled once that day has come.
+proof fn price_is_settled(history: [Entry], terms: Terms, kind: Kind, day: Day, today: Day) {
+  require day <= today
+
+  claim price_on(history, terms, kind, day, today) == price_on(history, terms, kind, day, day)
+}
+
+proof fn has_fee(history: [Entry], terms: Terms, account: Account, day: Day) {
+  require ends_by(history, account.today), has_terms(history, terms, account)
+  require account.today <= day, account.schedule.covers(day)
+
+  claim fee_on(history, terms, day) == account.fee_for(account.schedule.cycle_on(day))
+
+  nothing_new(history, terms, account.today, day)
+  no_new_price(history, terms, account.today, day)
+}
+
 proof fn consent_waits(history: [Entry], terms: Terms, release: Day, today: Day, day: Day) {
   require ends_by(history, today), terms.schedule.first_day <= today <= day
 
@@ -82,6 +110,11 @@ proof fn stays_released(history: [Entry], terms: Terms, account: Account, day: D
     stays_released(history, terms, account, day - 1)
     nothing_new(history, terms, account.today, day)
     consent_waits(history, terms, release, account.today, day)
+    if account.schedule.covers(account.today) and account.schedule.covers(day) {
+      has_fee(history, terms, account, account.today)
+      has_fee(history, terms, account, day)
+    }
+
     prove not is_rebound(history, terms, release, account.today)
     prove not is_rebound(history, terms, release, day)
   }
@@ -104,6 +137,7 @@ proof fn first_miss_releases(history: [Entry], terms: Terms, account: Account, d
       if release > account.today { not is_rebound(history, terms, release, day) }
     }
 
+    if account.schedule.covers(day - 1) { has_fee(history, terms, account, day - 1) }
     prove misses_deadline(history, terms, day - 1)
       == (account.schedule.covers(day - 1)
         and account.schedule.deadline_of(account.schedule.cycle_on(day - 1)) == day - 1
@@ -118,6 +152,7 @@ pub proof fn explains_wait(history: [Entry], terms: Terms, before: Account, afte
   claim explains(history, terms, after)
 
   nothing_new(history, terms, before.today, after.today)
+  no_new_price(history, terms, before.today, after.today)
   prove has_terms(history, terms, after) and has_payments(history, terms, after)
   if before.released_on is some(release) {
     stays_released(history, terms, before, after.today)
@@ -127,8 +162,8 @@ pub proof fn explains_wait(history: [Entry], terms: Terms, before: Account, afte
   }
 }
 
-// Says whether this is what an entry does to an account, as far as payments, consents and
-// extensions go.
+// Says whether this is what an entry does to an account, as far as payments, consents, extensions
+// and rates go.
 pub spec fn is_entered(entry: Entry, performer: Text, before: Account, after: Account) -> Bool {
   match entry.event.value {
     :consent(consent) if consent.performer == performer => after.follows_consent(before)
@@ -142,15 +177,38 @@ pub spec fn is_entered(entry: Entry, performer: Text, before: Account, after: Ac
     )
       and after.schedule.last_day > before.schedule.last_day
       and after.schedule.last_day >= before.today
+    :rates(rates) if rates.performer == performer => from_of(entry, rates) >= before.today
+      and after.follows_rates(before, from_of(entry, rates), rates.holding_fee, rates.use_fee)
     else => identical(after, before) or after.follows_airing(before)
   }
 }
 
 // An extension has to be entered before any consent or holding payment that's dated on or after it.
+// New rates have to be entered before any such consent, and before the rates that outrank them.
 pub spec fn may_precede(earlier: Entry, entry: Entry) -> Bool {
-  entry.event.value is not :extension(_)
-    or earlier.event.value is not (:consent(_) | :holding_payment(_))
-    or day_of(earlier) < day_of(entry)
+  day_of(earlier) < day_of(entry) or match (earlier.event.value, entry.event.value) {
+    (:consent(_) | :holding_payment(_), :extension(_)) => false
+    (:consent(_), :rates(_)) => false
+    (:rates(older), :rates(rates)) => older.performer != rates.performer
+      or identical(earlier, entry)
+      or (day_of(earlier) == day_of(entry) and from_of(earlier, older) < from_of(entry, rates))
+    else => true
+  }
+}
+
+pub spec fn are_rivals(a: Entry, b: Entry) -> Bool {
+  a.event.value is :rates(first)
+    and b.event.value is :rates(second)
+    and first.performer == second.performer
+    and day_of(a) == day_of(b)
+    and from_of(a, first) == from_of(b, second)
+    and not identical(a, b)
+}
+
+pub spec fn has_no_rival_rates(history: [Entry]) -> Bool {
+  every a in history {
+    every b in history { not are_rivals(a, b) }
+  }
 }
 
 pub spec fn may_follow(history: [Entry], entry: Entry) -> Bool {
@@ -183,6 +241,66 @@ proof fn one_more_payment(history: [Entry], entry: Entry, terms: Terms, cycle: I
   }
 }
 
+proof fn one_more_price(
+  history: [Entry],
+  entry: Entry,
+  terms: Terms,
+  kind: Kind,
+  day: Int,
+  today: Int,
+) {
+  require may_follow(history, entry)
+
+  spec given = price_given(entry, terms, kind, day, today)
+  claim price_on(history + [entry], terms, kind, day, today)
+    == if given == signed_price(terms, kind) {
+      price_on(history, terms, kind, day, today)
+    } else {
+      given
+    }
+}
+
+proof fn entry_is_priced(
+  history: [Entry],
+  entry: Entry,
+  terms: Terms,
+  before: Account,
+  after: Account,
+) {
+  require day_of(entry) == before.today, may_follow(history, entry)
+  require has_rates(history, terms, before), is_entered(entry, terms.performer, before, after)
+
+  claim has_rates(history + [entry], terms, after)
+
+  prove after.today == before.today
+  prove every day: Day {
+    after.holding_rate.on(day)
+      == price_on(history + [entry], terms, :holding, day, after.today).amount
+  } by {
+    one_more_price(history, entry, terms, :holding, day, after.today)
+  }
+
+  prove every day: Day {
+    after.use_rate.on(day) == price_on(history + [entry], terms, :use, day, after.today).amount
+  } by {
+    one_more_price(history, entry, terms, :use, day, after.today)
+  }
+}
+
+// An entry leaves alone the fee of a cycle that began before its day.
+proof fn same_fee(history: [Entry], entry: Entry, terms: Terms, day: Day) {
+  require may_follow(history, entry), schedule_on(history, terms, day).covers(day)
+
+  spec schedule = schedule_on(history, terms, day)
+  spec start = schedule.start_of(schedule.cycle_on(day))
+  claim if start < day_of(entry) or entry.event.value is not :rates(_) {
+    fee_on(history + [entry], terms, day) == fee_on(history, terms, day)
+  }
+
+  one_more_end(history, entry, terms)
+  one_more_price(history, entry, terms, :holding, start, day)
+}
+
 proof fn one_more_consent(history: [Entry], entry: Entry, performer: Text) {
   claim every first: Day {
     every last: Day {
@@ -209,6 +327,7 @@ proof fn entry_is_paid(
   claim has_terms(history + [entry], terms, after) and has_payments(history + [entry], terms, after)
 
   one_more_end(history, entry, terms)
+  entry_is_priced(history, entry, terms, before, after)
   prove after.today == before.today
   prove every cycle: Int {
     after.sent_for(cycle) == paid_in_time(history + [entry], terms, cycle, after.today)
@@ -235,6 +354,15 @@ proof fn same_past(history: [Entry], entry: Entry, terms: Terms, day: Day) {
     }
   } by {
     one_more_payment(history, entry, terms, cycle, last)
+  }
+
+  prove every last: Day {
+    if last <= day {
+      fee_on(history + [entry], terms, last) == fee_on(history, terms, last)
+    }
+  } by {
+    one_more_end(history, entry, terms)
+    if schedule_on(history, terms, last).covers(last) { same_fee(history, entry, terms, last) }
   }
 
   same_release(history + [entry], history, terms, day)
@@ -284,6 +412,7 @@ proof fn release_after_entry(history: [Entry], entry: Entry, terms: Terms) {
     spec schedule = schedule_on(history, terms, day)
     if schedule.covers(day) {
       one_more_payment(history, entry, terms, schedule.cycle_on(day), day)
+      same_fee(history, entry, terms, day)
     }
 
     prove every release: Day {
@@ -319,10 +448,12 @@ pub proof fn explains_entry(
       prove not is_rebound(history, terms, release, before.today)
       if before.schedule.covers(before.today) {
         spec cycle = before.schedule.cycle_on(before.today)
-        prove (before.paid_for(cycle) == before.fee_for(cycle))
+        prove fee_on(history, terms, before.today) == before.fee_for(cycle)
+        prove fee_on(history + [entry], terms, before.today) == after.fee_for(cycle)
+        prove (before.owed_for(cycle) == 0)
           == (paid_in_time(history, terms, cycle, before.today) >= before.fee_for(cycle))
-        prove (after.paid_for(cycle) == before.fee_for(cycle))
-          == (paid_in_time(history + [entry], terms, cycle, before.today) >= before.fee_for(cycle))
+        prove (after.owed_for(cycle) == 0)
+          == (paid_in_time(history + [entry], terms, cycle, before.today) >= after.fee_for(cycle))
         prove consent_counts(history + [entry], terms, release, before.today)
           == (before.has_consent()
             or (entry.event.value is :consent(consent) and consent.performer == terms.performer))
@@ -397,6 +528,26 @@ proof fn same_pay_in_any_order(
   prove later.sum(entry => part_in_time(entry, done, terms, cycle, day)) == 0
 }
 
+proof fn same_price_in_any_order(
+  history: [Entry],
+  done: [Entry],
+  later: [Entry],
+  terms: Terms,
+  today: Day,
+) {
+  require splits(history, done, later, today)
+
+  claim every kind: Kind {
+    every day: Int {
+      every last: Day {
+        if last <= today {
+          price_on(history, terms, kind, day, last) == price_on(done, terms, kind, day, last)
+        }
+      }
+    }
+  }
+}
+
 pub proof fn explains_in_any_order(
   history: [Entry],
   done: [Entry],
@@ -409,6 +560,7 @@ pub proof fn explains_in_any_order(
   claim explains(history, terms, account)
 
   same_end_in_any_order(history, done, later, terms, account.today)
+  same_price_in_any_order(history, done, later, terms, account.today)
   prove every last: Day {
     every cycle: Int {
       if last <= account.today {
@@ -470,17 +622,19 @@ pub proof fn short_fee_lasts(history: [Entry], terms: Terms, cycle: Int, day: Da
 
   spec schedule = schedule_on(history, terms, day)
   spec deadline = schedule.deadline_of(cycle)
-  claim if deadline < day
-      and paid_toward(history, terms.performer, cycle, deadline) < terms.holding_fee {
+  spec fee = price_on(history, terms, :holding, schedule.start_of(cycle), day).amount
+  claim if deadline < day and paid_toward(history, terms.performer, cycle, deadline) < fee {
     released_on(history, terms, day) is not none
       or has_consented(history, terms.performer, schedule.start_of(cycle), day)
   }
 
-  if deadline < day and paid_toward(history, terms.performer, cycle, deadline) < terms.holding_fee {
+  if deadline < day and paid_toward(history, terms.performer, cycle, deadline) < fee {
     if last_day(history, terms, deadline) < deadline {
       end_lasts(history, terms, deadline, day)
     } else {
       prove schedule_on(history, terms, deadline).cycle_on(deadline) == cycle
+      price_is_settled(history, terms, :holding, schedule.start_of(cycle), day)
+      price_is_settled(history, terms, :holding, schedule.start_of(cycle), deadline)
       miss_lasts(history, terms, deadline, day)
     }
   }
@@ -514,7 +668,8 @@ pub proof fn release_has_short_fee(history: [Entry], terms: Terms, day: Day) {
   claim if released_on(history, terms, day) is some(release) {
     cycle = schedule.cycle_on(release - 1)
     schedule.deadline_of(cycle) == release - 1
-      and paid_toward(history, terms.performer, cycle, release - 1) < terms.holding_fee
+      and paid_toward(history, terms.performer, cycle, release - 1)
+        < price_on(history, terms, :holding, schedule.start_of(cycle), day).amount
   }
 
   has_no_gap(history, terms, day)
@@ -522,6 +677,8 @@ pub proof fn release_has_short_fee(history: [Entry], terms: Terms, day: Day) {
   if released_on(history, terms, day) is some(release) {
     spec cycle = schedule.cycle_on(release - 1)
     prove schedule_on(history, terms, release - 1).cycle_on(release - 1) == cycle
+    price_is_settled(history, terms, :holding, schedule.start_of(cycle), day)
+    price_is_settled(history, terms, :holding, schedule.start_of(cycle), release - 1)
     prove every sent: Day {
       if sent < release { not is_over(schedule_on(history, terms, sent), cycle, sent) }
     }
