@@ -74,11 +74,13 @@ pub fn Account.new(
 
   claim result.today == today and result.schedule == schedule
   claim result.has_flat_fees(holding_fee, use_fee)
-  claim result.is_new()
+  claim result.is_new() and result.turnover() == holding_fee * schedule.cycle_count()
 
+  holding_rate = Rate(holding_fee)
+  proof rate.flat_fees(holding_rate, schedule, 1, schedule.cycle_count(), holding_fee)
   var account = Account {
     schedule,
-    holding_rate: Rate(holding_fee),
+    holding_rate,
     use_rate: Rate(use_fee),
     today: min(today, schedule.first_day),
   }
@@ -376,7 +378,11 @@ pub fn Account.change_rates(edit self, from: Day, holding_fee: Amount?, use_fee:
     @fee_for(cycle) == (old self).fee_for(cycle)
   }
 
-  if holding_fee is some(fee) { @holding_rate.change(from, fee) }
+  if holding_fee is some(fee) {
+    @holding_rate.change(from, fee)
+    proof rate.fees_after_change(@holding_rate, old @holding_rate, @schedule, from, fee)
+  }
+
   if use_fee is some(fee) { @use_rate.change(from, fee) }
 
   // A cut can leave a performer who has consented with their whole fee.
@@ -466,6 +472,11 @@ pub fn Account.unapplied(self) -> Money {
   claim never panics
   claim result == @received() - @tallies.entry_list().sum(entry => Money(@paid_for(entry.key)))
 
+  prove @tallies.entry_list().sum(entry => Money(entry.value.holding_sent))
+    == @received() - @sent_too_late
+  prove @tallies.entry_list()
+      .sum(entry => Money(min(entry.value.holding_sent, @fee_for(entry.key))))
+    <= @received()
   @holding_fees_paid()
     - @tallies.entry_list().sum(entry => Money(min(entry.value.holding_sent, @fee_for(entry.key))))
 }
@@ -488,6 +499,10 @@ pub fn Account.credit(self) -> Money {
   claim 0 <= result <= @holding_fees_paid() - @unapplied()
   claim result <= @use_fees() - @unbound_use_fees
 
+  prove @tallies.entry_list().sum(entry => Money(entry.value.holding_sent))
+    == @received() - @sent_too_late
+  prove @tallies.entry_list().sum(entry => Money(entry.value.credit(@fee_for(entry.key))))
+    <= @received()
   @tallies.entry_list().sum(entry => Money(entry.value.credit(@fee_for(entry.key))))
 }
 

@@ -4,7 +4,8 @@ import time { Date }
 import ./dossier { Dossier, Entry }
 import ./events { Contract }
 import ./history {
-  has_cast, has_consented, is_under_contract, late_extension, paid_toward, splits, terms_of,
+  from_of, has_cast, has_consented, is_under_contract, late_extension, paid_toward, splits,
+  terms_of,
 }
 import ./report { Report }
 import ./schedule { Day }
@@ -92,6 +93,42 @@ pub proof fn later_entries_leave_the_past(
         terms_of(contract),
         ad.accounts[name],
       )
+    }
+  }
+}
+
+// Adding new rates anywhere in a history changes no rate before their `from`, and so the fee of no
+// cycle that began before it, whatever the report's date.
+pub proof fn new_rates_leave_earlier_fees(
+  file: Dossier,
+  longer: Dossier,
+  added: Entry,
+  name: Text,
+  date: Date,
+) {
+  require identical(longer.contracts, file.contracts)
+  require is_permutation(longer.history, file.history + [added])
+
+  claim if file.as_of(date) returns ad and longer.as_of(date) returns other {
+    if added.event.value is :rates(rates) and ad.accounts.get(name) is some(account) {
+      other.accounts.get(name) is some(same)
+        and same.schedule == account.schedule
+        and (every day: Day {
+          if day < from_of(added, rates) {
+            same.holding_rate.on(day) == account.holding_rate.on(day)
+              and same.use_rate.on(day) == account.use_rate.on(day)
+          }
+        })
+        and every cycle in 1..=account.schedule.cycle_count() {
+          account.schedule.start_of(cycle) >= from_of(added, rates)
+            or same.fee_for(cycle) == account.fee_for(cycle)
+        }
+    }
+  }
+
+  if file.as_of(date) returns ad and longer.as_of(date) returns _ {
+    if file.contracts.first_where(contract => contract.performer == name) is some(contract) {
+      history.same_before_from(longer.history, file.history, added, terms_of(contract), ad.today)
     }
   }
 }

@@ -4,6 +4,7 @@ import time { Date }
 import ./account { Account }
 import ./commercial { Commercial }
 import ./events { Event, HoldingPayment, Rates }
+import ./money { Amount }
 import ./upkeep { Fee }
 
 // What a team might do next. `pay` picks one of the quoted fees that are left, by its position.
@@ -142,25 +143,76 @@ fn record(edit ad: Commercial, event: Event, unpaid: [Fee], version: Str, throug
     spec before = (old ad).accounts[name]
     spec after = ad.accounts[name]
     prove keeps(unpaid, name, before, through)
-    prove every cycle in 1..=before.schedule.cycle_count() {
-      before.schedule.start_of(cycle) > through or after.fee_for(cycle) <= before.fee_for(cycle)
-    }
-
     prove after.schedule.has_calendar_of(before.schedule)
     prove after.schedule.last_day >= before.schedule.last_day
     prove after.today == before.today and after.released_on is none
     prove every cycle: Int { after.sent_for(cycle) >= before.sent_for(cycle) }
-    prove every cycle: Int {
-      if after.misses(cycle, through) {
-        before.misses(cycle, through)
-          and after.schedule.deadline_of(cycle) == before.schedule.deadline_of(cycle)
-      }
+    if event is :rates(rates) and rates.performer == name {
+      prove after.follows_rates(
+        before,
+        rates.first_day(before.today),
+        rates.holding_fee,
+        rates.use_fee,
+      )
+      prove not is_raised(before, rates.first_day(before.today), rates.holding_fee, through)
+      prove costs_no_more(after, before, through)
+    } else {
+      prove identical(after.holding_rate, before.holding_rate)
+      prove costs_no_more(after, before, through)
     }
+
+    keeps_unless_raised(unpaid, name, before, after, through)
+  }
+}
+
+spec fn costs_no_more(after: Account, before: Account, through: Int) -> Bool {
+  every cycle in 1..=before.schedule.cycle_count() {
+    start = before.schedule.start_of(cycle)
+    start > through or after.holding_rate.on(start) <= before.holding_rate.on(start)
+  }
+}
+
+proof fn keeps_unless_raised(
+  fees: [Fee],
+  name: Str,
+  before: Account,
+  after: Account,
+  through: Int,
+) {
+  require keeps(fees, name, before, through), costs_no_more(after, before, through)
+  require after.schedule.has_calendar_of(before.schedule)
+  require after.schedule.last_day >= before.schedule.last_day
+  require after.today == before.today and after.released_on is none
+  require every cycle: Int { after.sent_for(cycle) >= before.sent_for(cycle) }
+
+  claim keeps(fees, name, after, through)
+
+  prove every cycle: Int {
+    if after.misses(cycle, through) {
+      before.schedule.has_cycle(cycle)
+        and after.schedule.start_of(cycle) == before.schedule.start_of(cycle)
+        and after.schedule.deadline_of(cycle) == before.schedule.deadline_of(cycle)
+    }
+  }
+
+  prove every cycle: Int {
+    if after.misses(cycle, through) {
+      after.fee_for(cycle) <= before.fee_for(cycle) and before.misses(cycle, through)
+    }
+  }
+}
+
+spec fn is_raised(account: Account, from: Int, holding_fee: Amount?, through: Int) -> Bool {
+  fee = holding_fee else return false
+  any cycle in 1..=account.schedule.cycle_count() {
+    from <= account.schedule.start_of(cycle) <= through and fee > account.fee_for(cycle)
   }
 }
 
 // Says whether new rates would raise the holding fee of a cycle that starts by `through`.
 fn raises(rates: Rates, account: Account, through: Int) -> Bool {
+  claim result == is_raised(account, rates.first_day(account.today), rates.holding_fee, through)
+
   fee = rates.holding_fee else return false
   from = rates.first_day(account.today)
   for cycle in 1..account.schedule.cycle_count() + 1 {

@@ -1,4 +1,4 @@
-import ./helpers { air, contract_for, cut, hold, january }
+import ./helpers { air, contract_for, cut, hold, january, rates_of }
 
 // The claim would also hold if every step were skipped, so this checks that they're taken.
 test "following a quote reaches its last day, and waiting past an unpaid fee is skipped" {
@@ -18,4 +18,17 @@ test "following a quote reaches its last day, and waiting past an unpaid fee is 
   account = ad.accounts["Ana"]
   expect ad.date() == january(30) and account.holding_fees_paid() == 1500
   expect account.tally(2).use_fees == 300
+}
+
+test "following a quote takes a cut or a later raise, and skips a raise for a cycle that it quotes" {
+  var ad = Commercial(january(1))
+  ad.sign(contract_for("Ana"))
+  ad.record(cut("solo", ["Ana"]))
+  expect follow_quote(edit ad, "solo", january(20), [
+    :record(rates_of("Ana", january(11), 400)),
+    :record(rates_of("Ana", january(11), 600)),
+    :record(rates_of("Ana", january(12), 700)),
+  ])
+
+  expect [1, 2, 3].map(cycle => ad.accounts["Ana"].fee_for(cycle)) == [500, 400, 700]
 }

@@ -1,4 +1,6 @@
 // One of a performer's two fees, as it changes from day to day.
+part lemmas/rate
+
 import ./money { Amount, Money, max_money }
 import ./schedule { Day, Schedule }
 
@@ -85,7 +87,13 @@ pub fn Rate.total(self, terms: Schedule, first: Int, last: Int) -> Money? {
 
   var total: Money = 0, cycle = first
   while cycle <= last {
+    invariant first <= cycle and (cycle <= last + 1 or cycle == first)
+    invariant total == if cycle == first { 0 } else { @fees_in(terms, first, cycle - 1) }
+
     until = min(@last_cycle_like(terms, cycle), last)
+    proof flat_fees(self, terms, cycle, until, @for_cycle(terms, cycle))
+    proof fees_split(self, terms, first, cycle - 1, until)
+    proof fees_split(self, terms, first, until, last)
     fees = try @for_cycle(terms, cycle).units.checked_mul(until - cycle + 1)
     total = try total.checked_add(Money.units(fees))
     cycle = until + 1

@@ -293,6 +293,15 @@ fn fees_through(performer: Str, account: Account, day: Day) -> List<Fee> {
   last = terms.cycles_started_by(day)
   var fees = List<Fee>(), next = terms.cycles_ended_before(account.today) + 1
   while account.first_unpaid_in(next, last) is some(cycle) {
+    invariant terms.cycles_ended_before(account.today) < next
+      and (next <= last + 1 or fees.is_empty())
+    invariant has_no_repeats(fees)
+    invariant every other: Int {
+      if other < next and needs_fee(account, other, day) {
+        any fee in fees { fee.cycle == other }
+      }
+    }
+
     invariant every fee in fees {
       fee.cycle < next and fee.performer == performer and fee.is_owed_to(account, day)
     }
@@ -300,11 +309,18 @@ fn fees_through(performer: Str, account: Account, day: Day) -> List<Fee> {
     invariant fees.sum(fee => fee.amount)
       == unpaid_in(account, terms.cycles_ended_before(account.today) + 1, next - 1)
 
+    proof paid_cycles_add_nothing(
+      account,
+      terms.cycles_ended_before(account.today) + 1,
+      next,
+      cycle - 1,
+    )
     due = date_of(terms.deadline_of(cycle))
     fees.push(Fee { performer, cycle, due, amount: account.owed_for(cycle) })
     next = cycle + 1
   }
 
+  proof paid_cycles_add_nothing(account, terms.cycles_ended_before(account.today) + 1, next, last)
   fees
 }
 

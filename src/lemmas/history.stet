@@ -578,6 +578,28 @@ pub proof fn explains_in_any_order(
   same_late_extension(history, done, terms, account.today)
 }
 
+pub proof fn same_before_from(
+  longer: [Entry],
+  history: [Entry],
+  added: Entry,
+  terms: Terms,
+  today: Day,
+) {
+  require is_permutation(longer, history + [added])
+
+  claim if added.event.value is :rates(_) {
+    last_day(longer, terms, today) == last_day(history, terms, today)
+  }
+
+  claim every kind: Kind {
+    every day: Int {
+      if added.event.value is :rates(rates) and day < from_of(added, rates) {
+        price_on(longer, terms, kind, day, today) == price_on(history, terms, kind, day, today)
+      }
+    }
+  }
+}
+
 // The next few follow a release from day to day, for harms.stet.
 pub proof fn release_lasts(history: [Entry], terms: Terms, first: Day, day: Day) {
   require first <= day

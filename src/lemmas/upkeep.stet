@@ -32,3 +32,15 @@ proof fn unpaid_is_fees_less_payments(account: Account, first: Int, last: Int) {
 
   if first <= last { unpaid_is_fees_less_payments(account, first, last - 1) }
 }
+
+proof fn paid_cycles_add_nothing(account: Account, first: Int, next: Int, last: Int) {
+  require 1 <= first <= next, last <= account.schedule.cycle_count()
+  require every cycle in next..=last { account.owed_for(cycle) == 0 }
+  decreases max(last, 0)
+
+  claim if next <= last {
+    unpaid_in(account, first, last) == unpaid_in(account, first, next - 1)
+  }
+
+  if next <= last { paid_cycles_add_nothing(account, first, next, last - 1) }
+}
