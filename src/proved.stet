@@ -5,7 +5,7 @@ import ./account { Account }
 import ./commercial { Commercial }
 import ./events { Event, HoldingPayment, Rates }
 import ./money { Amount }
-import ./upkeep { Fee }
+import ./upkeep { Fee, Quote }
 
 // What a team might do next. `pay` picks one of the quoted fees that are left, by its position.
 pub type Step = pay(position: Int) | wait_until(Date) | record(Event)
@@ -21,9 +21,50 @@ pub fn follow_quote(edit ad: Commercial, version: Str, horizon: Date?, steps: [S
   claim result == (old ad).is_usable(version)
 
   offer = upkeep.quote(ad, version, horizon) else return false
-  through = if offer.through is some(last) { Int(last.day_number()) } else { Int.max_value() }
-  var unpaid = offer.fees else panic("a quote lists its fees by default")
-  prove every name in ad.casts[version] { keeps(unpaid, name, ad.accounts[name], through) }
+  through = last_day_of(offer)
+  fees = offer.fees else panic("a quote lists its fees by default")
+  prove every name in ad.casts[version] { keeps(fees, name, ad.accounts[name], through) } by {
+    // These steps make the search shorter and steadier.
+    spec account = ad.accounts[name]
+    prove upkeep.lists_all(fees, name, account, through)
+    prove every fee in fees { fee.performer != name or fee.is_owed_to(account, through) }
+    prove every cycle: Int {
+      if account.misses(cycle, through) { upkeep.needs_fee(account, cycle, through) }
+    }
+  }
+
+  follow(edit ad, fees, version, through, steps)
+  ad.is_usable(version)
+}
+
+// Does the same, but pays the fees due for all the versions in place of this one's quote.
+pub fn follow_fees_due(edit ad: Commercial, version: Str, horizon: Date?, steps: [Step]) -> Bool {
+  require horizon is not some(date) or date.day_number() >= ad.today
+
+  // Paying the fees due, on time, keeps each version usable for as long as its quote says.
+  claim result == (old ad).is_usable(version)
+
+  through = last_day_of(upkeep.quote(ad, version, horizon) else return false)
+  fees = upkeep.fees_due(ad, horizon).map(fee => fee.to_fee())
+  prove every name in ad.casts[version] { keeps(fees, name, ad.accounts[name], through) } by {
+    prove upkeep.is_quoted_until(ad, ad.casts[version], horizon, through)
+    prove upkeep.is_needed_until(ad, name, horizon, through)
+    prove upkeep.lists_all(fees, name, ad.accounts[name], through)
+  }
+
+  follow(edit ad, fees, version, through, steps)
+  ad.is_usable(version)
+}
+
+fn last_day_of(offer: Quote) -> Int {
+  if offer.through is some(last) { last.day_number() } else { Int.max_value() }
+}
+
+fn follow(edit ad: Commercial, take unpaid: List<Fee>, version: Str, through: Int, steps: [Step]) {
+  proved require keeps_cast(unpaid, ad, version, through)
+
+  claim ad.is_usable(version)
+
   for step in steps {
     // The cast is bound, and the fees that are left are enough to keep it so.
     invariant keeps_cast(unpaid, ad, version, through)
@@ -36,8 +77,6 @@ pub fn follow_quote(edit ad: Commercial, version: Str, horizon: Date?, steps: [S
       :record(event) => record(edit ad, event, unpaid, version, through)
     }
   }
-
-  ad.is_usable(version)
 }
 
 // Says whether a performer is bound, and these fees make up all that they could be released for by

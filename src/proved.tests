@@ -32,3 +32,19 @@ test "following a quote takes a cut or a later raise, and skips a raise for a cy
 
   expect [1, 2, 3].map(cycle => ad.accounts["Ana"].fee_for(cycle)) == [500, 400, 700]
 }
+
+test "following the fees due pays for the other versions too" {
+  var ad = Commercial(january(1))
+  for name in ["Ana", "Ben"] {
+    ad.sign(contract_for(name))
+    ad.record(cut(name, [name]))
+  }
+
+  expect follow_fees_due(edit ad, "Ana", january(10), [
+    :pay(0),
+    :wait_until(january(5)),
+    :pay(0),
+    :wait_until(january(10)),
+  ])
+  expect ad.date() == january(10) and ad.is_usable("Ben")
+}

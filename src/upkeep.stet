@@ -75,6 +75,37 @@ pub spec fn is_bill(fees: [Fee], ad: Commercial, cast: [Text], day: Int) -> Bool
     and has_no_repeats(fees)
 }
 
+// Says whether a cast is usable now, and its quote runs at least until `day`.
+pub spec fn is_quoted_until(ad: Commercial, cast: [Text], horizon: Date?, day: Int) -> Bool {
+  (horizon is not some(date) or day <= date.day_number()) and every name in cast {
+    ad.accounts.get(name) is some(account)
+      and account.standing() == :bound
+      and day <= account.schedule.last_day
+  }
+}
+
+// Says whether a performer is in any version whose quote does.
+pub spec fn is_needed_until(ad: Commercial, performer: Text, horizon: Date?, day: Int) -> Bool {
+  any _, cast in ad.casts {
+    cast.has(performer) and is_quoted_until(ad, cast, horizon, day)
+  }
+}
+
+// Says whether these are the fees that any version's quote needs, once each, and no others.
+pub spec fn is_bill_of_all(fees: [Fee], ad: Commercial, horizon: Date?) -> Bool {
+  (every name, account in ad.accounts {
+    every day: Int {
+      if is_needed_until(ad, name, horizon, day) { lists_all(fees, name, account, day) }
+    }
+  })
+    and (every fee in fees {
+      ad.accounts.get(fee.performer) is some(account) and any day: Int {
+        is_needed_until(ad, fee.performer, horizon, day) and fee.is_owed_to(account, day)
+      }
+    })
+    and has_no_repeats(fees)
+}
+
 // Adds up what's missing from the fees of the cycles from `first` to `last`.
 pub spec fn unpaid_in(account: Account, first: Int, last: Int) -> Money {
   require 1 <= first, last <= account.schedule.cycle_count()
@@ -175,43 +206,76 @@ pub fn quote(
 pub fn cost_of_all(ad: Commercial, horizon: Date? = none) -> Money {
   require horizon is not some(date) or date.day_number() >= ad.today
 
-  needed = needed_through(ad, horizon)
-  ad.accounts
-    .map((name, account) => if needed.get(name) is some(day) {
-      cost_through(account, day)
-    } else {
-      Money(0)
-    })
-    .sum()
+  cost_for(ad, needed_through(ad, horizon))
 }
 
 // Lists the fees that make up that cost, by deadline and then in the contracts' order.
 pub fn fees_due(ad: Commercial, horizon: Date? = none) -> List<DueFee> {
   require horizon is not some(date) or date.day_number() >= ad.today
 
+  // It lists every fee that any version's quote needs, once each, and no other.
+  claim is_bill_of_all(result.map(fee => fee.to_fee()), ad, horizon)
+
+  // They add up to the cost of keeping them all.
+  claim result.sum(fee => fee.amount) == cost_of_all(ad, horizon)
+
+  needed = needed_through(ad, horizon)
+  fees = bill_for(ad, needed)
+  proof bill_is_of_all(fees, ad, needed, horizon)
   roles = roles_by_performer(ad, horizon)
-  bill_of_all(ad, horizon).map(fee => {
+  due = fees.map(fee => {
     starts = ad.accounts[fee.performer].schedule.start_of(fee.cycle)
     edits = roles[fee.performer].filter(role => starts <= role.through).map(role => role.version)
     DueFee { due: fee.due, performer: fee.performer, cycle: fee.cycle, amount: fee.amount, edits }
   })
+
+  prove identical(due.map(fee => fee.to_fee()), fees)
+  due
 }
 
 // Returns the last day of a version's quote, if it has one.
 fn quoted_through(ad: Commercial, version: Str, horizon: Date?) -> Day? {
+  proved require ad.casts.has(version)
+
+  claim ad.casts[version].is_empty() or every day: Int {
+    is_quoted_until(ad, ad.casts[version], horizon, day) == (result is some(last) and day <= last)
+  }
+
   if not ad.is_usable(version) or ad.casts[version].is_empty() { return none }
   last_day_quoted(ad, ad.casts[version], horizon)
 }
 
 // Returns the last day that any quote needs each performer for.
 fn needed_through(ad: Commercial, horizon: Date?) -> Map<Text, Day> {
+  claim has_needs(result, ad, horizon)
+
   var needed = Map<Text, Day>()
   for version, cast in ad.casts {
-    through = quoted_through(ad, version, horizon) else continue
-    for name in cast { needed[name] = max(through, needed.get(name) else through) }
+    invariant every name: Text {
+      every day: Int {
+        reaches(needed, name, day) == any other, theirs in ad.casts {
+          not _rest.has(other) and theirs.has(name) and is_quoted_until(ad, theirs, horizon, day)
+        }
+      }
+    }
+
+    if quoted_through(ad, version, horizon) is some(through) {
+      add_needs(edit needed, cast, through)
+    }
   }
 
   needed
+}
+
+fn add_needs(edit needed: Map<Text, Day>, cast: [Text], through: Day) {
+  claim every name: Text {
+    every day: Int {
+      reaches(needed, name, day)
+        == (reaches(old needed, name, day) or (cast.has(name) and day <= through))
+    }
+  }
+
+  for name in cast { needed[name] = max(through, needed.get(name) else through) }
 }
 
 // A usable version that a performer is in, and the last day of its quote.
@@ -229,14 +293,38 @@ fn roles_by_performer(ad: Commercial, horizon: Date?) -> Map<Text, List<Role>> {
   roles
 }
 
-fn bill_of_all(ad: Commercial, horizon: Date?) -> List<Fee> {
-  needed = needed_through(ad, horizon)
+fn cost_for(ad: Commercial, needed: Map<Text, Day>) -> Money {
+  claim result == unpaid_for(ad.accounts.entry_list(), needed)
+
+  var cost: Money = 0
+  for name, account in ad.accounts {
+    if needed.get(name) is some(day) { cost += cost_through(account, day) }
+  }
+
+  cost
+}
+
+// Lists what each performer needs by their own day, in the order that it falls due.
+fn bill_for(ad: Commercial, needed: Map<Text, Day>) -> List<Fee> {
+  claim is_bill_for(result, ad, needed)
+  claim result.sum(fee => fee.amount) == unpaid_for(ad.accounts.entry_list(), needed)
+
   var fees = List<Fee>()
   for name, account in ad.accounts {
+    invariant has_no_repeats(fees) and are_needed(fees, ad, needed)
+    invariant every fee in fees { not _rest.has(fee.performer) }
+    invariant every other, theirs in ad.accounts {
+      if not _rest.has(other) and needed.get(other) is some(day) {
+        lists_all(fees, other, theirs, day)
+      }
+    }
+
     if needed.get(name) is some(day) { fees.append(fees_through(name, account, day)) }
   }
 
+  spec unsorted = fees
   fees.sort_by(fee => fee.due)  // This is stable, so a day's fees stay in the contracts' order.
+  proof bill_for_has_any_order(fees, unsorted, ad, needed)
   fees
 }
 

@@ -44,3 +44,60 @@ proof fn paid_cycles_add_nothing(account: Account, first: Int, next: Int, last: 
 
   if next <= last { paid_cycles_add_nothing(account, first, next, last - 1) }
 }
+
+spec fn reaches(needed: Map<Text, Day>, name: Text, day: Int) -> Bool {
+  needed.get(name) is some(last) and day <= last
+}
+
+spec fn has_needs(needed: Map<Text, Day>, ad: Commercial, horizon: Date?) -> Bool {
+  every name: Text {
+    every day: Int {
+      reaches(needed, name, day) == is_needed_until(ad, name, horizon, day)
+    }
+  }
+}
+
+spec fn unpaid_for(accounts: [MapEntry<Text, Account>], needed: Map<Text, Day>) -> Money {
+  accounts.sum(entry => if needed.get(entry.key) is some(day) {
+    unpaid_by(entry.value, day)
+  } else {
+    0
+  })
+}
+
+spec fn are_needed(fees: [Fee], ad: Commercial, needed: Map<Text, Day>) -> Bool {
+  every fee in fees {
+    ad.accounts.get(fee.performer) is some(account)
+      and needed.get(fee.performer) is some(day)
+      and fee.is_owed_to(account, day)
+  }
+}
+
+spec fn is_bill_for(fees: [Fee], ad: Commercial, needed: Map<Text, Day>) -> Bool {
+  has_no_repeats(fees) and are_needed(fees, ad, needed) and every name, account in ad.accounts {
+    if needed.get(name) is some(day) { lists_all(fees, name, account, day) }
+  }
+}
+
+proof fn bill_for_has_any_order(
+  fees: [Fee],
+  others: [Fee],
+  ad: Commercial,
+  needed: Map<Text, Day>,
+) {
+  require is_permutation(fees, others), is_bill_for(others, ad, needed)
+
+  claim is_bill_for(fees, ad, needed)
+}
+
+proof fn bill_is_of_all(fees: [Fee], ad: Commercial, needed: Map<Text, Day>, horizon: Date?) {
+  require is_bill_for(fees, ad, needed), has_needs(needed, ad, horizon)
+
+  claim is_bill_of_all(fees, ad, horizon)
+
+  prove every fee in fees {
+    needed.get(fee.performer) is some(day)
+      and reaches(needed, fee.performer, day)
+      and is_needed_until(ad, fee.performer, horizon, day)
+  }
+}
