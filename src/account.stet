@@ -324,6 +324,7 @@ pub fn Account.extend(edit self, last_day: Day) {
   proved require @turnover() + @fees_added_by(last_day) <= max_money
 
   claim @follows_extension(old self, last_day)
+  claim @turnover() == old (@turnover() + @fees_added_by(last_day))
 
   // They've been free since it ended, and may have signed with a rival, so it takes a new consent.
   if @standing() == :ended {
@@ -332,6 +333,11 @@ pub fn Account.extend(edit self, last_day: Day) {
   }
 
   @schedule = Schedule { ..@schedule, last_day }
+
+  // The old cycles keep their fees, and the new ones add theirs.
+  spec kept = (old @schedule).cycle_count()
+  proof rate.same_fees(@holding_rate, @schedule, @holding_rate, old @schedule, kept)
+  proof rate.fees_split(@holding_rate, @schedule, 1, kept, @schedule.cycle_count())
 }
 
 pub spec fn Account.fees_added_by(self, last_day: Day) -> Money {
@@ -472,8 +478,6 @@ pub fn Account.unapplied(self) -> Money {
   claim never panics
   claim result == @received() - @tallies.entry_list().sum(entry => Money(@paid_for(entry.key)))
 
-  prove @tallies.entry_list().sum(entry => Money(entry.value.holding_sent))
-    == @received() - @sent_too_late
   prove @tallies.entry_list()
       .sum(entry => Money(min(entry.value.holding_sent, @fee_for(entry.key))))
     <= @received()
@@ -499,8 +503,6 @@ pub fn Account.credit(self) -> Money {
   claim 0 <= result <= @holding_fees_paid() - @unapplied()
   claim result <= @use_fees() - @unbound_use_fees
 
-  prove @tallies.entry_list().sum(entry => Money(entry.value.holding_sent))
-    == @received() - @sent_too_late
   prove @tallies.entry_list().sum(entry => Money(entry.value.credit(@fee_for(entry.key))))
     <= @received()
   @tallies.entry_list().sum(entry => Money(entry.value.credit(@fee_for(entry.key))))

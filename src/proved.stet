@@ -193,11 +193,8 @@ fn record(edit ad: Commercial, event: Event, unpaid: [Fee], version: Str, throug
         rates.holding_fee,
         rates.use_fee,
       )
-      prove not is_raised(before, rates.first_day(before.today), rates.holding_fee, through)
-      prove costs_no_more(after, before, through)
     } else {
       prove identical(after.holding_rate, before.holding_rate)
-      prove costs_no_more(after, before, through)
     }
 
     keeps_unless_raised(unpaid, name, before, after, through)
@@ -225,20 +222,6 @@ proof fn keeps_unless_raised(
   require every cycle: Int { after.sent_for(cycle) >= before.sent_for(cycle) }
 
   claim keeps(fees, name, after, through)
-
-  prove every cycle: Int {
-    if after.misses(cycle, through) {
-      before.schedule.has_cycle(cycle)
-        and after.schedule.start_of(cycle) == before.schedule.start_of(cycle)
-        and after.schedule.deadline_of(cycle) == before.schedule.deadline_of(cycle)
-    }
-  }
-
-  prove every cycle: Int {
-    if after.misses(cycle, through) {
-      after.fee_for(cycle) <= before.fee_for(cycle) and before.misses(cycle, through)
-    }
-  }
 }
 
 spec fn is_raised(account: Account, from: Int, holding_fee: Amount?, through: Int) -> Bool {

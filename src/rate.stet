@@ -87,7 +87,6 @@ pub fn Rate.total(self, terms: Schedule, first: Int, last: Int) -> Money? {
 
   var total: Money = 0, cycle = first
   while cycle <= last {
-    invariant first <= cycle and (cycle <= last + 1 or cycle == first)
     invariant total == if cycle == first { 0 } else { @fees_in(terms, first, cycle - 1) }
 
     until = min(@last_cycle_like(terms, cycle), last)

@@ -223,14 +223,11 @@ pub fn fees_due(ad: Commercial, horizon: Date? = none) -> List<DueFee> {
   fees = bill_for(ad, needed)
   proof bill_is_of_all(fees, ad, needed, horizon)
   roles = roles_by_performer(ad, horizon)
-  due = fees.map(fee => {
+  fees.map(fee => {
     starts = ad.accounts[fee.performer].schedule.start_of(fee.cycle)
     edits = roles[fee.performer].filter(role => starts <= role.through).map(role => role.version)
     DueFee { due: fee.due, performer: fee.performer, cycle: fee.cycle, amount: fee.amount, edits }
   })
-
-  prove identical(due.map(fee => fee.to_fee()), fees)
-  due
 }
 
 // Returns the last day of a version's quote, if it has one.

@@ -83,7 +83,6 @@ proof fn has_fee(history: [Entry], terms: Terms, account: Account, day: Day) {
 
   claim fee_on(history, terms, day) == account.fee_for(account.schedule.cycle_on(day))
 
-  nothing_new(history, terms, account.today, day)
   no_new_price(history, terms, account.today, day)
 }
 
@@ -296,9 +295,6 @@ proof fn same_fee(history: [Entry], entry: Entry, terms: Terms, day: Day) {
   claim if start < day_of(entry) or entry.event.value is not :rates(_) {
     fee_on(history + [entry], terms, day) == fee_on(history, terms, day)
   }
-
-  one_more_end(history, entry, terms)
-  one_more_price(history, entry, terms, :holding, start, day)
 }
 
 proof fn one_more_consent(history: [Entry], entry: Entry, performer: Text) {
@@ -360,9 +356,6 @@ proof fn same_past(history: [Entry], entry: Entry, terms: Terms, day: Day) {
     if last <= day {
       fee_on(history + [entry], terms, last) == fee_on(history, terms, last)
     }
-  } by {
-    one_more_end(history, entry, terms)
-    if schedule_on(history, terms, last).covers(last) { same_fee(history, entry, terms, last) }
   }
 
   same_release(history + [entry], history, terms, day)

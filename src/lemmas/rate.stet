@@ -43,6 +43,7 @@ pub proof fn fees_after_change(after: Rate, before: Rate, terms: Schedule, from:
   claim after.fees_in(terms, 1, last)
     == before.fees_in(terms, 1, last) - before.fees_in(terms, kept + 1, last) + fee * (last - kept)
 
+  // Both totals split at the same cycle, and their first parts are equal.
   fees_split(before, terms, 1, kept, last)
   fees_split(after, terms, 1, kept, last)
   same_fees(after, terms, before, terms, kept)

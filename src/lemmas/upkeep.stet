@@ -94,10 +94,4 @@ proof fn bill_is_of_all(fees: [Fee], ad: Commercial, needed: Map<Text, Day>, hor
   require is_bill_for(fees, ad, needed), has_needs(needed, ad, horizon)
 
   claim is_bill_of_all(fees, ad, horizon)
-
-  prove every fee in fees {
-    needed.get(fee.performer) is some(day)
-      and reaches(needed, fee.performer, day)
-      and is_needed_until(ad, fee.performer, horizon, day)
-  }
 }
