@@ -4,8 +4,8 @@ import time { Date }
 import ./dossier { Dossier, Entry }
 import ./events { Contract }
 import ./history {
-  from_of, has_cast, has_consented, is_under_contract, late_extension, paid_toward, splits,
-  terms_of,
+  from_of, has_cast, has_consented, is_under_contract, late_extension, paid_in_time, paid_toward,
+  price_on, splits, terms_of,
 }
 import ./report { Report }
 import ./schedule { Day }
@@ -93,6 +93,23 @@ pub proof fn later_entries_leave_the_past(
         terms_of(contract),
         ad.accounts[name],
       )
+    }
+  }
+}
+
+// The other claims take a cycle's fee and payment from its account, so here they're tied to the
+// history. The fee is the rate on its first day, and all that came in time counts toward that.
+pub proof fn cycles_have_their_fees(file: Dossier, contract: Contract, date: Date, cycle: Int) {
+  require file.contracts.has(contract)
+
+  spec terms = terms_of(contract)
+  claim if file.as_of(date) returns ad {
+    if ad.accounts.get(contract.performer) is some(account) and account.schedule.has_cycle(cycle) {
+      starts = account.schedule.start_of(cycle)
+      fee = price_on(file.history, terms, :holding, starts, ad.today).amount
+      account.fee_for(cycle) == fee
+        and account.paid_for(cycle) == min(fee, paid_in_time(file.history, terms, cycle, ad.today))
+        and account.use_fee() == price_on(file.history, terms, :use, ad.today, ad.today).amount
     }
   }
 }
