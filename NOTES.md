@@ -44,11 +44,11 @@ None.
 - A performer is bound to the commercial as a whole, so they stay bound while they're paid, even if
   no usable edit has them. An edit with no cast is always usable.
 - An unusable edit has no quote. The report says what rebinding each released performer needs.
-- In a dossier, a day's new rates take effect first, in order of `from`, then its edits and
-  extensions, and its airings last. An edit can't be cut twice on one day, nor a contract extended
-  twice, nor a performer given two sets of rates with one `from`. `Commercial.record` has none of
-  these rules, and takes events in the order of its calls. So there the later of two calls wins, and
-  an airing that's already recorded keeps its fee.
+- In a dossier, a day's new rates take effect first, in order of `from` and then of name. Its edits
+  and extensions are next, and its airings last. An edit can't be cut twice on one day, nor a contract
+  extended twice, nor a performer given two sets of rates with one `from`, even for different fees.
+  `Commercial.record` has none of these rules, and takes events in the order of its calls. So there
+  the later of two calls wins, and an airing that's already recorded keeps its fee.
 - Call `Commercial.sign` by a contract's first deadline. Any later, and a performer who has a holding
   fee starts out released, since a payment can't be backdated.
 - The order of a history's entries decides only how one day's new edits, or its breaches, are listed.

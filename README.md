@@ -25,8 +25,12 @@ are still to be paid until the first of its cast's contracts ends.
 
 - `--on DATE` is the report's date, which is today by default.
 - `--through DATE` quotes only the cycles that start by that date.
+- `--due` lists each fee that makes up the cost of keeping all the edits, by deadline, with the edits
+  that need it. In the JSON, that's a `due` list.
 - `--json` prints JSON, which also lists each fee with its deadline, and each cycle's credit.
-  If contracts have no end, use it with `--through`, or it lists every fee until the year 9999.
+
+If contracts have no end, use `--due` and `--json` with `--through`, or they list every fee until the
+year 9999.
 
 With no file, it reads standard input. It exits with 1 for a mistake in the file, 2 for a bad option
 or a file that can't be read, and 3 if output was lost.
@@ -55,6 +59,7 @@ The history's entries may be in any order. Each has a `date` and a `type`:
 | `use_payment` | `performer`, `amount` | A payment of use fees |
 | `consent` | `performer` | A released performer agrees to be bound again |
 | `extension` | `performer`, `ends` | From this date, their contract ends on a later day |
+| `rates` | `performer`, `from`, `holding_fee`, `use_fee` | New fees, from `from` on. That's `date` by default, and either fee may be left out |
 
 A performer whose fee isn't paid in full by its deadline is released the next day. To bind them
 again takes their consent and the current cycle's fee.
@@ -68,8 +73,17 @@ If that's dated by the contract's last day, whoever was bound stays bound. If it
 performer has been free, and is shown as released. Binding them again then takes the current cycle's
 fee, and a consent that's dated on or after the extension.
 
-Two edits, or two performers, can't have names that differ only in case or in spaces at either end,
-such as "30s" and "30S ". [NOTES.md](NOTES.md) has the finer rules.
+To change a performer's fees, add an entry with the date on which they were agreed:
+
+    {"date": "2026-06-01", "type": "rates", "performer": "Ana", "from": "2026-07-02", "holding_fee": 1000, "use_fee": 350}
+
+An airing costs that day's use fee, and a cycle's holding fee is the rate on its first day. So a cycle
+under way keeps its fee, but a raise can leave a prepaid cycle short. For each fee that it gives, a
+later agreement replaces the older ones from its `from` on. The report's Rates section, and `rates` in
+the JSON, show each change for the performers who have such an entry.
+
+Two edits, or two performers, can't have names that differ only in case, in spaces at either end or in
+how an accent is encoded, such as "30s" and "30S ". [NOTES.md](NOTES.md) has the finer rules.
 
 ## The library
 
@@ -80,7 +94,8 @@ history.stet, harms.stet, proved.stet and lemmas/ are there only for the proofs.
 - `Dossier.as_of(date)` folds a history into a `Commercial`, which has `is_usable` and `is_bound`.
 - To keep one up to date yourself, call its `sign`, `record` and `advance_to`, as
   [examples/library.stet](examples/library.stet) does.
-- `upkeep.quote` prices one edit, and `upkeep.cost_of_all` prices them all.
+- `upkeep.quote` prices one edit, and `upkeep.cost_of_all` prices them all. `upkeep.fees_due` lists
+  the fees in that price, as `Report.of` does with `lists_due: true`.
 - `quote` and `Report.of` list each fee. With `lists_fees: false`, `fees` is none, the costs are the
   same, and a long contract takes no longer than a short one.
 
@@ -88,38 +103,48 @@ history.stet, harms.stet, proved.stet and lemmas/ are there only for the proofs.
 
 ### Proved
 
-These hold for every call that returns. The first seven go from a dossier's entries, in any order, to
+These hold for every call that returns. The first nine go from a dossier's entries, in any order, to
 what `Dossier.as_of` and `Report.of` return.
 
 - The report has each edit that was cut by its date. It calls one usable exactly when all of its
   latest cast are within their contracts and not released, and lists just those as bound.
-- A contract ends on the latest day that it, or an extension dated by the report, gives. Its other
-  terms stay as they were signed.
+- A contract ends on the latest day that it, or an extension dated by the report, gives. Its first
+  day, cycle length and grace stay as they were signed.
+- A fee's rate on any day comes from the latest-dated entry so far that gives that fee and whose
+  `from` has come, with the latest `from` winning a tie, or else from the contract. A cycle's holding
+  fee is the rate on its first day.
+- New rates change no rate before their `from`, and so the fee of no cycle that began before it.
 - A performer is released on the day after a deadline that's missed, or after an end that's extended
   too late, and never otherwise. Anyone whose fees were all paid on time is bound throughout their
   contract, unless it was extended too late.
 - A released performer is bound again exactly when the history has the current cycle's whole fee and
   their own consent, dated in that cycle, and since the release and any late extension. A late
-  payment alone rebinds nobody.
+  payment alone rebinds nobody, and nor do new rates.
 - Once a contract's last day is over, its performer is never bound again without a later consent.
-- An extension changes nobody's contract, standing, release date or payments on an earlier date.
-- Every payment dated by the report counts once, for the performer that it names. A holding payment
-  goes to the cycle that it names, or is kept as unapplied. What came when its cycle was over stays
-  unapplied, even if an extension reopens that cycle.
+- An extension, or new rates, change nobody's contract, rates, standing, release date or payments on
+  an earlier date.
+- Every payment dated by the report counts once, for the performer that it names. All that was sent
+  for a cycle before it ended counts toward its fee as that now stands, and the rest is unapplied.
+  What came when its cycle was over stays unapplied, even if an extension reopens that cycle.
 - A performer's credit is the sum, over their cycles, of the smaller of what was paid toward that
   cycle's holding fee and that cycle's use fees. So no fee is credited twice or in another cycle.
   What they're owed is their use fees, less that credit and their use payments.
-- `Commercial.record` charges an airing once to each of the edit's cast, in the current cycle if
-  they're bound and with no credit if they aren't. No event touches anyone else's account. An airing
-  adds a breach exactly when its edit isn't usable.
+- `Commercial.record` charges an airing once to each of the edit's cast, at that day's use fee, in
+  the current cycle if they're bound and with no credit if they aren't. New rates leave what was
+  charged alone. No event touches anyone else's account. An airing adds a breach exactly when its
+  edit isn't usable.
 - A quote lists what's unpaid for each of its cast's cycles, from the current one to the one that
   its last day is in, once each and with the right deadline. Its cost is their sum, even if it's
   asked not to list them, and its three dates are exact.
-- Paying a quote's fees by their deadlines, in any order, keeps the edit usable through the quote's
-  last day, whatever else is recorded, unless that edit is recut.
+- The fees due are just those that some usable edit's quote needs, once each and with the right
+  amount and deadline. They add up to the cost of keeping all the edits.
+- Paying a quote's fees, or the fees due, by their deadlines and in any order, keeps the edit usable
+  through the quote's last day, whatever else is recorded, unless that edit is recut or the fee of a
+  cycle that its quote covers is raised.
 - `sign` refuses only a second contract. `record` refuses only an unknown name or cycle, a name that's
-  twice in a cast, or an extension that ends before today or no later than its contract. Both also
-  refuse a look-alike name, and money that's too large to add up. A refusal changes nothing.
+  twice in a cast, an extension that ends before today or no later than its contract, or rates that
+  have no fee or start before today. Both also refuse a look-alike name, and money that's too large
+  to add up. A refusal changes nothing.
 - No two performers, and no two edits, have names that look alike. Which names do is only tested.
 - No performer's totals can overflow. Code that changes an `Account` directly has to prove that
   there's room, as `Commercial` does.
@@ -130,18 +155,18 @@ Against a separate day-by-day model, which checks every field of the report:
 
 - That a dossier's airings come after the same day's other entries, and that they add up to the use
   fees and breaches in the report. The proofs follow one airing at a time.
-- The names and date in a breach, and the cost of keeping all the edits.
+- The names and date in a breach. The order of the fees due, and the edits that each one names.
 - A performer's row, apart from their standing, release date and totals: their contract's dates,
-  their cycles, and what rebinding needs. The count of later entries too.
+  their cycles, their rows of rates, and what rebinding needs. The count of later entries too.
 - That a valid dossier is accepted. The proofs about dossiers don't say when one is refused.
 
-On random histories: that an extension leaves the rest of an earlier report alone too, apart from the
-count of later entries.
+On random histories: that an extension, or new rates, leave the rest of an earlier report alone too,
+apart from the count of later entries, and that new rates leave the use fees before their `from` alone.
 
-By examples: reading the file, refusing two cuts of an edit or two extensions of a contract on one
-day, the text and the JSON, the command's options and exit codes, that a quote's fees are in order of
-deadline, that long contracts don't slow the text report, and that a quote's cost and the cost of all
-the edits don't overflow on the largest amounts that are accepted.
+By examples: reading the file, refusing two cuts of an edit, two extensions of a contract or two rates
+entries with one `from` on one day, the text and the JSON, the command's options and exit codes, that
+a quote's fees are in order of deadline, that long contracts don't slow the text report, and that a
+quote's cost and the cost of all the edits don't overflow on the largest amounts that are accepted.
 
 ### Checked as it runs
 
