@@ -20,7 +20,7 @@ test "following a quote reaches its last day, and waiting past an unpaid fee is 
   expect account.tally(2).use_fees == 300
 }
 
-test "following a quote takes a cut or a later raise, and skips a raise for a cycle that it quotes" {
+test "following a quote skips a raise for a cycle that it quotes, but no other rates" {
   var ad = Commercial(january(1))
   ad.sign(contract_for("Ana"))
   ad.record(cut("solo", ["Ana"]))
