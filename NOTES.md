@@ -1,7 +1,9 @@
 # Notes
 
 ## Open questions about the spec
-None.
+- Which unapplied money should a transfer take first? The ticket says that any will do, but it matters
+  if an overpaid cycle's fee is raised afterwards. For now it takes what came too late, and then each
+  cycle's excess, earliest cycle first. So what a raise could still use goes last.
 
 ## Rules that must always hold
 1. An edit is usable only while everyone in it is under contract.
@@ -13,12 +15,14 @@ None.
    payment or use fee goes missing.
 6. Paying what's quoted for an edit, or the fees due, on time, keeps it usable for as long as its
    quote says, unless it's recut or a holding fee is raised afterwards.
-7. An extension, or new rates, change nothing in the report for any earlier date, apart from the
-   count of later entries.
+7. An extension, new rates or a transfer change nothing in the report for any earlier date, apart
+   from the count of later entries.
 8. Someone who was released, or whose contract had ended, is never bound again without their
    recorded consent.
 9. New rates never change the fee of an airing made, or a cycle begun, before their `from`.
 10. The fees due add up to the cost of keeping all the edits.
+11. A transfer never changes the total that anyone has been paid.
+12. Money moves between cycles only by a transfer, and never counts toward two of them.
 
 ## Other rules
 - The first cycle is like any other. If a session fee covers it, record that as its holding payment.
@@ -27,9 +31,13 @@ None.
 - A last cycle that's cut short is quoted its whole fee, even if it has one day. Its deadline is never
   after the contract ends.
 - A holding fee may be paid early or in parts. Money beyond the fee as it now stands, or sent after
-  its cycle has ended, is shown as unapplied. It's never credited or moved to another cycle.
-- A raise can use up an overpayment of its cycle, or leave a prepaid cycle short, with the same
-  deadline. A cut leaves the excess unapplied.
+  its cycle has ended, is shown as unapplied. It isn't credited while it's unapplied.
+- A raise can use up what no transfer has taken of its cycle's overpayment, or leave a prepaid cycle
+  short, with the same deadline. A cut leaves the excess unapplied, even if a transfer put it there.
+- A transfer counts as a holding payment on its date. So it isn't consent, and doesn't undo a missed
+  deadline. A transfer of 0 is accepted for any cycle that hasn't ended.
+- A transfer is checked against the fees and the contract as they stand on its date. Overpaid use fees
+  aren't unapplied money.
 - One holding fee offsets all of its cycle's airings, up to its amount. A part payment is credited
   too, since the performer did get it.
 - An unpaid use fee releases nobody.
@@ -45,13 +53,15 @@ None.
   no usable edit has them. An edit with no cast is always usable.
 - An unusable edit has no quote. The report says what rebinding each released performer needs.
 - In a dossier, a day's new rates take effect first, in order of `from` and then of name. Its edits
-  and extensions are next, and its airings last. An edit can't be cut twice on one day, nor a contract
-  extended twice, nor a performer given two sets of rates with one `from`, even for different fees.
+  and extensions are next, then its payments and consents, then its transfers, and its airings last.
+  An edit can't be cut twice on one day, nor a contract extended twice, nor a performer given two sets
+  of rates with one `from`, even for different fees.
   `Commercial.record` has none of these rules, and takes events in the order of its calls. So there
   the later of two calls wins, and an airing that's already recorded keeps its fee.
 - Call `Commercial.sign` by a contract's first deadline. Any later, and a performer who has a holding
   fee starts out released, since a payment can't be backdated.
-- The order of a history's entries decides only how one day's new edits, or its breaches, are listed.
+- The order of a history's entries decides only how one day's new edits, or its breaches, are listed,
+  and which of a day's transfers is named if together they move too much.
 - Entries dated after the report aren't counted, but a mistake in one is still refused.
 - A performer has one contract, which can be extended many times. An extension counts for nothing
   until its date, so a payment for a cycle that it adds is refused if it's dated earlier.
@@ -63,7 +73,7 @@ None.
   from the day after the old end, unless an earlier one still stands. Only a consent that's dated on
   or after the extension counts, and the extension itself isn't one.
 - After an extension, earlier breaches stay breaches, with no credit, and money that came after its
-  cycle had ended stays unapplied.
+  cycle had ended stays unapplied until it's transferred.
 - An extension is refused if its `ends` is before its own date, or isn't after the contract's last
   day as it then stands.
 - New rates count for nothing until their date. A fee's rate on a day comes from the latest-dated
@@ -83,4 +93,4 @@ None.
   or a no-break space is a space. Any other difference makes two names, such as a missing accent.
 - All of a commercial's fees and payments together must fit in a 64-bit count of cents, after each
   entry. That counts each cycle of each contract at its fee as it then stands, and a use fee when
-  it's charged.
+  it's charged. A transfer adds nothing.
