@@ -13,9 +13,10 @@ pub type Account {
   pub readonly released_on: Day? = none,
   // The day of their latest consent to be rebound, if they've given one since that release.
   pub readonly consented_on: Day? = none,
-  // The cycles that have had a payment or an airing, by number.
+  // The cycles that have had a payment, a transfer or an airing, by number.
   pub readonly tallies: Map<Int, Tally> = Map(),
-  // Holding payments that came after their cycle had ended, and so never pay for it.
+  // Holding payments that came after their cycle had ended, and so never pay for it, less what
+  // transfers have taken of them.
   pub readonly sent_too_late: Amount = 0,
   // Use fees for airings on days when they weren't bound. No holding fee offsets these.
   pub readonly unbound_use_fees: Amount = 0,
@@ -37,7 +38,8 @@ pub type Account {
 
 pub type Standing = not_started | bound | released | ended
 
-// What was sent for one cycle before it ended, and the use fees that its airings ran up.
+// What was sent for one cycle before it ended, with any transfers in or out, and the use fees that
+// its airings ran up.
 pub data Tally { holding_sent: Amount = 0, use_fees: Amount = 0 }
 
 // A credit is worked out from the cycle's totals and never stored, so it can't be applied twice.
@@ -143,6 +145,9 @@ pub fn Account.paid_for(self, cycle: Int) -> Amount { min(@sent_for(cycle), @fee
 
 // Returns what is still to be paid of a cycle's holding fee.
 pub fn Account.owed_for(self, cycle: Int) -> Amount { @fee_for(cycle) - @paid_for(cycle) }
+
+// Returns what a cycle has beyond its fee.
+pub fn Account.excess_of(self, cycle: Int) -> Amount { @sent_for(cycle) - @paid_for(cycle) }
 
 // Says whether waiting until `day`, with no more payments, would miss this cycle's deadline.
 pub spec fn Account.misses(self, cycle: Int, day: Int) -> Bool {
@@ -252,6 +257,33 @@ pub fn Account.pay_holding_fee(edit self, cycle: Int, amount: Amount) {
   @tallies.get_or_insert(cycle, Tally {}).holding_sent += in_time
   @sent_too_late += amount - in_time
   @rebind_if_settled()
+}
+
+// Moves unapplied money to a cycle, where it counts as a holding payment made today.
+pub fn Account.transfer(edit self, cycle: Int, amount: Amount) {
+  require @schedule.has_cycle(cycle), @today <= @schedule.end_of(cycle), amount <= @owed_for(cycle)
+  proved require amount <= @unapplied()
+
+  @take_unapplied(amount)
+  @pay_holding_fee(cycle, amount)
+}
+
+// The money has to leave the cycle that it was sent for, or a raise there would count it again.
+// What came too late goes first, and then the earliest cycle's, so what a raise could use goes
+// last.
+fn Account.take_unapplied(edit self, amount: Amount) {
+  late = min(amount, @sent_too_late)
+  @sent_too_late -= late
+  var left = amount - late
+  for cycle in @overpaid_cycles() {
+    taken = min(left, @excess_of(cycle))
+    @tallies[cycle].holding_sent -= taken
+    left -= taken
+  }
+}
+
+fn Account.overpaid_cycles(self) -> List<Int> {
+  @tallies.keys().filter(cycle => @excess_of(cycle) > 0).sorted()
 }
 
 // Says whether this is what the performer's consent makes of `before`.

@@ -304,3 +304,58 @@ test "a cut rebinds only a performer who has consented" {
   account.change_rates(120, 0, none)
   expect (account.standing() == :bound) == has_consented
 }
+
+test "a transfer pays a cycle from an overpayment, and is credited there" {
+  var account = signed()
+  account.pay_holding_fee(1, 600)
+  account.transfer(2, 500)
+  expect account.unapplied() == 100 and account.holding_fees_paid() == 1100
+  account.advance_to(113)
+  account.charge_use_fee()
+  expect account.standing() == :bound and account.paid_for(1) == 500 and account.credit() == 300
+}
+
+test "a transfer rebinds only a performer who has consented" {
+  var account = lapsed()
+  has_consented = each(true, false)
+  if has_consented { account.give_consent() }
+  account.pay_holding_fee(1, 500)
+  account.transfer(2, 499.99)
+  expect account.standing() == :released
+  account.transfer(2, 0.01)
+  expect (account.standing() == :bound) == has_consented
+}
+
+test "a raise can't use an overpayment that has been transferred" {
+  var account = signed()
+  account.pay_holding_fee(3, 900)
+  account.transfer(2, 300)
+  account.change_rates(120, 900, none)
+  expect account.paid_for(2) == 300 and account.owed_for(3) == 300 and account.unapplied() == 0
+}
+
+test "a transfer takes late money first, and then the earliest cycle's excess" {
+  (amount, late, second, third) =
+    each((50, 50, 600, 600), (150, 0, 550, 600), (250, 0, 500, 550), (300, 0, 500, 500))
+  var account = signed()
+  account.extend(139)
+  account.advance_to(110)
+  for (cycle, sent) in [(3, 600), (2, 600), (1, 100)] {
+    account.pay_holding_fee(cycle, Money(sent))
+  }
+
+  account.transfer(4, Money(amount))
+  expect account.sent_too_late == Money(late)
+  expect [1, 2, 3, 4].map(cycle => account.sent_for(cycle))
+    == [500, second, third, amount].map(sent => Amount(Money(sent)))
+}
+
+test "a cut frees money that was transferred, which can then move again" {
+  var account = signed()
+  account.pay_holding_fee(1, 500)
+  account.transfer(3, 500)
+  account.change_rates(120, 100, none)
+  account.transfer(2, 400)
+  expect [1, 2, 3].map(cycle => account.paid_for(cycle)) == [500, 400, 100]
+  expect account.unapplied() == 0 and account.holding_fees_paid() == 1000
+}
