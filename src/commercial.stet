@@ -3,7 +3,7 @@
 import json { Json }
 import time { Date }
 import ./account { Account }
-import ./events { Contract, Event, Rates }
+import ./events { Contract, Event, Rates, Transfer }
 import ./money { Money, max_money }
 import ./schedule { Day, Schedule, date_of }
 import ./spellings { Spellings, look_alike }
@@ -70,6 +70,9 @@ pub type Refusal =
   | ends_in_the_past(Date)
   | no_new_fee
   | from_the_past(Date)
+  | cycle_is_over(performer: Text, cycle: Int, ended: Date)
+  | more_than_unapplied(performer: Text, unapplied: Money)
+  | more_than_owed(performer: Text, cycle: Int, owed: Money)
   | in_the_past(Date)
   | too_much_money
 
@@ -87,6 +90,11 @@ Refusal is Shown {
       :ends_in_the_past(ends) => "the extension ends on {ends}, which is before its own date"
       :no_new_fee => "new rates need a holding_fee or a use_fee"
       :from_the_past(from) => "the rates start on {from}, which is before their own date"
+      :cycle_is_over(name, cycle, ended) => "cycle {cycle} of \"{name}\" ended on {ended}"
+      :more_than_unapplied(name, unapplied) =>
+        "the transfer is more than the {unapplied} that \"{name}\" has unapplied"
+      :more_than_owed(name, cycle, owed) =>
+        "the transfer is more than the {owed} that cycle {cycle} of \"{name}\" still lacks"
       :in_the_past(date) => "{date} has already passed"
       :too_much_money => "the amounts are too large to add up"
     }
@@ -261,6 +269,7 @@ pub fn Commercial.record(edit self, event: Event) {
     :consent(consent) => @accounts[consent.performer].give_consent()
     :holding_payment(payment) =>
       @accounts[payment.performer].pay_holding_fee(payment.cycle, payment.amount)
+    :transfer(transfer) => @accounts[transfer.performer].transfer(transfer.cycle, transfer.amount)
     :use_payment(payment) => @accounts[payment.performer].pay_use_fees(payment.amount)
     :extension(extension) => @accounts[extension.performer].extend(extension.ends.day_number())
     :rates(rates) => @accounts[rates.performer].change_rates(
@@ -318,8 +327,8 @@ spec fn has_charged(before: Map<Text, Account>, after: Map<Text, Account>, cast:
 }
 
 // Says whether everything that an event names exists, a version doesn't look like another, an
-// extension ends later than its contract and no earlier than today, and new rates have a fee and
-// start no earlier than today.
+// extension ends later than its contract and no earlier than today, new rates have a fee and start
+// no earlier than today, and a transfer moves unapplied money to a cycle that can still use it.
 pub spec fn Commercial.makes_sense_of(self, event: Event) -> Bool {
   match event {
     :version(version) => can_cast(@accounts, version.cast) and not @has_version_like(version.name)
@@ -334,6 +343,11 @@ pub spec fn Commercial.makes_sense_of(self, event: Event) -> Bool {
     :rates(rates) => @accounts.has(rates.performer)
       and (rates.holding_fee is not none or rates.use_fee is not none)
       and (rates.from is not some(from) or from.day_number() >= @today)
+    :transfer(transfer) => @accounts.get(transfer.performer) is some(account)
+      and account.schedule.has_cycle(transfer.cycle)
+      and account.schedule.end_of(transfer.cycle) >= @today
+      and transfer.amount <= account.unapplied()
+      and transfer.amount <= account.owed_for(transfer.cycle)
   }
 }
 
@@ -359,12 +373,8 @@ fn Commercial.check(self, event: Event) {
     :airing(airing) => if not @casts.has(airing.version) {
       fail Refusal.no_such_version(airing.version)
     }
-    :holding_payment(payment) => {
-      @check_signed(payment.performer)
-      if not @accounts[payment.performer].schedule.has_cycle(payment.cycle) {
-        fail Refusal.no_such_cycle(payment.performer, payment.cycle)
-      }
-    }
+    :holding_payment(payment) => @check_cycle(payment.performer, payment.cycle)
+    :transfer(transfer) => @check_transfer(transfer)
     :extension(extension) => {
       @check_signed(extension.performer)
       ends = extension.ends.day_number()
@@ -389,6 +399,25 @@ fn Commercial.check_signed(self, performer: Str) {
   if not @accounts.has(performer) { fail Refusal.no_contract(performer) }
 }
 
+fn Commercial.check_cycle(self, performer: Str, cycle: Int) {
+  @check_signed(performer)
+  if not @accounts[performer].schedule.has_cycle(cycle) {
+    fail Refusal.no_such_cycle(performer, cycle)
+  }
+}
+
+fn Commercial.check_transfer(self, transfer: Transfer) {
+  Transfer { performer, cycle, amount } = transfer
+  @check_cycle(performer, cycle)
+  account = @accounts[performer]
+  ends = account.schedule.end_of(cycle)
+  if ends < @today { fail Refusal.cycle_is_over(performer, cycle, date_of(ends)) }
+  unapplied = account.unapplied()
+  if amount > unapplied { fail Refusal.more_than_unapplied(performer, unapplied) }
+  owed = account.owed_for(cycle)
+  if amount > owed { fail Refusal.more_than_owed(performer, cycle, owed) }
+}
+
 spec fn use_fees_of(accounts: Map<Text, Account>, cast: [Text]) -> Money {
   cast.sum(name => Money(accounts.get(name)?.use_fee() else 0))
 }
@@ -398,7 +427,7 @@ pub spec fn Commercial.money_in(self, event: Event) -> Money {
   require @makes_sense_of(event)
 
   match event {
-    :version(_) | :consent(_) => 0
+    :version(_) | :consent(_) | :transfer(_) => 0
     :holding_payment(payment) => payment.amount
     :use_payment(payment) => payment.amount
     :airing(airing) => use_fees_of(@accounts, @casts.get(airing.version) else [])
@@ -415,7 +444,7 @@ fn Commercial.amount_in(self, event: Event) -> Money {
   claim if succeeds { result == @money_in(event) } else { @turnover + @money_in(event) > max_money }
 
   match event {
-    :version(_) | :consent(_) => 0
+    :version(_) | :consent(_) | :transfer(_) => 0
     :holding_payment(payment) => payment.amount
     :use_payment(payment) => payment.amount
     :airing(airing) => @cost_of_airing(@casts[airing.version])

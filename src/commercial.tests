@@ -1,5 +1,5 @@
 import ./helpers {
-  air, consent_of, contract_for, cut, extension_of, hold, january, pay_use, rates_of,
+  air, consent_of, contract_for, cut, extension_of, hold, january, pay_use, rates_of, transfer_of,
 }
 
 // Returns a commercial on January 12. Ana has been paid for the second cycle, and Ben hasn't.
@@ -189,4 +189,39 @@ test "a new use fee counts toward the limit when it's charged" {
   ad.record(rates_of("Ana", use_fee: 50_000_000_000_000_000))
   ad.record(air("solo"))
   expect ad.record(air("solo")) fails :too_much_money
+}
+
+test "a transfer uses only its own performer's unapplied holding money" {
+  var ad = without_ben()
+  for event in [hold("Ana", 1), pay_use("Ben", 500), consent_of("Ben")] { ad.record(event) }
+  expect ad.record(transfer_of("Ben", 2)) fails :more_than_unapplied("Ben", _)
+  for event in [hold("Ben", 1), transfer_of("Ben", 2)] { ad.record(event) }
+  expect ad.is_usable("duet")
+  expect ad.accounts["Ana"].unapplied() == 500 and ad.accounts["Ben"].unapplied() == 0
+}
+
+test "a transfer needs a cycle that isn't over, the money, and room for it" {
+  var ad = without_ben()
+  for event in [hold("Ben", 1, 300), hold("Ben", 3, 400)] { ad.record(event) }
+  ad.advance_to(january(20))
+  expect ad.record(transfer_of("Cy", 2, 0)) fails :no_contract("Cy")
+  expect ad.record(transfer_of("Ben", each(0, 4), 0)) fails :no_such_cycle("Ben", _)
+  expect ad.record(transfer_of("Ben", 1, 0)) fails :cycle_is_over("Ben", 1, _)
+  expect ad.record(transfer_of("Ben", 2, 300.01)) fails :more_than_unapplied("Ben", _)
+  expect ad.record(transfer_of("Ben", 3, 100.01)) fails :more_than_owed("Ben", 3, _)
+  for event in [transfer_of("Ben", 3, 100), transfer_of("Ben", 2, 200), transfer_of("Ben", 3, 0)] {
+    ad.record(event)
+  }
+
+  ad.advance_to(january(21))
+  expect ad.record(transfer_of("Ben", 2, 0)) fails :cycle_is_over("Ben", 2, _)
+}
+
+test "a transfer adds nothing toward the limit on money" {
+  var ad = Commercial(january(1))
+  ad.sign(contract_for("Ana"))
+  ad.record(hold("Ana", 1, max_money - 1500))
+  expect ad.record(hold("Ana", 2, 0.01)) fails :too_much_money
+  ad.record(transfer_of("Ana", 2))
+  expect ad.accounts["Ana"].holding_fees_paid() == max_money - 1500
 }

@@ -117,8 +117,8 @@ spec fn Dossier.is_in_order(self, order: [Int]) -> Bool {
 }
 
 // Entries have no time of day, so the way that one day's are listed mustn't matter. Its new rates
-// come first, then its edits and extensions, and its airings last. Payments and consents give the
-// same result in any order.
+// come first, then its edits and extensions, then its payments and consents, then its transfers,
+// and its airings last. Payments and consents give the same result in any order, as do transfers.
 fn Dossier.positions_in_order(self) -> List<Int> {
   claim if succeeds {
     @is_in_order(result) and is_permutation(@history, @entries_at(result))
@@ -171,7 +171,8 @@ fn place_of(entry: Entry) -> (Day, Int, Day, Str) {
     :rates(rates) => (day, 0, rates.first_day(day), rates.performer)
     :version(_) | :extension(_) => (day, 1, day, "")
     :consent(_) | :holding_payment(_) | :use_payment(_) => (day, 2, day, "")
-    :airing(_) => (day, 3, day, "")
+    :transfer(_) => (day, 3, day, "")
+    :airing(_) => (day, 4, day, "")
   }
 }
 

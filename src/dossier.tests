@@ -1,5 +1,6 @@
 import ./helpers {
   air, consent_of, contract_for, cut, extension_of, hold, january, on, pay_use, rates_of,
+  transfer_of,
 }
 
 fn dossier_of(history: List<Entry>) -> Dossier {
@@ -21,7 +22,8 @@ const source = """
       \{"date": "2027-01-05", "type": "use_payment", "performer": "Ana", "amount": 12.5},
       \{"date": "2027-01-06", "type": "extension", "performer": "Ana", "ends": "2027-01-31"},
       \{"date": "2027-01-07", "type": "rates", "performer": "Ana", "use_fee": 7},
-      \{"date": "2027-01-08", "type": "rates", "performer": "Ana", "from": "2027-01-09", "holding_fee": 8.25}
+      \{"date": "2027-01-08", "type": "rates", "performer": "Ana", "from": "2027-01-09", "holding_fee": 8.25},
+      \{"date": "2027-01-09", "type": "transfer", "performer": "Ana", "cycle": 2, "amount": 0.75}
     ]
   }
   """
@@ -36,6 +38,7 @@ test "every kind of entry is read" {
     on(6, extension_of("Ana", january(31))),
     on(7, rates_of("Ana", use_fee: 7)),
     on(8, rates_of("Ana", january(9), 8.25)),
+    on(9, transfer_of("Ana", 2, 0.75)),
   ])
 }
 
@@ -56,6 +59,8 @@ test "bad terms, amounts, dates and fields are refused" {
     (`"2027-01-31"`, `"2027-01-31", "holding_fee": 600`),
     ("8.25", "-8.25"),
     (`"use_fee": 7`, `"use_fee": 7, "grace_days": 1`),
+    ("0.75", "-0.75"),
+    (`"cycle": 2, `, ""),
   )
   expect Dossier.parse(source.replace(good, bad)) fails json.Error { .. }
 }
@@ -149,4 +154,18 @@ test "whether a cut makes room for a raise doesn't depend on how they're listed"
   }
 
   expect file.as_of(january(1)) succeeds
+}
+
+test "a transfer comes after its day's rates, extensions and payments, and before its airings" {
+  history = [
+    on(31, air("solo")),
+    on(31, transfer_of("Ana", 4, 600)),
+    on(31, hold("Ana", 1, 600)),
+    on(31, consent_of("Ana")),
+    on(31, extension_of("Ana", january(31))),
+    on(31, rates_of("Ana", holding_fee: 600)),
+    on(1, cut("solo", ["Ana"])),
+  ]
+  ad = dossier_of(if each(true, false) { history } else { history.reversed() }).as_of(january(31))
+  expect ad.is_usable("solo") and ad.breaches.is_empty() and ad.accounts["Ana"].credit() == 300
 }

@@ -39,6 +39,7 @@ pub type Event =
   | airing(Airing)
   | extension(Extension)
   | rates(Rates)
+  | transfer(Transfer)
 
 pub Event is Json {
   tag = :member("type")
@@ -52,6 +53,9 @@ pub data Consent { performer: Name }
 
 // The cycle is named, so that a late payment can't be mistaken for an early one.
 pub data HoldingPayment { performer: Name, cycle: Int, amount: Amount }
+
+// Some of a performer's unapplied money, which then counts as a holding payment toward this cycle.
+pub data Transfer { performer: Name, cycle: Int, amount: Amount }
 
 pub data UsePayment { performer: Name, amount: Amount }
 

@@ -3,7 +3,8 @@ import format
 import time { Date }
 import ./dossier { Entry }
 import ./events {
-  Airing, Consent, Contract, Event, Extension, HoldingPayment, Name, Rates, UsePayment, Version,
+  Airing, Consent, Contract, Event, Extension, HoldingPayment, Name, Rates, Transfer, UsePayment,
+  Version,
 }
 import ./money { Amount }
 
@@ -28,6 +29,10 @@ pub fn consent_of(performer: Name) -> Event { :consent(Consent { performer }) }
 
 pub fn hold(performer: Name, cycle: Int, amount: Amount = 500) -> Event {
   :holding_payment(HoldingPayment { performer, cycle, amount })
+}
+
+pub fn transfer_of(performer: Name, cycle: Int, amount: Amount = 500) -> Event {
+  :transfer(Transfer { performer, cycle, amount })
 }
 
 pub fn pay_use(performer: Name, amount: Amount) -> Event {

@@ -129,6 +129,31 @@ test "each mistake in new rates is put in words" with scenarios {
   })
 }
 
+test "each mistake in a transfer is put in words" with scenarios {
+  (fields, message) = each(
+    (`"Di", "cycle": 4, "amount": 1`, `"Di" has no contract`),
+    (`"Ana", "cycle": 5, "amount": 1`, `the contract of "Ana" has no cycle 5`),
+    (`"Ana", "cycle": 2, "amount": 1`, `cycle 2 of "Ana" ended on 2026-11-29`),
+    (
+      `"Ana", "cycle": 4, "amount": 901`,
+      `the transfer is more than the 900.00 that "Ana" has unapplied`,
+    ),
+    (
+      `"Ana", "cycle": 4, "amount": 801`,
+      `the transfer is more than the 800.00 that cycle 4 of "Ana" still lacks`,
+    ),
+  )
+  entries = """
+    "history": [
+    \{"date": "2027-01-15", "type": "holding_payment", "performer": "Ana", "cycle": 1, "amount": 900},
+    \{"date": "2027-01-15", "type": "transfer", "performer": {fields}},
+    """
+  with_tool(() => {
+    expect run_command("", input: example_with(`"history": [`, entries))
+      == CommandResult { exit_code: 1, stderr: "holdfee: \"history[1]\": {message}\n" }
+  })
+}
+
 test "a bad command line or a missing file exits with 2" with scenarios {
   with_tool(() => {
     expect run_command("x")

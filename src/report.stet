@@ -43,7 +43,7 @@ pub data PerformerRow {
   credit: Money,
   use_fees_paid: Money,
   use_fees_owed: Money,
-  // These are the cycles that have had a payment or an airing.
+  // These are the cycles that have had a payment, a transfer or an airing.
   cycles: List<CycleRow>,
   // This is none if they've had no new rates.
   rates: List<RateRow>? = none,
