@@ -261,8 +261,8 @@ pub fn Account.pay_holding_fee(edit self, cycle: Int, amount: Amount) {
 
 // Moves unapplied money to a cycle, where it counts as a holding payment made today.
 pub fn Account.transfer(edit self, cycle: Int, amount: Amount) {
-  require @schedule.has_cycle(cycle), @today <= @schedule.end_of(cycle), amount <= @owed_for(cycle)
-  proved require amount <= @unapplied()
+  proved require @schedule.has_cycle(cycle) and @today <= @schedule.end_of(cycle)
+  proved require amount <= @unapplied() and amount <= @owed_for(cycle)
 
   @take_unapplied(amount)
   @pay_holding_fee(cycle, amount)
@@ -276,6 +276,7 @@ fn Account.take_unapplied(edit self, amount: Amount) {
   @sent_too_late -= late
   var left = amount - late
   for cycle in @overpaid_cycles() {
+    if left == 0 { return }
     taken = min(left, @excess_of(cycle))
     @tallies[cycle].holding_sent -= taken
     left -= taken
@@ -283,7 +284,8 @@ fn Account.take_unapplied(edit self, amount: Amount) {
 }
 
 fn Account.overpaid_cycles(self) -> List<Int> {
-  @tallies.keys().filter(cycle => @excess_of(cycle) > 0).sorted()
+  overpaid = @tallies.entry_list().filter(entry => entry.value.holding_sent > @fee_for(entry.key))
+  overpaid.map(entry => entry.key).sorted()
 }
 
 // Says whether this is what the performer's consent makes of `before`.

@@ -111,3 +111,40 @@ grep -qF 'solo  9000-12-01  9999-12-31     729,816.00' out
 test "$(grep -c '^  Ana  *[0-9]*-..-01 ' out)" = 108000
 timeout 10 "$PROGRAM" repriced.json --on 5000-01-01 --through 9000-12-31 --due > out
 test "$(grep -c ' 2.00  solo$' out)" = 31
+
+# 500 performers are each paid for 41 cycles at once, but all toward the first. Transfers then spread
+# it over the others.
+awk 'BEGIN {
+  print "{\"title\": \"Lump sums\", \"contracts\": ["
+  for (p = 0; p < 500; p++)
+    printf "%s{\"performer\": \"p%d\", \"starts\": \"2020-01-01\", \"ends\": \"2031-12-31\", " \
+      "\"holding_fee\": 800, \"use_fee\": 3}\n", p ? "," : "", p
+  print "], \"history\": ["
+  for (p = 0; p < 500; p++) {
+    printf "%s{\"date\": \"2020-01-01\", \"type\": \"holding_payment\", \"performer\": \"p%d\", " \
+      "\"cycle\": 1, \"amount\": 32800}\n", p ? "," : "", p
+    for (t = 0; t < 200; t++)
+      printf ",{\"date\": \"2020-02-01\", \"type\": \"transfer\", \"performer\": \"p%d\", " \
+        "\"cycle\": %d, \"amount\": 160}\n", p, 2 + t % 40
+  }
+  print "]}"
+}' > lumps.json
+timeout 10 "$PROGRAM" lumps.json --on 2029-12-31 > out
+test "$(grep -c ' bound, in cycle 41 ' out)" = 500
+test "$(grep -c ' 32,800.00  *0.00 ' out)" = 500
+
+# One performer is paid twice for each of 5,000 cycles, and each extra fee is moved to its own cycle.
+awk 'BEGIN {
+  print "{\"title\": \"Twice\", \"contracts\": [{\"performer\": \"Ana\", \"starts\": \"2000-01-01\","
+  print "\"ends\": \"9999-12-31\", \"holding_fee\": 1, \"use_fee\": 1, \"cycle_days\": 1}], \"history\": ["
+  for (c = 1; c <= 5000; c++) {
+    printf "{\"date\": \"2000-01-01\", \"type\": \"holding_payment\", \"performer\": \"Ana\", " \
+      "\"cycle\": %d, \"amount\": 2},\n", c
+    printf "{\"date\": \"2000-01-01\", \"type\": \"transfer\", \"performer\": \"Ana\", " \
+      "\"cycle\": %d, \"amount\": 1},\n", 5000 + c
+  }
+  print "{\"date\": \"2000-01-01\", \"type\": \"edit\", \"name\": \"solo\", \"cast\": [\"Ana\"]}]}"
+}' > twice.json
+timeout 20 "$PROGRAM" twice.json --on 2020-01-01 > out
+grep -qF 'solo  2027-05-19 ' out
+grep -q ' 10,000.00  *0.00 ' out
