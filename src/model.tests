@@ -5,7 +5,9 @@ import ./account { Standing }
 import ./commercial { Breach, Commercial }
 import ./dossier { Dossier, Entry }
 import ./events { Contract }
-import ./helpers { air, consent_of, cut, extension_of, hold, january, on, pay_use, rates_of }
+import ./helpers {
+  air, consent_of, cut, extension_of, hold, january, on, pay_use, rates_of, transfer_of,
+}
 import ./money { Amount, Money }
 import ./report { CycleRow, PerformerRow, RateRow, Rebinding, Report }
 import ./schedule
@@ -37,6 +39,7 @@ type Step =
   | recut(has_ana: Bool, has_ben: Bool)
   | extension(Who, extra_days: Few)
   | rates(Who, delay: Few?, holding_fee: Few?, use_fee: Few?)
+  | transfer(Who, cycles_ahead: Few, amount: Few)
 
 data World { ana: Deal, ben: Deal, steps: List<(Day, Step)> }
 
@@ -164,7 +167,7 @@ fn World.dossier(self) -> Dossier {
           Who.all.filter(who => if who is :ana { has_ana } else { has_ben }).map(who => who.name),
         )
       }
-      :extension(_, _) | :rates(_, _, _, _) => continue
+      :extension(_, _) | :rates(_, _, _, _) | :transfer(_, _, _) => continue
     }
 
     file.history.push(on(day, event))
@@ -193,7 +196,20 @@ fn World.dossier(self) -> Dossier {
     }
   }
 
+  @add_transfers(edit file.history)
   file
+}
+
+// Each is for a cycle that isn't over, and is cut down to the most that's allowed.
+fn World.add_transfers(self, edit history: List<Entry>) {
+  for (day, step) in @steps.sorted_by(dated => dated.0) {
+    :transfer(who, cycles_ahead, amount) = step else continue
+    cycles = cycles_on(history, who, @deal(who), day)
+    first = cycles.find_where(days => days[days.size - 1] >= day) else continue
+    cycle = 1 + first + cycles_ahead % (cycles.size - first)
+    most = most_to_transfer(history, who, @deal(who), cycle, day)
+    history.push(on(day, transfer_of(who.name, cycle, min(Money(amount), most))))
+  }
 }
 
 // Adds up what was sent for a cycle by this day.
@@ -218,9 +234,66 @@ fn sent_in_term(history: [Entry], who: Who, deal: Deal, cycle: Int, day: Int) ->
   })
 }
 
+// One coin of a transfer. It comes from no cycle if it was paid too late.
+data Move { day: Int, from: Int?, to: Int }
+
+// Returns what the moves so far have added to a cycle, which is negative if they took from it.
+fn gained(moves: [Move], cycle: Int, day: Int) -> Money {
+  Money(moves.count(move => move.day <= day and move.to == cycle))
+    - Money(moves.count(move => move.day <= day and move.from == cycle))
+}
+
+fn held(history: [Entry], moves: [Move], who: Who, deal: Deal, cycle: Int, day: Int) -> Money {
+  sent_in_term(history, who, deal, cycle, day) + gained(moves, cycle, day)
+}
+
+// Returns the money that came too late and hasn't been moved, and then what each cycle has beyond
+// its fee, which is negative if it's short.
+fn balances(
+  history: [Entry],
+  moves: [Move],
+  who: Who,
+  deal: Deal,
+  today: Int,
+) -> (Money, List<Money>) {
+  var late = -Money(moves.count(move => move.day <= today and move.from is none))
+  var extras = List<Money>()
+  for at, days in cycles_on(history, who, deal, today) {
+    in_time = sent_in_term(history, who, deal, at + 1, min(today, days[days.size - 1]))
+    late += sent(history, who, at + 1, today) - in_time
+    fee = cycle_fee(history, who, deal, at + 1, today)
+    extras.push(in_time + gained(moves, at + 1, today) - fee)
+  }
+
+  (late, extras)
+}
+
+// Carries out their transfers one coin at a time, since every amount here is whole.
+fn moves_of(history: [Entry], who: Who, deal: Deal) -> List<Move> {
+  var moves = List<Move>()
+  transfers = history.filter(entry => entry.event.value is :transfer(_))
+  for entry in transfers.sorted_by(entry => entry.date) {
+    :transfer(transfer) = entry.event.value else continue
+    if transfer.performer != who.name { continue }
+    for _ in 0..transfer.amount.units / 100 {
+      (late, extras) = balances(history, moves, who, deal, entry.date.day)
+      from = if late > 0 { none } else { extras.find_where(extra => extra > 0).map(at => at + 1) }
+      moves.push(Move { day: entry.date.day, from, to: transfer.cycle })
+    }
+  }
+
+  moves
+}
+
+fn most_to_transfer(history: [Entry], who: Who, deal: Deal, cycle: Int, today: Int) -> Money {
+  (late, extras) = balances(history, moves_of(history, who, deal), who, deal, today)
+  min(late + extras.sum(extra => max(extra, 0)), max(-extras[cycle - 1], 0))
+}
+
 fn bound_days(history: [Entry], who: Who, deal: Deal) -> List<Int> {
   extensions = history.filter(entry => entry.event.value is :extension(_))
   rates = history.filter(entry => entry.event.value is :rates(_))
+  moves = moves_of(history, who, deal)
   var bound = List<Int>(), is_free = false
   for at, days in cycles_on(extensions, who, deal, 31) {
     var has_consented = false
@@ -232,7 +305,7 @@ fn bound_days(history: [Entry], who: Who, deal: Deal) -> List<Int> {
 
       if day > last_day(extensions, who, deal, day) { continue }
       is_paid =
-        sent_in_term(history, who, deal, at + 1, day) >= cycle_fee(rates, who, deal, at + 1, day)
+        held(history, moves, who, deal, at + 1, day) >= cycle_fee(rates, who, deal, at + 1, day)
       if is_free and history.has(on(day, consent_of(who.name))) { has_consented = true }
       if has_consented and is_paid { is_free = false }
       if not is_free { bound.push(day) }
@@ -265,10 +338,11 @@ fn World.may_run(self, history: [Entry], version: Str, day: Int) -> Bool {
 fn use_fees_owed(history: [Entry], who: Who, deal: Deal, today: Int) -> Money {
   bound = bound_days(history, who, deal)
   cycles = cycles_on(history, who, deal, today)
+  moves = moves_of(history, who, deal)
   var unspent = List.filled_by(cycles.size, at => {
     min(
       cycle_fee(history, who, deal, at + 1, today),
-      sent_in_term(history, who, deal, at + 1, min(today, cycles[at].max() else 0)),
+      held(history, moves, who, deal, at + 1, min(today, cycles[at].max() else 0)),
     )
   })
 
@@ -338,20 +412,23 @@ fn days_aired(history: [Entry], who: Who, today: Int) -> List<Int> {
 fn cycle_rows(history: [Entry], who: Who, deal: Deal, today: Int) -> List<CycleRow> {
   bound = bound_days(history, who, deal)
   aired = days_aired(history, who, today)
+  moves = moves_of(history, who, deal)
   var rows = List<CycleRow>()
   for at, days in cycles_on(history, who, deal, today) {
     airings = aired.filter(day => days.has(day) and bound.has(day))
-    has_payment = history.any(entry => {
-      entry.date.day <= today
-        and entry.event.value is :holding_payment(payment)
-        and (payment.performer == who.name and payment.cycle == at + 1)
-    })
+    has_payment = history.any(
+      entry => entry.date.day <= today and match entry.event.value {
+        :holding_payment(payment) => payment.performer == who.name and payment.cycle == at + 1
+        :transfer(transfer) => transfer.performer == who.name and transfer.cycle == at + 1
+        else => false
+      }
+    )
 
     if airings.is_empty() and not has_payment { continue }
 
     ends = days[days.size - 1]
     fee = cycle_fee(history, who, deal, at + 1, today)
-    holding_paid = min(fee, sent_in_term(history, who, deal, at + 1, min(today, ends)))
+    holding_paid = min(fee, held(history, moves, who, deal, at + 1, min(today, ends)))
     use_fees = airings.sum(day => airing_fee(history, who, deal, day))
     rows.push(CycleRow {
       cycle: at + 1,
@@ -371,7 +448,8 @@ fn cycle_rows(history: [Entry], who: Who, deal: Deal, today: Int) -> List<CycleR
 fn release_day(history: [Entry], who: Who, deal: Deal, today: Int) -> Int? {
   last_bound = try bound_days(history, who, deal).last_where(day => day <= today)
   last_cycle = cycles_on(history, who, deal, today).size
-  is_paid_up = sent_in_term(history, who, deal, last_cycle, last_bound)
+  moves = moves_of(history, who, deal)
+  is_paid_up = held(history, moves, who, deal, last_cycle, last_bound)
     >= cycle_fee(history, who, deal, last_cycle, today)
   has_served = last_bound == last_day(history, who, deal, today) and is_paid_up
   if last_bound == today or has_served { return none }
@@ -386,12 +464,13 @@ fn to_rebind(history: [Entry], who: Who, deal: Deal, today: Int) -> Rebinding? {
   late_extension = days.last_where(day => day <= today and wakes_up_free(history, who, deal, day))
   since = max(released, late_extension else released)
   fee = cycle_fee(history, who, deal, at + 1, today)
+  moves = moves_of(history, who, deal)
   Rebinding {
     needs_consent: not days.any(
       day => since <= day <= today and history.has(on(day, consent_of(who.name)))
     ),
     cycle: at + 1,
-    amount: max(fee - sent_in_term(history, who, deal, at + 1, today), 0),
+    amount: max(fee - held(history, moves, who, deal, at + 1, today), 0),
     cycle_ends: january(days[days.size - 1]),
   }
 }
@@ -483,10 +562,11 @@ fn World.fees_due(
   var fees = List<upkeep.DueFee>()
   for who in Who.all {
     deal = @deal(who)
+    moves = moves_of(history, who, deal)
     for at, days in cycles_on(history, who, deal, today) {
       ends = days[days.size - 1]
       amount = cycle_fee(history, who, deal, at + 1, today)
-        - sent_in_term(history, who, deal, at + 1, today)
+        - held(history, moves, who, deal, at + 1, today)
       if ends < today or days[0] > horizon or amount <= 0 { continue }
       edits = usable.filter(version => {
         cast = cast_on(history, version, today)
@@ -739,6 +819,79 @@ test "new rates change no earlier report, and no fee from before their `from`" {
   }
 }
 
+// Adds transfers to a repriced world, with payments for its later cycles so that a raise often
+// follows a transfer from the same cycle.
+fn transferred_world(edit rng: random.Rng) -> World {
+  var world = repriced_world(edit rng)
+  for _ in 0..10 {
+    who = Who.all[rng.below(2)]
+    world.steps.push((1 + rng.below(4), :holding(who, rng.below(5), rng.below(5))))
+    world.steps.push((1 + rng.below(12), :transfer(who, rng.below(5), rng.below(5))))
+  }
+
+  world
+}
+
+test "transfers agree with the model" {
+  var rng = random.new(each(0..100))
+  world = transferred_world(edit rng)
+  check_against_model(world)
+  check_quotes(world, if rng.below(2) == 0 { none } else { 1 + rng.below(16) })
+}
+
+test "the reports of transfers agree with the model" {
+  var rng = random.new(each(0..60))
+  world = transferred_world(edit rng)
+  check_report(world, if rng.below(2) == 0 { none } else { 1 + rng.below(16) })
+}
+
+test "a transfer may be as large as the model allows, and not a cent more" {
+  var rng = random.new(each(0..100))
+  world = transferred_world(edit rng)
+  file = world.dossier()
+  who = Who.all[rng.below(2)]
+  day = 1 + rng.below(16)
+  history = file.history.filter(entry => entry.date.day <= day)
+  for at, days in cycles_on(history, who, world.deal(who), day) {
+    most = most_to_transfer(history, who, world.deal(who), at + 1, day)
+    for amount in [most, most + 0.01] {
+      longer = Dossier {
+        ..file,
+        history: history + [on(day, transfer_of(who.name, at + 1, amount))],
+      }
+
+      if amount == most and day <= days[days.size - 1] {
+        expect longer.as_of(january(day)) succeeds
+      } else {
+        expect longer.as_of(january(day)) fails :entry(_, _)
+      }
+    }
+  }
+}
+
+// Later transfers may rely on the one that's taken out, so they go with it.
+test "a transfer changes no earlier report, and nobody's total on any date" {
+  var rng = random.new(each(0..40))
+  file = transferred_world(edit rng).dossier()
+  for transfer in file.history.filter(entry => entry.event.value is :transfer(_)) {
+    without = Dossier {
+      ..file,
+      history: file.history.filter(entry => {
+        entry.date < transfer.date or entry.event.value is not :transfer(_)
+      }),
+    }
+
+    for day in 1..=21 {
+      before = Report.of(without, january(day))
+      after = Report.of(file, january(day))
+      later_entries = before.later_entries + file.history.size - without.history.size
+      expect day >= transfer.date.day or after == Report { ..before, later_entries }
+      expect after.performers.map(row => (row.holding_fees_paid, row.use_fees_paid))
+        == before.performers.map(row => (row.holding_fees_paid, row.use_fees_paid))
+    }
+  }
+}
+
 // Which of a day's edits or breaches is listed first does follow the file, so those are sorted.
 fn sorted_report(file: Dossier, day: Int) -> Report {
   var report = Report.of(file, january(day))
@@ -749,10 +902,11 @@ fn sorted_report(file: Dossier, day: Int) -> Report {
 
 test "the order of a history's entries doesn't matter" {
   var rng = random.new(each(0..100))
-  world = match each(0..3) {
+  world = match each(0..4) {
     0 => busy_world(edit rng)
     1 => extended_world(edit rng)
-    else => repriced_world(edit rng)
+    2 => repriced_world(edit rng)
+    else => transferred_world(edit rng)
   }
 
   file = world.dossier()
