@@ -1,4 +1,6 @@
 // One performer's side of a commercial: what they've been paid, and whether they're still bound.
+part lemmas/account
+
 import ./events { Contract }
 import ./money { Amount, Money, max_money }
 import ./rate { Rate }
@@ -24,6 +26,8 @@ pub type Account {
 }
   // Its totals can't overflow. Whoever adds to them has to prove that there's room.
   claim @turnover() <= max_money
+
+  claim every cycle, _ in @tallies { cycle >= 1 }
 
   // Nobody is held past a cycle's deadline without its whole fee.
   claim if @released_on is none and @current_cycle() is some(cycle) {
@@ -251,6 +255,7 @@ pub fn Account.pay_holding_fee(edit self, cycle: Int, amount: Amount) {
 
   claim never panics
   claim @follows_holding_payment(old self, cycle, amount)
+  claim @unapplied() + @paid_for(cycle) == old (@unapplied() + @paid_for(cycle)) + amount
 
   is_over = @today > @schedule.end_of(cycle)
   in_time: Amount = if is_over { 0 } else { amount }
@@ -259,12 +264,56 @@ pub fn Account.pay_holding_fee(edit self, cycle: Int, amount: Amount) {
   @rebind_if_settled()
 }
 
+// Adds up the unapplied money that a transfer takes before it comes to this cycle's excess.
+pub spec fn Account.unapplied_before(self, cycle: Int) -> Money {
+  claim result >= @sent_too_late
+
+  @sent_too_late + @tallies.entry_list()
+    .sum(entry => Money(if entry.key < cycle { @excess_of(entry.key) } else { 0 }))
+}
+
+// Returns how much of a cycle's excess a transfer of this amount takes.
+pub spec fn Account.taken_from(self, cycle: Int, amount: Money) -> Money {
+  min(max(amount - @unapplied_before(cycle), 0), @excess_of(cycle))
+}
+
+// Says whether this is what a transfer to one cycle makes of `before`.
+pub spec fn Account.follows_transfer(self, before: Account, cycle: Int, amount: Money) -> Bool {
+  identical(self, Account {
+    ..before,
+    tallies: @tallies,
+    sent_too_late: @sent_too_late,
+    released_on: @released_on,
+    consented_on: @consented_on,
+  })
+    and amount <= before.owed_for(cycle)
+    // No money changes hands. It leaves where it was, and goes to the cycle that was named.
+    and @received() == before.received()
+    and @charged() == before.charged()
+    and @sent_too_late == max(before.sent_too_late - amount, 0)
+    and (every other: Int {
+      @tally(other).use_fees == before.tally(other).use_fees
+        and @sent_for(other)
+          == before.sent_for(other)
+            - before.taken_from(other, amount)
+            + (if other == cycle { amount } else { 0 })
+    })
+    // Like a payment, it releases nobody, and rebinds nobody without their consent.
+    and @released_on
+      == (if before.has_consent() and @is_paid_up() { none } else { before.released_on })
+    and @consented_on == if @released_on is none { none } else { before.consented_on }
+}
+
 // Moves unapplied money to a cycle, where it counts as a holding payment made today.
 pub fn Account.transfer(edit self, cycle: Int, amount: Amount) {
   proved require @schedule.has_cycle(cycle) and @today <= @schedule.end_of(cycle)
   proved require amount <= @unapplied() and amount <= @owed_for(cycle)
 
+  claim @follows_transfer(old self, cycle, amount)
+  claim @unapplied() == old @unapplied() - amount
+
   @take_unapplied(amount)
+  prove @paid_for(cycle) == old @paid_for(cycle)
   @pay_holding_fee(cycle, amount)
 }
 
@@ -272,18 +321,65 @@ pub fn Account.transfer(edit self, cycle: Int, amount: Amount) {
 // What came too late goes first, and then the earliest cycle's, so what a raise could use goes
 // last.
 fn Account.take_unapplied(edit self, amount: Amount) {
+  proved require amount <= @unapplied()
+
+  claim @has_taken_from(old self, amount)
+  claim @received() == old @received() - amount and @unapplied() == old @unapplied() - amount
+  claim every cycle: Int {
+    @sent_for(cycle) == (old self).sent_for(cycle) - (old self).taken_from(cycle, amount)
+  }
+
   late = min(amount, @sent_too_late)
   @sent_too_late -= late
   var left = amount - late
-  for cycle in @overpaid_cycles() {
-    if left == 0 { return }
+  cycles = @overpaid_cycles()
+
+  // The cycles before this one have given their share.
+  spec var next = 1
+  for at, cycle in cycles {
+    invariant @has_taken_from(old self, amount)
+    invariant @received() == old @received() - amount + left
+    invariant @unapplied() == old @unapplied() - amount + left
+    invariant left == max(amount - (old self).unapplied_before(next), 0)
+    invariant every place, other in cycles { (other < next) == (place < at) }
+    invariant next == if at == 0 { 1 } else { cycles[at - 1] + 1 }
+    invariant every other: Int {
+      @sent_for(other)
+        == (old self).sent_for(other)
+          - (if other < next { (old self).taken_from(other, amount) } else { 0 })
+    }
+
+    if left == 0 {
+      proof later_has_more_before(old self, next)
+      return
+    }
+
+    proof no_excess_between(old self, next, cycle)
+    proof one_more_excess(old self, cycle)
     taken = min(left, @excess_of(cycle))
     @tallies[cycle].holding_sent -= taken
     left -= taken
+    spec next = cycle + 1
   }
+
+  proof no_excess_from(old self, next)
+}
+
+// Says whether this is `before` with its share of late money gone, and no other change but to what
+// its cycles were sent.
+spec fn Account.has_taken_from(self, before: Account, amount: Money) -> Bool {
+  identical(self, Account { ..before, tallies: @tallies, sent_too_late: @sent_too_late })
+    and @sent_too_late == max(before.sent_too_late - amount, 0)
+    and @charged() == before.charged()
+    and every cycle: Int { @tally(cycle).use_fees == before.tally(cycle).use_fees }
 }
 
 fn Account.overpaid_cycles(self) -> List<Int> {
+  claim every cycle: Int { result.has(cycle) == (@excess_of(cycle) > 0) }
+  claim every at, cycle in result {
+    every before in 0..at { result[before] < cycle }
+  }
+
   overpaid = @tallies.entry_list().filter(entry => entry.value.holding_sent > @fee_for(entry.key))
   overpaid.map(entry => entry.key).sorted()
 }

@@ -199,8 +199,8 @@ pub fn Commercial.record(edit self, event: Event) {
   claim @today == old @today
   claim every name: Text { @accounts.has(name) == (old @accounts).has(name) }
 
-  // A payment, a consent, an extension or new rates reach the performer that they name, an airing
-  // is charged once to each of its cast, and nobody else's account is touched.
+  // A payment, a transfer, a consent, an extension or new rates reach the performer that they name,
+  // an airing is charged once to each of its cast, and nobody else's account is touched.
   claim if succeeds {
     every name, before in old @accounts {
       after = @accounts[name]
@@ -208,6 +208,8 @@ pub fn Commercial.record(edit self, event: Event) {
         :consent(consent) if consent.performer == name => after.follows_consent(before)
         :holding_payment(payment) if payment.performer == name =>
           after.follows_holding_payment(before, payment.cycle, payment.amount)
+        :transfer(transfer) if transfer.performer == name =>
+          after.follows_transfer(before, transfer.cycle, transfer.amount)
         :use_payment(payment) if payment.performer == name =>
           after.follows_use_payment(before, payment.amount)
         :extension(extension) if extension.performer == name =>

@@ -4,8 +4,8 @@ import time { Date }
 import ./dossier { Dossier, Entry }
 import ./events { Contract }
 import ./history {
-  from_of, has_cast, has_consented, is_under_contract, late_extension, paid_in_time, paid_toward,
-  price_on, splits, terms_of,
+  from_of, has_cast, has_consented, is_under_contract, kept_for, late_extension, moved_from,
+  paid_toward, price_on, splits, terms_of,
 }
 import ./report { Report }
 import ./schedule { Day }
@@ -56,8 +56,8 @@ pub proof fn outliving_a_contract_needs_consent(
   }
 }
 
-// Adding later entries, such as an extension or new rates, anywhere in a history changes nobody's
-// contract, rates, release or payments on an earlier date.
+// Adding later entries, such as an extension, new rates or a transfer, anywhere in a history
+// changes nobody's contract, rates, release or payments on an earlier date.
 pub proof fn later_entries_leave_the_past(
   file: Dossier,
   longer: Dossier,
@@ -98,7 +98,8 @@ pub proof fn later_entries_leave_the_past(
 }
 
 // The other claims take a cycle's fee and payment from its account, so here they're tied to the
-// history. The fee is the rate on its first day, and all that came in time counts toward that.
+// history. The fee is the rate on its first day, and all that came in time counts toward that,
+// unless a transfer has taken it.
 pub proof fn cycles_have_their_fees(file: Dossier, contract: Contract, date: Date, cycle: Int) {
   require file.contracts.has(contract)
 
@@ -108,7 +109,7 @@ pub proof fn cycles_have_their_fees(file: Dossier, contract: Contract, date: Dat
       starts = account.schedule.start_of(cycle)
       fee = price_on(file.history, terms, :holding, starts, ad.today).amount
       account.fee_for(cycle) == fee
-        and account.paid_for(cycle) == min(fee, paid_in_time(file.history, terms, cycle, ad.today))
+        and account.paid_for(cycle) == min(fee, kept_for(file.history, terms, cycle, ad.today))
         and account.use_fee() == price_on(file.history, terms, :use, ad.today, ad.today).amount
     }
   }
@@ -174,7 +175,7 @@ pub proof fn late_fee_binds_nobody(file: Dossier, name: Text, date: Date, cycle:
 }
 
 // Anyone whose fees were all paid by their deadlines is bound on every day of their contract,
-// unless it had ended before it was extended.
+// unless it had ended before it was extended. Money that was moved to another cycle counts there.
 pub proof fn paying_on_time_binds(file: Dossier, contract: Contract, date: Date) {
   require file.contracts.has(contract)
   require late_extension(file.history, terms_of(contract), date.day_number()) is none
@@ -185,7 +186,9 @@ pub proof fn paying_on_time_binds(file: Dossier, contract: Contract, date: Date)
       ad.is_bound(name) or any cycle in 1..=account.schedule.cycle_count() {
         deadline = account.schedule.deadline_of(cycle)
         deadline < ad.today
-          and paid_toward(file.history, name, cycle, deadline) < account.fee_for(cycle)
+          and paid_toward(file.history, name, cycle, deadline)
+              - moved_from(file.history, terms_of(contract), cycle, deadline)
+            < account.fee_for(cycle)
       }
     }
   }

@@ -1,14 +1,14 @@
 // What a history means, worked out from its entries alone, in whatever order they're listed, and
 // what it is for a commercial to agree with that. Only claims use this module. Keep it apart from
 // the code that it judges: the two share only the calendar of cycles.
-import ./account { Account }
+import ./account { Account, one_more_excess }
 import ./commercial { Commercial }
 import ./dossier { Dossier, Entry }
-import ./events { Contract, Rates }
+import ./events { Contract, Rates, Transfer }
 import ./money { Money }
 import ./schedule { Day, Schedule }
 
-part lemmas/history
+part lemmas/history, lemmas/transfers
 
 // A contract as it was signed, before any extension or new rates.
 pub spec data Terms { performer: Text, schedule: Schedule, holding_fee: Money, use_fee: Money }
@@ -122,7 +122,14 @@ pub spec fn fee_on(history: [Entry], terms: Terms, day: Day) -> Money {
   price_on(history, terms, :holding, schedule.start_of(schedule.cycle_on(day)), day).amount
 }
 
-// Adds up what was sent toward one cycle's holding fee, on or before `day`.
+// Returns a cycle's holding fee as it stands on `day`, which is 0 if there's no such cycle yet.
+pub spec fn fee_of(history: [Entry], terms: Terms, cycle: Int, day: Day) -> Money {
+  schedule = schedule_on(history, terms, day)
+  if not schedule.has_cycle(cycle) { return 0 }
+  price_on(history, terms, :holding, schedule.start_of(cycle), day).amount
+}
+
+// Adds up what was sent or transferred toward one cycle's holding fee, on or before `day`.
 pub spec fn paid_toward(history: [Entry], performer: Text, cycle: Int, day: Day) -> Money {
   claim result >= 0
 
@@ -130,6 +137,9 @@ pub spec fn paid_toward(history: [Entry], performer: Text, cycle: Int, day: Day)
     :holding_payment(payment)
       if payment.performer == performer and payment.cycle == cycle and day_of(entry) <= day =>
         Money(payment.amount)
+    :transfer(transfer)
+      if transfer.performer == performer and transfer.cycle == cycle and day_of(entry) <= day =>
+        Money(transfer.amount)
     else => 0
   })
 }
@@ -155,12 +165,111 @@ pub spec fn part_in_time(
         and day_of(entry) <= day
         and not is_over(schedule_on(history, terms, day_of(entry)), cycle, day_of(entry)) =>
           Money(payment.amount)
+    :transfer(transfer)
+      if transfer.performer == terms.performer
+        and transfer.cycle == cycle
+        and day_of(entry) <= day => Money(transfer.amount)
     else => 0
   }
 }
 
 pub spec fn is_over(schedule: Schedule, cycle: Int, day: Day) -> Bool {
   schedule.has_cycle(cycle) and schedule.end_of(cycle) < day
+}
+
+// Adds up the holding payments that came when their cycles were over, on or before `day`.
+pub spec fn paid_too_late(history: [Entry], terms: Terms, day: Day) -> Money {
+  history.sum(entry => part_too_late(entry, history, terms, day))
+}
+
+pub spec fn part_too_late(entry: Entry, history: [Entry], terms: Terms, day: Day) -> Money {
+  match entry.event.value {
+    :holding_payment(payment)
+      if payment.performer == terms.performer
+        and day_of(entry) <= day
+        and is_over(schedule_on(history, terms, day_of(entry)), payment.cycle, day_of(entry)) =>
+          Money(payment.amount)
+    else => 0
+  }
+}
+
+// Adds up one day's transfers. They draw on the unapplied money together, so they need no order.
+pub spec fn transferred_on(history: [Entry], performer: Text, day: Day) -> Money {
+  claim result >= 0
+
+  history.sum(entry => match entry.event.value {
+    :transfer(transfer) if transfer.performer == performer and day_of(entry) == day =>
+      Money(transfer.amount)
+    else => 0
+  })
+}
+
+const first_of_all_days = -719_528  // January 1 of the year 0
+
+// Returns the late money that there is for this day's transfers to take.
+pub spec fn late_on(history: [Entry], terms: Terms, day: Day) -> Money {
+  decreases (day - first_of_all_days, 1)
+
+  max(paid_too_late(history, terms, day) - late_moved_before(history, terms, day), 0)
+}
+
+// Adds up the late money that transfers have taken, on or before `day`. They take it first.
+pub spec fn late_moved(history: [Entry], terms: Terms, day: Day) -> Money {
+  decreases (day - first_of_all_days, 2)
+
+  late_moved_before(history, terms, day)
+    + min(transferred_on(history, terms.performer, day), late_on(history, terms, day))
+}
+
+pub spec fn late_moved_before(history: [Entry], terms: Terms, day: Day) -> Money {
+  decreases (day - first_of_all_days, 0)
+
+  if day == first_of_all_days { 0 } else { late_moved(history, terms, day - 1) }
+}
+
+// Returns what a cycle has beyond its fee, for this day's transfers to take.
+pub spec fn excess_on(history: [Entry], terms: Terms, cycle: Int, day: Day) -> Money {
+  decreases (day - first_of_all_days, 1, 0)
+
+  claim result >= 0
+
+  held = paid_in_time(history, terms, cycle, day) - moved_before(history, terms, cycle, day)
+  max(held - fee_of(history, terms, cycle, day), 0)
+}
+
+// Adds up what they take before they come to this cycle: late money, and earlier cycles' excess.
+pub spec fn unapplied_before(history: [Entry], terms: Terms, cycle: Int, day: Day) -> Money {
+  decreases (day - first_of_all_days, 2, max(cycle, 0))
+
+  claim result >= 0
+
+  if cycle <= 1 { return late_on(history, terms, day) }
+  unapplied_before(history, terms, cycle - 1, day) + excess_on(history, terms, cycle - 1, day)
+}
+
+// Adds up what transfers have taken from a cycle, on or before `day`.
+pub spec fn moved_from(history: [Entry], terms: Terms, cycle: Int, day: Day) -> Money {
+  decreases (day - first_of_all_days, 3, 0)
+
+  claim result >= 0
+
+  wanted =
+    transferred_on(history, terms.performer, day) - unapplied_before(history, terms, cycle, day)
+  moved_before(history, terms, cycle, day)
+    + min(max(wanted, 0), excess_on(history, terms, cycle, day))
+}
+
+pub spec fn moved_before(history: [Entry], terms: Terms, cycle: Int, day: Day) -> Money {
+  decreases (day - first_of_all_days, 0, 0)
+
+  claim result >= 0
+
+  if day == first_of_all_days { 0 } else { moved_from(history, terms, cycle, day - 1) }
+}
+
+// Returns what a cycle has toward its fee once this day's entries are in.
+pub spec fn kept_for(history: [Entry], terms: Terms, cycle: Int, day: Day) -> Money {
+  paid_in_time(history, terms, cycle, day) - moved_from(history, terms, cycle, day)
 }
 
 pub spec fn holding_payments(history: [Entry], performer: Text, day: Day) -> Money {
@@ -194,7 +303,7 @@ pub spec fn misses_deadline(history: [Entry], terms: Terms, day: Day) -> Bool {
   if not schedule.covers(day) { return false }
   cycle = schedule.cycle_on(day)
   day == schedule.deadline_of(cycle)
-    and paid_in_time(history, terms, cycle, day) < fee_on(history, terms, day)
+    and kept_for(history, terms, cycle, day) < fee_on(history, terms, day)
 }
 
 // Says whether they've consented since their release and any late extension, and during the cycle
@@ -213,7 +322,7 @@ pub spec fn consent_counts(history: [Entry], terms: Terms, release: Day, day: Da
 
 pub spec fn is_rebound(history: [Entry], terms: Terms, release: Day, day: Day) -> Bool {
   consent_counts(history, terms, release, day)
-    and paid_in_time(history, terms, schedule_on(history, terms, day).cycle_on(day), day)
+    and kept_for(history, terms, schedule_on(history, terms, day).cycle_on(day), day)
       >= fee_on(history, terms, day)
 }
 
@@ -246,8 +355,10 @@ pub spec fn is_under_contract(file: Dossier, performer: Text, day: Day) -> Bool 
 pub spec fn has_payments(history: [Entry], terms: Terms, account: Account) -> Bool {
   account.received() == holding_payments(history, terms.performer, account.today)
     and account.use_fees_paid == use_payments(history, terms.performer, account.today)
+    and account.sent_too_late
+      == paid_too_late(history, terms, account.today) - late_moved(history, terms, account.today)
     and every cycle: Int {
-      account.sent_for(cycle) == paid_in_time(history, terms, cycle, account.today)
+      account.sent_for(cycle) == kept_for(history, terms, cycle, account.today)
     }
 }
 

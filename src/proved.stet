@@ -185,7 +185,7 @@ fn record(edit ad: Commercial, event: Event, unpaid: [Fee], version: Str, throug
     prove after.schedule.has_calendar_of(before.schedule)
     prove after.schedule.last_day >= before.schedule.last_day
     prove after.today == before.today and after.released_on is none
-    prove every cycle: Int { after.sent_for(cycle) >= before.sent_for(cycle) }
+    prove keeps_its_fees(after, before)
     if event is :rates(rates) and rates.performer == name {
       prove after.follows_rates(
         before,
@@ -199,6 +199,11 @@ fn record(edit ad: Commercial, event: Event, unpaid: [Fee], version: Str, throug
 
     keeps_unless_raised(unpaid, name, before, after, through)
   }
+}
+
+// Says whether each cycle has lost nothing, apart from an excess that a transfer took.
+spec fn keeps_its_fees(after: Account, before: Account) -> Bool {
+  every cycle: Int { after.sent_for(cycle) >= before.paid_for(cycle) }
 }
 
 spec fn costs_no_more(after: Account, before: Account, through: Int) -> Bool {
@@ -219,7 +224,7 @@ proof fn keeps_unless_raised(
   require after.schedule.has_calendar_of(before.schedule)
   require after.schedule.last_day >= before.schedule.last_day
   require after.today == before.today and after.released_on is none
-  require every cycle: Int { after.sent_for(cycle) >= before.sent_for(cycle) }
+  require keeps_its_fees(after, before)
 
   claim keeps(fees, name, after, through)
 }

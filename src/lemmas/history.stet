@@ -5,15 +5,15 @@ pub spec fn ends_by(history: [Entry], day: Day) -> Bool {
   every entry in history { day_of(entry) <= day }
 }
 
-// Says whether two histories tell the same story of a performer's extensions, rates, payments and
-// consents, up to `day`.
+// Says whether two histories tell the same story of a performer's extensions, rates, payments,
+// transfers and consents, up to `day`.
 spec fn agree_until(a: [Entry], b: [Entry], terms: Terms, day: Int) -> Bool {
   every last: Day {
     if last <= day {
       last_day(a, terms, last) == last_day(b, terms, last)
         and fee_on(a, terms, last) == fee_on(b, terms, last)
         and (every cycle: Int {
-          paid_in_time(a, terms, cycle, last) == paid_in_time(b, terms, cycle, last)
+          kept_for(a, terms, cycle, last) == kept_for(b, terms, cycle, last)
         })
         and every first: Day {
           has_consented(a, terms.performer, first, last)
@@ -53,10 +53,13 @@ proof fn nothing_new(history: [Entry], terms: Terms, today: Day, day: Day) {
 
   claim last_day(history, terms, day) == last_day(history, terms, today)
   claim late_extension(history, terms, day) == late_extension(history, terms, today)
+  claim paid_too_late(history, terms, day) == paid_too_late(history, terms, today)
+  claim late_moved(history, terms, day) == late_moved(history, terms, today)
   claim every cycle: Int {
-    paid_in_time(history, terms, cycle, day) == paid_in_time(history, terms, cycle, today)
+    kept_for(history, terms, cycle, day) == kept_for(history, terms, cycle, today)
   }
 
+  no_new_moves(history, terms, today, day)
   if day > today { nothing_new(history, terms, today, day - 1) }
 }
 
@@ -161,13 +164,15 @@ pub proof fn explains_wait(history: [Entry], terms: Terms, before: Account, afte
   }
 }
 
-// Says whether this is what an entry does to an account, as far as payments, consents, extensions
-// and rates go.
+// Says whether this is what an entry does to an account, as far as payments, transfers,
+// consents, extensions and rates go.
 pub spec fn is_entered(entry: Entry, performer: Text, before: Account, after: Account) -> Bool {
   match entry.event.value {
     :consent(consent) if consent.performer == performer => after.follows_consent(before)
     :holding_payment(payment) if payment.performer == performer =>
       after.follows_holding_payment(before, payment.cycle, payment.amount)
+    :transfer(transfer) if transfer.performer == performer =>
+      after.follows_transfer(before, transfer.cycle, transfer.amount)
     :use_payment(payment) if payment.performer == performer =>
       after.follows_use_payment(before, payment.amount)
     :extension(extension) if extension.performer == performer => after.follows_extension(
@@ -184,15 +189,21 @@ pub spec fn is_entered(entry: Entry, performer: Text, before: Account, after: Ac
 
 // An extension has to be entered before any consent or holding payment that's dated on or after it.
 // New rates have to be entered before any such consent, and before the rates that outrank them.
+// Both, and holding payments too, have to be entered before any such transfer.
 pub spec fn may_precede(earlier: Entry, entry: Entry) -> Bool {
   day_of(earlier) < day_of(entry) or match (earlier.event.value, entry.event.value) {
     (:consent(_) | :holding_payment(_), :extension(_)) => false
     (:consent(_), :rates(_)) => false
+    (:transfer(_), _) => not goes_before_transfers(entry)
     (:rates(older), :rates(rates)) => older.performer != rates.performer
       or identical(earlier, entry)
       or (day_of(earlier) == day_of(entry) and from_of(earlier, older) < from_of(entry, rates))
     else => true
   }
+}
+
+spec fn goes_before_transfers(entry: Entry) -> Bool {
+  entry.event.value is (:rates(_) | :extension(_) | :holding_payment(_))
 }
 
 pub spec fn are_rivals(a: Entry, b: Entry) -> Bool {
@@ -325,8 +336,15 @@ proof fn entry_is_paid(
   one_more_end(history, entry, terms)
   entry_is_priced(history, entry, terms, before, after)
   prove after.today == before.today
+  one_more_late(history, entry, terms, after.today)
+  if entry.event.value is :transfer(transfer) and transfer.performer == terms.performer {
+    transfer_moves(history, entry, transfer, terms, before)
+  } else {
+    only_transfers_move(history, entry, terms)
+  }
+
   prove every cycle: Int {
-    after.sent_for(cycle) == paid_in_time(history + [entry], terms, cycle, after.today)
+    after.sent_for(cycle) == kept_for(history + [entry], terms, cycle, after.today)
   } by {
     one_more_payment(history, entry, terms, cycle, after.today)
   }
@@ -344,12 +362,15 @@ proof fn same_past(history: [Entry], entry: Entry, terms: Terms, day: Day) {
   prove every last: Day {
     every cycle: Int {
       if last <= day {
-        paid_in_time(history + [entry], terms, cycle, last)
-          == paid_in_time(history, terms, cycle, last)
+        kept_for(history + [entry], terms, cycle, last) == kept_for(history, terms, cycle, last)
       }
     }
   } by {
-    one_more_payment(history, entry, terms, cycle, last)
+    if last <= day {
+      one_more_payment(history, entry, terms, cycle, last)
+      same_money(history, entry, terms, last)
+      same_moves(history + [entry], history, terms, last)
+    }
   }
 
   prove every last: Day {
@@ -406,6 +427,9 @@ proof fn release_after_entry(history: [Entry], entry: Entry, terms: Terms) {
     if schedule.covers(day) {
       one_more_payment(history, entry, terms, schedule.cycle_on(day), day)
       same_fee(history, entry, terms, day)
+      same_earlier_moves(history, entry, terms)
+      paid_up_either_way(history, terms, schedule.cycle_on(day), day)
+      paid_up_either_way(history + [entry], terms, schedule.cycle_on(day), day)
     }
 
     prove every release: Day {
@@ -444,9 +468,9 @@ pub proof fn explains_entry(
         prove fee_on(history, terms, before.today) == before.fee_for(cycle)
         prove fee_on(history + [entry], terms, before.today) == after.fee_for(cycle)
         prove (before.owed_for(cycle) == 0)
-          == (paid_in_time(history, terms, cycle, before.today) >= before.fee_for(cycle))
+          == (kept_for(history, terms, cycle, before.today) >= before.fee_for(cycle))
         prove (after.owed_for(cycle) == 0)
-          == (paid_in_time(history + [entry], terms, cycle, before.today) >= after.fee_for(cycle))
+          == (kept_for(history + [entry], terms, cycle, before.today) >= after.fee_for(cycle))
         prove consent_counts(history + [entry], terms, release, before.today)
           == (before.has_consent()
             or (entry.event.value is :consent(consent) and consent.performer == terms.performer))
@@ -467,7 +491,10 @@ proof fn release_if_never_paid(terms: Terms, day: Day) {
     released_on([], terms, day) is none
   }
 
-  if day > terms.schedule.first_day { release_if_never_paid(terms, day - 1) }
+  if day > terms.schedule.first_day {
+    release_if_never_paid(terms, day - 1)
+    nothing_moves_unasked([], terms, day - 1)
+  }
 }
 
 pub proof fn explains_new(contract: Contract, account: Account) {
@@ -476,6 +503,7 @@ pub proof fn explains_new(contract: Contract, account: Account) {
   claim explains([], terms_of(contract), account)
 
   release_if_never_paid(terms_of(contract), account.today)
+  nothing_moves_unasked([], terms_of(contract), account.today)
 }
 
 // Says whether a history has the entries of `done`, in any order, and otherwise only later ones.
@@ -555,17 +583,22 @@ pub proof fn explains_in_any_order(
   same_end_in_any_order(history, done, later, terms, account.today)
   same_price_in_any_order(history, done, later, terms, account.today)
   prove every last: Day {
+    if last <= account.today { same_money_on(history, done, terms, last) }
+  } by {
+    same_money_in_any_order(history, done, later, terms, last)
+  }
+
+  prove every last: Day {
     every cycle: Int {
       if last <= account.today {
-        paid_in_time(history, terms, cycle, last) == paid_in_time(done, terms, cycle, last)
+        kept_for(history, terms, cycle, last) == kept_for(done, terms, cycle, last)
       }
     }
   } by {
-    if last <= account.today {
-      same_pay_in_any_order(history, done, later, terms, cycle, last)
-    }
+    if last <= account.today { same_moves(history, done, terms, last) }
   }
 
+  same_moves(history, done, terms, account.today)
   prove agree_until(history, done, terms, account.today)
   same_release(history, done, terms, account.today)
   same_late_extension(history, done, terms, account.today)
@@ -684,6 +717,7 @@ pub proof fn release_has_short_fee(history: [Entry], terms: Terms, day: Day) {
     cycle = schedule.cycle_on(release - 1)
     schedule.deadline_of(cycle) == release - 1
       and paid_toward(history, terms.performer, cycle, release - 1)
+          - moved_from(history, terms, cycle, release - 1)
         < price_on(history, terms, :holding, schedule.start_of(cycle), day).amount
   }
 
