@@ -608,6 +608,9 @@ pub fn Account.unapplied(self) -> Money {
   claim never panics
   claim result == @received() - @tallies.entry_list().sum(entry => Money(@paid_for(entry.key)))
 
+  // The cycles never count more than was paid.
+  claim result >= 0
+
   prove @tallies.entry_list()
       .sum(entry => Money(min(entry.value.holding_sent, @fee_for(entry.key))))
     <= @received()

@@ -222,6 +222,18 @@ pub fn Commercial.record(edit self, event: Event) {
     }
   }
 
+  // A transfer pays its cycle out of unapplied money alone, so no other cycle is left any shorter.
+  claim if succeeds and event is :transfer(transfer) {
+    before = (old @accounts)[transfer.performer]
+    after = @accounts[transfer.performer]
+    @turnover == old @turnover
+      and after.unapplied() == before.unapplied() - transfer.amount
+      and after.paid_for(transfer.cycle) == before.paid_for(transfer.cycle) + transfer.amount
+      and every other: Int {
+        other == transfer.cycle or after.paid_for(other) == before.paid_for(other)
+      }
+  }
+
   // A cast changes only when its own version is cut.
   claim if succeeds {
     every name: Text {

@@ -4,8 +4,8 @@ import time { Date }
 import ./dossier { Dossier, Entry }
 import ./events { Contract }
 import ./history {
-  from_of, has_cast, has_consented, is_under_contract, kept_for, late_extension, moved_from,
-  paid_toward, price_on, splits, terms_of,
+  day_of, from_of, has_cast, has_consented, is_transfer_of, is_under_contract, kept_for,
+  late_extension, moved_from, paid_in_time, paid_too_late, paid_toward, price_on, splits, terms_of,
 }
 import ./report { Report }
 import ./schedule { Day }
@@ -149,6 +149,45 @@ pub proof fn new_rates_leave_earlier_fees(
       history.same_before_from(longer.history, file.history, added, terms_of(contract), ad.today)
     }
   }
+}
+
+// Adding a transfer anywhere in a history changes nobody's total, whatever the report's date.
+pub proof fn transfers_leave_the_totals(
+  file: Dossier,
+  longer: Dossier,
+  added: Entry,
+  name: Text,
+  date: Date,
+) {
+  require identical(longer.contracts, file.contracts)
+  require is_permutation(longer.history, file.history + [added]), added.event.value is :transfer(_)
+
+  claim if file.as_of(date) returns ad and longer.as_of(date) returns other {
+    if ad.accounts.get(name) is some(account) {
+      other.accounts.get(name) is some(same)
+        and same.received() == account.received()
+        and same.use_fees_paid == account.use_fees_paid
+    }
+  }
+}
+
+// Until a performer has a transfer, all their money stays where it was sent.
+pub proof fn money_moves_only_by_transfer(file: Dossier, contract: Contract, date: Date) {
+  require file.contracts.has(contract)
+  require every entry in file.history {
+    not (is_transfer_of(entry, terms_of(contract)) and day_of(entry) <= date.day_number())
+  }
+
+  spec terms = terms_of(contract)
+  claim if file.as_of(date) returns ad {
+    ad.accounts.get(contract.performer) is some(account)
+      and account.sent_too_late == paid_too_late(file.history, terms, ad.today)
+      and every cycle: Int {
+        account.sent_for(cycle) == paid_in_time(file.history, terms, cycle, ad.today)
+      }
+  }
+
+  history.nothing_moves_unasked(file.history, terms, date.day_number())
 }
 
 // Nobody is bound after a deadline that was missed, however much was paid later, unless the history

@@ -193,6 +193,10 @@ pub spec fn part_too_late(entry: Entry, history: [Entry], terms: Terms, day: Day
   }
 }
 
+pub spec fn is_transfer_of(entry: Entry, terms: Terms) -> Bool {
+  entry.event.value is :transfer(transfer) and transfer.performer == terms.performer
+}
+
 // Adds up one day's transfers. They draw on the unapplied money together, so they need no order.
 pub spec fn transferred_on(history: [Entry], performer: Text, day: Day) -> Money {
   claim result >= 0

@@ -1,4 +1,4 @@
-import ./helpers { air, contract_for, cut, hold, january, rates_of }
+import ./helpers { air, contract_for, cut, hold, january, rates_of, transfer_of }
 
 // The claim would also hold if every step were skipped, so this checks that they're taken.
 test "following a quote reaches its last day, and waiting past an unpaid fee is skipped" {
@@ -47,4 +47,12 @@ test "following the fees due pays for the other versions too" {
     :wait_until(january(10)),
   ])
   expect ad.date() == january(10) and ad.is_usable("Ben")
+}
+
+test "following a quote takes a transfer, even from a cycle that it quotes" {
+  var ad = Commercial(january(1))
+  ad.sign(contract_for("Ana"))
+  for event in [cut("solo", ["Ana"]), hold("Ana", 1), hold("Ana", 3, 1000)] { ad.record(event) }
+  expect follow_quote(edit ad, "solo", none, [:record(transfer_of("Ana", 2))])
+  expect [2, 3].map(cycle => ad.accounts["Ana"].sent_for(cycle)) == [500, 500]
 }

@@ -117,10 +117,6 @@ proof fn same_money(history: [Entry], entry: Entry, terms: Terms, day: Day) {
   }
 }
 
-spec fn is_transfer_of(entry: Entry, terms: Terms) -> Bool {
-  entry.event.value is :transfer(transfer) and transfer.performer == terms.performer
-}
-
 proof fn same_earlier_moves(history: [Entry], entry: Entry, terms: Terms) {
   require may_follow(history, entry)
 
