@@ -27,6 +27,7 @@ pub type Account {
   // Its totals can't overflow. Whoever adds to them has to prove that there's room.
   claim @turnover() <= max_money
 
+  // No money is kept under a number that comes before the first cycle's.
   claim every cycle, _ in @tallies { cycle >= 1 }
 
   // Nobody is held past a cycle's deadline without its whole fee.
@@ -313,7 +314,6 @@ pub fn Account.transfer(edit self, cycle: Int, amount: Amount) {
   claim @unapplied() == old @unapplied() - amount
 
   @take_unapplied(amount)
-  prove @paid_for(cycle) == old @paid_for(cycle)
   @pay_holding_fee(cycle, amount)
 }
 

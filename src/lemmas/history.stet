@@ -367,7 +367,6 @@ proof fn same_past(history: [Entry], entry: Entry, terms: Terms, day: Day) {
     }
   } by {
     if last <= day {
-      one_more_payment(history, entry, terms, cycle, last)
       same_money(history, entry, terms, last)
       same_moves(history + [entry], history, terms, last)
     }

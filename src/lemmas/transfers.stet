@@ -38,12 +38,6 @@ proof fn same_moves(a: [Entry], b: [Entry], terms: Terms, day: Day) {
   }
 
   if day > first_of_all_days { same_moves(a, b, terms, day - 1) }
-  prove same_money_on(a, b, terms, day)
-  prove late_on(a, terms, day) == late_on(b, terms, day)
-  prove every cycle: Int {
-    excess_on(a, terms, cycle, day) == excess_on(b, terms, cycle, day)
-  }
-
   prove every cycle: Int {
     moved_from(a, terms, cycle, day) == moved_from(b, terms, cycle, day)
   } by {
@@ -60,10 +54,7 @@ proof fn no_new_moves(history: [Entry], terms: Terms, today: Day, day: Day) {
     moved_from(history, terms, cycle, day) == moved_from(history, terms, cycle, today)
   }
 
-  if day > today {
-    no_new_moves(history, terms, today, day - 1)
-    prove transferred_on(history, terms.performer, day) == 0
-  }
+  if day > today { no_new_moves(history, terms, today, day - 1) }
 }
 
 pub proof fn nothing_moves_unasked(history: [Entry], terms: Terms, day: Day) {
@@ -77,7 +68,6 @@ pub proof fn nothing_moves_unasked(history: [Entry], terms: Terms, day: Day) {
   claim every cycle: Int { moved_from(history, terms, cycle, day) == 0 }
 
   if day > first_of_all_days { nothing_moves_unasked(history, terms, day - 1) }
-  prove transferred_on(history, terms.performer, day) == 0
 }
 
 proof fn one_more_late(history: [Entry], entry: Entry, terms: Terms, day: Day) {
@@ -92,7 +82,8 @@ proof fn one_more_late(history: [Entry], entry: Entry, terms: Terms, day: Day) {
   }
 }
 
-// An entry changes no money before its own day, and none at all unless it's one of these four.
+// An entry changes no money before its own day, and none at all unless it's new rates, an
+// extension, a holding payment or a transfer.
 proof fn same_money(history: [Entry], entry: Entry, terms: Terms, day: Day) {
   require may_follow(history, entry)
   require day < day_of(entry) or not (goes_before_transfers(entry) or is_transfer_of(entry, terms))
@@ -102,7 +93,6 @@ proof fn same_money(history: [Entry], entry: Entry, terms: Terms, day: Day) {
   prove every last: Day {
     if last <= day { same_money_on(history + [entry], history, terms, last) }
   } by {
-    one_more_end(history, entry, terms)
     one_more_late(history, entry, terms, last)
     prove every cycle: Int {
       paid_in_time(history + [entry], terms, cycle, last)
@@ -145,18 +135,9 @@ proof fn only_transfers_move(history: [Entry], entry: Entry, terms: Terms) {
   if goes_before_transfers(entry) {
     same_earlier_moves(history, entry, terms)
     prove transferred_on(history, terms.performer, day) == 0
-    prove transferred_on(history + [entry], terms.performer, day) == 0
   } else {
     same_money(history, entry, terms, day)
     same_moves(history + [entry], history, terms, day)
-  }
-}
-
-proof fn has_fees(history: [Entry], terms: Terms, account: Account) {
-  require has_terms(history, terms, account)
-
-  claim every cycle: Int {
-    account.fee_for(cycle) == fee_of(history, terms, cycle, account.today)
   }
 }
 
@@ -179,8 +160,6 @@ proof fn has_what_is_left(history: [Entry], terms: Terms, account: Account, cycl
     has_what_is_left(history, terms, account, cycle - 1)
     one_more_excess(account, cycle - 1)
     prove account.sent_for(cycle - 1) == kept_for(history, terms, cycle - 1, day)
-  } else {
-    prove account.unapplied_before(cycle) == account.sent_too_late
   }
 }
 
@@ -206,7 +185,6 @@ proof fn transfer_adds_no_excess(
   same_earlier_moves(history, entry, terms)
   one_more_late(history, entry, terms, day)
   one_more_end(history, entry, terms)
-  has_fees(history, terms, before)
   prove every cycle: Int {
     excess_on(history + [entry], terms, cycle, day) == excess_on(history, terms, cycle, day)
   } by {
@@ -238,7 +216,6 @@ proof fn transfer_moves(
 
   same_earlier_moves(history, entry, terms)
   transfer_adds_no_excess(history, entry, transfer, terms, before)
-  has_fees(history, terms, before)
   prove transferred_on(history + [entry], terms.performer, day)
     == transferred_on(history, terms.performer, day) + transfer.amount
   prove every cycle: Int {
@@ -247,7 +224,6 @@ proof fn transfer_moves(
   } by {
     same_unapplied(history + [entry], history, terms, cycle, day)
     has_what_is_left(history, terms, before, cycle)
-    prove before.sent_for(cycle) == kept_for(history, terms, cycle, day)
   }
 }
 
