@@ -55,6 +55,7 @@ The history's entries may be in any order. Each has a `date` and a `type`:
 |-|-|-|
 | `edit` | `name`, `cast` | A new edit, or a new cast for an existing one |
 | `holding_payment` | `performer`, `cycle`, `amount` | All or part of one cycle's holding fee |
+| `transfer` | `performer`, `cycle`, `amount` | Some of their unapplied money, moved to one cycle's holding fee |
 | `airing` | `edit` | One airing |
 | `use_payment` | `performer`, `amount` | A payment of use fees |
 | `consent` | `performer` | A released performer agrees to be bound again |
@@ -82,6 +83,17 @@ under way keeps its fee, but a raise can leave a prepaid cycle short. For each f
 later agreement replaces the older ones from its `from` on. The report's Rates section, and `rates` in
 the JSON, show each change for the performers who have such an entry.
 
+Money that was overpaid, came too late or was left by a cut is shown as unapplied. To keep it as
+another cycle's fee, add an entry:
+
+    {"date": "2026-03-20", "type": "transfer", "performer": "Ana", "cycle": 2, "amount": 800}
+
+That much then counts toward the cycle, just as a holding payment with that date would. "Unapplied"
+falls, and "holding paid" stays as it was. The cycle can't have ended, and the amount can't be more
+than the performer has unapplied, or than the cycle lacks, once that day's rates, extensions and
+payments are in. Late money is taken first, and then the earliest cycle's excess. A later raise can't
+use what has been taken.
+
 Two edits, or two performers, can't have names that differ only in case, in spaces at either end or in
 how an accent is encoded, such as "30s" and "30S ". [NOTES.md](NOTES.md) has the finer rules.
 
@@ -103,7 +115,7 @@ history.stet, harms.stet, proved.stet and lemmas/ are there only for the proofs.
 
 ### Proved
 
-These hold for every call that returns. The first nine go from a dossier's entries, in any order, to
+These hold for every call that returns. The first ten go from a dossier's entries, in any order, to
 what `Dossier.as_of` and `Report.of` return.
 
 - The report has each edit that was cut by its date. It calls one usable exactly when all of its
@@ -116,16 +128,21 @@ what `Dossier.as_of` and `Report.of` return.
 - New rates change no rate before their `from`, and so the fee of no cycle that began before it.
 - A performer is released on the day after a deadline that's missed, or after an end that's extended
   too late, and never otherwise. Anyone whose fees were all paid on time is bound throughout their
-  contract, unless it was extended too late.
+  contract, unless it was extended too late. Money that's transferred counts as paid on that date,
+  and no longer counts for the cycle that it left.
 - A released performer is bound again exactly when the history has the current cycle's whole fee and
   their own consent, dated in that cycle, and since the release and any late extension. A late
-  payment alone rebinds nobody, and nor do new rates.
+  payment alone rebinds nobody, and nor do new rates or a transfer.
 - Once a contract's last day is over, its performer is never bound again without a later consent.
-- An extension, or new rates, change nobody's contract, rates, standing, release date or payments on
-  an earlier date.
+- An extension, new rates or a transfer change nobody's contract, rates, standing, release date or
+  payments on an earlier date.
 - Every payment dated by the report counts once, for the performer that it names. All that was sent
-  for a cycle before it ended counts toward its fee as that now stands, and the rest is unapplied.
-  What came when its cycle was over stays unapplied, even if an extension reopens that cycle.
+  for a cycle before it ended, with any transfers in or out, counts toward its fee as that now
+  stands, and the rest is unapplied. What came when its cycle was over stays unapplied until it's
+  transferred, even if an extension reopens that cycle.
+- A transfer changes nobody's total of holding payments or of use payments, on any date. It takes
+  late money first, and then the earliest cycle's excess. Money moves in no other way, and a
+  performer's cycles never count more than they were paid.
 - A performer's credit is the sum, over their cycles, of the smaller of what was paid toward that
   cycle's holding fee and that cycle's use fees. So no fee is credited twice or in another cycle.
   What they're owed is their use fees, less that credit and their use payments.
@@ -133,6 +150,9 @@ what `Dossier.as_of` and `Report.of` return.
   the current cycle if they're bound and with no credit if they aren't. New rates leave what was
   charged alone. No event touches anyone else's account. An airing adds a breach exactly when its
   edit isn't usable.
+- When `Commercial.record` takes a transfer, the performer's unapplied money falls by its amount, and
+  what's paid of its cycle's fee rises by as much. What's paid of every other cycle's fee stays as it
+  was, and nothing is added toward the limit on money.
 - A quote lists what's unpaid for each of its cast's cycles, from the current one to the one that
   its last day is in, once each and with the right deadline. Its cost is their sum, even if it's
   asked not to list them, and its three dates are exact.
@@ -142,12 +162,13 @@ what `Dossier.as_of` and `Report.of` return.
   through the quote's last day, whatever else is recorded, unless that edit is recut or the fee of a
   cycle that its quote covers is raised.
 - `sign` refuses only a second contract. `record` refuses only an unknown name or cycle, a name that's
-  twice in a cast, an extension that ends before today or no later than its contract, or rates that
-  have no fee or start before today. Both also refuse a look-alike name, and money that's too large
+  twice in a cast, an extension that ends before today or no later than its contract, rates that have
+  no fee or start before today, or a transfer whose cycle has ended or whose amount is more than is
+  unapplied or than its cycle lacks. Both also refuse a look-alike name, and money that's too large
   to add up. A refusal changes nothing.
 - No two performers, and no two edits, have names that look alike. Which names do is only tested.
 - No performer's totals can overflow. Code that changes an `Account` directly has to prove that
-  there's room, as `Commercial` does.
+  there's room, as `Commercial` does. It has to prove that a transfer is allowed, too.
 
 ### Only tested
 
@@ -158,10 +179,12 @@ Against a separate day-by-day model, which checks every field of the report:
 - The names and date in a breach. The order of the fees due, and the edits that each one names.
 - A performer's row, apart from their standing, release date and totals: their contract's dates,
   their cycles, their rows of rates, and what rebinding needs. The count of later entries too.
-- That a valid dossier is accepted. The proofs about dossiers don't say when one is refused.
+- That a valid dossier is accepted, and that one with a transfer that's too large or too late isn't.
+  The proofs about dossiers don't say when one is refused.
 
-On random histories: that an extension, or new rates, leave the rest of an earlier report alone too,
-apart from the count of later entries, and that new rates leave the use fees before their `from` alone.
+On random histories: that an extension, new rates or a transfer leave the rest of an earlier report
+alone too, apart from the count of later entries, and that new rates leave the use fees before their
+`from` alone.
 
 By examples: reading the file, refusing two cuts of an edit, two extensions of a contract or two rates
 entries with one `from` on one day, the text and the JSON, the command's options and exit codes, that
