@@ -83,16 +83,17 @@ under way keeps its fee, but a raise can leave a prepaid cycle short. For each f
 later agreement replaces the older ones from its `from` on. The report's Rates section, and `rates` in
 the JSON, show each change for the performers who have such an entry.
 
-Money that was overpaid, came too late or was left by a cut is shown as unapplied. To keep it as
-another cycle's fee, add an entry:
+Money that was overpaid, came after its cycle had ended or was left by a cut is shown as unapplied. A
+fee that misses its deadline but comes within its cycle isn't, even if the performer stays released.
+To keep unapplied money as another cycle's fee, add an entry:
 
     {"date": "2026-03-20", "type": "transfer", "performer": "Ana", "cycle": 2, "amount": 800}
 
 That much then counts toward the cycle, just as a holding payment with that date would. "Unapplied"
 falls, and "holding paid" stays as it was. The cycle can't have ended, and the amount can't be more
 than the performer has unapplied, or than the cycle lacks, once that day's rates, extensions and
-payments are in. Late money is taken first, and then the earliest cycle's excess. A later raise can't
-use what has been taken.
+payments are in. Money that came after its cycle had ended is taken first, and then the earliest
+cycle's excess. A later raise can't use what has been taken.
 
 Two edits, or two performers, can't have names that differ only in case, in spaces at either end or in
 how an accent is encoded, such as "30s" and "30S ". [NOTES.md](NOTES.md) has the finer rules.
@@ -115,60 +116,73 @@ history.stet, harms.stet, proved.stet and lemmas/ are there only for the proofs.
 
 ### Proved
 
-These hold for every call that returns. The first ten go from a dossier's entries, in any order, to
-what `Dossier.as_of` and `Report.of` return.
+**From a file's entries, in any order.** These hold for every file that's accepted, as
+`Dossier.as_of` works it out. They're proved to reach the report's edits and each performer's
+standing, release date and totals. The rest of a performer's row is only tested.
 
-- The report has each edit that was cut by its date. It calls one usable exactly when all of its
-  latest cast are within their contracts and not released, and lists just those as bound.
+- The report has each edit that was made by its date. It calls one usable exactly when all of its
+  latest cast are within their contracts and not released. It lists as bound just those who are.
 - A contract ends on the latest day that it, or an extension dated by the report, gives. Its first
   day, cycle length and grace stay as they were signed.
 - A fee's rate on any day comes from the latest-dated entry so far that gives that fee and whose
-  `from` has come, with the latest `from` winning a tie, or else from the contract. A cycle's holding
-  fee is the rate on its first day.
-- New rates change no rate before their `from`, and so the fee of no cycle that began before it.
-- A performer is released on the day after a deadline that's missed, or after an end that's extended
-  too late, and never otherwise. Anyone whose fees were all paid on time is bound throughout their
-  contract, unless it was extended too late. Money that's transferred counts as paid on that date,
-  and no longer counts for the cycle that it left.
-- A released performer is bound again exactly when the history has the current cycle's whole fee and
-  their own consent, dated in that cycle, and since the release and any late extension. A late
-  payment alone rebinds nobody, and nor do new rates or a transfer.
+  `from` has come, or else from the contract. Among entries of one date, the latest `from` wins. A
+  cycle's holding fee is the rate on its first day.
+- New rates change no rate before their `from`, so a cycle that began before it keeps its fee.
+- A performer is released the day after a missed deadline. If their contract is extended only after
+  it has ended, they're released from the day after that end. Nothing else releases them.
+- Anyone whose fees, with any raises, were all paid on time is bound throughout their contract, unless
+  it was extended after it had ended. Transferred money counts as paid on the transfer's date, and no
+  longer counts for the cycle that it left.
+- A released performer is bound again exactly when the current cycle's fee is paid in full and they
+  have consented. The consent must be dated in that cycle, and not before the release or an extension
+  that came after the contract had ended. Without it, no payment, transfer or new rate rebinds them.
 - Once a contract's last day is over, its performer is never bound again without a later consent.
 - An extension, new rates or a transfer change nobody's contract, rates, standing, release date or
   payments on an earlier date.
-- Every payment dated by the report counts once, for the performer that it names. All that was sent
-  for a cycle before it ended, with any transfers in or out, counts toward its fee as that now
-  stands, and the rest is unapplied. What came when its cycle was over stays unapplied until it's
-  transferred, even if an extension reopens that cycle.
-- A transfer changes nobody's total of holding payments or of use payments, on any date. It takes
-  late money first, and then the earliest cycle's excess. Money moves in no other way, and a
-  performer's cycles never count more than they were paid.
-- A performer's credit is the sum, over their cycles, of the smaller of what was paid toward that
-  cycle's holding fee and that cycle's use fees. So no fee is credited twice or in another cycle.
-  What they're owed is their use fees, less that credit and their use payments.
-- `Commercial.record` charges an airing once to each of the edit's cast, at that day's use fee, in
-  the current cycle if they're bound and with no credit if they aren't. New rates leave what was
-  charged alone. No event touches anyone else's account. An airing adds a breach exactly when its
-  edit isn't usable.
-- When `Commercial.record` takes a transfer, the performer's unapplied money falls by its amount, and
-  what's paid of its cycle's fee rises by as much. What's paid of every other cycle's fee stays as it
-  was, and nothing is added toward the limit on money.
-- A quote lists what's unpaid for each of its cast's cycles, from the current one to the one that
-  its last day is in, once each and with the right deadline. Its cost is their sum, even if it's
-  asked not to list them, and its three dates are exact.
-- The fees due are just those that some usable edit's quote needs, once each and with the right
-  amount and deadline. They add up to the cost of keeping all the edits.
-- Paying a quote's fees, or the fees due, by their deadlines and in any order, keeps the edit usable
-  through the quote's last day, whatever else is recorded, unless that edit is recut or the fee of a
-  cycle that its quote covers is raised.
-- `sign` refuses only a second contract. `record` refuses only an unknown name or cycle, a name that's
-  twice in a cast, an extension that ends before today or no later than its contract, rates that have
-  no fee or start before today, or a transfer whose cycle has ended or whose amount is more than is
-  unapplied or than its cycle lacks. Both also refuse a look-alike name, and money that's too large
-  to add up. A refusal changes nothing.
+- Every payment dated by the report counts once, for the performer that it names. What was sent for a
+  cycle before it ended, with any transfers in or out, counts toward its fee as that now stands, and
+  any excess is unapplied. What came after it ended stays unapplied until it's transferred, even if an
+  extension reopens that cycle.
+- A transfer changes nobody's total of holding payments or of use payments, on any date. It first
+  takes money that came after its cycle had ended, and then the earliest cycle's excess. Money moves
+  in no other way, and a performer's cycles never count more than they were paid.
+
+**Of the library, one call at a time.** The report is made by these calls. That a file's airings add
+up to its use fees and breaches is only tested.
+
+- Each cycle's credit is the smaller of what was paid toward its holding fee and its use fees. So no
+  fee is credited twice or in another cycle. A performer is owed their use fees, less those credits
+  and their use payments.
+- An airing is charged once to each of the edit's cast, at that day's use fee. It goes in the current
+  cycle if they're bound, and gets no credit if they aren't. It adds a breach exactly when the edit
+  isn't usable. New rates leave what was charged alone.
+- An event changes only the account of the performer that it names, or of the cast that it airs.
+- A transfer lowers the performer's unapplied money by its amount, and pays that much of its cycle's
+  fee. It leaves no other cycle shorter, and adds nothing toward the limit on money.
+- `sign` refuses only a second contract, a look-alike name, or money that's too large to add up.
+- `record` refuses only:
+  - an unknown name or cycle, a look-alike name, or a name that's twice in a cast
+  - an extension that ends before today, or no later than its contract
+  - rates that have no fee, or start before today
+  - a transfer to a cycle that has ended, or of more than is unapplied or than the cycle lacks
+  - money that's too large to add up.
+- A refusal changes nothing.
 - No two performers, and no two edits, have names that look alike. Which names do is only tested.
 - No performer's totals can overflow. Code that changes an `Account` directly has to prove that
-  there's room, as `Commercial` does. It has to prove that a transfer is allowed, too.
+  there's room, and that a transfer is allowed, as `Commercial` does.
+
+**Of costs.** A quote is the price of keeping one edit. Only an edit that's usable on the report's
+date has one. So these say nothing of a performer who is in no usable edit, such as one whose contract
+starts tomorrow, and paying all the fees due won't keep them bound.
+
+- A quote lists what's unpaid for each of its cast's cycles, from the current one to the one that
+  its last day is in, once each and with the right deadline. Its cost is their sum, even if it's
+  asked not to list them. "Runs until", "to keep until" and the day that the edit expires are exact.
+- The fees due are just those that some quote needs, once each and with the right amount and
+  deadline. They add up to the cost of keeping all the edits.
+- Paying a quote's fees, or the fees due, by their deadlines and in any order, keeps the edit usable
+  through the quote's last day. That holds whatever else is recorded, unless the edit is recut or the
+  fee of a cycle that its quote covers is raised.
 
 ### Only tested
 
@@ -193,5 +207,5 @@ quote's cost and the cost of all the edits don't overflow on the largest amounts
 
 ### Checked as it runs
 
-A horizon before the report's date panics in the library, and the command refuses it first. Any sum
-that isn't proved to fit is checked, so it would panic and not give a wrong figure.
+The command refuses a `--through` that's before the report's date. In the library, such a `horizon`
+panics. Any sum that isn't proved to fit is checked, so it would panic and not give a wrong figure.
