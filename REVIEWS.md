@@ -41,3 +41,48 @@ Each of these follows README.md or NOTES.md, but could hurt a user. Ana's contra
 6. **In the library, signing late releases the performer.** Call `sign` on 2026-01-02 for a contract
    with no grace that began the day before, and record its fee. She's released until she consents,
    though `sign` gave no refusal.
+
+## 2027-01-08, a second review, at 23bd03a
+
+**No bug found.**
+
+### What I tried
+- 2,000 random, shuffled histories against a day-by-day model of my own, for what the first review
+  didn't list: each cycle's row, the rows of rates, what rebinding needs, the order of fees and the
+  edits that they name, later entries, and the text's other tables. All 8,000 reports agreed. The
+  dates were in the year 1, around 1970, and over the ends of February 2028 and 2100.
+- 6,000 of those files with one bad entry: a transfer a cent too large or to a cycle that had ended,
+  or a cycle that didn't exist yet. Each was refused, whatever the report's date.
+- Names with line breaks, terminal escapes, direction overrides and wide characters. Fields that were
+  repeated, null, or from another type of entry. Links, a folder, odd file names and a slow pipe.
+- A cast of 5,000 aired daily for ten years, 200,000 breaches, and a century of weekly transfers. The
+  slowest took about 2 s.
+- In the library: writing a dossier and a report as JSON and reading them back, and recording more
+  on what `as_of` returns. That differed from the file only in the order of one day's events (case 7).
+
+### For the owner to decide
+These too follow README.md or NOTES.md, and Ana's contract is as above, with a use fee of 300.
+
+7. **A recut on the day of an airing wipes out the breach and the use fee.** Ana is released on
+   2026-04-03, and "30s", with Ana and Ben, airs that morning. That's a breach, and she's owed 300.
+   Recut it without her that afternoon, and the report has no breach and owes her 0.00. Her consent
+   and fee on that day remove the breach too. `Commercial.record` keeps it. Should a file be able to
+   say that the airing came first?
+8. **A quote can ask for a fee that the edit doesn't need.** Give Ana 10 days of grace, and put her in
+   "30s" with Ben, who has no holding fee and whose contract ends on 2026-04-05. On 2026-03-01, "runs
+   until" and "to keep until" are both 2026-04-05, yet it costs 800.00. `--due` lists that fee for
+   2026-04-12, a week after the edit expires, and a missed fee is never a debt. Should a quote leave
+   out a fee that falls due after its last day?
+9. **Repeating an unchanged fee cancels an agreed raise.** On 2026-01-05, raise the holding fee to
+   1,200 from 2026-10-01. On 2026-02-01, enter a use fee of 350 along with the current holding fee of
+   800. The raise is gone from the Rates section, with no warning, and `--due` asks 800 for cycle 4.
+   The ticket on rates gives this rule. Should the report show a step that was replaced?
+10. **A mistyped year makes a late fee an early one.** Date cycle 2's payment 2025-04-10, for
+    2026-04-10. Ana stays bound with no consent, though the payment is dated almost nine months
+    before her contract starts. Should the report point out such a payment?
+11. **A recut with an empty cast makes an edit usable for ever.** Recut Ana's "30s" with `"cast": []`
+    on 2026-02-01, as an export with a blank cell might. An airing on 2026-05-01, after her release, is
+    no breach and pays nobody. Should emptying a cast be refused?
+
+NOTES.md's "A field that's null is one that's left out" holds only for the rates entry that its line
+is about. A null `grace_days`, `cycle_days` or `history` is refused, with a clear message.
