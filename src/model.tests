@@ -550,7 +550,7 @@ fn World.breaches(self, history: [Entry], today: Int) -> List<Breach> {
   breaches
 }
 
-// Goes through each cycle of each contract, and asks which usable versions reach it.
+// Goes through each cycle of each contract, and asks which usable versions reach its deadline.
 fn World.fees_due(
   self,
   history: [Entry],
@@ -567,16 +567,21 @@ fn World.fees_due(
       ends = days[days.size - 1]
       amount = cycle_fee(history, who, deal, at + 1, today)
         - held(history, moves, who, deal, at + 1, today)
-      if ends < today or days[0] > horizon or amount <= 0 { continue }
+      due = days.get(deal.grace_days()) else ends
+      if ends < today or due > horizon or amount <= 0 { continue }
       edits = usable.filter(version => {
         cast = cast_on(history, version, today)
-        cast.has(who)
-          and cast.all(other => days[0] <= last_day(history, other, @deal(other), today))
+        cast.has(who) and cast.all(other => due <= last_day(history, other, @deal(other), today))
       })
 
       if edits.is_empty() { continue }
-      due = january(days.get(deal.grace_days()) else ends)
-      fees.push(upkeep.DueFee { due, performer: who.name, cycle: at + 1, amount, edits })
+      fees.push(upkeep.DueFee {
+        due: january(due),
+        performer: who.name,
+        cycle: at + 1,
+        amount,
+        edits,
+      })
     }
   }
 
@@ -639,7 +644,9 @@ fn check_quotes(world: World, horizon: Day?) {
       expect quote.cost == fees.sum(fee => fee.amount)
       for fee in fees {
         all_fees.push_unique(fee)
-        expect fee.due >= through
+
+        // Missing a fee that's due on the last day releases the performer only once that's over.
+        expect fee.due == through
           or not survives(ad, version, fees.filter(other => other != fee), through.day)
       }
 

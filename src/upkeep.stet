@@ -166,6 +166,11 @@ pub fn quote(
     is_bill(fees, ad, ad.casts[version], last.day_number())
   }
 
+  // Nobody is asked for a fee that they could leave unpaid until the quote has run out.
+  claim if result is some(offer) and offer.through is some(last) and offer.fees is some(fees) {
+    every fee in fees { fee.due.day_number() <= last.day_number() }
+  }
+
   // Its cost is the sum of those fees, whether or not it lists them.
   claim if result is some(offer) and offer.fees is some(fees) {
     offer.cost == fees.sum(fee => fee.amount)
