@@ -23,6 +23,7 @@
 10. The fees due add up to the cost of keeping all the edits.
 11. A transfer never changes the total that anyone has been paid.
 12. Money moves between cycles only by a transfer, and never counts toward two of them.
+13. No quote includes a fee that's due after its last day.
 
 ## Other rules
 - The first cycle is like any other. If a session fee covers it, record that as its holding payment.

@@ -20,11 +20,11 @@ That prints [examples/rooftop.txt](examples/rooftop.txt), which begins:
       bumper  2026-12-05  2027-08-29     1,800.00  Cy
       Keeping them all costs 3,400.00, with each fee counted once.
 
-"Runs until" is an edit's last usable day if nothing more is paid. Its cost is the holding fees that
-are still to be paid until the first of its cast's contracts ends.
+"Runs until" is an edit's last usable day if nothing more is paid. Its cost is the unpaid holding fees
+that are due by its "to keep until" day, which is when the first of its cast's contracts ends.
 
 - `--on DATE` is the report's date, which is today by default.
-- `--through DATE` quotes only the cycles that start by that date.
+- `--through DATE` ends each quote by that date, so it has only the fees that are due by then.
 - `--due` lists each fee that makes up the cost of keeping all the edits, by deadline, with the edits
   that need it. In the JSON, that's a `due` list.
 - `--json` prints JSON, which also lists each fee with its deadline, and each cycle's credit.
@@ -175,14 +175,15 @@ up to its use fees and breaches is only tested.
 date has one. So these say nothing of a performer who is in no usable edit, such as one whose contract
 starts tomorrow, and paying all the fees due won't keep them bound.
 
-- A quote lists what's unpaid for each of its cast's cycles, from the current one to the one that
-  its last day is in, once each and with the right deadline. Its cost is their sum, even if it's
-  asked not to list them. "Runs until", "to keep until" and the day that the edit expires are exact.
+- A quote lists what's unpaid for each of its cast's cycles, from the current one to the last one
+  that's due by its last day, once each and with the right deadline. It has no fee that's due later.
+  Its cost is their sum, even if it's asked not to list them. "Runs until", "to keep until" and the
+  day that the edit expires are exact.
 - The fees due are just those that some quote needs, once each and with the right amount and
   deadline. They add up to the cost of keeping all the edits.
 - Paying a quote's fees, or the fees due, by their deadlines and in any order, keeps the edit usable
   through the quote's last day. That holds whatever else is recorded, unless the edit is recut or the
-  fee of a cycle that its quote covers is raised.
+  fee of a cycle that's due by that day is raised.
 
 ### Only tested
 

@@ -209,7 +209,8 @@ spec fn keeps_its_fees(after: Account, before: Account) -> Bool {
 spec fn costs_no_more(after: Account, before: Account, through: Int) -> Bool {
   every cycle in 1..=before.schedule.cycle_count() {
     start = before.schedule.start_of(cycle)
-    start > through or after.holding_rate.on(start) <= before.holding_rate.on(start)
+    before.schedule.deadline_of(cycle) > through
+      or after.holding_rate.on(start) <= before.holding_rate.on(start)
   }
 }
 
@@ -232,18 +233,22 @@ proof fn keeps_unless_raised(
 spec fn is_raised(account: Account, from: Int, holding_fee: Amount?, through: Int) -> Bool {
   fee = holding_fee else return false
   any cycle in 1..=account.schedule.cycle_count() {
-    from <= account.schedule.start_of(cycle) <= through and fee > account.fee_for(cycle)
+    from <= account.schedule.start_of(cycle)
+      and account.schedule.deadline_of(cycle) <= through
+      and fee > account.fee_for(cycle)
   }
 }
 
-// Says whether new rates would raise the holding fee of a cycle that starts by `through`.
+// Says whether new rates would raise the holding fee of a cycle that's due by `through`.
 fn raises(rates: Rates, account: Account, through: Int) -> Bool {
   claim result == is_raised(account, rates.first_day(account.today), rates.holding_fee, through)
 
   fee = rates.holding_fee else return false
   from = rates.first_day(account.today)
   for cycle in 1..account.schedule.cycle_count() + 1 {
-    if from <= account.schedule.start_of(cycle) <= through and fee > account.fee_for(cycle) {
+    if from <= account.schedule.start_of(cycle)
+        and account.schedule.deadline_of(cycle) <= through
+        and fee > account.fee_for(cycle) {
       return true
     }
   }

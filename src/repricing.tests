@@ -160,15 +160,14 @@ test "what was sent counts toward a cycle's fee as it now stands" {
 
     Usable edits
       edit  runs until  to keep until     costs  bound
-      30s   2026-04-07  2026-07-02     2,401.00  Ana, Ben, Cy
-      Keeping them all costs 2,401.00, with each fee counted once.
+      30s   2026-04-07  2026-07-02     1,550.50  Ana, Ben, Cy
+      Keeping them all costs 1,550.50, with each fee counted once.
 
     Holding fees due
       due         performer  cycle  amount  edits
       2026-04-07  Cy             2   50.50  30s
       2026-07-02  Ana            3  600.00  30s
       2026-07-02  Ben            3  900.00  30s
-      2026-07-07  Cy             3  850.50  30s
 
     Performers
       Ana  bound, in cycle 2 of a contract that ends on 2026-12-30

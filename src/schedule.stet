@@ -65,6 +65,16 @@ pub fn Schedule.cycles_started_before(self, day: Day) -> Int {
   if day <= @first_day { 0 } else { @cycles_started_by(day - 1) }
 }
 
+// Counts the cycles whose deadlines are on or before this day.
+pub fn Schedule.cycles_due_by(self, day: Day) -> Int {
+  claim 0 <= result <= @cycle_count()
+  claim every cycle in 1..=@cycle_count() { (cycle <= result) == (@deadline_of(cycle) <= day) }
+
+  // The contract's end cuts the last cycle's grace short.
+  if day >= @last_day { return @cycle_count() }
+  if day - @first_day < @grace_days { 0 } else { @cycles_started_by(day - @grace_days) }
+}
+
 pub fn Schedule.start_of(self, cycle: Int) -> Day {
   require @has_cycle(cycle)
 

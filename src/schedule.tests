@@ -22,7 +22,13 @@ test "a cycle hasn't started before its own first day" {
     == [0, 1, 1, 2, 3]
 }
 
+test "a cycle isn't due before its deadline, which the contract's end can bring forward" {
+  expect [99, 102, 103, 112, 113, 120, 121, 130].map(day => schedule.cycles_due_by(day))
+    == [0, 0, 1, 1, 2, 2, 3, 3]
+}
+
 test "a cycle may be far longer than the contract" {
   long = Schedule { ..schedule, cycle_days: Int.max_value(), grace_days: Int.max_value() - 1 }
   expect long.cycle_count() == 1 and long.end_of(1) == 121 and long.deadline_of(1) == 121
+  expect [99, 120, 121].map(day => long.cycles_due_by(day)) == [0, 0, 1]
 }

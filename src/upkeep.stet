@@ -31,11 +31,11 @@ pub data Quote {
   cost: Money,
 }
 
-// Says whether a cycle that isn't over, and starts by `day`, is still short of its fee.
+// Says whether a cycle that isn't over, and is due by `day`, is still short of its fee.
 pub spec fn needs_fee(account: Account, cycle: Int, day: Int) -> Bool {
   account.schedule.has_cycle(cycle)
     and account.today <= account.schedule.end_of(cycle)
-    and account.schedule.start_of(cycle) <= day
+    and account.schedule.deadline_of(cycle) <= day
     and account.paid_for(cycle) < account.fee_for(cycle)
 }
 
@@ -115,10 +115,10 @@ pub spec fn unpaid_in(account: Account, first: Int, last: Int) -> Money {
   unpaid_in(account, first, last - 1) + account.fee_for(last) - account.paid_for(last)
 }
 
-// Does the same from the current cycle to the one that `day` is in.
+// Does the same from the current cycle to the last one that's due by `day`.
 pub spec fn unpaid_by(account: Account, day: Day) -> Money {
   terms = account.schedule
-  unpaid_in(account, terms.cycles_ended_before(account.today) + 1, terms.cycles_started_by(day))
+  unpaid_in(account, terms.cycles_ended_before(account.today) + 1, terms.cycles_due_by(day))
 }
 
 // Says whether a bound performer would still be bound on `day`, if they were paid nothing more.
@@ -229,8 +229,8 @@ pub fn fees_due(ad: Commercial, horizon: Date? = none) -> List<DueFee> {
   proof bill_is_of_all(fees, ad, needed, horizon)
   roles = roles_by_performer(ad, horizon)
   fees.map(fee => {
-    starts = ad.accounts[fee.performer].schedule.start_of(fee.cycle)
-    edits = roles[fee.performer].filter(role => starts <= role.through).map(role => role.version)
+    day = fee.due.day_number()
+    edits = roles[fee.performer].filter(role => day <= role.through).map(role => role.version)
     DueFee { due: fee.due, performer: fee.performer, cycle: fee.cycle, amount: fee.amount, edits }
   })
 }
@@ -336,7 +336,7 @@ fn cost_through(account: Account, day: Day) -> Money {
   claim result == unpaid_by(account, day)
 
   first = account.schedule.cycles_ended_before(account.today) + 1
-  last = account.schedule.cycles_started_by(day)
+  last = account.schedule.cycles_due_by(day)
   paid = account.tallies.entry_list().sum(entry => {
     Money(if first <= entry.key <= last { account.paid_for(entry.key) } else { 0 })
   })
@@ -365,7 +365,7 @@ fn bill(ad: Commercial, cast: [Text], day: Day) -> List<Fee> {
   fees
 }
 
-// Lists what's unpaid for each cycle from the current one to the one that `day` is in.
+// Lists what's unpaid for each cycle from the current one to the last that's due by `day`.
 fn fees_through(performer: Str, account: Account, day: Day) -> List<Fee> {
   // No fee that could get the performer released by that day is left out.
   claim every cycle: Int {
@@ -380,7 +380,7 @@ fn fees_through(performer: Str, account: Account, day: Day) -> List<Fee> {
   claim result.sum(fee => fee.amount) == unpaid_by(account, day)
 
   terms = account.schedule
-  last = terms.cycles_started_by(day)
+  last = terms.cycles_due_by(day)
   var fees = List<Fee>(), next = terms.cycles_ended_before(account.today) + 1
   while account.first_unpaid_in(next, last) is some(cycle) {
     invariant terms.cycles_ended_before(account.today) < next

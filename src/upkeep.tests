@@ -25,7 +25,7 @@ test "a quote runs until the first contract ends, and takes off what's been paid
   }
 }
 
-test "a horizon needs the fee of each cycle that has started by then" {
+test "a horizon needs each fee that's due by then" {
   ad = running()
   expect [10, 11, 20, 21, 31].map(day => quote(ad, "solo", january(day))?.cost)
     == [0, 400, 400, 900, 900]
@@ -33,7 +33,7 @@ test "a horizon needs the fee of each cycle that has started by then" {
 }
 
 test "a performer who is in two versions is paid for once" {
-  expect cost_of_all(running()) == 1100 and cost_of_all(running(), january(11)) == 600
+  expect cost_of_all(running()) == 1100 and cost_of_all(running(), january(14)) == 600
 }
 
 test "an unusable version has no quote, and one with no cast is free" {
@@ -65,8 +65,15 @@ test "each fee that's due is listed once, with the versions that need it" {
   ]
 }
 
-test "a horizon limits the fees due by their cycles' first days, and not by their deadlines" {
-  expect [10, 11, 21].map(day => fees_due(running(), january(day)).size) == [0, 2, 3]
+test "a horizon limits the fees due by their deadlines, and not by their cycles' first days" {
+  expect [10, 11, 13, 14, 21].map(day => fees_due(running(), january(day)).size) == [0, 1, 1, 2, 3]
+}
+
+test "a fee doesn't name a version that expires during its days of grace" {
+  var ad = running()
+  ad.sign(Contract { ..contract_for("Cy", 0), ends: january(13) })
+  ad.record(cut("teaser", ["Ben", "Cy"]))
+  expect fees_due(ad).filter(fee => fee.performer == "Ben").map(fee => fee.edits) == [["duet"]]
 }
 
 test "nothing is due for a performer who is bound, but in no usable version" {
