@@ -1,6 +1,7 @@
 // Compares the library with a slow model, which lives through January one day at a time and calls
 // none of the library's rules.
 import random
+import time { Date }
 import ./account { Standing }
 import ./commercial { Breach, Commercial }
 import ./dossier { Dossier, Entry }
@@ -8,6 +9,7 @@ import ./events { Contract }
 import ./helpers {
   air, consent_of, cut, extension_of, hold, january, on, pay_use, rates_of, transfer_of,
 }
+import ./layout
 import ./money { Amount, Money }
 import ./report { CycleRow, PerformerRow, RateRow, Rebinding, Report }
 import ./schedule
@@ -895,6 +897,40 @@ test "a transfer changes no earlier report, and nobody's total on any date" {
       expect day >= transfer.date.day or after == Report { ..before, later_entries }
       expect after.performers.map(row => (row.holding_fees_paid, row.use_fees_paid))
         == before.performers.map(row => (row.holding_fees_paid, row.use_fees_paid))
+    }
+  }
+}
+
+// Returns the first unpaid fee of a cycle that isn't over, if they're bound or yet to start.
+fn next_fee(history: [Entry], who: Who, deal: Deal, today: Int) -> upkeep.Fee? {
+  if today >= deal.first_day() and not bound_days(history, who, deal).has(today) { return none }
+  moves = moves_of(history, who, deal)
+  for at, days in cycles_on(history, who, deal, today) {
+    ends = days[days.size - 1]
+    amount =
+      cycle_fee(history, who, deal, at + 1, today) - held(history, moves, who, deal, at + 1, today)
+    if ends >= today and amount > 0 {
+      due = january(days.get(deal.grace_days()) else ends)
+      return upkeep.Fee { performer: who.name, cycle: at + 1, due, amount }
+    }
+  }
+
+  none
+}
+
+// This reads the text, so it doesn't matter which section has the row.
+test "whoever is bound or yet to start has their next fee printed once, unless it's too far off" {
+  var rng = random.new(each(0..60))
+  world = if rng.below(2) == 0 { busy_world(edit rng) } else { transferred_world(edit rng) }
+  file = world.dossier()
+  for day in 1..=21 {
+    through: Date? = if rng.below(2) == 0 { none } else { january(day + rng.below(5)) }
+    printed = layout.text(Report.of(file, january(day), through, lists_due: true))
+    for who in Who.all {
+      fee = next_fee(file.history, who, world.deal(who), day) else continue
+      row = "{fee.due} {fee.performer} {fee.cycle} {fee.amount} "
+      expect printed.lines().count(line => line.words().list().join(" ").starts_with(row))
+        == Int(fee.due <= (through else fee.due))
     }
   }
 }
