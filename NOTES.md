@@ -24,6 +24,8 @@
 11. A transfer never changes the total that anyone has been paid.
 12. Money moves between cycles only by a transfer, and never counts toward two of them.
 13. No quote includes a fee that's due after its last day.
+14. With `--due`, everyone who is bound or yet to start has their next unpaid fee listed exactly once,
+    unless it's due after `--through`.
 
 ## Other rules
 - The first cycle is like any other. If a session fee covers it, record that as its holding payment.
@@ -53,6 +55,8 @@
 - A performer is bound to the commercial as a whole, so they stay bound while they're paid, even if
   no usable edit has them. An edit with no cast is always usable.
 - An unusable edit has no quote. The report says what rebinding each released performer needs.
+- A performer's next fee is what's missing from their first unpaid cycle that hasn't ended. The next
+  fees are in order of deadline and then of contract, as the fees due are.
 - In a dossier, a day's new rates take effect first, in order of `from` and then of name. Its edits
   and extensions are next, then its payments and consents, then its transfers, and its airings last.
   An edit can't be cut twice on one day, nor a contract extended twice, nor a performer given two sets

@@ -26,7 +26,9 @@ that are due by its "to keep until" day, which is when the first of its cast's c
 - `--on DATE` is the report's date, which is today by default.
 - `--through DATE` ends each quote by that date, so it has only the fees that are due by then.
 - `--due` lists each fee that makes up the cost of keeping all the edits, by deadline, with the edits
-  that need it. In the JSON, that's a `due` list.
+  that need it. Under "Next fees that no quote includes", it then gives the next unpaid fee of anyone
+  else who is bound or yet to start, with all the edits that they're in, unless it's due after
+  `--through`. No cost includes those. In the JSON, the two lists are `due` and `other_due`.
 - `--json` prints JSON, which also lists each fee with its deadline, and each cycle's credit.
 
 If contracts have no end, use `--due` and `--json` with `--through`, or they list every fee until the
@@ -108,7 +110,8 @@ history.stet, harms.stet, proved.stet and lemmas/ are there only for the proofs.
 - To keep one up to date yourself, call its `sign`, `record` and `advance_to`, as
   [examples/library.stet](examples/library.stet) does.
 - `upkeep.quote` prices one edit, and `upkeep.cost_of_all` prices them all. `upkeep.fees_due` lists
-  the fees in that price, as `Report.of` does with `lists_due: true`.
+  the fees in that price, and `upkeep.other_fees_due` the next fees that it leaves out. `Report.of`
+  gives both with `lists_due: true`.
 - `quote` and `Report.of` list each fee. With `lists_fees: false`, `fees` is none, the costs are the
   same, and a long contract takes no longer than a short one.
 

@@ -11,7 +11,8 @@ pub fn text(summary: Report) -> Text {
   sections = [
     "{printf.replace_control_chars(summary.title)}, as of {summary.date}\n",
     usable_edits(summary),
-    fees_due(summary.due else []),
+    fees_due("Holding fees due", summary.due else []),
+    fees_due("Next fees that no quote includes", summary.other_due else []),
     unusable_edits(summary),
     section("Performers", summary.performers.map(row => [row.name, standing(row)])),
     rates(summary.performers),
@@ -42,9 +43,9 @@ fn usable_cells(row: VersionRow) -> List<Text>? {
   ]
 }
 
-fn fees_due(due: [DueFee]) -> Text {
+fn fees_due(title: Str, due: [DueFee]) -> Text {
   rows = with_header(["due", "performer", "cycle", "amount", "edits"], due.map(due_cells))
-  section("Holding fees due", rows, [:left, :left, :right, :right])
+  section(title, rows, [:left, :left, :right, :right])
 }
 
 fn due_cells(fee: DueFee) -> List<Text> {

@@ -16,7 +16,7 @@ data Options {
   file: cli.File?,
   on: Date?,       // report as of this date (default: today)
   through: Date?,  // quote through this date (default: until each edit expires)
-  due: Bool,       // list the holding fees that keeping every edit takes
+  due: Bool,       // list the fees that keeping every edit takes, and anyone else's next one
   json: Bool,      // print JSON, which also lists each fee and cycle
 }
 

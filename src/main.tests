@@ -221,13 +221,14 @@ test "--due lists the fees under the usable edits, as far as --through" with sce
   })
 }
 
-test "with nothing due, the text has no section, and the JSON has an empty list" with scenarios {
+test "with nothing due, the text has no section, and the JSON has empty lists" with scenarios {
   with_tool(() => {
     command = "ad.json --on 2026-10-01 --through 2026-10-01"
     expect run_command("{command} --due") == run_command(command)
-    expect run_command("{command} --json --due").stdout.replace("  \"due\": [],\n", "")
+    lists = "  \"due\": [],\n  \"other_due\": [],\n"
+    expect run_command("{command} --json --due").stdout.replace(lists, "")
       == run_command("{command} --json").stdout
-    expect run_command("{command} --json --due").stdout.contains(`"due": []`)
+    expect run_command("{command} --json --due").stdout.contains(lists)
   })
 }
 

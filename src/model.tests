@@ -590,6 +590,32 @@ fn World.fees_due(
   fees.sorted_by(fee => (fee.due, fee.performer == "ben"))
 }
 
+// Gives a row to each performer who has a next fee, and none in `due`.
+fn World.other_fees_due(
+  self,
+  history: [Entry],
+  versions: [Text],
+  due: [upkeep.DueFee],
+  today: Int,
+  horizon: Int,
+) -> List<upkeep.DueFee> {
+  var fees = List<upkeep.DueFee>()
+  for who in Who.all {
+    fee = next_fee(history, who, @deal(who), today) else continue
+    if fee.due.day > horizon or due.any(listed => listed.performer == who.name) { continue }
+    edits = versions.filter(version => cast_on(history, version, today).has(who))
+    fees.push(upkeep.DueFee {
+      due: fee.due,
+      performer: who.name,
+      cycle: fee.cycle,
+      amount: fee.amount,
+      edits,
+    })
+  }
+
+  fees.sorted_by(fee => (fee.due, fee.performer == "ben"))
+}
+
 // Checks every field that a user reads. The quotes are only matched with upkeep's, which
 // check_quotes tries out.
 fn check_report(world: World, horizon: Day?) {
@@ -607,8 +633,11 @@ fn check_report(world: World, horizon: Day?) {
     }
 
     expect report.cost_of_all == upkeep.cost_of_all(ad, through)
-    due = world.fees_due(file.history, report.edits.map(row => row.name), day, through?.day else 31)
+    versions = report.edits.map(row => row.name)
+    due = world.fees_due(file.history, versions, day, through?.day else 31)
     expect upkeep.fees_due(ad, through) == due and report.cost_of_all == due.sum(fee => fee.amount)
+    expect upkeep.other_fees_due(ad, through)
+      == world.other_fees_due(file.history, versions, due, day, through?.day else 31)
     expect report.performers
       == Who.all.map(who => performer_row(file.history, who, world.deal(who), day))
     expect report.breaches == world.breaches(file.history, day)

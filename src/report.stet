@@ -15,6 +15,8 @@ pub data Report is Json {
   cost_of_all: Money,
   // The fees that make up that cost, or none if they weren't asked for.
   due: List<DueFee>? = none,
+  // The next fees of the performers who have none in that list. No cost includes them.
+  other_due: List<DueFee>? = none,
   performers: List<PerformerRow>,
   breaches: List<Breach>,
   // The number of entries that weren't counted, because they're dated after this report.
@@ -64,7 +66,7 @@ pub data CycleRow {
 pub data RateRow { from: Date, holding_fee: Money, use_fee: Money }
 
 // Quotes run through `horizon`, if that's given. `lists_fees` is as in upkeep.quote, and
-// `lists_due` adds upkeep.fees_due.
+// `lists_due` adds upkeep.fees_due and upkeep.other_fees_due.
 pub fn Report.of(
   file: Dossier,
   date: Date,
@@ -81,7 +83,12 @@ pub fn Report.of(
       and result.date == date
       and result.describes(ad, horizon, lists_fees)
       and result.cost_of_all == upkeep.cost_of_all(ad, horizon)
-      and if lists_due { result.due == upkeep.fees_due(ad, horizon) } else { result.due is none }
+      and if lists_due {
+        result.due == upkeep.fees_due(ad, horizon)
+          and result.other_due == upkeep.other_fees_due(ad, horizon)
+      } else {
+        result.due is none and result.other_due is none
+      }
   }
 
   ad = file.as_of(date)
@@ -91,6 +98,7 @@ pub fn Report.of(
     edits: ad.casts.map((name, _) => version_row(ad, name, horizon, lists_fees)),
     cost_of_all: upkeep.cost_of_all(ad, horizon),
     due: if lists_due { upkeep.fees_due(ad, horizon) } else { none },
+    other_due: if lists_due { upkeep.other_fees_due(ad, horizon) } else { none },
     performers: ad.accounts.map((name, account) => performer_row(name, account)),
     breaches: ad.breaches,
     later_entries: file.history.count(entry => entry.date > date),

@@ -91,6 +91,14 @@ test "JSON lists the fees due" {
   )
 }
 
+test "JSON lists the other fees in the same shape, and leaves them out of the cost" {
+  file = Dossier { ..lapsed(), contracts: [contract_for("Ana"), contract_for("Ben", 200)] }
+  expect json.encode(Report.of(file, january(1), january(5), lists_due: true)).contains(
+    `"cost_of_all":0.00,"due":[],`
+      + `"other_due":[{"due":"2027-01-01","performer":"Ben","cycle":1,"amount":200.00,"edits":[]}]`
+  )
+}
+
 test "JSON calls a version an edit" {
   expect json.encode(Report.of(lapsed(), january(13)))
     .contains(`"breaches":[{"date":"2027-01-12","edit":"solo","performers":["Ana"]}]`)

@@ -11,8 +11,12 @@ import ./schedule { Day, date_of }
 // What is still to be paid of one holding fee.
 pub data Fee { performer: Text, cycle: Int, due: Date, amount: Money }
 
-// One of the fees that it takes to keep every version, with the versions whose quotes need it.
+// A fee with the versions whose quotes need it or, if none does, all that its performer is in.
 pub data DueFee { due: Date, performer: Text, cycle: Int, amount: Money, edits: List<Text> }
+
+fn Fee.with_edits(self, take edits: List<Text>) -> DueFee {
+  DueFee { due: @due, performer: @performer, cycle: @cycle, amount: @amount, edits }
+}
 
 pub fn DueFee.to_fee(self) -> Fee {
   Fee { performer: @performer, cycle: @cycle, due: @due, amount: @amount }
@@ -103,6 +107,43 @@ pub spec fn is_bill_of_all(fees: [Fee], ad: Commercial, horizon: Date?) -> Bool 
         is_needed_until(ad, fee.performer, horizon, day) and fee.is_owed_to(account, day)
       }
     })
+    and has_no_repeats(fees)
+}
+
+// Says whether a performer is bound or yet to start, and this is their first unpaid cycle that
+// isn't over.
+pub spec fn is_next_to_pay(account: Account, cycle: Int) -> Bool {
+  (account.standing() == :bound or account.standing() == :not_started)
+    and needs_fee(account, cycle, account.schedule.last_day)
+    and every earlier in 1..cycle { not needs_fee(account, earlier, account.schedule.last_day) }
+}
+
+// Says whether that cycle is due by the horizon, but no quote runs until then.
+pub spec fn is_other_fee(ad: Commercial, performer: Text, cycle: Int, horizon: Date?) -> Bool {
+  ad.accounts.get(performer) is some(account)
+    and is_next_to_pay(account, cycle)
+    and (horizon is not some(date) or account.schedule.deadline_of(cycle) <= date.day_number())
+    and not is_needed_until(ad, performer, horizon, account.schedule.deadline_of(cycle))
+}
+
+// Says whether this is just what's missing from such a cycle's fee.
+pub spec fn Fee.is_other(self, ad: Commercial, horizon: Date?) -> Bool {
+  is_other_fee(ad, @performer, @cycle, horizon)
+    and @is_owed_to(ad.accounts[@performer], @due.day_number())
+}
+
+pub spec fn lists_other_fee(fees: [Fee], ad: Commercial, performer: Text, horizon: Date?) -> Bool {
+  every cycle: Int {
+    if is_other_fee(ad, performer, cycle, horizon) {
+      any fee in fees { fee.performer == performer and fee.cycle == cycle }
+    }
+  }
+}
+
+// Says whether these are the fees of all such cycles, once each, and no others.
+pub spec fn are_other_fees(fees: [Fee], ad: Commercial, horizon: Date?) -> Bool {
+  (every name, _ in ad.accounts { lists_other_fee(fees, ad, name, horizon) })
+    and (every fee in fees { fee.is_other(ad, horizon) })
     and has_no_repeats(fees)
 }
 
@@ -231,8 +272,65 @@ pub fn fees_due(ad: Commercial, horizon: Date? = none) -> List<DueFee> {
   fees.map(fee => {
     day = fee.due.day_number()
     edits = roles[fee.performer].filter(role => day <= role.through).map(role => role.version)
-    DueFee { due: fee.due, performer: fee.performer, cycle: fee.cycle, amount: fee.amount, edits }
+    fee.with_edits(edits)
   })
+}
+
+// Lists the next fee of each performer who is bound or yet to start, but has nothing among the fees
+// due, unless it's due after `horizon`. They're in the same order, and no cost includes them.
+pub fn other_fees_due(ad: Commercial, horizon: Date? = none) -> List<DueFee> {
+  require horizon is not some(date) or date.day_number() >= ad.today
+
+  claim are_other_fees(result.map(fee => fee.to_fee()), ad, horizon)
+
+  versions = versions_by_performer(ad)
+  unquoted_fees(ad, horizon).map(fee => fee.with_edits(versions.get(fee.performer) else []))
+}
+
+fn unquoted_fees(ad: Commercial, horizon: Date?) -> List<Fee> {
+  claim are_other_fees(result, ad, horizon)
+
+  needed = needed_through(ad, horizon)
+  var fees = List<Fee>()
+  for name, account in ad.accounts {
+    invariant has_no_repeats(fees)
+    invariant every fee in fees { not _rest.has(fee.performer) and fee.is_other(ad, horizon) }
+    invariant every other, _ in ad.accounts {
+      _rest.has(other) or lists_other_fee(fees, ad, other, horizon)
+    }
+
+    fee = next_fee(name, account) else continue
+    day = fee.due.day_number()
+    is_quoted = needed.get(name) is some(through) and day <= through
+    is_too_late = horizon is some(date) and day > date.day_number()
+    if not is_quoted and not is_too_late { fees.push(fee) }
+  }
+
+  spec unsorted = fees
+  fees.sort_by(fee => fee.due)
+  proof other_fees_have_any_order(fees, unsorted, ad, horizon)
+  fees
+}
+
+fn next_fee(performer: Str, account: Account) -> Fee? {
+  claim every cycle: Int { is_next_to_pay(account, cycle) == (result?.cycle == cycle) }
+  claim if result is some(fee) {
+    fee.performer == performer and fee.is_owed_to(account, fee.due.day_number())
+  }
+
+  if account.standing() is :released | :ended { return none }
+  cycle = try account.first_unpaid_cycle(account.schedule.last_day)
+  due = date_of(account.schedule.deadline_of(cycle))
+  Fee { performer, cycle, due, amount: account.owed_for(cycle) }
+}
+
+fn versions_by_performer(ad: Commercial) -> Map<Text, List<Text>> {
+  var versions = Map<Text, List<Text>>()
+  for version, cast in ad.casts {
+    for name in cast { versions.get_or_insert(name, []).push(version) }
+  }
+
+  versions
 }
 
 // Returns the last day of a version's quote, if it has one.

@@ -76,8 +76,11 @@ test "a fee doesn't name a version that expires during its days of grace" {
   expect fees_due(ad).filter(fee => fee.performer == "Ben").map(fee => fee.edits) == [["duet"]]
 }
 
-test "nothing is due for a performer who is bound, but in no usable version" {
+test "a performer who is bound, but in no usable version, has only their next fee listed" {
   var ad = running()
   ad.advance_to(january(12))
   expect ad.is_bound("Ben") and fees_due(ad).is_empty()
+  expect other_fees_due(ad)
+    == [DueFee { due: january(14), performer: "Ben", cycle: 2, amount: 200, edits: ["duet"] }]
+  expect [13, 14].map(day => other_fees_due(ad, january(day)).size) == [0, 1]
 }

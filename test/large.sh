@@ -76,6 +76,13 @@ crowd() {
 crowd logo
 timeout 20 "$PROGRAM" crowd.json --on 2026-06-01 > out
 grep -qF 'Keeping them all costs 150,000.00,' out
+timeout 20 "$PROGRAM" crowd.json --on 2026-06-01 --due > out
+test "$(grep -c ' 1.00  e' out)" = 150000
+test "$(grep -c 'Next fees' out)" = 0
+
+# The day before, none of them has started. So each has one next fee, and no edit yet.
+timeout 20 "$PROGRAM" crowd.json --on 2026-05-31 --due > out
+test "$(grep -c '^  2026-06-01  p.* 1.00  -$' out)" = 50000
 crowd 'E7 '
 code=0
 timeout 20 "$PROGRAM" crowd.json --on 2026-06-01 2> err || code=$?

@@ -95,3 +95,9 @@ proof fn bill_is_of_all(fees: [Fee], ad: Commercial, needed: Map<Text, Day>, hor
 
   claim is_bill_of_all(fees, ad, horizon)
 }
+
+proof fn other_fees_have_any_order(fees: [Fee], others: [Fee], ad: Commercial, horizon: Date?) {
+  require is_permutation(fees, others), are_other_fees(others, ad, horizon)
+
+  claim are_other_fees(fees, ad, horizon)
+}
