@@ -175,8 +175,8 @@ up to its use fees and breaches is only tested.
   there's room, and that a transfer is allowed, as `Commercial` does.
 
 **Of costs.** A quote is the price of keeping one edit. Only an edit that's usable on the report's
-date has one. So these say nothing of a performer who is in no usable edit, such as one whose contract
-starts tomorrow, and paying all the fees due won't keep them bound.
+date has one. So the costs leave out a performer who is in no usable edit, such as one whose contract
+starts tomorrow, and only their next fee is listed.
 
 - A quote lists what's unpaid for each of its cast's cycles, from the current one to the last one
   that's due by its last day, once each and with the right deadline. It has no fee that's due later.
@@ -184,6 +184,9 @@ starts tomorrow, and paying all the fees due won't keep them bound.
   day that the edit expires are exact.
 - The fees due are just those that some quote needs, once each and with the right amount and
   deadline. They add up to the cost of keeping all the edits.
+- Everyone who is bound or yet to start has their next unpaid fee listed exactly once, with the right
+  amount and deadline, unless it's due after `--through`. It's among the fees due if a quote needs it,
+  and otherwise among the next fees that no quote includes. That list has nothing else.
 - Paying a quote's fees, or the fees due, by their deadlines and in any order, keeps the edit usable
   through the quote's last day. That holds whatever else is recorded, unless the edit is recut or the
   fee of a cycle that's due by that day is raised.
@@ -194,7 +197,8 @@ Against a separate day-by-day model, which checks every field of the report:
 
 - That a dossier's airings come after the same day's other entries, and that they add up to the use
   fees and breaches in the report. The proofs follow one airing at a time.
-- The names and date in a breach. The order of the fees due, and the edits that each one names.
+- The names and date in a breach. The order of the fees due and of the next fees, and the edits that
+  each one names.
 - A performer's row, apart from their standing, release date and totals: their contract's dates,
   their cycles, their rows of rates, and what rebinding needs. The count of later entries too.
 - That a valid dossier is accepted, and that one with a transfer that's too large or too late isn't.

@@ -1,6 +1,7 @@
 // What must never happen to a performer, said of a dossier's entries and of what the library
 // returns. Only the last rests on history.released_on, so the others check that too.
 import time { Date }
+import ./commercial { Commercial }
 import ./dossier { Dossier, Entry }
 import ./events { Contract }
 import ./history {
@@ -9,6 +10,7 @@ import ./history {
 }
 import ./report { Report }
 import ./schedule { Day }
+import ./upkeep { fees_due, has_no_repeats, is_next_to_pay, other_fees_due }
 
 // Nobody who was released is bound again, unless the history has their consent since that release.
 pub proof fn rebinding_needs_consent(file: Dossier, name: Text, earlier: Date, later: Date) {
@@ -236,6 +238,33 @@ pub proof fn paying_on_time_binds(file: Dossier, contract: Contract, date: Date)
     if ad.accounts.get(name) is some(account) and account.schedule.covers(ad.today) {
       history.release_has_short_fee(file.history, terms_of(contract), ad.today)
     }
+  }
+}
+
+// Nobody's deadline is hidden, and no fee is asked for twice. Between them, the two lists have the
+// next fee of everyone who is bound or yet to start, unless it's due after the horizon.
+pub proof fn next_fee_is_listed_once(ad: Commercial, horizon: Date?, name: Text, cycle: Int) {
+  require horizon is not some(last) or last.day_number() >= ad.today
+  require ad.accounts.has(name) and is_next_to_pay(ad.accounts[name], cycle)
+
+  spec account = ad.accounts[name]
+  spec deadline = account.schedule.deadline_of(cycle)
+  claim if fees_due(ad, horizon) returns due and other_fees_due(ad, horizon) returns others {
+    listed = due.map(fee => fee.to_fee()) + others.map(fee => fee.to_fee())
+    has_no_repeats(listed)
+      and ((horizon is some(last) and last.day_number() < deadline) or any fee in listed {
+        fee.performer == name
+          and fee.cycle == cycle
+          and fee.due.day_number() == deadline
+          and fee.amount == account.owed_for(cycle)
+      })
+  }
+
+  if fees_due(ad, horizon) returns due and other_fees_due(ad, horizon) returns others {
+    spec quoted = due.map(fee => fee.to_fee())
+    spec unquoted = others.map(fee => fee.to_fee())
+    upkeep.lists_have_next_fee(quoted, unquoted, ad, horizon, name, cycle)
+    upkeep.lists_share_no_fee(quoted, unquoted, ad, horizon)
   }
 }
 

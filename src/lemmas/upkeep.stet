@@ -1,4 +1,5 @@
-// Why a bill stays right as it's put together and sorted, and why its cost needs no list.
+// Why a bill stays right as it's put together and sorted, why its cost needs no list, and why the
+// two lists of fees have each next fee once.
 part of upkeep
 
 proof fn bills_join(fees: [Fee], theirs: [Fee], ad: Commercial, cast: [Text], at: Int, day: Int) {
@@ -100,4 +101,49 @@ proof fn other_fees_have_any_order(fees: [Fee], others: [Fee], ad: Commercial, h
   require is_permutation(fees, others), are_other_fees(others, ad, horizon)
 
   claim are_other_fees(fees, ad, horizon)
+}
+
+pub proof fn lists_have_next_fee(
+  due: [Fee],
+  others: [Fee],
+  ad: Commercial,
+  horizon: Date?,
+  name: Text,
+  cycle: Int,
+) {
+  require is_bill_of_all(due, ad, horizon), are_other_fees(others, ad, horizon)
+  require ad.accounts.has(name) and is_next_to_pay(ad.accounts[name], cycle)
+
+  spec account = ad.accounts[name]
+  spec deadline = account.schedule.deadline_of(cycle)
+  claim (horizon is some(last) and last.day_number() < deadline) or any fee in due + others {
+    fee.performer == name and fee.cycle == cycle and fee.is_owed_to(account, deadline)
+  }
+
+  prove needs_fee(account, cycle, deadline)
+  if is_needed_until(ad, name, horizon, deadline) {
+    prove lists_all(due, name, account, deadline)
+    prove any fee in due {
+      fee.performer == name and fee.cycle == cycle and fee.is_owed_to(account, deadline)
+    }
+  } else if horizon is not some(last) or deadline <= last.day_number() {
+    prove is_other_fee(ad, name, cycle, horizon) and lists_other_fee(others, ad, name, horizon)
+    prove any fee in others {
+      fee.performer == name and fee.cycle == cycle and fee.is_owed_to(account, deadline)
+    }
+  }
+}
+
+pub proof fn lists_share_no_fee(due: [Fee], others: [Fee], ad: Commercial, horizon: Date?) {
+  require is_bill_of_all(due, ad, horizon), are_other_fees(others, ad, horizon)
+
+  claim has_no_repeats(due + others)
+
+  prove every fee in due {
+    is_needed_until(ad, fee.performer, horizon, fee.due.day_number())
+  }
+
+  prove every fee in due {
+    every other in others { fee.performer != other.performer or fee.cycle != other.cycle }
+  }
 }
