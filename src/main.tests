@@ -84,6 +84,29 @@ test "an accent that's encoded another way is refused, and the message says so" 
   })
 }
 
+test "a recut whose name has a zero-width space is refused, and the message says so"
+    with scenarios {
+  with_tool(() => {
+    expect run_command("", input: example_with("bumper", `30s\u200b`)) == CommandResult {
+      exit_code: 1,
+      stderr: "holdfee: \"history[5]\": \"30s\u{200b}\" differs from \"30s\" only in "
+        + "invisible characters\n",
+    }
+  })
+}
+
+test "a name with other spaces between its words is refused, and the message says so"
+    with scenarios {
+  input = example_with(`"Ana"`, `"Ana Li"`).replace(`"Ben"`, `"Ana \u00a0Li"`)
+  with_tool(() => {
+    expect run_command("", input: input) == CommandResult {
+      exit_code: 1,
+      stderr: "holdfee: \"contracts[1]\": \"Ana \u{a0}Li\" differs from \"Ana Li\" only in "
+        + "the spaces between words\n",
+    }
+  })
+}
+
 test "each mistake in an extension is put in words" with scenarios {
   (performer, date, ends, message) = each(
     ("Di", "2027-02-01", "2027-12-31", `"Di" has no contract`),
