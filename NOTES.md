@@ -93,9 +93,10 @@
   its performer is still listed.
 - Names must match exactly. An unknown name, cycle or field, or a name that's twice in a cast, is
   refused.
-- Two edits, or two performers, are refused if their names differ only in case, in spaces at either
-  end, or in how an accent is encoded. Case and spaces are Unicode's, so "ß" matches "ss", and a tab
-  or a no-break space is a space. Any other difference makes two names, such as a missing accent.
+- In look-alike names, case and spaces are Unicode's, so "ß" matches "ss", and a tab or a no-break
+  space is a space. The invisible characters are its default-ignorable ones, which include emoji's
+  joiners and variation selectors. A difference that README.md doesn't list makes two names, such as
+  a missing accent, "pack shot" and "packshot", or "Işık" and "IŞIK".
 - All of a commercial's fees and payments together must fit in a 64-bit count of cents, after each
   entry. That counts each cycle of each contract at its fee as it then stands, and a use fee when
   it's charged. A transfer adds nothing.

@@ -97,8 +97,9 @@ than the performer has unapplied, or than the cycle lacks, once that day's rates
 payments are in. Money that came after its cycle had ended is taken first, and then the earliest
 cycle's excess. A later raise can't use what has been taken.
 
-Two edits, or two performers, can't have names that differ only in case, in spaces at either end or in
-how an accent is encoded, such as "30s" and "30S ". [NOTES.md](NOTES.md) has the finer rules.
+Two edits, or two performers, can't have names that look alike, such as "30s" and "30S ". That's if
+they differ only in case, in spaces at either end, in the kind or number of spaces between words, in
+invisible characters or in how an accent is encoded. [NOTES.md](NOTES.md) has the finer rules.
 
 ## The library
 

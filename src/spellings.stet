@@ -1,22 +1,53 @@
-// Finds names that differ only in case, in spaces at either end, or in how an accent is encoded.
-// One of them is probably a slip.
+// Finds names that differ only in case, in spacing, in invisible characters or in how an accent is
+// encoded. One of them is probably a slip.
 import unicode
 
 // A set of names, no two of which look alike.
 pub type Spellings { by_key: Map<Text, Text> = Map() }
   claim every key, name in @by_key { key == key_of(name) }
 
-fn key_of(name: Str) -> Text { unicode.name_key(name) }
+// The ways in which look-alikes can differ. Ignoring accents' encodings ignores case too, and both
+// ignore outer spaces.
+table Slip   | words: Str {
+  accents    | "case, outer spaces, how an accent is encoded"
+  case       | "case, outer spaces"
+  gaps       | "the spaces between words"
+  invisibles | "invisible characters"
+}
+
+fn key_of(name: Str) -> Text { ignoring(Slip.all, name) }
+
+// Invisible characters go first, since one can hide an outer space, or split a gap or an accent.
+fn ignoring(slips: [Slip], name: Str) -> Text {
+  var key = if slips.has(:invisibles) { visible_part(name) } else { Text(name) }
+  if slips.has(:gaps) { key = with_plain_gaps(key) }
+  if slips.has(:accents) { return unicode.name_key(key) }
+  if slips.has(:case) { unicode.fold_full(unicode.trim(key)) } else { key }
+}
+
+fn visible_part(name: Str) -> Text {
+  unicode.split_where(name, unicode.is_default_ignorable).join("")
+}
+
+// Puts one plain space between words, and leaves the outer spaces alone.
+fn with_plain_gaps(name: Str) -> Text {
+  name.replace(unicode.trim(name), unicode.words(name).join(" "))
+}
 
 pub spec fn look_alike(a: Str, b: Str) -> Bool { a != b and key_of(a) == key_of(b) }
 
-// Says how two look-alikes differ. An accent's encoding can't be seen, so it has to be mentioned.
-pub fn difference(a: Str, b: Str) -> Str {
-  if unicode.fold_full(unicode.trim(a)) == unicode.fold_full(unicode.trim(b)) {
-    "case or outer spaces"
-  } else {
-    "case, outer spaces or how an accent is encoded"
+// Says how two look-alikes differ, which often can't be seen. It leaves out each slip that isn't
+// needed to explain them.
+pub fn difference(a: Str, b: Str) -> Text {
+  var slips: List<Slip> = copy Slip.all[..]
+  for slip in Slip.all {
+    fewer = slips.filter(other => other != slip)
+    if ignoring(fewer, a) == ignoring(fewer, b) { slips = fewer }
   }
+
+  listed = slips.map(slip => slip.words).join(", ")
+  (most, rest) = listed.cut_last(',')
+  if rest is some(last) { "{most} or{last}" } else { listed }
 }
 
 pub fn Spellings.new() -> Spellings {

@@ -1,6 +1,6 @@
 import random
 
-test "names look alike if they differ only in case, outer spaces or how an accent is encoded" {
+test "names look alike if they differ in case, outer spaces or how an accent is encoded" {
   (first, second) = each(
     ("30s", "30S"),
     ("30s", "30s "),
@@ -17,6 +17,11 @@ test "names look alike if they differ only in case, outer spaces or how an accen
   var names = Spellings()
   names.add(first)
   expect names.twin_of(second) == first and names.twin_of(first) is none
+}
+
+test "several differences are listed together" {
+  expect difference("ana  li\u{ad}", "Ana Li")
+    == "case, outer spaces, the spaces between words or invisible characters"
 }
 
 test "any other difference makes two names" {
