@@ -42,6 +42,13 @@ test "a version with nobody in it outlives every contract" {
   expect ad.is_usable("logo") and not ad.is_usable("solo")
 }
 
+test "a version can be recut with nobody in it only until it has had a cast" {
+  var ad = without_ben()
+  for event in [cut("logo", []), cut("logo", []), cut("logo", ["Ben"])] { ad.record(event) }
+  expect ad.record(cut(each("logo", "solo", "duet"), [])) fails _
+  expect ad.casts["logo"] == ["Ben"] and not ad.is_usable("logo")
+}
+
 test "a version waits for its last contract to start" {
   var ad = without_ben()
   ad.sign(Contract { ..contract_for("Cy"), starts: january(13) })

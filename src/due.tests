@@ -1,7 +1,7 @@
 // Whole reports, word for word, for which fees are quoted and which are listed.
 import ./dossier { Dossier, Entry }
 import ./events { Contract }
-import ./helpers { cut, date, dated, hold }
+import ./helpers { air, cut, date, dated, hold }
 import ./layout
 import ./report { Report }
 
@@ -186,6 +186,36 @@ test "a fee that's due after its performer's only edit expires is still listed" 
       performer  holding paid  unapplied  use fees  credited  use paid  use owed
       Ana              800.00       0.00      0.00      0.00      0.00      0.00
       Ben                0.00       0.00      0.00      0.00      0.00      0.00
+
+    """
+}
+
+test "an edit that has never had a cast can be recut, and costs nothing" {
+  file = fizz(
+    [ana],
+    [
+      dated("2026-01-01", cut("pack shot", [])),
+      dated("2026-01-01", cut("packshot", ["Ana"])),
+      dated("2026-01-01", hold("Ana", 1, 800)),
+      dated("2026-02-01", cut("pack shot", [])),
+      dated("2026-02-02", air("pack shot")),
+    ],
+  )
+  expect printed(file, "2026-02-03", lists_due: false) == """
+    Fizz Cola, as of 2026-02-03
+
+    Usable edits
+      edit       runs until  to keep until     costs  bound
+      pack shot  -           -                  0.00  -
+      packshot   2026-04-02  2026-12-30     2,400.00  Ana
+      Keeping them all costs 2,400.00, with each fee counted once.
+
+    Performers
+      Ana  bound, in cycle 1 of a contract that ends on 2026-12-30
+
+    Fees
+      performer  holding paid  unapplied  use fees  credited  use paid  use owed
+      Ana              800.00       0.00      0.00      0.00      0.00      0.00
 
     """
 }

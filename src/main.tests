@@ -107,6 +107,21 @@ test "a name with other spaces between its words is refused, and the message say
   })
 }
 
+test "a recut that empties a cast is refused on any date, and says what to do" with scenarios {
+  entries = """
+    "history": [
+    \{"date": "2027-01-15", "type": "edit", "name": "30s", "cast": []},
+    """
+  with_tool(() => {
+    command = "--on {each("2026-10-01", "2027-02-01")}"
+    expect run_command(command, input: example_with(`"history": [`, entries)) == CommandResult {
+      exit_code: 1,
+      stderr: "holdfee: \"history[0]\": the recut leaves nobody in \"30s\", "
+        + "and a castless cut needs its own name\n",
+    }
+  })
+}
+
 test "each mistake in an extension is put in words" with scenarios {
   (performer, date, ends, message) = each(
     ("Di", "2027-02-01", "2027-12-31", `"Di" has no contract`),
