@@ -36,6 +36,13 @@ pub type Commercial {
   claim every name, _ in @accounts { not @has_performer_like(name) }
   claim every name, _ in @casts { not @has_version_like(name) }
 
+  // A version that has had a cast always has one, or it would be usable for ever and pay nobody.
+  claim every method {
+    every name, cast in old @casts {
+      cast.is_empty() or (@casts.get(name) is some(latest) and not latest.is_empty())
+    }
+  }
+
 pub spec fn Commercial.has_performer_like(self, name: Str) -> Bool {
   any other, _ in @accounts { look_alike(other, name) }
 }
