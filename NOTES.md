@@ -26,6 +26,7 @@
 13. No quote includes a fee that's due after its last day.
 14. With `--due`, everyone who is bound or yet to start has their next unpaid fee listed exactly once,
     unless it's due after `--through`.
+15. An edit that has had a cast always has one.
 
 ## Other rules
 - The first cycle is like any other. If a session fee covers it, record that as its holding payment.

@@ -64,6 +64,9 @@ The history's entries may be in any order. Each has a `date` and a `type`:
 | `extension` | `performer`, `ends` | From this date, their contract ends on a later day |
 | `rates` | `performer`, `from`, `holding_fee`, `use_fee` | New fees, from `from` on. That's `date` by default, and either fee may be left out |
 
+An edit may have no cast, as a pack shot does. But one that has had a cast can't be recut with nobody
+in it, so give a castless cut its own name.
+
 A performer whose fee isn't paid in full by its deadline is released the next day. To bind them
 again takes their consent and the current cycle's fee.
 
@@ -166,11 +169,13 @@ up to its use fees and breaches is only tested.
 - `sign` refuses only a second contract, a look-alike name, or money that's too large to add up.
 - `record` refuses only:
   - an unknown name or cycle, a look-alike name, or a name that's twice in a cast
+  - a recut that leaves nobody in an edit that had a cast
   - an extension that ends before today, or no later than its contract
   - rates that have no fee, or start before today
   - a transfer to a cycle that has ended, or of more than is unapplied or than the cycle lacks
   - money that's too large to add up.
 - A refusal changes nothing.
+- An edit that has had a cast always has one.
 - No two performers, and no two edits, have names that look alike. Which names do is only tested.
 - No performer's totals can overflow. Code that changes an `Account` directly has to prove that
   there's room, and that a transfer is allowed, as `Commercial` does.

@@ -71,6 +71,7 @@ pub type Refusal =
   | look_alike(name: Text, twin: Text)
   | no_contract(performer: Text)
   | cast_twice(performer: Text)
+  | cast_emptied(version: Text)
   | no_such_cycle(performer: Text, cycle: Int)
   | no_such_version(Text)
   | not_longer(performer: Text, ends: Date)
@@ -91,6 +92,8 @@ Refusal is Shown {
         "\"{name}\" differs from \"{twin}\" only in {spellings.difference(name, twin)}"
       :no_contract(name) => "\"{name}\" has no contract"
       :cast_twice(name) => "\"{name}\" is in the cast twice"
+      :cast_emptied(name) =>
+        "the recut leaves nobody in \"{name}\", and a castless cut needs its own name"
       :no_such_cycle(name, cycle) => "the contract of \"{name}\" has no cycle {cycle}"
       :no_such_version(name) => "there's no edit \"{name}\" yet"
       :not_longer(name, ends) => "the contract of \"{name}\" already runs until {ends}"
@@ -347,12 +350,15 @@ spec fn has_charged(before: Map<Text, Account>, after: Map<Text, Account>, cast:
   }
 }
 
-// Says whether everything that an event names exists, a version doesn't look like another, an
-// extension ends later than its contract and no earlier than today, new rates have a fee and start
-// no earlier than today, and a transfer moves unapplied money to a cycle that can still use it.
+// Says whether everything that an event names exists, a version doesn't look like another or lose
+// its whole cast, an extension ends later than its contract and no earlier than today, new rates
+// have a fee and start no earlier than today, and a transfer moves unapplied money to a cycle that
+// can still use it.
 pub spec fn Commercial.makes_sense_of(self, event: Event) -> Bool {
   match event {
-    :version(version) => can_cast(@accounts, version.cast) and not @has_version_like(version.name)
+    :version(version) => can_cast(@accounts, version.cast)
+      and not @has_version_like(version.name)
+      and not (version.cast.is_empty() and @casts.get(version.name) is some(cast) and cast.size > 0)
     :consent(consent) => @accounts.has(consent.performer)
     :holding_payment(payment) => @accounts.get(payment.performer) is some(account)
       and account.schedule.has_cycle(payment.cycle)
@@ -379,6 +385,10 @@ fn Commercial.check(self, event: Event) {
   match event {
     :version(version) => {
       check_spelling(@version_names, version.name)
+      if version.cast.is_empty() and @casts.get(version.name) is some(cast) and cast.size > 0 {
+        fail Refusal.cast_emptied(version.name)
+      }
+
       var seen = Set<Text>()
       for at, name in version.cast {
         invariant every other: Text {

@@ -45,7 +45,7 @@ test "a version with nobody in it outlives every contract" {
 test "a version can be recut with nobody in it only until it has had a cast" {
   var ad = without_ben()
   for event in [cut("logo", []), cut("logo", []), cut("logo", ["Ben"])] { ad.record(event) }
-  expect ad.record(cut(each("logo", "solo", "duet"), [])) fails _
+  expect ad.record(cut(each("logo", "solo", "duet"), [])) fails :cast_emptied(_)
   expect ad.casts["logo"] == ["Ben"] and not ad.is_usable("logo")
 }
 

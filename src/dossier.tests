@@ -91,6 +91,17 @@ test "a mistake is found on any date, and says where it is" {
   expect twice.as_of(date) fails :contract(1, :second_contract("Ana"))
 }
 
+test "a cast is emptied by the dates of its cuts, and not by how they're listed" {
+  history = [on(8, cut("solo", ["Ana"])), on(each(7, 9), cut("solo", []))]
+  file = dossier_of(if each(true, false) { history } else { history.reversed() })
+  date = january(each(1, 31))
+  if history[1].date < history[0].date {
+    expect file.as_of(date) succeeds
+  } else {
+    expect file.as_of(date) fails :entry(_, :cast_emptied("solo"))
+  }
+}
+
 test "an extension comes before its day's other entries, however they're listed" {
   file = dossier_of([
     on(31, air("solo")),

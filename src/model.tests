@@ -5,7 +5,7 @@ import time { Date }
 import ./account { Standing }
 import ./commercial { Breach, Commercial }
 import ./dossier { Dossier, Entry }
-import ./events { Contract }
+import ./events { Contract, Name }
 import ./helpers {
   air, consent_of, cut, extension_of, hold, january, on, pay_use, rates_of, transfer_of,
 }
@@ -145,11 +145,26 @@ fn World.rates(self) -> List<Entry> {
   entries
 }
 
+// These leave out the ones that would be refused. The version starts with Ben, unless its first
+// recut has nobody in it.
+fn World.ad_lib_cuts(self) -> List<Entry> {
+  var entries = List<Entry>(), taken = Set.of([1]), has_had_cast = false
+  var first: List<Name> = ["ben"]
+  for (day, step) in @steps.sorted_by(dated => dated.0) {
+    :recut(has_ana, has_ben) = step else continue
+    cast = Who.all.filter(who => if who is :ana { has_ana } else { has_ben })
+    if (cast.is_empty() and has_had_cast) or not taken.add(day) { continue }
+    if cast.is_empty() { first = [] } else { has_had_cast = true }
+    entries.push(on(day, cut("ad_lib", cast.map(who => who.name))))
+  }
+
+  entries + [on(1, cut("ad_lib", first))]
+}
+
 fn World.dossier(self) -> Dossier {
   extensions = @extensions()
   rates = @rates()
   var file = Dossier { title: "Fizz", contracts: [] }
-  var cut_days = Set.of([1])
   for (day, step) in @steps {
     event = match step {
       :holding(who, cycle, amount) =>
@@ -162,14 +177,7 @@ fn World.dossier(self) -> Dossier {
       :consent(who) => consent_of(who.name)
       :use_payment(who, amount) => pay_use(who.name, Money(amount))
       :airing(version) => air(version.name)
-      :recut(has_ana, has_ben) => {
-        if not cut_days.add(day) { continue }
-        cut(
-          "ad_lib",
-          Who.all.filter(who => if who is :ana { has_ana } else { has_ben }).map(who => who.name),
-        )
-      }
-      :extension(_, _) | :rates(_, _, _, _) | :transfer(_, _, _) => continue
+      :recut(_, _) | :extension(_, _) | :rates(_, _, _, _) | :transfer(_, _, _) => continue
     }
 
     file.history.push(on(day, event))
@@ -177,9 +185,11 @@ fn World.dossier(self) -> Dossier {
 
   file.history.extend(extensions + rates)
 
-  for event in [cut("solo", ["ana"]), cut("duet", ["ana", "ben"]), cut("ad_lib", ["ben"])] {
+  for event in [cut("solo", ["ana"]), cut("duet", ["ana", "ben"])] {
     file.history.push(on(1, event))
   }
+
+  file.history.extend(@ad_lib_cuts())
 
   for who in Who.all {
     deal = @deal(who)
