@@ -1,10 +1,5 @@
 # Notes
 
-## Open questions about the spec
-- Which unapplied money should a transfer take first? The ticket says that any will do, but it matters
-  if an overpaid cycle's fee is raised afterwards. For now it takes what came too late, and then each
-  cycle's excess, earliest cycle first. So what a raise could still use goes last.
-
 ## Rules that must always hold
 1. An edit is usable only while everyone in it is under contract.
 2. A performer who isn't paid a holding fee in full by its deadline is released the next day, and
@@ -34,8 +29,9 @@
   fee is never a debt, even for days of grace, since not paying is how a producer lets someone go.
 - A last cycle that's cut short is quoted its whole fee, even if it has one day. Its deadline is never
   after the contract ends.
-- A holding fee may be paid early or in parts. Money beyond the fee as it now stands, or sent after
-  its cycle has ended, is shown as unapplied. It isn't credited while it's unapplied.
+- A holding fee may be paid in parts, and no payment is too early, even before the contract starts.
+  Money beyond the fee as it now stands, or sent after its cycle has ended, is shown as unapplied. It
+  isn't credited while it's unapplied.
 - A raise can use up what no transfer has taken of its cycle's overpayment, or leave a prepaid cycle
   short, with the same deadline. A cut leaves the excess unapplied, even if a transfer put it there.
 - A transfer counts as a holding payment on its date. So it isn't consent, and doesn't undo a missed
@@ -88,8 +84,8 @@
   day, also for rebinding, and if an extension reopens or adds the cycle later.
 - New rates aren't consent, and extend nothing. A cut on a cycle's first day can complete a rebinding
   that the performer has already consented to, which only `Commercial.record` can bring about.
-- New rates are refused if they give neither fee, or their `from` is before their date. A field
-  that's null is one that's left out.
+- New rates are refused if they give neither fee, or their `from` is before their date.
+- Only a rates entry reads a null `from` or fee as one that's left out. Any other null is refused.
 - The report's rates run on past the contract's end. An entry that changes no rate adds no row, but
   its performer is still listed.
 - Names must match exactly. An unknown name, cycle or field, or a name that's twice in a cast, is

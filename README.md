@@ -64,6 +64,10 @@ The history's entries may be in any order. Each has a `date` and a `type`:
 | `extension` | `performer`, `ends` | From this date, their contract ends on a later day |
 | `rates` | `performer`, `from`, `holding_fee`, `use_fee` | New fees, from `from` on. That's `date` by default, and either fee may be left out |
 
+Entries have no time of day, and a day's airings count after its other entries. So a recut or a consent
+also covers an airing that came earlier that day, which can hide a breach or a use fee. If the airing
+came first, date the recut or the consent the next day, or give the new cut its own name.
+
 An edit may have no cast, as a pack shot does. But one that has had a cast can't be recut with nobody
 in it, so give a castless cut its own name.
 
@@ -87,6 +91,9 @@ An airing costs that day's use fee, and a cycle's holding fee is the rate on its
 under way keeps its fee, but a raise can leave a prepaid cycle short. For each fee that it gives, a
 later agreement replaces the older ones from its `from` on. The report's Rates section, and `rates` in
 the JSON, show each change for the performers who have such an entry.
+
+**Leave out a fee that isn't changing.** Repeating it cancels its agreed later steps, such as a raise
+that's still to come, and there's no warning.
 
 Money that was overpaid, came after its cycle had ended or was left by a cut is shown as unapplied. A
 fee that misses its deadline but comes within its cycle isn't, even if the performer stays released.

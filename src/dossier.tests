@@ -65,6 +65,18 @@ test "bad terms, amounts, dates and fields are refused" {
   expect Dossier.parse(source.replace(good, bad)) fails json.Error { .. }
 }
 
+test "only a rates entry reads null as left out" {
+  with_nulls = source.replace(`"use_fee": 7`, `"use_fee": 7, "from": null, "holding_fee": null`)
+  expect Dossier.parse(with_nulls) == Dossier.parse(source)
+
+  (good, bad) = each(
+    (`"cycle_days": 10`, `"cycle_days": null`),
+    (`"cycle_days": 10`, `"cycle_days": 10, "grace_days": null`),
+    (`["Ana"]`, "null"),
+  )
+  expect Dossier.parse(source.replace(good, bad)) fails json.Error { .. }
+}
+
 test "entries count up to the date, in whatever order they're listed" {
   file = dossier_of([
     on(12, air("solo")),
