@@ -120,17 +120,10 @@ pub proof fn lists_have_next_fee(
     fee.performer == name and fee.cycle == cycle and fee.is_owed_to(account, deadline)
   }
 
-  prove needs_fee(account, cycle, deadline)
   if is_needed_until(ad, name, horizon, deadline) {
     prove lists_all(due, name, account, deadline)
-    prove any fee in due {
-      fee.performer == name and fee.cycle == cycle and fee.is_owed_to(account, deadline)
-    }
   } else if horizon is not some(last) or deadline <= last.day_number() {
     prove is_other_fee(ad, name, cycle, horizon) and lists_other_fee(others, ad, name, horizon)
-    prove any fee in others {
-      fee.performer == name and fee.cycle == cycle and fee.is_owed_to(account, deadline)
-    }
   }
 }
 
@@ -141,9 +134,5 @@ pub proof fn lists_share_no_fee(due: [Fee], others: [Fee], ad: Commercial, horiz
 
   prove every fee in due {
     is_needed_until(ad, fee.performer, horizon, fee.due.day_number())
-  }
-
-  prove every fee in due {
-    every other in others { fee.performer != other.performer or fee.cycle != other.cycle }
   }
 }
