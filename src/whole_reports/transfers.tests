@@ -1,39 +1,28 @@
 // Whole reports, word for word, for performers whose unapplied money is moved.
-import ./dossier { Dossier, Entry }
-import ./events { Contract }
-import ./helpers { air, consent_of, cut, date, dated, hold, rates_of, transfer_of }
-import ./layout
-import ./report { Report }
-
-const ana = Contract {
-  performer: "Ana",
-  starts: date("2026-01-01"),
-  ends: date("2026-12-30"),
-  holding_fee: 800,
-  use_fee: 300,
-}
-
-fn fizz(history: List<Entry>) -> Dossier { Dossier { title: "Fizz", contracts: [ana], history } }
-
-fn printed(file: Dossier, day: Str, lists_due: Bool = false) -> Text {
-  layout.text(Report.of(file, date(day), lists_due: lists_due))
-}
+import ../dossier { Dossier }
+import ../events { Contract }
+import ../helpers { air, consent_of, cut, date, dated, hold, rates_of, transfer_of }
+import ../report { Report }
+import ./fizz { ana, fizz, printed }
 
 fn paid_twice() -> Dossier {
-  fizz([
-    dated("2026-01-01", cut("30s", ["Ana"])),
-    dated("2026-01-01", hold("Ana", 1, 800)),
-    dated("2026-01-05", hold("Ana", 1, 800)),
-    dated("2026-03-20", transfer_of("Ana", 2, 800)),
-    dated("2026-04-10", air("30s")),
-    dated("2026-04-17", air("30s")),
-    dated("2026-04-24", air("30s")),
-  ])
+  fizz(
+    [ana],
+    [
+      dated("2026-01-01", cut("30s", ["Ana"])),
+      dated("2026-01-01", hold("Ana", 1, 800)),
+      dated("2026-01-05", hold("Ana", 1, 800)),
+      dated("2026-03-20", transfer_of("Ana", 2, 800)),
+      dated("2026-04-10", air("30s")),
+      dated("2026-04-17", air("30s")),
+      dated("2026-04-24", air("30s")),
+    ],
+  )
 }
 
 test "a fee that was paid twice is kept as the next cycle's" {
   expect printed(paid_twice(), "2026-04-30") == """
-    Fizz, as of 2026-04-30
+    Fizz Cola, as of 2026-04-30
 
     Usable edits
       edit  runs until  to keep until     costs  bound
@@ -55,7 +44,7 @@ test "a fee that was paid twice is kept as the next cycle's" {
 
 test "a transfer counts for nothing until its date" {
   expect printed(paid_twice(), "2026-03-19") == """
-    Fizz, as of 2026-03-19
+    Fizz Cola, as of 2026-03-19
 
     Usable edits
       edit  runs until  to keep until     costs  bound
@@ -75,15 +64,18 @@ test "a transfer counts for nothing until its date" {
 }
 
 test "what a cut left over pays part of a later cycle" {
-  file = fizz([
-    dated("2026-01-01", cut("30s", ["Ana"])),
-    dated("2026-01-01", hold("Ana", 1, 800)),
-    dated("2026-02-01", hold("Ana", 2, 800)),
-    dated("2026-03-01", rates_of("Ana", date("2026-04-02"), holding_fee: 500)),
-    dated("2026-04-10", transfer_of("Ana", 3, 250)),
-  ])
+  file = fizz(
+    [ana],
+    [
+      dated("2026-01-01", cut("30s", ["Ana"])),
+      dated("2026-01-01", hold("Ana", 1, 800)),
+      dated("2026-02-01", hold("Ana", 2, 800)),
+      dated("2026-03-01", rates_of("Ana", date("2026-04-02"), holding_fee: 500)),
+      dated("2026-04-10", transfer_of("Ana", 3, 250)),
+    ],
+  )
   expect printed(file, "2026-04-10", lists_due: true) == """
-    Fizz, as of 2026-04-10
+    Fizz Cola, as of 2026-04-10
 
     Usable edits
       edit  runs until  to keep until   costs  bound
@@ -111,15 +103,18 @@ test "what a cut left over pays part of a later cycle" {
 }
 
 test "a late payment, a consent and a transfer rebind Ana in time for that day's airing" {
-  file = fizz([
-    dated("2026-01-01", cut("30s", ["Ana"])),
-    dated("2026-04-06", air("30s")),
-    dated("2026-04-06", transfer_of("Ana", 2, 800)),
-    dated("2026-04-06", consent_of("Ana")),
-    dated("2026-04-06", hold("Ana", 1, 800)),
-  ])
+  file = fizz(
+    [ana],
+    [
+      dated("2026-01-01", cut("30s", ["Ana"])),
+      dated("2026-04-06", air("30s")),
+      dated("2026-04-06", transfer_of("Ana", 2, 800)),
+      dated("2026-04-06", consent_of("Ana")),
+      dated("2026-04-06", hold("Ana", 1, 800)),
+    ],
+  )
   expect printed(file, "2026-04-06") == """
-    Fizz, as of 2026-04-06
+    Fizz Cola, as of 2026-04-06
 
     Usable edits
       edit  runs until  to keep until     costs  bound
@@ -137,33 +132,34 @@ test "a late payment, a consent and a transfer rebind Ana in time for that day's
 }
 
 test "a transfer can't use money that has been moved, or someone else's, even after the report" {
-  file = Dossier {
-    title: "Fizz",
-    contracts: [ana, Contract { ..ana, performer: "Ben" }],
-    history: [
+  file = fizz(
+    [ana, Contract { ..ana, performer: "Ben" }],
+    [
       dated("2026-01-01", hold("Ana", 1, 900)),
       dated("2026-01-01", hold("Ben", 1, 1600)),
       dated("2026-02-01", transfer_of("Ana", 2, 60)),
       dated("2026-03-01", transfer_of("Ana", 3, 40.01)),
     ],
-  }
-
+  )
   expect printed(file, "2026-02-15") fails :entry(3, :more_than_unapplied("Ana", _))
 }
 
 test "a transfer can't be more than its cycle lacks after that day's payments" {
-  file = fizz([
-    dated("2026-01-01", hold("Ana", 1, 1600)),
-    dated("2026-03-01", transfer_of("Ana", 2, 800)),
-    dated("2026-03-01", hold("Ana", 2, 100)),
-  ])
+  file = fizz(
+    [ana],
+    [
+      dated("2026-01-01", hold("Ana", 1, 1600)),
+      dated("2026-03-01", transfer_of("Ana", 2, 800)),
+      dated("2026-03-01", hold("Ana", 2, 100)),
+    ],
+  )
   expect printed(file, "2026-03-01") fails :entry(1, :more_than_owed("Ana", 2, _))
 }
 
 test "a transfer can't pay a cycle that has ended" {
-  file = fizz([
-    dated("2026-01-01", hold("Ana", 2, 1600)),
-    dated("2026-04-02", transfer_of("Ana", 1, 800)),
-  ])
+  file = fizz(
+    [ana],
+    [dated("2026-01-01", hold("Ana", 2, 1600)), dated("2026-04-02", transfer_of("Ana", 1, 800))],
+  )
   expect printed(file, "2026-04-02") fails :entry(1, :cycle_is_over("Ana", 1, _))
 }

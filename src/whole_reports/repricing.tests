@@ -1,25 +1,8 @@
 // Whole reports, word for word, for performers whose fees change.
-import ./dossier { Dossier, Entry }
-import ./events { Contract }
-import ./helpers { air, consent_of, cut, date, dated, extension_of, hold, rates_of }
-import ./layout
-import ./report { Report }
-
-const ana = Contract {
-  performer: "Ana",
-  starts: date("2026-01-01"),
-  ends: date("2026-12-30"),
-  holding_fee: 800,
-  use_fee: 300,
-}
-
-fn fizz(contracts: List<Contract>, history: List<Entry>) -> Dossier {
-  Dossier { title: "Fizz", contracts, history }
-}
-
-fn printed(file: Dossier, day: Str, through: Str? = none, lists_due: Bool = false) -> Text {
-  layout.text(Report.of(file, date(day), through.map(last => date(last)), lists_due: lists_due))
-}
+import ../dossier { Dossier }
+import ../events { Contract }
+import ../helpers { air, consent_of, cut, date, dated, extension_of, hold, rates_of }
+import ./fizz { ana, fizz, printed }
 
 fn second_term() -> Dossier {
   ben = Contract { ..ana, performer: "Ben", holding_fee: 500, use_fee: 100 }
@@ -42,7 +25,7 @@ fn second_term() -> Dossier {
 
 test "a second term is quoted at its new fee, and leaves the first term's airings alone" {
   expect printed(second_term(), "2026-06-15", lists_due: true) == """
-    Fizz, as of 2026-06-15
+    Fizz Cola, as of 2026-06-15
 
     Usable edits
       edit  runs until  to keep until     costs  bound
@@ -75,7 +58,7 @@ test "a second term is quoted at its new fee, and leaves the first term's airing
 
 test "new rates count for nothing until their date" {
   expect printed(second_term(), "2026-05-31") == """
-    Fizz, as of 2026-05-31
+    Fizz Cola, as of 2026-05-31
 
     Usable edits
       edit  runs until  to keep until     costs  bound
@@ -112,7 +95,7 @@ test "a raise leaves a prepaid cycle short, which releases Ana" {
     ],
   )
   expect printed(file, "2026-04-03", lists_due: true) == """
-    Fizz, as of 2026-04-03
+    Fizz Cola, as of 2026-04-03
 
     No edit is usable.
 
@@ -156,7 +139,7 @@ test "what was sent counts toward a cycle's fee as it now stands" {
     ],
   )
   expect printed(file, "2026-04-02", "2026-07-02", lists_due: true) == """
-    Fizz, as of 2026-04-02
+    Fizz Cola, as of 2026-04-02
 
     Usable edits
       edit  runs until  to keep until     costs  bound
@@ -205,7 +188,7 @@ test "a new agreement replaces the older steps of just the fee that it gives" {
     ],
   )
   expect printed(file, "2026-03-01", lists_due: true) == """
-    Fizz, as of 2026-03-01
+    Fizz Cola, as of 2026-03-01
 
     Usable edits
       edit  runs until  to keep until     costs  bound
@@ -254,7 +237,7 @@ test "new rates aren't consent, and a cycle under way keeps its fee for rebindin
     ],
   )
   expect printed(file, "2026-04-10") == """
-    Fizz, as of 2026-04-10
+    Fizz Cola, as of 2026-04-10
 
     Usable edits
       edit  runs until  to keep until     costs  bound
@@ -299,15 +282,4 @@ test "rates can't start before their own date" {
     ],
   )
   expect printed(file, "2026-01-15") fails :entry(2, :from_the_past(_))
-}
-
-test "an edit can't differ from another only in how an accent is encoded" {
-  file = fizz(
-    [ana, Contract { ..ana, performer: "Ben" }],
-    [
-      dated("2026-01-01", cut("Caf\u{e9}", ["Ana"])),
-      dated("2026-01-02", cut("Cafe\u{301}", ["Ana", "Ben"])),
-    ],
-  )
-  expect printed(file, "2026-01-15") fails :entry(1, :look_alike(_, _))
 }

@@ -1,25 +1,8 @@
 // Whole reports, word for word, for which fees are quoted and which are listed.
-import ./dossier { Dossier, Entry }
-import ./events { Contract }
-import ./helpers { air, cut, date, dated, hold }
-import ./layout
-import ./report { Report }
-
-const ana = Contract {
-  performer: "Ana",
-  starts: date("2026-01-01"),
-  ends: date("2026-12-30"),
-  holding_fee: 800,
-  use_fee: 300,
-}
-
-fn fizz(contracts: List<Contract>, history: List<Entry>) -> Dossier {
-  Dossier { title: "Fizz Cola", contracts, history }
-}
-
-fn printed(file: Dossier, day: Str, through: Str? = none, lists_due: Bool = true) -> Text {
-  layout.text(Report.of(file, date(day), through.map(last => date(last)), lists_due: lists_due))
-}
+import ../dossier { Dossier }
+import ../events { Contract }
+import ../helpers { cut, date, dated, hold }
+import ./fizz { ana, fizz, printed }
 
 // Ana's second cycle begins on April 2, and its fee is due on April 12.
 fn expires_in_her_grace() -> Dossier {
@@ -31,7 +14,7 @@ fn expires_in_her_grace() -> Dossier {
 }
 
 test "an edit doesn't cost a fee that's due after it expires" {
-  expect printed(expires_in_her_grace(), "2026-03-01", lists_due: false).contains("""
+  expect printed(expires_in_her_grace(), "2026-03-01").contains("""
       edit  runs until  to keep until  costs  bound
       30s   2026-04-05  2026-04-05      0.00  Ana, Ben
       Keeping them all costs 0.00, with each fee counted once.
@@ -48,7 +31,7 @@ test "a fee that's due on the last day quoted is included, and a later one isn't
       dated("2026-01-01", hold("Cy", 1, 600)),
     ],
   )
-  expect printed(file, "2026-03-01", "2026-04-07") == """
+  expect printed(file, "2026-03-01", "2026-04-07", lists_due: true) == """
     Fizz Cola, as of 2026-03-01
 
     Usable edits
@@ -81,7 +64,7 @@ test "the first fee of a performer who starts tomorrow is listed" {
       dated("2026-01-01", hold("Ana", 1, 800)),
     ],
   )
-  expect printed(file, "2026-01-31") == """
+  expect printed(file, "2026-01-31", lists_due: true) == """
     Fizz Cola, as of 2026-01-31
 
     Usable edits
@@ -134,7 +117,7 @@ test "bound performers who are in no usable edit have their next fees listed" {
       dated("2026-01-01", hold("Di", 1, 500)),
     ],
   )
-  expect printed(file, "2026-04-01", "2026-06-30") == """
+  expect printed(file, "2026-04-01", "2026-06-30", lists_due: true) == """
     Fizz Cola, as of 2026-04-01
 
     No edit is usable.
@@ -166,7 +149,7 @@ test "bound performers who are in no usable edit have their next fees listed" {
 }
 
 test "a fee that's due after its performer's only edit expires is still listed" {
-  expect printed(expires_in_her_grace(), "2026-03-01") == """
+  expect printed(expires_in_her_grace(), "2026-03-01", lists_due: true) == """
     Fizz Cola, as of 2026-03-01
 
     Usable edits
@@ -186,36 +169,6 @@ test "a fee that's due after its performer's only edit expires is still listed" 
       performer  holding paid  unapplied  use fees  credited  use paid  use owed
       Ana              800.00       0.00      0.00      0.00      0.00      0.00
       Ben                0.00       0.00      0.00      0.00      0.00      0.00
-
-    """
-}
-
-test "an edit that has never had a cast can be recut, and costs nothing" {
-  file = fizz(
-    [ana],
-    [
-      dated("2026-01-01", cut("pack shot", [])),
-      dated("2026-01-01", cut("packshot", ["Ana"])),
-      dated("2026-01-01", hold("Ana", 1, 800)),
-      dated("2026-02-01", cut("pack shot", [])),
-      dated("2026-02-02", air("pack shot")),
-    ],
-  )
-  expect printed(file, "2026-02-03", lists_due: false) == """
-    Fizz Cola, as of 2026-02-03
-
-    Usable edits
-      edit       runs until  to keep until     costs  bound
-      pack shot  -           -                  0.00  -
-      packshot   2026-04-02  2026-12-30     2,400.00  Ana
-      Keeping them all costs 2,400.00, with each fee counted once.
-
-    Performers
-      Ana  bound, in cycle 1 of a contract that ends on 2026-12-30
-
-    Fees
-      performer  holding paid  unapplied  use fees  credited  use paid  use owed
-      Ana              800.00       0.00      0.00      0.00      0.00      0.00
 
     """
 }

@@ -1,22 +1,11 @@
 // Whole reports, word for word, for contracts that are extended.
-import ./dossier { Dossier, Entry }
-import ./events { Contract }
-import ./helpers { air, consent_of, cut, date, dated, extension_of, hold }
-import ./layout
-import ./report { Report }
+import ../dossier { Dossier, Entry }
+import ../events { Contract }
+import ../helpers { air, consent_of, cut, date, dated, extension_of, hold }
+import ./fizz { ana, fizz, printed }
 
-fn printed(file: Dossier, day: Str) -> Text { layout.text(Report.of(file, date(day))) }
-
-const ana = Contract {
-  performer: "Ana",
-  starts: date("2026-01-01"),
-  ends: date("2026-12-31"),
-  holding_fee: 800,
-  use_fee: 300,
-  grace_days: 10,
-}
-
-// Ana's first four fees are on time. Her fifth cycle is cut short to the contract's last day.
+// Here Ana has ten days of grace, and a fifth cycle that's cut short to the contract's last day.
+// Her first four fees are on time.
 fn anas_year(then: List<Entry>) -> Dossier {
   history: List<Entry> = [
     dated("2026-01-01", hold("Ana", 1, 800)),
@@ -25,7 +14,7 @@ fn anas_year(then: List<Entry>) -> Dossier {
     dated("2026-10-01", hold("Ana", 4, 800)),
     dated("2026-01-05", cut("30s", ["Ana"])),
   ]
-  Dossier { title: "Fizz", contracts: [ana], history: history + then }
+  fizz([Contract { ..ana, ends: date("2026-12-31"), grace_days: 10 }], history + then)
 }
 
 fn extended_in_time() -> Dossier {
@@ -38,7 +27,7 @@ fn extended_in_time() -> Dossier {
 
 test "an extension on the last day keeps Ana bound, and her fee on time" {
   expect printed(extended_in_time(), "2027-01-20") == """
-    Fizz, as of 2027-01-20
+    Fizz Cola, as of 2027-01-20
 
     Usable edits
       edit  runs until  to keep until   costs  bound
@@ -57,7 +46,7 @@ test "an extension on the last day keeps Ana bound, and her fee on time" {
 
 test "an extension counts for nothing until its date" {
   expect printed(extended_in_time(), "2026-12-30") == """
-    Fizz, as of 2026-12-30
+    Fizz Cola, as of 2026-12-30
 
     Usable edits
       edit  runs until  to keep until   costs  bound
@@ -84,7 +73,7 @@ test "a late extension leaves the breach and the unapplied fee, and an earlier c
     dated("2027-01-15", extension_of("Ana", date("2027-06-30"))),
   ])
   expect printed(file, "2027-01-20") == """
-    Fizz, as of 2027-01-20
+    Fizz Cola, as of 2027-01-20
 
     No edit is usable.
 
@@ -117,7 +106,7 @@ test "Ana can be rebound and aired on the day of a late extension, and extended 
     dated("2027-01-18", extension_of("Ana", date("2027-09-29"))),
   ])
   expect printed(file, "2027-01-20") == """
-    Fizz, as of 2027-01-20
+    Fizz Cola, as of 2027-01-20
 
     Usable edits
       edit  runs until  to keep until   costs  bound
@@ -144,19 +133,17 @@ test "an extension that's one day late takes a new consent, whatever was paid or
     holding_fee: 100,
     use_fee: 40,
     cycle_days: 10,
-    grace_days: 0,
   }
 
   ends = date("2026-02-28")
-  file = Dossier {
-    title: "Fizz",
-    contracts: [
+  file = fizz(
+    [
       Contract { ..short, performer: "Ben" },
       Contract { ..short, performer: "Cy", holding_fee: 0 },
       Contract { ..short, performer: "Di" },
       Contract { ..short, performer: "Ed" },
     ],
-    history: [
+    [
       dated("2026-01-01", cut("tag", ["Cy", "Ed"])),
       dated("2026-01-01", hold("Ben", 1, 100)),
       dated("2026-01-01", hold("Di", 1, 100)),
@@ -172,10 +159,9 @@ test "an extension that's one day late takes a new consent, whatever was paid or
       dated("2026-01-26", air("tag")),
       dated("2026-01-27", consent_of("Ed")),
     ],
-  }
-
+  )
   expect printed(file, "2026-01-28") == """
-    Fizz, as of 2026-01-28
+    Fizz Cola, as of 2026-01-28
 
     No edit is usable.
 
