@@ -107,6 +107,17 @@ test "a name with other spaces between its words is refused, and the message say
   })
 }
 
+test "a name that differs in several ways is refused, and the message lists them" with scenarios {
+  input = example_with(`"Ana"`, `"Ana Li"`).replace(`"Ben"`, `"ana  li\u00ad"`)
+  with_tool(() => {
+    expect run_command("", input: input) == CommandResult {
+      exit_code: 1,
+      stderr: "holdfee: \"contracts[1]\": \"ana  li\u{ad}\" differs from \"Ana Li\" only in "
+        + "case, outer spaces, the spaces between words or invisible characters\n",
+    }
+  })
+}
+
 test "a recut that empties a cast is refused on any date, and says what to do" with scenarios {
   entries = """
     "history": [

@@ -1,7 +1,7 @@
 // Whole reports, word for word, for performers whose unapplied money is moved.
 import ../dossier { Dossier }
 import ../events { Contract }
-import ../helpers { air, consent_of, cut, date, dated, hold, rates_of, transfer_of }
+import ../helpers { air, consent_of, cut, date, dated, extension_of, hold, rates_of, transfer_of }
 import ../report { Report }
 import ./fizz { ana, fizz, printed }
 
@@ -162,4 +162,47 @@ test "a transfer can't pay a cycle that has ended" {
     [dated("2026-01-01", hold("Ana", 2, 1600)), dated("2026-04-02", transfer_of("Ana", 1, 800))],
   )
   expect printed(file, "2026-04-02") fails :entry(1, :cycle_is_over("Ana", 1, _))
+}
+
+test "a transfer takes late money and then the earliest excess, which a raise can't use" {
+  file = fizz(
+    [ana],
+    [
+      dated("2026-01-01", cut("30s", ["Ana"])),
+      dated("2026-01-01", hold("Ana", 1, 800)),
+      dated("2026-01-01", hold("Ana", 2, 800)),
+      dated("2026-01-01", hold("Ana", 3, 1000)),
+      dated("2026-01-01", hold("Ana", 4, 1000)),
+      dated("2026-04-05", hold("Ana", 1, 50)),
+      dated("2026-04-06", extension_of("Ana", date("2027-03-31"))),
+      dated("2026-04-10", transfer_of("Ana", 5, 200)),
+      dated("2026-05-01", rates_of("Ana", holding_fee: 1000)),
+    ],
+  )
+  expect printed(file, "2026-05-01", lists_due: true) == """
+    Fizz Cola, as of 2026-05-01
+
+    Usable edits
+      edit  runs until  to keep until   costs  bound
+      30s   2026-07-02  2027-03-31     950.00  Ana
+      Keeping them all costs 950.00, with each fee counted once.
+
+    Holding fees due
+      due         performer  cycle  amount  edits
+      2026-07-02  Ana            3  150.00  30s
+      2026-12-31  Ana            5  800.00  30s
+
+    Performers
+      Ana  bound, in cycle 2 of a contract that ends on 2027-03-31
+
+    Rates
+      performer  from        holding fee  use fee
+      Ana        2026-01-01       800.00   300.00
+      Ana        2026-05-01     1,000.00   300.00
+
+    Fees
+      performer  holding paid  unapplied  use fees  credited  use paid  use owed
+      Ana            3,650.00       0.00      0.00      0.00      0.00      0.00
+
+    """
 }
