@@ -562,7 +562,30 @@ fn World.breaches(self, history: [Entry], today: Int) -> List<Breach> {
   breaches
 }
 
-// Goes through each cycle of each contract, and asks which usable versions reach its deadline.
+// Lists what's missing from the fee of each cycle that isn't over.
+fn unpaid_fees(history: [Entry], who: Who, deal: Deal, today: Int) -> List<upkeep.Fee> {
+  moves = moves_of(history, who, deal)
+  var fees = List<upkeep.Fee>()
+  for at, days in cycles_on(history, who, deal, today) {
+    ends = days[days.size - 1]
+    amount =
+      cycle_fee(history, who, deal, at + 1, today) - held(history, moves, who, deal, at + 1, today)
+    if ends >= today and amount > 0 {
+      due = january(days.get(deal.grace_days()) else ends)
+      fees.push(upkeep.Fee { performer: who.name, cycle: at + 1, due, amount })
+    }
+  }
+
+  fees
+}
+
+// Returns the first of those, if they're bound or yet to start.
+fn next_fee(history: [Entry], who: Who, deal: Deal, today: Int) -> upkeep.Fee? {
+  if today >= deal.first_day() and not bound_days(history, who, deal).has(today) { return none }
+  unpaid_fees(history, who, deal, today).first()
+}
+
+// Goes through each unpaid fee, and asks which usable versions reach its deadline.
 fn World.fees_due(
   self,
   history: [Entry],
@@ -573,25 +596,19 @@ fn World.fees_due(
   usable = versions.filter(version => @may_run(history, version, today))
   var fees = List<upkeep.DueFee>()
   for who in Who.all {
-    deal = @deal(who)
-    moves = moves_of(history, who, deal)
-    for at, days in cycles_on(history, who, deal, today) {
-      ends = days[days.size - 1]
-      amount = cycle_fee(history, who, deal, at + 1, today)
-        - held(history, moves, who, deal, at + 1, today)
-      due = days.get(deal.grace_days()) else ends
-      if ends < today or due > horizon or amount <= 0 { continue }
+    for fee in unpaid_fees(history, who, @deal(who), today) {
+      due = fee.due.day
       edits = usable.filter(version => {
         cast = cast_on(history, version, today)
         cast.has(who) and cast.all(other => due <= last_day(history, other, @deal(other), today))
       })
 
-      if edits.is_empty() { continue }
+      if due > horizon or edits.is_empty() { continue }
       fees.push(upkeep.DueFee {
-        due: january(due),
+        due: fee.due,
         performer: who.name,
-        cycle: at + 1,
-        amount,
+        cycle: fee.cycle,
+        amount: fee.amount,
         edits,
       })
     }
@@ -747,17 +764,40 @@ fn busy_world(edit rng: random.Rng) -> World {
   world
 }
 
-test "busy histories agree with the model" {
-  var rng = random.new(each(0..200))
-  world = busy_world(edit rng)
-  check_against_model(world)
-  check_quotes(world, if rng.below(2) == 0 { none } else { 1 + rng.below(16) })
+// The kinds of world that are drawn, and how many of each have their days and reports checked.
+table Mix     | day_draws: Int | report_draws: Int {
+  busy        | 200            | 100
+  extended    | 200            | 100
+  repriced    | 150            | 100
+  transferred | 100            | 60
 }
 
-test "the reports of busy histories agree with the model" {
-  var rng = random.new(each(0..100))
-  world = busy_world(edit rng)
-  check_report(world, if rng.below(2) == 0 { none } else { 1 + rng.below(16) })
+fn draw_world(mix: Mix, edit rng: random.Rng) -> World {
+  match mix {
+    :busy => busy_world(edit rng)
+    :extended => extended_world(edit rng)
+    :repriced => repriced_world(edit rng)
+    :transferred => transferred_world(edit rng)
+  }
+}
+
+fn draw_horizon(edit rng: random.Rng) -> Day? {
+  if rng.below(2) == 0 { none } else { 1 + rng.below(16) }
+}
+
+test "drawn histories and their quotes agree with the model" {
+  mix = each(Mix.all)
+  var rng = random.new(each(0..mix.day_draws))
+  world = draw_world(mix, edit rng)
+  check_against_model(world)
+  check_quotes(world, draw_horizon(edit rng))
+}
+
+test "the reports of drawn histories agree with the model" {
+  mix = each(Mix.all)
+  var rng = random.new(each(0..mix.report_draws))
+  world = draw_world(mix, edit rng)
+  check_report(world, draw_horizon(edit rng))
 }
 
 // Shortens a busy world's contracts and extends them, so that many end before they're extended.
@@ -772,19 +812,6 @@ fn extended_world(edit rng: random.Rng) -> World {
   }
 
   world
-}
-
-test "extended contracts agree with the model" {
-  var rng = random.new(each(0..200))
-  world = extended_world(edit rng)
-  check_against_model(world)
-  check_quotes(world, if rng.below(2) == 0 { none } else { 1 + rng.below(16) })
-}
-
-test "the reports of extended contracts agree with the model" {
-  var rng = random.new(each(0..100))
-  world = extended_world(edit rng)
-  check_report(world, if rng.below(2) == 0 { none } else { 1 + rng.below(16) })
 }
 
 // Later payments and extensions may rely on the one that's taken out, so they go with it.
@@ -828,19 +855,6 @@ fn repriced_world(edit rng: random.Rng) -> World {
   world
 }
 
-test "new rates agree with the model" {
-  var rng = random.new(each(0..150))
-  world = repriced_world(edit rng)
-  check_against_model(world)
-  check_quotes(world, if rng.below(2) == 0 { none } else { 1 + rng.below(16) })
-}
-
-test "the reports of new rates agree with the model" {
-  var rng = random.new(each(0..100))
-  world = repriced_world(edit rng)
-  check_report(world, if rng.below(2) == 0 { none } else { 1 + rng.below(16) })
-}
-
 test "new rates change no earlier report, and no fee from before their `from`" {
   var rng = random.new(each(0..40))
   file = repriced_world(edit rng).dossier()
@@ -878,19 +892,6 @@ fn transferred_world(edit rng: random.Rng) -> World {
   }
 
   world
-}
-
-test "transfers agree with the model" {
-  var rng = random.new(each(0..100))
-  world = transferred_world(edit rng)
-  check_against_model(world)
-  check_quotes(world, if rng.below(2) == 0 { none } else { 1 + rng.below(16) })
-}
-
-test "the reports of transfers agree with the model" {
-  var rng = random.new(each(0..60))
-  world = transferred_world(edit rng)
-  check_report(world, if rng.below(2) == 0 { none } else { 1 + rng.below(16) })
 }
 
 test "a transfer may be as large as the model allows, and not a cent more" {
@@ -940,23 +941,6 @@ test "a transfer changes no earlier report, and nobody's total on any date" {
   }
 }
 
-// Returns the first unpaid fee of a cycle that isn't over, if they're bound or yet to start.
-fn next_fee(history: [Entry], who: Who, deal: Deal, today: Int) -> upkeep.Fee? {
-  if today >= deal.first_day() and not bound_days(history, who, deal).has(today) { return none }
-  moves = moves_of(history, who, deal)
-  for at, days in cycles_on(history, who, deal, today) {
-    ends = days[days.size - 1]
-    amount =
-      cycle_fee(history, who, deal, at + 1, today) - held(history, moves, who, deal, at + 1, today)
-    if ends >= today and amount > 0 {
-      due = january(days.get(deal.grace_days()) else ends)
-      return upkeep.Fee { performer: who.name, cycle: at + 1, due, amount }
-    }
-  }
-
-  none
-}
-
 // This reads the text, so it doesn't matter which section has the row.
 test "whoever is bound or yet to start has their next fee printed once, unless it's too far off" {
   var rng = random.new(each(0..60))
@@ -984,13 +968,7 @@ fn sorted_report(file: Dossier, day: Int) -> Report {
 
 test "the order of a history's entries doesn't matter" {
   var rng = random.new(each(0..100))
-  world = match each(0..4) {
-    0 => busy_world(edit rng)
-    1 => extended_world(edit rng)
-    2 => repriced_world(edit rng)
-    else => transferred_world(edit rng)
-  }
-
+  world = draw_world(each(Mix.all), edit rng)
   file = world.dossier()
   var shuffled = copy file
   rng.shuffle(edit shuffled.history)
