@@ -114,7 +114,7 @@ invisible characters or in how an accent is encoded. [NOTES.md](NOTES.md) has th
 ## The library
 
 Every module in src/ but main.stet is the library, and none of them reads files or the clock.
-history.stet, harms.stet, proved.stet and lemmas/ are there only for the proofs.
+src/proving/ is there only for the proofs.
 
 - `Report.of(Dossier.parse(bytes), date)` gives all that the command prints, as data.
 - `Dossier.as_of(date)` folds a history into a `Commercial`, which has `is_usable` and `is_bound`.

@@ -1,5 +1,5 @@
 // One performer's side of a commercial: what they've been paid, and whether they're still bound.
-part lemmas/account
+part proving/lemmas/account
 
 import ./events { Contract }
 import ./money { Amount, Money, max_money }

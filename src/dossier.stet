@@ -4,7 +4,7 @@ import json { Json }
 import time { Date }
 import ./commercial { Commercial, Refusal }
 import ./events { Contract, Event, Name }
-import ./history {
+import ./proving/history {
   day_of, explains, explains_all, has_no_rival_rates, has_signed, has_versions, is_in_turn,
   terms_of,
 }

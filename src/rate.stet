@@ -1,5 +1,5 @@
 // One of a performer's two fees, as it changes from day to day.
-part lemmas/rate
+part proving/lemmas/rate
 
 import ./money { Amount, Money, max_money }
 import ./schedule { Day, Schedule }

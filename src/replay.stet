@@ -4,7 +4,7 @@ import time { Date }
 import ./commercial { Commercial }
 import ./dossier { Entry }
 import ./events { Contract }
-import ./history {
+import ./proving/history {
   day_of, ends_by, explains, explains_all, has_cast, has_signed, has_versions, may_follow, terms_of,
 }
 

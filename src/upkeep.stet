@@ -1,6 +1,6 @@
 // What it would cost to keep versions usable. Use fees aren't part of that, since they depend on
 // how often a version airs.
-part lemmas/upkeep
+part proving/lemmas/upkeep
 
 import time { Date }
 import ./account { Account }

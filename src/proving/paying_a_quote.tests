@@ -1,4 +1,4 @@
-import ./helpers { air, contract_for, cut, hold, january, rates_of, transfer_of }
+import ../helpers { air, contract_for, cut, hold, january, rates_of, transfer_of }
 
 // The claim would also hold if every step were skipped, so this checks that they're taken.
 test "following a quote reaches its last day, and waiting past an unpaid fee is skipped" {

@@ -1,16 +1,16 @@
 // What must never happen to a performer, said of a dossier's entries and of what the library
 // returns. Only the last rests on history.released_on, so the others check that too.
 import time { Date }
-import ./commercial { Commercial }
-import ./dossier { Dossier, Entry }
-import ./events { Contract }
+import ../commercial { Commercial }
+import ../dossier { Dossier, Entry }
+import ../events { Contract }
 import ./history {
   day_of, from_of, has_cast, has_consented, is_transfer_of, is_under_contract, kept_for,
   late_extension, moved_from, paid_in_time, paid_too_late, paid_toward, price_on, splits, terms_of,
 }
-import ./report { Report }
-import ./schedule { Day }
-import ./upkeep { fees_due, has_no_repeats, is_next_to_pay, other_fees_due }
+import ../report { Report }
+import ../schedule { Day }
+import ../upkeep { fees_due, has_no_repeats, is_next_to_pay, other_fees_due }
 
 // Nobody who was released is bound again, unless the history has their consent since that release.
 pub proof fn rebinding_needs_consent(file: Dossier, name: Text, earlier: Date, later: Date) {

@@ -1,12 +1,12 @@
 // What a history means, worked out from its entries alone, in whatever order they're listed, and
 // what it is for a commercial to agree with that. Only claims use this module. Keep it apart from
 // the code that it judges: the two share only the calendar of cycles.
-import ./account { Account, one_more_excess }
-import ./commercial { Commercial }
-import ./dossier { Dossier, Entry }
-import ./events { Contract, Rates, Transfer }
-import ./money { Money }
-import ./schedule { Day, Schedule }
+import ../account { Account, one_more_excess }
+import ../commercial { Commercial }
+import ../dossier { Dossier, Entry }
+import ../events { Contract, Rates, Transfer }
+import ../money { Money }
+import ../schedule { Day, Schedule }
 
 part lemmas/history, lemmas/transfers
 

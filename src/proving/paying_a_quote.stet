@@ -1,11 +1,12 @@
-// A rule about several calls in a row. The functions here make the real calls, so their claims
-// cover every way of making them. Nothing in the command uses them.
+// Proves that paying a quote on time keeps its version usable. That's a rule about several calls in
+// a row, so the functions here make the real calls, and their claims cover every way of making
+// them. Nothing in the command uses them.
 import time { Date }
-import ./account { Account }
-import ./commercial { Commercial }
-import ./events { Event, HoldingPayment, Rates }
-import ./money { Amount }
-import ./upkeep { Fee, Quote }
+import ../account { Account }
+import ../commercial { Commercial }
+import ../events { Event, HoldingPayment, Rates }
+import ../money { Amount }
+import ../upkeep { Fee, Quote }
 
 // What a team might do next. `pay` picks one of the quoted fees that are left, by its position.
 pub type Step = pay(position: Int) | wait_until(Date) | record(Event)
