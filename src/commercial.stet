@@ -167,9 +167,9 @@ pub fn Commercial.sign(edit self, contract: Contract) {
 
   if @accounts.has(contract.performer) { fail Refusal.second_contract(contract.performer) }
   check_spelling(@performer_names, contract.performer)
-  terms = contract.schedule()
-  @turnover = plus(@turnover, fees_for(contract.holding_fee, terms.cycle_count()))
-  @accounts[contract.performer] = Account(terms, contract.holding_fee, contract.use_fee, @today)
+  schedule = contract.schedule()
+  @turnover = plus(@turnover, fees_for(contract.holding_fee, schedule.cycle_count()))
+  @accounts[contract.performer] = Account(schedule, contract.holding_fee, contract.use_fee, @today)
   @performer_names.add(contract.performer)
 }
 

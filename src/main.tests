@@ -314,15 +314,16 @@ test "a text report's time and memory don't depend on how many cycles there are"
   today = each(first, later)
   through: Date? = if each(true, false) { date_of(horizon) } else { none }
   fee = each(0, 800)
-  terms = Contract {
+  contract = Contract {
     ..contract_for("Ana", Money(fee)),
     starts: date_of(first),
     ends: date_of(last),
     cycle_days: each(1, 91),
   }
 
-  history = List.filled_by(200, at => Entry { ..on(1, cut("e{at}", ["Ana"])), date: terms.starts })
-  file = Dossier { title: "Fizz", contracts: [terms], history }
+  history =
+    List.filled_by(200, at => Entry { ..on(1, cut("e{at}", ["Ana"])), date: contract.starts })
+  file = Dossier { title: "Fizz", contracts: [contract], history }
   limits = tasks.Limits { cpu: :total(1s), memory: 32 << 20 }
   printed =
     tasks.isolated(limits: limits, () => render(file, date_of(today), through, as_json: false))
@@ -334,7 +335,7 @@ test "a text report's time and memory don't depend on how many cycles there are"
     expect listed.count(`"fees": []`) == 200
   }
 
-  cycles = ((through else terms.ends).day_number() - first) / terms.cycle_days + 1
+  cycles = ((through else contract.ends).day_number() - first) / contract.cycle_days + 1
   if fee > 0 and today > first {
     expect printed.contains("No edit is usable.")
   } else {
@@ -344,12 +345,12 @@ test "a text report's time and memory don't depend on how many cycles there are"
 
 // Ana is held for nothing until the year 9000, and then for 1.00 a day.
 test "a text report stays cheap when a contract with no end has new rates" {
-  terms = Contract { ..contract_for("Ana"), ends: helpers.date("9999-12-31"), cycle_days: 1 }
+  contract = Contract { ..contract_for("Ana"), ends: helpers.date("9999-12-31"), cycle_days: 1 }
   history = List.filled_by(200, at => on(1, cut("e{at}", ["Ana"]))) + [
     on(1, rates_of("Ana", holding_fee: 0)),
     on(2, rates_of("Ana", helpers.date("9000-01-01"), 1)),
   ]
-  file = Dossier { title: "Fizz", contracts: [terms], history }
+  file = Dossier { title: "Fizz", contracts: [contract], history }
   today = helpers.date(each("2027-01-02", "8999-12-31"))
   limits = tasks.Limits { cpu: :total(1s), memory: 32 << 20 }
   printed = tasks.isolated(limits: limits, () => render(file, today, none, as_json: false))

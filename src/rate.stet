@@ -48,52 +48,52 @@ pub fn Rate.change(edit self, from: Day, amount: Amount) {
 }
 
 // Returns a cycle's holding fee, which is the rate on its first day, or 0 if there's no such cycle.
-pub fn Rate.for_cycle(self, terms: Schedule, cycle: Int) -> Amount {
-  if terms.has_cycle(cycle) { @on(terms.start_of(cycle)) } else { 0 }
+pub fn Rate.for_cycle(self, schedule: Schedule, cycle: Int) -> Amount {
+  if schedule.has_cycle(cycle) { @on(schedule.start_of(cycle)) } else { 0 }
 }
 
 // Returns the last cycle that starts before the next step. It lets a caller take all the cycles
 // until then at once, since a contract with no end has tens of thousands.
-pub fn Rate.last_cycle_like(self, terms: Schedule, cycle: Int) -> Int {
-  require terms.has_cycle(cycle)
+pub fn Rate.last_cycle_like(self, schedule: Schedule, cycle: Int) -> Int {
+  require schedule.has_cycle(cycle)
 
-  claim cycle <= result <= terms.cycle_count()
-  claim every other in cycle..=result { @for_cycle(terms, other) == @for_cycle(terms, cycle) }
+  claim cycle <= result <= schedule.cycle_count()
+  claim every other in cycle..=result { @for_cycle(schedule, other) == @for_cycle(schedule, cycle) }
 
-  next = @steps.get(@steps_by(terms.start_of(cycle))) else return terms.cycle_count()
-  terms.cycles_started_before(next.from)
+  next = @steps.get(@steps_by(schedule.start_of(cycle))) else return schedule.cycle_count()
+  schedule.cycles_started_before(next.from)
 }
 
 // The holding fees of the cycles from `first` to `last`, added up with no limit on their size.
-pub spec fn Rate.fees_in(self, terms: Schedule, first: Int, last: Int) -> Money {
-  require 1 <= first, last <= terms.cycle_count()
+pub spec fn Rate.fees_in(self, schedule: Schedule, first: Int, last: Int) -> Money {
+  require 1 <= first, last <= schedule.cycle_count()
   decreases max(last, 0)
 
   claim result >= 0
 
   if last < first { return 0 }
-  @fees_in(terms, first, last - 1) + @for_cycle(terms, last)
+  @fees_in(schedule, first, last - 1) + @for_cycle(schedule, last)
 }
 
 // Works that out a step at a time. Returns none if it's too large.
-pub fn Rate.total(self, terms: Schedule, first: Int, last: Int) -> Money? {
-  require 1 <= first, last <= terms.cycle_count()
+pub fn Rate.total(self, schedule: Schedule, first: Int, last: Int) -> Money? {
+  require 1 <= first, last <= schedule.cycle_count()
 
   claim if result is some(total) {
-    total == @fees_in(terms, first, last)
+    total == @fees_in(schedule, first, last)
   } else {
-    @fees_in(terms, first, last) > max_money
+    @fees_in(schedule, first, last) > max_money
   }
 
   var total: Money = 0, cycle = first
   while cycle <= last {
-    invariant total == if cycle == first { 0 } else { @fees_in(terms, first, cycle - 1) }
+    invariant total == if cycle == first { 0 } else { @fees_in(schedule, first, cycle - 1) }
 
-    until = min(@last_cycle_like(terms, cycle), last)
-    proof flat_fees(self, terms, cycle, until, @for_cycle(terms, cycle))
-    proof fees_split(self, terms, first, cycle - 1, until)
-    proof fees_split(self, terms, first, until, last)
-    fees = try @for_cycle(terms, cycle).units.checked_mul(until - cycle + 1)
+    until = min(@last_cycle_like(schedule, cycle), last)
+    proof flat_fees(self, schedule, cycle, until, @for_cycle(schedule, cycle))
+    proof fees_split(self, schedule, first, cycle - 1, until)
+    proof fees_split(self, schedule, first, until, last)
+    fees = try @for_cycle(schedule, cycle).units.checked_mul(until - cycle + 1)
     total = try total.checked_add(Money.units(fees))
     cycle = until + 1
   }

@@ -158,9 +158,9 @@ test "the largest total is reported in full, and one cent more is refused" {
 }
 
 fn rates_on(day: Int, history: List<dossier.Entry>) -> List<RateRow>? {
-  terms = Contract { ..contract_for("Ana"), starts: january(5), ends: january(20) }
+  contract = Contract { ..contract_for("Ana"), starts: january(5), ends: january(20) }
   Report.of(
-    Dossier { title: "Fizz", contracts: [terms], history },
+    Dossier { title: "Fizz", contracts: [contract], history },
     january(day),
   ).performers[0].rates
 }

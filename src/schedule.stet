@@ -102,15 +102,15 @@ pub fn Schedule.deadline_of(self, cycle: Int) -> Day {
 }
 
 // The other modules' claims all use this calendar, so here it's tied to the contract's own terms.
-pub proof fn cycles_have_their_length(terms: Schedule, cycle: Int) {
-  require terms.has_cycle(cycle)
+pub proof fn cycles_have_their_length(schedule: Schedule, cycle: Int) {
+  require schedule.has_cycle(cycle)
 
-  spec days = terms.end_of(cycle) - terms.start_of(cycle) + 1
-  claim terms.start_of(1) == terms.first_day
-  claim if cycle < terms.cycle_count() {
-    days == terms.cycle_days
+  spec days = schedule.end_of(cycle) - schedule.start_of(cycle) + 1
+  claim schedule.start_of(1) == schedule.first_day
+  claim if cycle < schedule.cycle_count() {
+    days == schedule.cycle_days
   } else {
-    1 <= days <= terms.cycle_days
+    1 <= days <= schedule.cycle_days
   }
 }
 

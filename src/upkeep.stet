@@ -158,8 +158,8 @@ pub spec fn unpaid_in(account: Account, first: Int, last: Int) -> Money {
 
 // Does the same from the current cycle to the last one that's due by `day`.
 pub spec fn unpaid_by(account: Account, day: Day) -> Money {
-  terms = account.schedule
-  unpaid_in(account, terms.cycles_ended_before(account.today) + 1, terms.cycles_due_by(day))
+  schedule = account.schedule
+  unpaid_in(account, schedule.cycles_ended_before(account.today) + 1, schedule.cycles_due_by(day))
 }
 
 // Says whether a bound performer would still be bound on `day`, if they were paid nothing more.
@@ -477,11 +477,11 @@ fn fees_through(performer: Str, account: Account, day: Day) -> List<Fee> {
   claim lists_all(result, performer, account, day) and has_no_repeats(result)
   claim result.sum(fee => fee.amount) == unpaid_by(account, day)
 
-  terms = account.schedule
-  last = terms.cycles_due_by(day)
-  var fees = List<Fee>(), next = terms.cycles_ended_before(account.today) + 1
+  schedule = account.schedule
+  last = schedule.cycles_due_by(day)
+  var fees = List<Fee>(), next = schedule.cycles_ended_before(account.today) + 1
   while account.first_unpaid_in(next, last) is some(cycle) {
-    invariant terms.cycles_ended_before(account.today) < next
+    invariant schedule.cycles_ended_before(account.today) < next
       and (next <= last + 1 or fees.is_empty())
     invariant has_no_repeats(fees)
     invariant every other: Int {
@@ -495,20 +495,25 @@ fn fees_through(performer: Str, account: Account, day: Day) -> List<Fee> {
     }
 
     invariant fees.sum(fee => fee.amount)
-      == unpaid_in(account, terms.cycles_ended_before(account.today) + 1, next - 1)
+      == unpaid_in(account, schedule.cycles_ended_before(account.today) + 1, next - 1)
 
     proof paid_cycles_add_nothing(
       account,
-      terms.cycles_ended_before(account.today) + 1,
+      schedule.cycles_ended_before(account.today) + 1,
       next,
       cycle - 1,
     )
-    due = date_of(terms.deadline_of(cycle))
+    due = date_of(schedule.deadline_of(cycle))
     fees.push(Fee { performer, cycle, due, amount: account.owed_for(cycle) })
     next = cycle + 1
   }
 
-  proof paid_cycles_add_nothing(account, terms.cycles_ended_before(account.today) + 1, next, last)
+  proof paid_cycles_add_nothing(
+    account,
+    schedule.cycles_ended_before(account.today) + 1,
+    next,
+    last,
+  )
   fees
 }
 
