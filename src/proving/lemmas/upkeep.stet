@@ -18,12 +18,6 @@ proof fn bill_has_any_order(fees: [Fee], others: [Fee], ad: Commercial, cast: [T
   claim is_bill(fees, ad, cast, day)
 }
 
-spec fn paid_in(account: Account, first: Int, last: Int) -> Money {
-  account.tallies.entry_list().sum(entry => {
-    Money(if first <= entry.key <= last { account.paid_for(entry.key) } else { 0 })
-  })
-}
-
 proof fn unpaid_is_fees_less_payments(account: Account, first: Int, last: Int) {
   require 1 <= first, last <= account.schedule.cycle_count()
   decreases max(last, 0)
@@ -44,40 +38,6 @@ proof fn paid_cycles_add_nothing(account: Account, first: Int, next: Int, last: 
   }
 
   if next <= last { paid_cycles_add_nothing(account, first, next, last - 1) }
-}
-
-spec fn reaches(needed: Map<Text, Day>, name: Text, day: Int) -> Bool {
-  needed.get(name) is some(last) and day <= last
-}
-
-spec fn has_needs(needed: Map<Text, Day>, ad: Commercial, horizon: Date?) -> Bool {
-  every name: Text {
-    every day: Int {
-      reaches(needed, name, day) == is_needed_until(ad, name, horizon, day)
-    }
-  }
-}
-
-spec fn unpaid_for(accounts: [MapEntry<Text, Account>], needed: Map<Text, Day>) -> Money {
-  accounts.sum(entry => if needed.get(entry.key) is some(day) {
-    unpaid_by(entry.value, day)
-  } else {
-    0
-  })
-}
-
-spec fn are_needed(fees: [Fee], ad: Commercial, needed: Map<Text, Day>) -> Bool {
-  every fee in fees {
-    ad.accounts.get(fee.performer) is some(account)
-      and needed.get(fee.performer) is some(day)
-      and fee.is_owed_to(account, day)
-  }
-}
-
-spec fn is_bill_for(fees: [Fee], ad: Commercial, needed: Map<Text, Day>) -> Bool {
-  has_no_repeats(fees) and are_needed(fees, ad, needed) and every name, account in ad.accounts {
-    if needed.get(name) is some(day) { lists_all(fees, name, account, day) }
-  }
 }
 
 proof fn bill_for_has_any_order(
