@@ -126,6 +126,16 @@ pub fn Account.current_cycle(self) -> Int? {
   if @schedule.covers(@today) { @schedule.cycle_on(@today) } else { none }
 }
 
+// Returns the first cycle that hasn't ended, or one past the last if they all have.
+pub fn Account.first_open_cycle(self) -> Int {
+  claim 1 <= result <= @schedule.cycle_count() + 1
+  claim every cycle in 1..=@schedule.cycle_count() {
+    (cycle >= result) == (@today <= @schedule.end_of(cycle))
+  }
+
+  @schedule.cycles_ended_before(@today) + 1
+}
+
 pub fn Account.tally(self, cycle: Int) -> Tally { @tallies.get(cycle) else Tally {} }
 
 // Returns a cycle's holding fee, which is 0 if the contract has no such cycle.
@@ -202,7 +212,7 @@ pub fn Account.advance_to(edit self, day: Day) {
 // Returns the first cycle that isn't paid in full, from the current one to the one that `day` is
 // in.
 pub fn Account.first_unpaid_cycle(self, day: Day) -> Int? {
-  @first_unpaid_in(@schedule.cycles_ended_before(@today) + 1, @schedule.cycles_started_by(day))
+  @first_unpaid_in(@first_open_cycle(), @schedule.cycles_started_by(day))
 }
 
 pub fn Account.first_unpaid_in(self, first: Int, last: Int) -> Int? {

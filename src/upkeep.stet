@@ -301,7 +301,7 @@ fn bill_for(ad: Commercial, needed: Map<Text, Day>) -> List<Fee> {
 fn cost_through(account: Account, day: Day) -> Money {
   claim result == unpaid_by(account, day)
 
-  first = account.schedule.cycles_ended_before(account.today) + 1
+  first = account.first_open_cycle()
   last = account.schedule.cycles_due_by(day)
   paid = account.tallies.entry_list().sum(entry => {
     Money(if first <= entry.key <= last { account.paid_for(entry.key) } else { 0 })
@@ -333,24 +333,18 @@ fn bill(ad: Commercial, cast: [Text], day: Day) -> List<Fee> {
 
 // Lists what's unpaid for each cycle from the current one to the last that's due by `day`.
 fn fees_through(performer: Str, account: Account, day: Day) -> List<Fee> {
-  // No fee that could get the performer released by that day is left out.
-  claim every cycle: Int {
-    if account.misses(cycle, day) {
-      any fee in result { fee.cycle == cycle }
-    }
-  }
-
   // Nothing is quoted that has been paid, or for a cycle that's over or isn't needed.
   claim every fee in result { fee.performer == performer and fee.is_owed_to(account, day) }
+
+  // No fee that could get the performer released by that day is left out.
   claim lists_all(result, performer, account, day) and has_no_repeats(result)
   claim result.sum(fee => fee.amount) == unpaid_by(account, day)
 
-  schedule = account.schedule
-  last = schedule.cycles_due_by(day)
-  var fees = List<Fee>(), next = schedule.cycles_ended_before(account.today) + 1
+  first = account.first_open_cycle()
+  last = account.schedule.cycles_due_by(day)
+  var fees = List<Fee>(), next = first
   while account.first_unpaid_in(next, last) is some(cycle) {
-    invariant schedule.cycles_ended_before(account.today) < next
-      and (next <= last + 1 or fees.is_empty())
+    invariant first <= next and (next <= last + 1 or fees.is_empty())
     invariant has_no_repeats(fees)
     invariant every other: Int {
       if other < next and needs_fee(account, other, day) {
@@ -362,26 +356,15 @@ fn fees_through(performer: Str, account: Account, day: Day) -> List<Fee> {
       fee.cycle < next and fee.performer == performer and fee.is_owed_to(account, day)
     }
 
-    invariant fees.sum(fee => fee.amount)
-      == unpaid_in(account, schedule.cycles_ended_before(account.today) + 1, next - 1)
+    invariant fees.sum(fee => fee.amount) == unpaid_in(account, first, next - 1)
 
-    proof paid_cycles_add_nothing(
-      account,
-      schedule.cycles_ended_before(account.today) + 1,
-      next,
-      cycle - 1,
-    )
-    due = date_of(schedule.deadline_of(cycle))
+    proof paid_cycles_add_nothing(account, first, next, cycle - 1)
+    due = date_of(account.schedule.deadline_of(cycle))
     fees.push(Fee { performer, cycle, due, amount: account.owed_for(cycle) })
     next = cycle + 1
   }
 
-  proof paid_cycles_add_nothing(
-    account,
-    schedule.cycles_ended_before(account.today) + 1,
-    next,
-    last,
-  )
+  proof paid_cycles_add_nothing(account, first, next, last)
   fees
 }
 

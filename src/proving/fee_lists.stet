@@ -125,8 +125,7 @@ pub spec fn unpaid_in(account: Account, first: Int, last: Int) -> Money {
 
 // Does the same from the current cycle to the last one that's due by `day`.
 pub spec fn unpaid_by(account: Account, day: Day) -> Money {
-  schedule = account.schedule
-  unpaid_in(account, schedule.cycles_ended_before(account.today) + 1, schedule.cycles_due_by(day))
+  unpaid_in(account, account.first_open_cycle(), account.schedule.cycles_due_by(day))
 }
 
 // Says whether a bound performer would still be bound on `day`, if they were paid nothing more.
