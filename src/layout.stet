@@ -4,8 +4,7 @@ import time { Date }
 import unicode { Align }
 import ./commercial { Breach }
 import ./money { Money }
-import ./report { PerformerRow, Rebinding, Report, VersionRow }
-import ./upkeep { DueFee }
+import ./report { DueRow, PerformerRow, Rebinding, Report, VersionRow }
 
 pub fn text(summary: Report) -> Text {
   sections = [
@@ -43,12 +42,12 @@ fn usable_cells(row: VersionRow) -> List<Text>? {
   ]
 }
 
-fn fees_due(title: Str, due: [DueFee]) -> Text {
+fn fees_due(title: Str, due: [DueRow]) -> Text {
   rows = with_header(["due", "performer", "cycle", "amount", "edits"], due.map(due_cells))
   section(title, rows, [:left, :left, :right, :right])
 }
 
-fn due_cells(fee: DueFee) -> List<Text> {
+fn due_cells(fee: DueRow) -> List<Text> {
   ["{fee.due}", fee.performer, "{fee.cycle}", figure(fee.amount), names(fee.edits)]
 }
 

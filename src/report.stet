@@ -6,7 +6,7 @@ import ./commercial { Breach, Commercial }
 import ./dossier { Dossier }
 import ./money { Money }
 import ./schedule { Day, date_of }
-import ./upkeep { DueFee, Quote }
+import ./upkeep { Fee, Quote }
 
 pub data Report is Json {
   title: Text,
@@ -14,9 +14,9 @@ pub data Report is Json {
   edits: List<VersionRow>,
   cost_of_all: Money,
   // The fees that make up that cost, or none if they weren't asked for.
-  due: List<DueFee>? = none,
+  due: List<DueRow>? = none,
   // The next fees of the performers who have none in that list. No cost includes them.
-  other_due: List<DueFee>? = none,
+  other_due: List<DueRow>? = none,
   performers: List<PerformerRow>,
   breaches: List<Breach>,
   // The number of entries that weren't counted, because they're dated after this report.
@@ -30,6 +30,9 @@ pub data VersionRow {
   not_bound: List<Text>,
   upkeep: Quote?,
 }
+
+// The JSON of a listed fee begins with its deadline and names its edits, unlike that of a quote's.
+pub data DueRow { due: Date, performer: Text, cycle: Int, amount: Money, edits: List<Text> }
 
 pub data PerformerRow {
   name: Text,
@@ -84,8 +87,10 @@ pub fn Report.of(
       and result.describes(ad, horizon, lists_fees)
       and result.cost_of_all == upkeep.cost_of_all(ad, horizon)
       and if lists_due {
-        result.due == upkeep.fees_due(ad, horizon)
-          and result.other_due == upkeep.other_fees_due(ad, horizon)
+        result.due is some(due)
+          and are_rows_of(due, upkeep.fees_due(ad, horizon))
+          and result.other_due is some(others)
+          and are_rows_of(others, upkeep.other_fees_due(ad, horizon))
       } else {
         result.due is none and result.other_due is none
       }
@@ -97,8 +102,8 @@ pub fn Report.of(
     date,
     edits: ad.casts.map((name, _) => version_row(ad, name, horizon, lists_fees)),
     cost_of_all: upkeep.cost_of_all(ad, horizon),
-    due: if lists_due { upkeep.fees_due(ad, horizon) } else { none },
-    other_due: if lists_due { upkeep.other_fees_due(ad, horizon) } else { none },
+    due: if lists_due { due_rows(upkeep.fees_due(ad, horizon)) } else { none },
+    other_due: if lists_due { due_rows(upkeep.other_fees_due(ad, horizon)) } else { none },
     performers: ad.accounts.map((name, account) => performer_row(name, account)),
     breaches: ad.breaches,
     later_entries: file.history.count(entry => entry.date > date),
@@ -126,6 +131,18 @@ pub spec fn VersionRow.describes(self, ad: Commercial, horizon: Date?, lists_fee
     and @upkeep == upkeep.quote(ad, @name, horizon, lists_fees)
 }
 
+pub spec fn are_rows_of(rows: [DueRow], fees: [Fee]) -> Bool {
+  rows.size == fees.size and every at, row in rows { row.describes(fees[at]) }
+}
+
+pub spec fn DueRow.describes(self, fee: Fee) -> Bool {
+  @due == fee.due
+    and @performer == fee.performer
+    and @cycle == fee.cycle
+    and @amount == fee.amount
+    and @edits == fee.edits
+}
+
 pub spec fn PerformerRow.describes(self, account: Account) -> Bool {
   @standing == account.standing()
     and @released_on?.day_number() == account.released_on
@@ -147,6 +164,19 @@ fn version_row(ad: Commercial, name: Str, horizon: Date?, lists_fees: Bool) -> V
     not_bound: ad.casts[name].filter(performer => not ad.is_bound(performer)),
     upkeep: upkeep.quote(ad, name, horizon, lists_fees),
   }
+}
+
+fn due_rows(take fees: List<Fee>) -> List<DueRow> {
+  claim are_rows_of(result, old fees)
+
+  var rows = List<DueRow>()
+  rows.reserve(fees.size)
+  for fee in take fees {
+    Fee { performer, cycle, due, amount, edits } = take fee
+    rows.push(DueRow { due, performer, cycle, amount, edits })
+  }
+
+  rows
 }
 
 fn performer_row(name: Str, account: Account) -> PerformerRow {

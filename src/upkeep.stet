@@ -2,6 +2,7 @@
 // how often a version airs.
 part proving/fee_lists, proving/lemmas/upkeep
 
+import json { Json }
 import time { Date }
 import ./account { Account }
 import ./commercial { Commercial, can_cast }
@@ -9,18 +10,16 @@ import ./money { Money }
 import ./schedule { Day, date_of }
 
 // What is still to be paid of one holding fee.
-pub data Fee { performer: Text, cycle: Int, due: Date, amount: Money }
-
-// A fee with the versions whose quotes need it or, if none does, all that its performer is in.
-pub data DueFee { due: Date, performer: Text, cycle: Int, amount: Money, edits: List<Text> }
-
-fn Fee.with_edits(self, take edits: List<Text>) -> DueFee {
-  DueFee { due: @due, performer: @performer, cycle: @cycle, amount: @amount, edits }
+pub data Fee {
+  performer: Text,
+  cycle: Int,
+  due: Date,
+  amount: Money,
+  // Only fees_due and other_fees_due name versions, since a quote is for just one.
+  edits: List<Text> = [],
 }
 
-pub fn DueFee.to_fee(self) -> Fee {
-  Fee { performer: @performer, cycle: @cycle, due: @due, amount: @amount }
-}
+pub Fee is Json { skip edits }
 
 // The dates are none for a version with nobody in it, which never runs out and costs nothing.
 pub data Quote {
@@ -123,36 +122,38 @@ pub fn cost_of_all(ad: Commercial, horizon: Date? = none) -> Money {
   cost_for(ad, needed_through(ad, horizon))
 }
 
-// Lists the fees that make up that cost, by deadline and then in the contracts' order.
-pub fn fees_due(ad: Commercial, horizon: Date? = none) -> List<DueFee> {
+// Lists the fees that make up that cost, by deadline and then in the contracts' order. Each names
+// the versions whose quotes need it.
+pub fn fees_due(ad: Commercial, horizon: Date? = none) -> List<Fee> {
   require horizon is not some(date) or date.day_number() >= ad.today
 
   // It lists every fee that any version's quote needs, once each, and no other.
-  claim is_bill_of_all(result.map(fee => fee.to_fee()), ad, horizon)
+  claim is_bill_of_all(result, ad, horizon)
 
   // They add up to the cost of keeping them all.
   claim result.sum(fee => fee.amount) == cost_of_all(ad, horizon)
 
   needed = needed_through(ad, horizon)
-  fees = bill_for(ad, needed)
+  var fees = bill_for(ad, needed)
   proof bill_is_of_all(fees, ad, needed, horizon)
   roles = roles_by_performer(ad, horizon)
-  fees.map(fee => {
+  for edit fee in fees {
     day = fee.due.day_number()
-    edits = roles[fee.performer].filter(role => day <= role.through).map(role => role.version)
-    fee.with_edits(edits)
-  })
+    fee.edits = roles[fee.performer].filter(role => day <= role.through).map(role => role.version)
+  }
+
+  fees
 }
 
 // Lists the next fee of each performer who is bound or yet to start, but has nothing among the fees
 // due, unless it's due after `horizon`. They're in the same order, and no cost includes them.
-pub fn other_fees_due(ad: Commercial, horizon: Date? = none) -> List<DueFee> {
+pub fn other_fees_due(ad: Commercial, horizon: Date? = none) -> List<Fee> {
   require horizon is not some(date) or date.day_number() >= ad.today
 
-  claim are_other_fees(result.map(fee => fee.to_fee()), ad, horizon)
+  claim are_other_fees(result, ad, horizon)
 
   versions = versions_by_performer(ad)
-  unquoted_fees(ad, horizon).map(fee => fee.with_edits(versions.get(fee.performer) else []))
+  unquoted_fees(ad, horizon).map(fee => Fee { ..fee, edits: versions.get(fee.performer) else [] })
 }
 
 fn unquoted_fees(ad: Commercial, horizon: Date?) -> List<Fee> {

@@ -59,9 +59,9 @@ test "each cycle is quoted at its own fee, and one with no fee is left out" {
 
 test "each fee that's due is listed once, with the versions that need it" {
   expect fees_due(running()) == [
-    DueFee { due: january(11), performer: "Ana", cycle: 2, amount: 400, edits: ["duet", "solo"] },
-    DueFee { due: january(14), performer: "Ben", cycle: 2, amount: 200, edits: ["duet"] },
-    DueFee { due: january(21), performer: "Ana", cycle: 3, amount: 500, edits: ["solo"] },
+    Fee { due: january(11), performer: "Ana", cycle: 2, amount: 400, edits: ["duet", "solo"] },
+    Fee { due: january(14), performer: "Ben", cycle: 2, amount: 200, edits: ["duet"] },
+    Fee { due: january(21), performer: "Ana", cycle: 3, amount: 500, edits: ["solo"] },
   ]
 }
 
@@ -81,6 +81,6 @@ test "a performer who is bound, but in no usable version, has only their next fe
   ad.advance_to(january(12))
   expect ad.is_bound("Ben") and fees_due(ad).is_empty()
   expect other_fees_due(ad)
-    == [DueFee { due: january(14), performer: "Ben", cycle: 2, amount: 200, edits: ["duet"] }]
+    == [Fee { due: january(14), performer: "Ben", cycle: 2, amount: 200, edits: ["duet"] }]
   expect [13, 14].map(day => other_fees_due(ad, january(day)).size) == [0, 1]
 }

@@ -145,7 +145,7 @@ fn check_quotes(world: World, horizon: Day?) {
   for day in 1..=(horizon else 20) {
     ad = file.as_of(january(day))
     var all_fees = List<upkeep.Fee>()
-    due = upkeep.fees_due(ad, horizon.map(last => january(last))).map(fee => fee.to_fee())
+    due = upkeep.fees_due(ad, horizon.map(last => january(last)))
     for version in Cut.all {
       quote = upkeep.quote(ad, version.name, horizon.map(last => january(last))) else continue
       through = quote.through else continue

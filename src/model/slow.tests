@@ -432,9 +432,9 @@ pub fn Deals.fees_due(
   versions: [Text],
   today: Int,
   horizon: Int,
-) -> List<upkeep.DueFee> {
+) -> List<upkeep.Fee> {
   usable = versions.filter(version => @may_run(history, version, today))
-  var fees = List<upkeep.DueFee>()
+  var fees = List<upkeep.Fee>()
   for who in Who.all {
     for fee in unpaid_fees(history, who, @of(who), today) {
       due = fee.due.day
@@ -444,13 +444,7 @@ pub fn Deals.fees_due(
       })
 
       if due > horizon or edits.is_empty() { continue }
-      fees.push(upkeep.DueFee {
-        due: fee.due,
-        performer: who.name,
-        cycle: fee.cycle,
-        amount: fee.amount,
-        edits,
-      })
+      fees.push(upkeep.Fee { ..fee, edits })
     }
   }
 
@@ -462,22 +456,16 @@ pub fn Deals.other_fees_due(
   self,
   history: [Entry],
   versions: [Text],
-  due: [upkeep.DueFee],
+  due: [upkeep.Fee],
   today: Int,
   horizon: Int,
-) -> List<upkeep.DueFee> {
-  var fees = List<upkeep.DueFee>()
+) -> List<upkeep.Fee> {
+  var fees = List<upkeep.Fee>()
   for who in Who.all {
     fee = next_fee(history, who, @of(who), today) else continue
     if fee.due.day > horizon or due.any(listed => listed.performer == who.name) { continue }
     edits = versions.filter(version => cast_on(history, version, today).has(who))
-    fees.push(upkeep.DueFee {
-      due: fee.due,
-      performer: who.name,
-      cycle: fee.cycle,
-      amount: fee.amount,
-      edits,
-    })
+    fees.push(upkeep.Fee { ..fee, edits })
   }
 
   fees.sorted_by(fee => (fee.due, fee.performer == "ben"))

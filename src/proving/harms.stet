@@ -250,7 +250,7 @@ pub proof fn next_fee_is_listed_once(ad: Commercial, horizon: Date?, name: Text,
   spec account = ad.accounts[name]
   spec deadline = account.schedule.deadline_of(cycle)
   claim if fees_due(ad, horizon) returns due and other_fees_due(ad, horizon) returns others {
-    listed = due.map(fee => fee.to_fee()) + others.map(fee => fee.to_fee())
+    listed = due + others
     has_no_repeats(listed)
       and ((horizon is some(last) and last.day_number() < deadline) or any fee in listed {
         fee.performer == name
@@ -261,10 +261,8 @@ pub proof fn next_fee_is_listed_once(ad: Commercial, horizon: Date?, name: Text,
   }
 
   if fees_due(ad, horizon) returns due and other_fees_due(ad, horizon) returns others {
-    spec quoted = due.map(fee => fee.to_fee())
-    spec unquoted = others.map(fee => fee.to_fee())
-    upkeep.lists_have_next_fee(quoted, unquoted, ad, horizon, name, cycle)
-    upkeep.lists_share_no_fee(quoted, unquoted, ad, horizon)
+    upkeep.lists_have_next_fee(due, others, ad, horizon, name, cycle)
+    upkeep.lists_share_no_fee(due, others, ad, horizon)
   }
 }
 

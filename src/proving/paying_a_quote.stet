@@ -46,7 +46,7 @@ pub fn follow_fees_due(edit ad: Commercial, version: Str, horizon: Date?, steps:
   claim result == (old ad).is_usable(version)
 
   through = last_day_of(upkeep.quote(ad, version, horizon) else return false)
-  fees = upkeep.fees_due(ad, horizon).map(fee => fee.to_fee())
+  fees = upkeep.fees_due(ad, horizon)
   prove every name in ad.casts[version] { keeps(fees, name, ad.accounts[name], through) } by {
     prove upkeep.is_quoted_until(ad, ad.casts[version], horizon, through)
     prove upkeep.is_needed_until(ad, name, horizon, through)
