@@ -105,12 +105,13 @@ pub fn quote(
   }
 
   through = last_day_quoted(ad, cast, horizon)
+  needs = cast.map(name => Need { performer: name, account: ad.accounts[name], through })
   Quote {
     runs_until: date_of(last_day_running(ad, cast)),
     expires: date_of(last_day_quoted(ad, cast, none)),
     through: date_of(through),
-    fees: if lists_fees { bill(ad, cast, through) } else { none },
-    cost: cast.sum(name => cost_through(ad.accounts[name], through)),
+    fees: if lists_fees { bill(needs) } else { none },
+    cost: cost_of(needs),
   }
 }
 
@@ -119,7 +120,7 @@ pub fn quote(
 pub fn cost_of_all(ad: Commercial, horizon: Date? = none) -> Money {
   require horizon is not some(date) or date.day_number() >= ad.today
 
-  cost_for(ad, needed_through(ad, horizon))
+  cost_of(needs_of_all(ad, horizon))
 }
 
 // Lists the fees that make up that cost, by deadline and then in the contracts' order. Each names
@@ -133,9 +134,7 @@ pub fn fees_due(ad: Commercial, horizon: Date? = none) -> List<Fee> {
   // They add up to the cost of keeping them all.
   claim result.sum(fee => fee.amount) == cost_of_all(ad, horizon)
 
-  needed = needed_through(ad, horizon)
-  var fees = bill_for(ad, needed)
-  proof bill_is_of_all(fees, ad, needed, horizon)
+  var fees = bill(needs_of_all(ad, horizon))
   roles = roles_by_performer(ad, horizon)
   for edit fee in fees {
     day = fee.due.day_number()
@@ -175,9 +174,7 @@ fn unquoted_fees(ad: Commercial, horizon: Date?) -> List<Fee> {
     if not is_quoted and not is_too_late { fees.push(fee) }
   }
 
-  spec unsorted = fees
-  fees.sort_by(fee => fee.due)
-  proof other_fees_have_any_order(fees, unsorted, ad, horizon)
+  sort_by_deadline(edit fees)
   fees
 }
 
@@ -262,39 +259,65 @@ fn roles_by_performer(ad: Commercial, horizon: Date?) -> Map<Text, List<Role>> {
   roles
 }
 
-fn cost_for(ad: Commercial, needed: Map<Text, Day>) -> Money {
-  claim result == unpaid_for(ad.accounts.entry_list(), needed)
+// A performer who has to be kept, and the last day that they're needed for.
+data Need { performer: Str, account: read Account, through: Day }
 
-  var cost: Money = 0
+// Lists everyone whom a quote needs, in the contracts' order.
+fn needs_of_all(ad: Commercial, horizon: Date?) -> List<Need> {
+  claim are_needs_of_all(result, ad, horizon)
+
+  needed = needed_through(ad, horizon)
+  var needs = List<Need>()
   for name, account in ad.accounts {
-    if needed.get(name) is some(day) { cost += cost_through(account, day) }
-  }
-
-  cost
-}
-
-// Lists what each performer needs by their own day, in the order that it falls due.
-fn bill_for(ad: Commercial, needed: Map<Text, Day>) -> List<Fee> {
-  claim is_bill_for(result, ad, needed)
-  claim result.sum(fee => fee.amount) == unpaid_for(ad.accounts.entry_list(), needed)
-
-  var fees = List<Fee>()
-  for name, account in ad.accounts {
-    invariant has_no_repeats(fees) and are_needed(fees, ad, needed)
-    invariant every fee in fees { not _rest.has(fee.performer) }
-    invariant every other, theirs in ad.accounts {
-      if not _rest.has(other) and needed.get(other) is some(day) {
-        lists_all(fees, other, theirs, day)
-      }
+    invariant has_each_once(needs)
+    invariant every need in needs {
+      not _rest.has(need.performer) and need.is_quoted(ad, horizon)
     }
 
-    if needed.get(name) is some(day) { fees.append(fees_through(name, account, day)) }
+    invariant every other, _ in ad.accounts {
+      _rest.has(other) or keeps_long_enough(needs, ad, other, horizon)
+    }
+
+    if needed.get(name) is some(through) { needs.push(Need { performer: name, account, through }) }
   }
 
-  spec unsorted = fees
-  fees.sort_by(fee => fee.due)  // This is stable, so a day's fees stay in the contracts' order.
-  proof bill_for_has_any_order(fees, unsorted, ad, needed)
+  needs
+}
+
+// Adds up what `bill` would list.
+fn cost_of(needs: [Need]) -> Money {
+  claim result == unpaid_for(needs)
+
+  needs.sum(need => cost_through(need.account, need.through))
+}
+
+// Lists the fees that these performers need, by deadline and then in their own order.
+fn bill(needs: [Need]) -> List<Fee> {
+  proved require has_each_once(needs)
+
+  claim is_bill_for(result, needs)
+  claim result.sum(fee => fee.amount) == unpaid_for(needs)
+
+  var fees = List<Fee>()
+  for at, need in needs {
+    invariant is_bill_for(fees, needs[..at])
+    invariant fees.sum(fee => fee.amount) == unpaid_for(needs[..at])
+
+    theirs = fees_through(need.performer, need.account, need.through)
+    proof bills_join(fees, theirs, needs, at)
+    fees.append(theirs)
+  }
+
+  sort_by_deadline(edit fees)
   fees
+}
+
+// This is stable, so a day's fees stay in the order that they came in.
+fn sort_by_deadline(edit fees: List<Fee>) {
+  claim is_permutation(fees, old fees)
+  claim if has_no_repeats(old fees) { has_no_repeats(fees) }
+
+  fees.sort_by(fee => fee.due)
 }
 
 // Adds up what fees_through would list. It visits only the rate's steps and the cycles that have
@@ -310,26 +333,6 @@ fn cost_through(account: Account, day: Day) -> Money {
 
   proof unpaid_is_fees_less_payments(account, first, last)
   account.fees_of_cycles(first, last) - paid
-}
-
-// Lists what a cast needs by `day`, in the order that it falls due.
-fn bill(ad: Commercial, cast: [Text], day: Day) -> List<Fee> {
-  proved require can_cast(ad.accounts, cast)
-
-  claim is_bill(result, ad, cast, day)
-  claim result.sum(fee => fee.amount) == cast.sum(name => unpaid_by(ad.accounts[name], day))
-
-  var fees = List<Fee>()
-  for at, name in cast {
-    theirs = fees_through(name, ad.accounts[name], day)
-    proof bills_join(fees, theirs, ad, cast, at, day)
-    fees.append(theirs)
-  }
-
-  spec unsorted = fees
-  fees.sort_by(fee => fee.due)
-  proof bill_has_any_order(fees, unsorted, ad, cast, day)
-  fees
 }
 
 // Lists what's unpaid for each cycle from the current one to the last that's due by `day`.

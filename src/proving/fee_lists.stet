@@ -153,24 +153,46 @@ spec fn has_needs(needed: Map<Text, Day>, ad: Commercial, horizon: Date?) -> Boo
   }
 }
 
-spec fn unpaid_for(accounts: [MapEntry<Text, Account>], needed: Map<Text, Day>) -> Money {
-  accounts.sum(entry => if needed.get(entry.key) is some(day) {
-    unpaid_by(entry.value, day)
-  } else {
-    0
-  })
-}
-
-spec fn are_needed(fees: [Fee], ad: Commercial, needed: Map<Text, Day>) -> Bool {
-  every fee in fees {
-    ad.accounts.get(fee.performer) is some(account)
-      and needed.get(fee.performer) is some(day)
-      and fee.is_owed_to(account, day)
+spec fn has_each_once(needs: [Need]) -> Bool {
+  every at, need in needs {
+    every before in 0..at { needs[before].performer != need.performer }
   }
 }
 
-spec fn is_bill_for(fees: [Fee], ad: Commercial, needed: Map<Text, Day>) -> Bool {
-  has_no_repeats(fees) and are_needed(fees, ad, needed) and every name, account in ad.accounts {
-    if needed.get(name) is some(day) { lists_all(fees, name, account, day) }
+spec fn Need.is_quoted(self, ad: Commercial, horizon: Date?) -> Bool {
+  ad.accounts.get(@performer) is some(account)
+    and identical(account, @account)
+    and is_needed_until(ad, @performer, horizon, @through)
+}
+
+spec fn keeps_long_enough(needs: [Need], ad: Commercial, performer: Text, horizon: Date?) -> Bool {
+  every day: Int {
+    if is_needed_until(ad, performer, horizon, day) {
+      any need in needs { need.performer == performer and day <= need.through }
+    }
   }
+}
+
+// Says whether these have each performer whom any quote needs, for just as long as one does.
+spec fn are_needs_of_all(needs: [Need], ad: Commercial, horizon: Date?) -> Bool {
+  (every name, _ in ad.accounts { keeps_long_enough(needs, ad, name, horizon) })
+    and (every need in needs { need.is_quoted(ad, horizon) })
+    and has_each_once(needs)
+}
+
+spec fn Fee.meets(self, need: Need) -> Bool {
+  @performer == need.performer and @is_owed_to(need.account, need.through)
+}
+
+// Says whether these are the fees that some performers need, once each, and no others.
+spec fn is_bill_for(fees: [Fee], needs: [Need]) -> Bool {
+  (every need in needs { lists_all(fees, need.performer, need.account, need.through) })
+    and (every fee in fees {
+      any need in needs { fee.meets(need) }
+    })
+    and has_no_repeats(fees)
+}
+
+spec fn unpaid_for(needs: [Need]) -> Money {
+  needs.sum(need => unpaid_by(need.account, need.through))
 }

@@ -1,21 +1,13 @@
-// Why a bill stays right as it's put together and sorted, why its cost needs no list, and why the
+// Why a bill stays right as it's put together, why its cost needs no list, and why the
 // two lists of fees have each next fee once.
 part of upkeep
 
-proof fn bills_join(fees: [Fee], theirs: [Fee], ad: Commercial, cast: [Text], at: Int, day: Int) {
-  require 0 <= at < cast.size, can_cast(ad.accounts, cast), is_bill(fees, ad, cast[..at], day)
-  require lists_all(theirs, cast[at], ad.accounts[cast[at]], day), has_no_repeats(theirs)
-  require every fee in theirs {
-    fee.performer == cast[at] and fee.is_owed_to(ad.accounts[cast[at]], day)
-  }
+proof fn bills_join(fees: [Fee], theirs: [Fee], needs: [Need], at: Int) {
+  require 0 <= at < needs.size, has_each_once(needs), is_bill_for(fees, needs[..at])
+  require lists_all(theirs, needs[at].performer, needs[at].account, needs[at].through)
+  require has_no_repeats(theirs), every fee in theirs { fee.meets(needs[at]) }
 
-  claim is_bill(fees + theirs, ad, cast[..at + 1], day)
-}
-
-proof fn bill_has_any_order(fees: [Fee], others: [Fee], ad: Commercial, cast: [Text], day: Int) {
-  require is_permutation(fees, others), is_bill(others, ad, cast, day)
-
-  claim is_bill(fees, ad, cast, day)
+  claim is_bill_for(fees + theirs, needs[..at + 1])
 }
 
 proof fn unpaid_is_fees_less_payments(account: Account, first: Int, last: Int) {
@@ -38,29 +30,6 @@ proof fn paid_cycles_add_nothing(account: Account, first: Int, next: Int, last: 
   }
 
   if next <= last { paid_cycles_add_nothing(account, first, next, last - 1) }
-}
-
-proof fn bill_for_has_any_order(
-  fees: [Fee],
-  others: [Fee],
-  ad: Commercial,
-  needed: Map<Text, Day>,
-) {
-  require is_permutation(fees, others), is_bill_for(others, ad, needed)
-
-  claim is_bill_for(fees, ad, needed)
-}
-
-proof fn bill_is_of_all(fees: [Fee], ad: Commercial, needed: Map<Text, Day>, horizon: Date?) {
-  require is_bill_for(fees, ad, needed), has_needs(needed, ad, horizon)
-
-  claim is_bill_of_all(fees, ad, horizon)
-}
-
-proof fn other_fees_have_any_order(fees: [Fee], others: [Fee], ad: Commercial, horizon: Date?) {
-  require is_permutation(fees, others), are_other_fees(others, ad, horizon)
-
-  claim are_other_fees(fees, ad, horizon)
 }
 
 pub proof fn lists_have_next_fee(
