@@ -15,7 +15,7 @@ pub data Report is Json {
   cost_of_all: Money,
   // The fees that make up that cost, or none if they weren't asked for.
   due: List<DueRow>? = none,
-  // The next fees of the performers who have none in that list. No cost includes them.
+  // The other fees, one for each performer who has none in that list. No cost includes them.
   other_due: List<DueRow>? = none,
   performers: List<PerformerRow>,
   breaches: List<Breach>,

@@ -120,7 +120,7 @@ pub fn quote(
 pub fn cost_of_all(ad: Commercial, horizon: Date? = none) -> Money {
   require horizon is not some(date) or date.day_number() >= ad.today
 
-  cost_of(needs_of_all(ad, horizon))
+  cost_of(needs_of_all(ad, quoted_roles(ad, horizon)))
 }
 
 // Lists the fees that make up that cost, by deadline and then in the contracts' order. Each names
@@ -134,31 +134,27 @@ pub fn fees_due(ad: Commercial, horizon: Date? = none) -> List<Fee> {
   // They add up to the cost of keeping them all.
   claim result.sum(fee => fee.amount) == cost_of_all(ad, horizon)
 
-  var fees = bill(needs_of_all(ad, horizon))
-  roles = roles_by_performer(ad, horizon)
+  roles = quoted_roles(ad, horizon)
+  var fees = bill(needs_of_all(ad, roles))
   for edit fee in fees {
     day = fee.due.day_number()
-    fee.edits = roles[fee.performer].filter(role => day <= role.through).map(role => role.version)
+    fee.edits =
+      roles[fee.performer].filter(role => day <= role.through).map(role => Text(role.version))
   }
 
   fees
 }
 
-// Lists the next fee of each performer who is bound or yet to start, but has nothing among the fees
-// due, unless it's due after `horizon`. They're in the same order, and no cost includes them.
+// Lists the other fees: the next fee of each performer who is bound or yet to start, but has none
+// among the fees due, unless it's due after `horizon`. They're in the same order, and no cost
+// includes them. Each names all the versions that its performer is in.
 pub fn other_fees_due(ad: Commercial, horizon: Date? = none) -> List<Fee> {
   require horizon is not some(date) or date.day_number() >= ad.today
 
   claim are_other_fees(result, ad, horizon)
 
-  versions = versions_by_performer(ad)
-  unquoted_fees(ad, horizon).map(fee => Fee { ..fee, edits: versions.get(fee.performer) else [] })
-}
-
-fn unquoted_fees(ad: Commercial, horizon: Date?) -> List<Fee> {
-  claim are_other_fees(result, ad, horizon)
-
-  needed = needed_through(ad, horizon)
+  roles = quoted_roles(ad, horizon)
+  versions = by_performer(ad, (version, _) => some(Text(version)))
   var fees = List<Fee>()
   for name, account in ad.accounts {
     invariant has_no_repeats(fees)
@@ -169,15 +165,17 @@ fn unquoted_fees(ad: Commercial, horizon: Date?) -> List<Fee> {
 
     fee = next_fee(name, account) else continue
     day = fee.due.day_number()
-    is_quoted = needed.get(name) is some(through) and day <= through
+    is_quoted = last_day_needed(roles, name) is some(through) and day <= through
     is_too_late = horizon is some(date) and day > date.day_number()
-    if not is_quoted and not is_too_late { fees.push(fee) }
+    if is_quoted or is_too_late { continue }
+    fees.push(Fee { ..fee, edits: versions.get(name) else [] })
   }
 
   sort_by_deadline(edit fees)
   fees
 }
 
+// Returns what's missing from the first unpaid cycle of a performer who is bound or yet to start.
 fn next_fee(performer: Str, account: Account) -> Fee? {
   claim every cycle: Int { is_next_to_pay(account, cycle) == (result?.cycle == cycle) }
   claim if result is some(fee) {
@@ -190,95 +188,103 @@ fn next_fee(performer: Str, account: Account) -> Fee? {
   Fee { performer, cycle, due, amount: account.owed_for(cycle) }
 }
 
-fn versions_by_performer(ad: Commercial) -> Map<Text, List<Text>> {
-  var versions = Map<Text, List<Text>>()
-  for version, cast in ad.casts {
-    for name in cast { versions.get_or_insert(name, []).push(version) }
+// A usable version that a performer is in, and the last day of its quote.
+data Role { version: Str, through: Day }
+
+// Lists each performer's roles, in the versions' order.
+fn quoted_roles(ad: Commercial, horizon: Date?) -> Map<Str, List<Role>> {
+  claim are_quoted_roles(result, ad, horizon)
+
+  roles = by_performer(ad, (version, cast) => role_in(ad, version, cast, horizon))
+  prove every version, cast in ad.casts {
+    every name in cast {
+      every day: Int {
+        if is_quoted_until(ad, cast, horizon, day) { reaches(roles, name, day) }
+      }
+    }
+  } by {
+    prove role_in(ad, version, cast, horizon) is not some(role) or has_item(roles, name, role)
   }
 
-  versions
+  roles
 }
 
-// Returns the last day of a version's quote, if it has one.
-fn quoted_through(ad: Commercial, version: Str, horizon: Date?) -> Day? {
-  proved require ad.casts.has(version)
-
-  claim ad.casts[version].is_empty() or every day: Int {
-    is_quoted_until(ad, ad.casts[version], horizon, day) == (result is some(last) and day <= last)
+// Returns none if the version has no quote, or has nobody in it.
+fn role_in(ad: Commercial, version: Str, cast: [Text], horizon: Date?) -> Role? {
+  claim cast.is_empty() or every day: Int {
+    is_quoted_until(ad, cast, horizon, day) == (result is some(role) and day <= role.through)
   }
 
-  if not ad.is_usable(version) or ad.casts[version].is_empty() { return none }
-  last_day_quoted(ad, ad.casts[version], horizon)
+  if cast.is_empty() or not cast.all(name => ad.is_bound(name)) { return none }
+  Role { version, through: last_day_quoted(ad, cast, horizon) }
 }
 
-// Returns the last day that any quote needs each performer for.
-fn needed_through(ad: Commercial, horizon: Date?) -> Map<Text, Day> {
-  claim has_needs(result, ad, horizon)
+// Gives each performer an item for each version that they're in, unless `item_for` has none for it.
+fn by_performer<T: Copy + Equal>(
+  ad: Commercial,
+  item_for: pure fn(Str, [Text]) -> T?,
+) -> Map<Str, List<T>> {
+  claim every name: Text {
+    every item: T {
+      has_item(result, name, item)
+        == any version, cast in ad.casts { cast.has(name) and item_for(version, cast) == item }
+    }
+  }
 
-  var needed = Map<Text, Day>()
+  var items = Map<Str, List<T>>()
   for version, cast in ad.casts {
     invariant every name: Text {
-      every day: Int {
-        reaches(needed, name, day) == any other, theirs in ad.casts {
-          not _rest.has(other) and theirs.has(name) and is_quoted_until(ad, theirs, horizon, day)
+      every item: T {
+        has_item(items, name, item) == any other, theirs in ad.casts {
+          not _rest.has(other) and theirs.has(name) and item_for(other, theirs) == item
         }
       }
     }
 
-    if quoted_through(ad, version, horizon) is some(through) {
-      add_needs(edit needed, cast, through)
+    given = item_for(version, cast) else continue
+    spec before = items
+    for at, performer in cast {
+      invariant every name: Text {
+        every item: T {
+          has_item(items, name, item)
+            == (has_item(before, name, item) or (cast[..at].has(name) and item == given))
+        }
+      }
+
+      items.get_or_insert(performer, []).push(given)
     }
   }
 
-  needed
+  items
 }
 
-fn add_needs(edit needed: Map<Text, Day>, cast: [Text], through: Day) {
-  claim every name: Text {
-    every day: Int {
-      reaches(needed, name, day)
-        == (reaches(old needed, name, day) or (cast.has(name) and day <= through))
-    }
+fn last_day_needed(roles: Map<Str, List<Role>>, performer: Str) -> Day? {
+  claim every day: Int {
+    reaches(roles, performer, day) == (result is some(last) and day <= last)
   }
 
-  for name in cast { needed[name] = max(through, needed.get(name) else through) }
-}
-
-// A usable version that a performer is in, and the last day of its quote.
-data Role { version: Text, through: Day }
-
-fn roles_by_performer(ad: Commercial, horizon: Date?) -> Map<Text, List<Role>> {
-  var roles = Map<Text, List<Role>>()
-  for version, cast in ad.casts {
-    through = quoted_through(ad, version, horizon) else continue
-    for name in cast {
-      roles.get_or_insert(name, []).push(Role { version, through })
-    }
-  }
-
-  roles
+  theirs = try roles.get(performer)
+  theirs.max_by(role => role.through)?.through
 }
 
 // A performer who has to be kept, and the last day that they're needed for.
 data Need { performer: Str, account: read Account, through: Day }
 
 // Lists everyone whom a quote needs, in the contracts' order.
-fn needs_of_all(ad: Commercial, horizon: Date?) -> List<Need> {
-  claim are_needs_of_all(result, ad, horizon)
+fn needs_of_all(ad: Commercial, roles: Map<Str, List<Role>>) -> List<Need> {
+  claim are_needs_of_all(result, ad, roles)
 
-  needed = needed_through(ad, horizon)
   var needs = List<Need>()
   for name, account in ad.accounts {
     invariant has_each_once(needs)
-    invariant every need in needs {
-      not _rest.has(need.performer) and need.is_quoted(ad, horizon)
-    }
-
+    invariant every need in needs { not _rest.has(need.performer) and need.is_quoted(ad, roles) }
     invariant every other, _ in ad.accounts {
-      _rest.has(other) or keeps_long_enough(needs, ad, other, horizon)
+      _rest.has(other) or keeps_long_enough(needs, roles, other)
     }
 
-    if needed.get(name) is some(through) { needs.push(Need { performer: name, account, through }) }
+    if last_day_needed(roles, name) is some(through) {
+      needs.push(Need { performer: name, account, through })
+    }
   }
 
   needs

@@ -141,14 +141,18 @@ spec fn paid_in(account: Account, first: Int, last: Int) -> Money {
   })
 }
 
-spec fn reaches(needed: Map<Text, Day>, name: Text, day: Int) -> Bool {
-  needed.get(name) is some(last) and day <= last
+spec fn has_item<T: Equal>(items: Map<Str, List<T>>, name: Str, item: T) -> Bool {
+  items.get(name) is some(theirs) and theirs.has(item)
 }
 
-spec fn has_needs(needed: Map<Text, Day>, ad: Commercial, horizon: Date?) -> Bool {
+spec fn reaches(roles: Map<Str, List<Role>>, name: Str, day: Int) -> Bool {
+  roles.get(name) is some(theirs) and any role in theirs { day <= role.through }
+}
+
+spec fn are_quoted_roles(roles: Map<Str, List<Role>>, ad: Commercial, horizon: Date?) -> Bool {
   every name: Text {
     every day: Int {
-      reaches(needed, name, day) == is_needed_until(ad, name, horizon, day)
+      reaches(roles, name, day) == is_needed_until(ad, name, horizon, day)
     }
   }
 }
@@ -159,24 +163,24 @@ spec fn has_each_once(needs: [Need]) -> Bool {
   }
 }
 
-spec fn Need.is_quoted(self, ad: Commercial, horizon: Date?) -> Bool {
+spec fn Need.is_quoted(self, ad: Commercial, roles: Map<Str, List<Role>>) -> Bool {
   ad.accounts.get(@performer) is some(account)
     and identical(account, @account)
-    and is_needed_until(ad, @performer, horizon, @through)
+    and reaches(roles, @performer, @through)
 }
 
-spec fn keeps_long_enough(needs: [Need], ad: Commercial, performer: Text, horizon: Date?) -> Bool {
+spec fn keeps_long_enough(needs: [Need], roles: Map<Str, List<Role>>, performer: Str) -> Bool {
   every day: Int {
-    if is_needed_until(ad, performer, horizon, day) {
+    if reaches(roles, performer, day) {
       any need in needs { need.performer == performer and day <= need.through }
     }
   }
 }
 
 // Says whether these have each performer whom any quote needs, for just as long as one does.
-spec fn are_needs_of_all(needs: [Need], ad: Commercial, horizon: Date?) -> Bool {
-  (every name, _ in ad.accounts { keeps_long_enough(needs, ad, name, horizon) })
-    and (every need in needs { need.is_quoted(ad, horizon) })
+spec fn are_needs_of_all(needs: [Need], ad: Commercial, roles: Map<Str, List<Role>>) -> Bool {
+  (every name, _ in ad.accounts { keeps_long_enough(needs, roles, name) })
+    and (every need in needs { need.is_quoted(ad, roles) })
     and has_each_once(needs)
 }
 
