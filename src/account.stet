@@ -233,6 +233,15 @@ pub fn Account.first_unpaid_in(self, first: Int, last: Int) -> Int? {
   none
 }
 
+// The rule for rebinding, which payments, transfers and new rates all follow. They release nobody,
+// and never stand in for consent. They end a release exactly when the performer had consented and
+// now has the current cycle's whole fee, and that uses the consent up.
+pub spec fn Account.rebinds_only_with_consent(self, before: Account) -> Bool {
+  is_rebound = before.has_consent() and @is_paid_up()
+  @released_on == (if is_rebound { none } else { before.released_on })
+    and @consented_on == if @released_on is none { none } else { before.consented_on }
+}
+
 // Says whether this is what a payment toward one cycle's holding fee makes of `before`.
 pub spec fn Account.follows_holding_payment(
   self,
@@ -253,10 +262,7 @@ pub spec fn Account.follows_holding_payment(
     and @charged() == before.charged()
     and @unbound_use_fees == before.unbound_use_fees
     and @use_fees_paid == before.use_fees_paid
-    // A payment releases nobody, never stands in for consent, and rebinds nobody without it.
-    and @released_on
-      == (if before.has_consent() and @is_paid_up() { none } else { before.released_on })
-    and @consented_on == if @released_on is none { none } else { before.consented_on }
+    and @rebinds_only_with_consent(before)
 }
 
 // Records a payment, made today, toward one cycle's holding fee.
@@ -309,10 +315,7 @@ pub spec fn Account.follows_transfer(self, before: Account, cycle: Int, amount: 
             - before.taken_from(other, amount)
             + (if other == cycle { amount } else { 0 })
     })
-    // Like a payment, it releases nobody, and rebinds nobody without their consent.
-    and @released_on
-      == (if before.has_consent() and @is_paid_up() { none } else { before.released_on })
-    and @consented_on == if @released_on is none { none } else { before.consented_on }
+    and @rebinds_only_with_consent(before)
 }
 
 // Moves unapplied money to a cycle, where it counts as a holding payment made today.
@@ -505,10 +508,7 @@ pub spec fn Account.follows_rates(
       released_on: @released_on,
       consented_on: @consented_on,
     })
-    // They release nobody, never stand in for consent, and rebind nobody without it.
-    and @released_on
-      == (if before.has_consent() and @is_paid_up() { none } else { before.released_on })
-    and @consented_on == if @released_on is none { none } else { before.consented_on }
+    and @rebinds_only_with_consent(before)
 }
 
 // Changes the fees that are given, from today or a later day on.
