@@ -3,7 +3,7 @@
 import json { Json }
 import time { Date }
 import ./account { Account }
-import ./events { Contract, Event, Rates, Transfer }
+import ./events { Airing, Contract, Event, Extension, Rates, Transfer, Version }
 import ./money { Money, max_money }
 import ./schedule { Day, Schedule, date_of }
 import ./spellings { Spellings, look_alike }
@@ -350,32 +350,50 @@ spec fn has_charged(before: Map<Text, Account>, after: Map<Text, Account>, cast:
   }
 }
 
-// Says whether everything that an event names exists, a version doesn't look like another or lose
-// its whole cast, an extension ends later than its contract and no earlier than today, new rates
-// have a fee and start no earlier than today, and a transfer moves unapplied money to a cycle that
-// can still use it.
+// Says whether an event may be recorded, leaving aside the limit on money. Keep this and the rules
+// below apart from `check`, which they judge.
 pub spec fn Commercial.makes_sense_of(self, event: Event) -> Bool {
   match event {
-    :version(version) => can_cast(@accounts, version.cast)
-      and not @has_version_like(version.name)
-      and not (version.cast.is_empty() and @casts.get(version.name) is some(cast) and cast.size > 0)
+    :version(version) => @allows_version(version)
     :consent(consent) => @accounts.has(consent.performer)
     :holding_payment(payment) => @accounts.get(payment.performer) is some(account)
       and account.schedule.has_cycle(payment.cycle)
     :use_payment(payment) => @accounts.has(payment.performer)
     :airing(airing) => @casts.has(airing.version)
-    :extension(extension) => @accounts.get(extension.performer) is some(account)
-      and extension.ends.day_number() > account.schedule.last_day
-      and extension.ends.day_number() >= @today
-    :rates(rates) => @accounts.has(rates.performer)
-      and (rates.holding_fee is not none or rates.use_fee is not none)
-      and (rates.from is not some(from) or from.day_number() >= @today)
-    :transfer(transfer) => @accounts.get(transfer.performer) is some(account)
-      and account.schedule.has_cycle(transfer.cycle)
-      and account.schedule.end_of(transfer.cycle) >= @today
-      and transfer.amount <= account.unapplied()
-      and transfer.amount <= account.owed_for(transfer.cycle)
+    :extension(extension) => @allows_extension(extension)
+    :rates(rates) => @allows_rates(rates)
+    :transfer(transfer) => @allows_transfer(transfer)
   }
+}
+
+// A version has a valid cast, doesn't look like another, and doesn't lose its whole cast.
+pub spec fn Commercial.allows_version(self, version: Version) -> Bool {
+  can_cast(@accounts, version.cast)
+    and not @has_version_like(version.name)
+    and not (version.cast.is_empty() and @casts.get(version.name) is some(cast) and cast.size > 0)
+}
+
+// An extension ends later than its contract, and no earlier than today.
+pub spec fn Commercial.allows_extension(self, extension: Extension) -> Bool {
+  @accounts.get(extension.performer) is some(account)
+    and extension.ends.day_number() > account.schedule.last_day
+    and extension.ends.day_number() >= @today
+}
+
+// New rates have a fee, and start no earlier than today.
+pub spec fn Commercial.allows_rates(self, rates: Rates) -> Bool {
+  @accounts.has(rates.performer)
+    and (rates.holding_fee is not none or rates.use_fee is not none)
+    and (rates.from is not some(from) or from.day_number() >= @today)
+}
+
+// A transfer moves unapplied money to a cycle that can still use it.
+pub spec fn Commercial.allows_transfer(self, transfer: Transfer) -> Bool {
+  @accounts.get(transfer.performer) is some(account)
+    and account.schedule.has_cycle(transfer.cycle)
+    and account.schedule.end_of(transfer.cycle) >= @today
+    and transfer.amount <= account.unapplied()
+    and transfer.amount <= account.owed_for(transfer.cycle)
 }
 
 // Fails if the event can't be recorded.
@@ -383,46 +401,33 @@ fn Commercial.check(self, event: Event) {
   claim succeeds == @makes_sense_of(event)
 
   match event {
-    :version(version) => {
-      check_spelling(@version_names, version.name)
-      if version.cast.is_empty() and @casts.get(version.name) is some(cast) and cast.size > 0 {
-        fail Refusal.cast_emptied(version.name)
-      }
-
-      var seen = Set<Text>()
-      for at, name in version.cast {
-        invariant every other: Text {
-          seen.has(other) == version.cast[..at].any(listed => listed == other)
-        }
-
-        @check_signed(name)
-        if not seen.add(name) { fail Refusal.cast_twice(name) }
-      }
-    }
+    :version(version) => @check_version(version)
     :consent(consent) => @check_signed(consent.performer)
-    :use_payment(payment) => @check_signed(payment.performer)
-    :airing(airing) => if not @casts.has(airing.version) {
-      fail Refusal.no_such_version(airing.version)
-    }
     :holding_payment(payment) => @check_cycle(payment.performer, payment.cycle)
+    :use_payment(payment) => @check_signed(payment.performer)
+    :airing(airing) => @check_airing(airing)
+    :extension(extension) => @check_extension(extension)
+    :rates(rates) => @check_rates(rates)
     :transfer(transfer) => @check_transfer(transfer)
-    :extension(extension) => {
-      @check_signed(extension.performer)
-      ends = extension.ends.day_number()
-      last_day = @accounts[extension.performer].schedule.last_day
-      if ends <= last_day {
-        fail Refusal.not_longer(extension.performer, date_of(last_day))
-      }
+  }
+}
 
-      if ends < @today { fail Refusal.ends_in_the_past(extension.ends) }
+fn Commercial.check_version(self, version: Version) {
+  claim succeeds == @allows_version(version)
+
+  check_spelling(@version_names, version.name)
+  if version.cast.is_empty() and @casts.get(version.name) is some(cast) and cast.size > 0 {
+    fail Refusal.cast_emptied(version.name)
+  }
+
+  var seen = Set<Text>()
+  for at, name in version.cast {
+    invariant every other: Text {
+      seen.has(other) == version.cast[..at].any(listed => listed == other)
     }
-    :rates(rates) => {
-      @check_signed(rates.performer)
-      if rates.holding_fee is none and rates.use_fee is none { fail Refusal.no_new_fee }
-      if rates.from is some(from) and from.day_number() < @today {
-        fail Refusal.from_the_past(from)
-      }
-    }
+
+    @check_signed(name)
+    if not seen.add(name) { fail Refusal.cast_twice(name) }
   }
 }
 
@@ -435,6 +440,27 @@ fn Commercial.check_cycle(self, performer: Str, cycle: Int) {
   if not @accounts[performer].schedule.has_cycle(cycle) {
     fail Refusal.no_such_cycle(performer, cycle)
   }
+}
+
+fn Commercial.check_airing(self, airing: Airing) {
+  if not @casts.has(airing.version) { fail Refusal.no_such_version(airing.version) }
+}
+
+fn Commercial.check_extension(self, extension: Extension) {
+  @check_signed(extension.performer)
+  ends = extension.ends.day_number()
+  last_day = @accounts[extension.performer].schedule.last_day
+  if ends <= last_day {
+    fail Refusal.not_longer(extension.performer, date_of(last_day))
+  }
+
+  if ends < @today { fail Refusal.ends_in_the_past(extension.ends) }
+}
+
+fn Commercial.check_rates(self, rates: Rates) {
+  @check_signed(rates.performer)
+  if rates.holding_fee is none and rates.use_fee is none { fail Refusal.no_new_fee }
+  if rates.from is some(from) and from.day_number() < @today { fail Refusal.from_the_past(from) }
 }
 
 fn Commercial.check_transfer(self, transfer: Transfer) {
