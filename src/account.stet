@@ -531,7 +531,7 @@ pub fn Account.change_rates(edit self, from: Day, holding_fee: Amount?, use_fee:
 
   if use_fee is some(fee) { @use_rate.change(from, fee) }
 
-  // A cut can leave a performer who has consented with their whole fee.
+  // A lower fee can leave a performer who has consented with their whole fee.
   @rebind_if_settled()
 }
 

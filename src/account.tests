@@ -259,7 +259,7 @@ test "a raise leaves a prepaid cycle short, with the same deadline" {
   expect account.released_on == 113
 }
 
-test "a raise uses up an overpayment, and a cut leaves the excess unapplied" {
+test "a raise uses up an overpayment, and a lower fee leaves the excess unapplied" {
   var account = signed()
   account.pay_holding_fee(2, 700)
   account.change_rates(110, 600, none)
@@ -296,7 +296,7 @@ test "a cycle with no fee has no deadline, but the next with a fee has" {
   expect account.released_on == 123
 }
 
-test "a cut rebinds only a performer who has consented" {
+test "a lower fee rebinds only a performer who has consented" {
   var account = lapsed()
   account.advance_to(120)
   has_consented = each(true, false)
@@ -350,7 +350,7 @@ test "a transfer takes late money first, and then the earliest cycle's excess" {
     == [500, second, third, amount].map(sent => Amount(Money(sent)))
 }
 
-test "a cut frees money that was transferred, which can then move again" {
+test "a lower fee frees money that was transferred, which can then move again" {
   var account = signed()
   account.pay_holding_fee(1, 500)
   account.transfer(3, 500)

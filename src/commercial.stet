@@ -204,7 +204,7 @@ pub fn Commercial.advance_to(edit self, date: Date) {
 // Records something that happened today.
 pub fn Commercial.record(edit self, event: Event) {
   // An event is refused only if it makes no sense, or its money is too large to add up.
-  claim succeeds == old (@makes_sense_of(event) and @turnover + @money_in(event) <= max_money)
+  claim succeeds == old (@makes_sense_of(event) and @turnover + @exact_money_in(event) <= max_money)
   claim if fails { identical(self, old self) }
   claim @today == old @today
   claim every name: Text { @accounts.has(name) == (old @accounts).has(name) }
@@ -284,7 +284,7 @@ pub fn Commercial.record(edit self, event: Event) {
   }
 
   @check(event)
-  turnover = plus(@turnover, @amount_in(event))
+  turnover = plus(@turnover, @checked_money_in(event))
   match event {
     :version(version) => {
       @casts[version.name] = version.cast.map(name => Text(name))
@@ -479,8 +479,9 @@ spec fn use_fees_of(accounts: Map<Text, Account>, cast: [Text]) -> Money {
   cast.sum(name => Money(accounts.get(name)?.use_fee() else 0))
 }
 
-// Returns what an event adds to the turnover, which is negative for a cut.
-pub spec fn Commercial.money_in(self, event: Event) -> Money {
+// Returns what an event adds to the turnover, with no limit on its size. That's negative if it
+// lowers a holding fee.
+pub spec fn Commercial.exact_money_in(self, event: Event) -> Money {
   require @makes_sense_of(event)
 
   match event {
@@ -495,10 +496,15 @@ pub spec fn Commercial.money_in(self, event: Event) -> Money {
   }
 }
 
-fn Commercial.amount_in(self, event: Event) -> Money {
+// Works that out in code, which may fail if the turnover has no room for it.
+fn Commercial.checked_money_in(self, event: Event) -> Money {
   proved require @makes_sense_of(event)
 
-  claim if succeeds { result == @money_in(event) } else { @turnover + @money_in(event) > max_money }
+  claim if succeeds {
+    result == @exact_money_in(event)
+  } else {
+    @turnover + @exact_money_in(event) > max_money
+  }
 
   match event {
     :version(_) | :consent(_) | :transfer(_) => 0

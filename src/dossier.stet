@@ -164,7 +164,8 @@ fn Dossier.check_repeats(self) {
 }
 
 // New rates replace the others from their `from` on, so a day's go in that order. After that they
-// go by name, since one performer's cut can make room under the limit on money for another's raise.
+// go by name, since one performer's lower fee can make room under the limit on money for another's
+// raise.
 fn place_of(entry: Entry) -> (Day, Int, Day, Str) {
   day = entry.date.day_number()
   match entry.event.value {

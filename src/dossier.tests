@@ -165,7 +165,7 @@ test "a mistake in new rates is found on any date" {
   expect dossier_of([raise, on(8, rates_of("Ana", january(9), 1))]).as_of(date) succeeds
 }
 
-test "whether a cut makes room for a raise doesn't depend on how they're listed" {
+test "whether a lower fee makes room for a raise doesn't depend on how they're listed" {
   history = [
     on(1, rates_of("Ana", holding_fee: 1)),
     on(1, rates_of("Ben", holding_fee: 30_000_000_000_000_000)),

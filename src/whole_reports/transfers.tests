@@ -63,7 +63,7 @@ test "a transfer counts for nothing until its date" {
     """
 }
 
-test "what a cut left over pays part of a later cycle" {
+test "what a lower fee left over pays part of a later cycle" {
   file = fizz(
     [ana],
     [
