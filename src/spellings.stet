@@ -6,13 +6,12 @@ import unicode
 pub type Spellings { by_key: Map<Text, Text> = Map() }
   claim every key, name in @by_key { key == key_of(name) }
 
-// The ways in which look-alikes can differ. Ignoring accents' encodings ignores case too, and both
-// ignore outer spaces.
-table Slip   | words: Str {
-  accents    | "case, outer spaces, how an accent is encoded"
-  case       | "case, outer spaces"
-  gaps       | "the spaces between words"
-  invisibles | "invisible characters"
+// The ways in which look-alikes can differ, in the order that a message lists them.
+table Slip     | phrases: List<Text> {
+  case_or_ends | ["case", "outer spaces"]
+  accents      | ["how an accent is encoded"]
+  gaps         | ["the spaces between words"]
+  invisibles   | ["invisible characters"]
 }
 
 fn key_of(name: Str) -> Text { ignoring(Slip.all, name) }
@@ -22,7 +21,7 @@ fn ignoring(slips: [Slip], name: Str) -> Text {
   var key = if slips.has(:invisibles) { visible_part(name) } else { Text(name) }
   if slips.has(:gaps) { key = with_plain_gaps(key) }
   if slips.has(:accents) { return unicode.name_key(key) }
-  if slips.has(:case) { unicode.fold_full(unicode.trim(key)) } else { key }
+  if slips.has(:case_or_ends) { unicode.fold_full(unicode.trim(key)) } else { key }
 }
 
 fn visible_part(name: Str) -> Text {
@@ -36,18 +35,31 @@ fn with_plain_gaps(name: Str) -> Text {
 
 pub spec fn look_alike(a: Str, b: Str) -> Bool { a != b and key_of(a) == key_of(b) }
 
-// Says how two look-alikes differ, which often can't be seen. It leaves out each slip that isn't
-// needed to explain them.
+// Says how two look-alikes differ, which often can't be seen.
 pub fn difference(a: Str, b: Str) -> Text {
+  one_of(slips_between(a, b).flat_map(slip => slip.phrases))
+}
+
+// Starts with every slip, and leaves out each one that isn't needed to explain the two names.
+fn slips_between(a: Str, b: Str) -> List<Slip> {
   var slips: List<Slip> = copy Slip.all[..]
-  for slip in Slip.all {
+
+  // unicode.name_key can't ignore an accent's encoding without ignoring case and outer spaces too.
+  // So accents are tried first, and if they're needed, those stay with them.
+  for slip in [Slip.accents, :case_or_ends, :gaps, :invisibles] {
+    if slip is :case_or_ends and slips.has(:accents) { continue }
     fewer = slips.filter(other => other != slip)
     if ignoring(fewer, a) == ignoring(fewer, b) { slips = fewer }
   }
 
-  listed = slips.map(slip => slip.words).join(", ")
-  (most, rest) = listed.cut_last(',')
-  if rest is some(last) { "{most} or{last}" } else { listed }
+  slips
+}
+
+// Joins phrases as in "a, b or c".
+fn one_of(phrases: [Text]) -> Text {
+  if phrases.size <= 1 { return phrases.join("") }
+  last = phrases.size - 1
+  "{phrases[..last].join(", ")} or {phrases[last]}"
 }
 
 pub fn Spellings.new() -> Spellings {

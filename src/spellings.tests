@@ -22,6 +22,8 @@ test "names look alike if they differ in case, outer spaces or how an accent is 
 test "several differences are listed together" {
   expect difference("ana  li\u{ad}", "Ana Li")
     == "case, outer spaces, the spaces between words or invisible characters"
+  expect difference("Zoe\u{308}  Li", "Zoë Li")
+    == "case, outer spaces, how an accent is encoded or the spaces between words"
 }
 
 test "any other difference makes two names" {
