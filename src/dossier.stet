@@ -131,35 +131,38 @@ fn Dossier.positions_in_order(self) -> List<Int> {
   all.sorted_by(position => place_of(@history[position]))
 }
 
-// Fails if two entries of one day would need an order.
+// What only one of a day's entries may set, since two would need an order.
+type Subject = cast(version: Str) | end(performer: Str) | rates(performer: Str, from: Day)
+
+fn Entry.subject(self) -> Subject? {
+  match @event.value {
+    :version(version) => :cast(version.name)
+    :extension(extension) => :end(extension.performer)
+    :rates(rates) => :rates(rates.performer, rates.first_day(@date.day_number()))
+    :consent(_) | :holding_payment(_) | :use_payment(_) | :transfer(_) | :airing(_) => none
+  }
+}
+
+fn Subject.repeated_at(self, position: Int) -> Mistake {
+  match self {
+    :cast(version) => :cut_twice(position, version)
+    :end(performer) => :extended_twice(position, performer)
+    :rates(performer, _) => :rates_twice(position, performer)
+  }
+}
+
 fn Dossier.check_repeats(self) {
   claim if succeeds { has_no_rival_rates(@history) }
 
-  var cuts = Set<(Date, Text)>(), extensions = Set<(Date, Text)>()
-  var steps = Set<(Date, Day, Text)>()
+  var seen = Set<(Date, Subject)>()
   for position, entry in @history {
     invariant has_no_rival_rates(@history[..position])
     invariant every earlier in @history[..position] {
-      if earlier.event.value is :rates(rates) {
-        steps.has((earlier.date, rates.first_day(day_of(earlier)), Text(rates.performer)))
-      }
+      if earlier.subject() is some(subject) { seen.has((earlier.date, subject)) }
     }
 
-    if entry.event.value is :version(version) and not cuts.add((entry.date, Text(version.name))) {
-      fail Mistake.cut_twice(position, version.name)
-    }
-
-    if entry.event.value is :extension(extension)
-        and not extensions.add((entry.date, Text(extension.performer))) {
-      fail Mistake.extended_twice(position, extension.performer)
-    }
-
-    if entry.event.value is :rates(rates)
-        and not steps.add(
-          (entry.date, rates.first_day(entry.date.day_number()), Text(rates.performer))
-        ) {
-      fail Mistake.rates_twice(position, rates.performer)
-    }
+    subject = entry.subject() else continue
+    if not seen.add((entry.date, subject)) { fail subject.repeated_at(position) }
   }
 }
 
