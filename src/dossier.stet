@@ -116,9 +116,6 @@ spec fn Dossier.is_in_order(self, order: [Int]) -> Bool {
   }
 }
 
-// Entries have no time of day, so the way that one day's are listed mustn't matter. Its new rates
-// come first, then its edits and extensions, then its payments and consents, then its transfers,
-// and its airings last. Payments and consents give the same result in any order, as do transfers.
 fn Dossier.positions_in_order(self) -> List<Int> {
   claim if succeeds {
     @is_in_order(result) and is_permutation(@history, @entries_at(result))
@@ -128,7 +125,41 @@ fn Dossier.positions_in_order(self) -> List<Int> {
 
   @check_repeats()
   all = List.filled_by(@history.size, position => position)
-  all.sorted_by(position => place_of(@history[position]))
+  all.sorted_by(position => @history[position].place())
+}
+
+// Entries have no time of day, so the way that one day's are listed mustn't matter. They're taken
+// in these stages, in this order. Payments and consents give the same result in any order, as do
+// transfers.
+type Stage = new_rates | versions_and_extensions | payments_and_consents | transfers | airings
+
+fn Entry.stage(self) -> Stage {
+  match @event.value {
+    :rates(_) => :new_rates
+    :version(_) | :extension(_) => :versions_and_extensions
+    :consent(_) | :holding_payment(_) | :use_payment(_) => :payments_and_consents
+    :transfer(_) => :transfers
+    :airing(_) => :airings
+  }
+}
+
+// Places are ordered by their fields, from first to last. Only new rates set the last two.
+data Place {
+  day: Day,
+  stage: Int,
+  // New rates replace the others from their `from` on, so a day's go in that order.
+  from: Day = 0,
+  // One performer's lower fee can make room under the limit on money for another's raise, so
+  // their order can't be left to the file.
+  performer: Str = "",
+}
+
+Place is Ordered
+
+fn Entry.place(self) -> Place {
+  place = Place { day: @date.day_number(), stage: Int(@stage()) }
+  :rates(rates) = @event.value else return place
+  Place { ..place, from: rates.first_day(place.day), performer: rates.performer }
 }
 
 // What only one of a day's entries may set, since two would need an order.
@@ -163,20 +194,6 @@ fn Dossier.check_repeats(self) {
 
     subject = entry.subject() else continue
     if not seen.add((entry.date, subject)) { fail subject.repeated_at(position) }
-  }
-}
-
-// New rates replace the others from their `from` on, so a day's go in that order. After that they
-// go by name, since one performer's lower fee can make room under the limit on money for another's
-// raise.
-fn place_of(entry: Entry) -> (Day, Int, Day, Str) {
-  day = entry.date.day_number()
-  match entry.event.value {
-    :rates(rates) => (day, 0, rates.first_day(day), rates.performer)
-    :version(_) | :extension(_) => (day, 1, day, "")
-    :consent(_) | :holding_payment(_) | :use_payment(_) => (day, 2, day, "")
-    :transfer(_) => (day, 3, day, "")
-    :airing(_) => (day, 4, day, "")
   }
 }
 
