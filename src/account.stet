@@ -477,9 +477,11 @@ pub fn Account.extend(edit self, last_day: Day) {
 
   @schedule = Schedule { ..@schedule, last_day }
 
-  // The old cycles keep their fees, and the new ones add theirs.
+  // The old cycles keep their fees.
   spec kept = (old @schedule).cycle_count()
   proof rate.same_fees(@holding_rate, @schedule, @holding_rate, old @schedule, kept)
+
+  // The new ones add theirs.
   proof rate.fees_split(@holding_rate, @schedule, 1, kept, @schedule.cycle_count())
 }
 

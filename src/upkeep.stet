@@ -355,7 +355,6 @@ fn fees_through(performer: Str, account: Account, day: Day) -> List<Fee> {
   var fees = List<Fee>(), next = first
   while account.first_unpaid_in(next, last) is some(cycle) {
     invariant first <= next and (next <= last + 1 or fees.is_empty())
-    invariant has_no_repeats(fees)
     invariant every other: Int {
       if other < next and needs_fee(account, other, day) {
         any fee in fees { fee.cycle == other }

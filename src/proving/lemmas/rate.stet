@@ -57,9 +57,11 @@ pub proof fn fees_after_change(
       - before.fees_in(schedule, kept + 1, last)
       + fee * (last - kept)
 
-  // Both totals split at the same cycle, and their first parts are equal.
+  // Both totals split at the same cycle.
   fees_split(before, schedule, 1, kept, last)
   fees_split(after, schedule, 1, kept, last)
+
+  // Their first parts are equal, and the rest is all at the new fee.
   same_fees(after, schedule, before, schedule, kept)
   flat_fees(after, schedule, kept + 1, last, fee)
 }
