@@ -197,7 +197,8 @@ runs the tests.
 - Paying a quote, or the fees due, on time keeps the edit usable through the quote's last day, unless
   the edit is recut or the fee of a cycle that's due by that day is raised.
 - `sign` and `record` refuse only what these pages rule out, and a refusal changes nothing. No edit
-  loses its whole cast, no two names look alike, and no performer's totals overflow.
+  loses its whole cast, no two edits or performers have names that look alike, and no performer's
+  totals overflow.
 
 **The rest is only tested.** A separate day-by-day model, in src/model/, checks that a file's airings
 add up to the report's use fees and breaches, and that a valid file is accepted. It also checks the
